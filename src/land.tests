@@ -1,0 +1,20 @@
+import random
+
+test "the land ends at its edges" {
+  corner = Spot { x: 0, y: height - 1 }
+  expect corner.neighbor(:west) is none and corner.neighbor(:south) is none
+  expect corner.neighbor(:east) == Spot { x: 1, y: height - 1 }
+  expect corner.neighbor(:north) == Spot { x: 0, y: height - 2 }
+}
+
+test "every mound has a blind side and a clear one, and shelter is never far" (seed: u32) {
+  var rng = random.new(seed)
+  land = Land.new(edit rng)
+  for mound in land.mounds {
+    expect 1 <= mound.blind_sides.size <= 2
+    expect not land.holes.has(mound.at)
+  }
+
+  expect land.holes.all(hole => not land.has_thorns_at(hole))
+  expect all_spots().all(spot => land.holes.any(hole => hole.steps_to(spot) <= 11))
+}

@@ -1,0 +1,46 @@
+// whose-turn [--seed N]
+//
+// Runs the game on the terminal until the player quits.
+import cli
+import io
+import screen_io { ScreenIo }
+import terminal
+import extra/term_ui as ui
+import ./view
+import ./world { World }
+
+// Forage as a meerkat who is blind while she digs.
+data Options {
+  seed: u32?,  // play the season that has this number
+}
+
+Options is cli.Cli { seed as "--seed N" }
+
+// How long the program has to finish after a signal such as SIGTERM.
+const time_to_stop = 5s
+
+// Takes over the terminal, runs the view until it ends, and then puts the terminal back.
+fn run_on_screen(edit app: World) -> ui.Ending {
+  (ending, received) = terminal.full_screen(time_to_stop, screen => with ScreenIo = screen.io() {
+    ui.run(edit app, (edit draft, edit provider) => with ui.View = edit provider {
+      view.show(edit draft)
+    })
+  })
+
+  // If a signal stopped the program, it exits by that signal once main has returned.
+  if received is some(signal) { Signals.exit_with_signal(signal) }
+  ending
+}
+
+fn main() -> u8 {
+  options = cli.read<Options>("whose-turn") catch e { return cli.report(e) }
+  var app = World.new(options.seed else u32(Random.below(100_000)))
+  ending = run_on_screen(edit app) catch e {
+    return io.report(1, "whose-turn: can't use the terminal: {e}")
+  }
+
+  match ending {
+    :quit => 0
+    :interrupted => 130  // as a shell reports Ctrl-C
+  }
+}

@@ -1,0 +1,18 @@
+// A Session runs the view with no terminal.
+
+// Returns the text on the screen after these keys are typed.
+fn screen_after(keys: Str) -> Text {
+  var day = World.new(1), session = ui.Session.new((80, 24))
+  session.send_keys(keys)
+  frame = session.render((edit provider) => with ui.View = edit provider { show(edit day) })
+  frame.text()
+}
+
+test "the map shows mounds, thorns and holes" {
+  expect screen_after("").contains(each(`/\`, "%%", "()"))
+}
+
+test "arrows and letters both walk" {
+  expect screen_after("\x1b[C\x1b[A") == screen_after("lk")
+  expect screen_after("lk").lines()[7].find('@') == 28
+}
