@@ -1,0 +1,101 @@
+// All of a day's food, and every belly. Only this module can move food from one to the other.
+import ./band { Who }
+import ./land { Spot }
+
+// `depth` is the number of beats that it takes to dig one up.
+pub table Kind | depth: Size | food: Size {
+  beetle       | 2           | 4
+  scorpion     | 6           | 20
+  grub         | 15          | 36
+}
+
+// How much digging is lost when a digger lifts her head. Without it, she could look up after every
+// scoop, and would need no sentry.
+pub const sand_slip = 4
+
+pub type Fate = buried | carried(Who) | eaten(Who)
+
+pub data Morsel { kind: Kind, at: Spot, dug: Size = 0, fate: Fate = :buried }
+
+// Each of the lists of amounts has one for every meerkat, in the order of `Who`.
+pub type Larder {
+  pub readonly morsels: List<Morsel>,
+  bellies: [Size; band.size],
+  at_dawn: [Size; band.size],
+  burned: [Size; band.size],
+}
+  // **One morsel, one belly.** A belly has gained just the morsels that name it as their eater, and
+  // a morsel can name only one.
+  claim every who: Who {
+    @bellies[Int(who)] + @burned[Int(who)] == @at_dawn[Int(who)] + food_eaten(@morsels, who)
+  }
+
+  // No morsel appears, vanishes or changes its kind, and one that's eaten stays eaten.
+  claim every method { keeps_meals(old @morsels, @morsels) }
+
+spec fn food_eaten(morsels: [Morsel], who: Who) -> Int {
+  morsels.sum(morsel => if morsel.fate == :eaten(who) { morsel.kind.food } else { 0 })
+}
+
+spec fn keeps_meals(before: [Morsel], after: [Morsel]) -> Bool {
+  after.size == before.size and every i in 0..before.size {
+    after[i].kind == before[i].kind and (before[i].fate is not :eaten(_) or after[i] == before[i])
+  }
+}
+
+pub fn Larder.new(buried: [(Kind, Spot)], bellies: [Size; band.size]) -> Larder {
+  morsels = buried.map(((kind, at)) => Morsel { kind, at })
+  Larder { morsels, bellies, at_dawn: bellies, burned: [0; band.size] }
+}
+
+pub fn Larder.belly(self, who: Who) -> Size { @bellies[Int(who)] }
+
+fn Larder.find_buried(self, spot: Spot) -> Size? {
+  @morsels.find_where(morsel => morsel.at == spot and morsel.fate is :buried)
+}
+
+fn Larder.find_carried(self, who: Who) -> Size? {
+  @morsels.find_where(morsel => morsel.fate == :carried(who))
+}
+
+pub fn Larder.buried_at(self, spot: Spot) -> Morsel? { @morsels[try @find_buried(spot)] }
+
+pub fn Larder.carried_by(self, who: Who) -> Kind? { @morsels[try @find_carried(who)].kind }
+
+// Digs for one beat. If that reaches the morsel, the digger now carries it, and this returns its
+// kind. Several can dig one hole, and the last scoop wins.
+pub fn Larder.dig(edit self, who: Who, spot: Spot) -> Kind? {
+  index = try @find_buried(spot)
+  @morsels[index].dug += 1
+  if @morsels[index].dug < @morsels[index].kind.depth { return none }
+
+  @morsels[index].fate = :carried(who)
+  @morsels[index].kind
+}
+
+pub fn Larder.let_sand_slip(edit self, spot: Spot) {
+  index = @find_buried(spot) else return
+  @morsels[index].dug = max(@morsels[index].dug - sand_slip, 0)
+}
+
+// Feeds `eater` a morsel that `holder` is carrying. They differ if it's a gift.
+pub fn Larder.feed(edit self, holder: Who, eater: Who) -> Kind? {
+  claim (result is none) == ((old self).carried_by(holder) is none)
+  claim every who: Who {
+    gain = if who == eater and result is some(kind) { kind.food } else { 0 }
+    @belly(who) == (old self).belly(who) + gain
+  }
+
+  index = try @find_carried(holder)
+  kind = @morsels[index].kind
+  @morsels[index].fate = :eaten(eater)
+  @bellies[Int(eater)] += kind.food
+  kind
+}
+
+// Uses up that much of a belly, or all of it if there's less.
+pub fn Larder.burn(edit self, who: Who, amount: Size) {
+  used = min(amount, @bellies[Int(who)])
+  @bellies[Int(who)] -= used
+  @burned[Int(who)] += used
+}
