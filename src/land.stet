@@ -25,6 +25,13 @@ pub fn Spot.neighbor(self, side: Side) -> Spot? {
 // Nobody moves diagonally, so this is the length of the walk.
 pub fn Spot.steps_to(self, other: Spot) -> Int { (other.x - @x).abs() + (other.y - @y).abs() }
 
+// Measures in a straight line, as sight and sound travel.
+pub fn Spot.is_within(self, range: u8, other: Spot) -> Bool {
+  dx = other.x - @x
+  dy = other.y - @y
+  dx * dx + dy * dy <= Int(range) * Int(range)
+}
+
 // A lookout. Thorn trees hide everything on its blind sides.
 pub data Mound { at: Spot, blind_sides: List<Side> }
 

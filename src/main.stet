@@ -6,8 +6,8 @@ import io
 import screen_io { ScreenIo }
 import terminal
 import extra/term_ui as ui
+import ./game { Game }
 import ./view
-import ./world { World }
 
 // Forage as a meerkat who is blind while she digs.
 data Options {
@@ -20,7 +20,7 @@ Options is cli.Cli { seed as "--seed N" }
 const time_to_stop = 5s
 
 // Takes over the terminal, runs the view until it ends, and then puts the terminal back.
-fn run_on_screen(edit app: World) -> ui.Ending {
+fn run_on_screen(edit app: Game) -> ui.Ending {
   (ending, received) = terminal.full_screen(time_to_stop, screen => with ScreenIo = screen.io() {
     ui.run(edit app, (edit draft, edit provider) => with ui.View = edit provider {
       view.show(edit draft)
@@ -34,7 +34,7 @@ fn run_on_screen(edit app: World) -> ui.Ending {
 
 fn main() -> u8 {
   options = cli.read<Options>("whose-turn") catch e { return cli.report(e) }
-  var app = World.new(options.seed else u32(Random.below(100_000)))
+  var app = Game.new(options.seed else u32(Random.below(100_000)))
   ending = run_on_screen(edit app) catch e {
     return io.report(1, "whose-turn: can't use the terminal: {e}")
   }

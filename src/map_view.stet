@@ -1,23 +1,44 @@
 // Draws the map. A spot is two columns wide, so that it's about square.
 import extra/tui { Color, Frame, Style }
+import ./game { Game }
 import ./land { Spot }
-import ./world { World }
+import ./larder { Kind }
 
 pub const columns = land.width * 2
 
-const sand: Color = :numbered(180)
+const black: Color = :numbered(16)
 
-fn mark(edit frame: Frame, spot: Spot, glyph: Str, color: Color) {
-  frame.put(spot.x * 2, spot.y, glyph, Style { color, background: sand, bold: true })
+table morsel_glyph(kind: Kind) -> Str {
+  :beetle   => "•"
+  :scorpion => "§"
+  :grub     => "∞"
 }
 
-pub fn draw(edit frame: Frame, day: World) {
+// The sand is bright where the player can see it now, and the whole map is grey while she digs.
+fn sand_color(game: Game, spot: Spot) -> Color {
+  if game.player().posture is :digging { return :numbered(245) }
+  if game.player().sees(spot) { :numbered(223) } else { :numbered(180) }
+}
+
+fn mark(edit frame: Frame, game: Game, spot: Spot, glyph: Str, color: Color) {
+  style = Style { color, background: sand_color(game, spot), bold: true }
+  frame.put(spot.x * 2, spot.y, glyph.pad_end(2), style)
+}
+
+pub fn draw(edit frame: Frame, game: Game) {
+  ground = game.land()
   for spot in land.all_spots() {
-    mark(edit frame, spot, if day.land.has_thorns_at(spot) { "%%" } else { "  " }, :numbered(22))
+    mark(edit frame, game, spot, if ground.has_thorns_at(spot) { "%%" } else { "" }, :numbered(22))
   }
 
-  for hole in day.land.holes { mark(edit frame, hole, "()", :numbered(16)) }
-  for mound in day.land.mounds { mark(edit frame, mound.at, `/\`, :numbered(88)) }
+  for hole in ground.holes { mark(edit frame, game, hole, "()", black) }
+  for mound in ground.mounds { mark(edit frame, game, mound.at, `/\`, :numbered(52)) }
+  for morsel in game.chart.morsels {
+    mark(edit frame, game, morsel.at, morsel_glyph(morsel.kind), :numbered(53))
+  }
 
-  mark(edit frame, day.player, "@", :numbered(16))
+  player = game.player()
+  style = Style { color: :numbered(231), background: black, bold: true }
+  glyph = if player.posture is :digging { "@v" } else { "@ " }
+  frame.put(player.at.x * 2, player.at.y, glyph, style)
 }

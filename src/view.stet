@@ -1,9 +1,9 @@
 // What the screen shows, and what each key does.
 import extra/term_ui as ui
 import extra/tui { Key }
+import ./game { Game }
 import ./land { Side }
 import ./map_view
-import ./world { World }
 
 table walking_keys(side: Side) -> [Key; 2] {
   :north => [:up, :char('k')]
@@ -13,14 +13,18 @@ table walking_keys(side: Side) -> [Key; 2] {
 }
 
 // This runs again after every key or timer, so the state changes only inside a handler.
-pub fn show(edit day: World) {
-  ui.canvas((edit frame) => map_view.draw(edit frame, day))
+pub fn show(edit game: Game) {
+  ui.label("Belly {game.belly()}")
+  ui.canvas((edit frame) => map_view.draw(edit frame, game))
   for side in Side.all {
     for key in walking_keys(side) {
-      if ui.is_pressed(key) { day.play(:walk(side)) }
+      if ui.is_pressed(key) { game.play(:walk(side)) }
     }
   }
 
+  if ui.is_pressed(:char('d'), help: "dig") { game.play(:dig) }
+  if ui.is_pressed(:char(' '), help: "look") { game.play(:look) }
+  if ui.is_pressed(:char('e'), help: "eat") { game.play(:eat) }
   if ui.is_pressed(:char('q'), help: "quit") { ui.quit() }
   ui.key_help()
 }

@@ -2,9 +2,9 @@
 
 // Returns the text on the screen after these keys are typed.
 fn screen_after(keys: Str) -> Text {
-  var day = World.new(1), session = ui.Session.new((80, 24))
+  var game = Game.new(1), session = ui.Session.new((80, 24))
   session.send_keys(keys)
-  frame = session.render((edit provider) => with ui.View = edit provider { show(edit day) })
+  frame = session.render((edit provider) => with ui.View = edit provider { show(edit game) })
   frame.text()
 }
 
@@ -14,5 +14,5 @@ test "the map shows mounds, thorns and holes" {
 
 test "arrows and letters both walk" {
   expect screen_after("\x1b[C\x1b[A") == screen_after("lk")
-  expect screen_after("lk").lines()[7].find('@') == 28
+  expect screen_after("lk").lines()[8].char_list().find('@') == 28
 }

@@ -1,17 +1,118 @@
 // One day on the land, as it really is. It moves on a beat at a time.
-import random
+import arrays
+import random { Rng }
+import ./band { Meerkat, Who }
 import ./land { Land, Side, Spot }
+import ./larder { Kind, Larder }
 
 // What the player does with one beat.
-pub type Action = walk(Side) | look
+pub type Action = walk(Side) | look | dig | eat
 
-pub type World { pub readonly land: Land, pub readonly player: Spot }
-
-pub fn World.new(seed: Int) -> World {
-  var rng = random.new(seed)
-  World { land: Land.new(edit rng), player: land.middle }
+// Why the player can't do something. A refused action takes no time.
+pub table Refusal | message: Str {
+  edge            | "That's the end of the band's range."
+  nothing_buried  | "Nothing is buried here. Stand on • § or ∞ to dig."
+  mouth_full      | "There's a scorpion in your mouth. Eat it or give it away first."
+  no_scorpion     | "You aren't carrying a scorpion."
 }
 
+pub type Event = ate(Who, Kind) | caught_scorpion(Who)
+
+const beats_per_burn = 3
+
+table daily_count(kind: Kind) -> Size {
+  :beetle   => 22
+  :scorpion => 9
+  :grub     => 15
+}
+
+pub type World {
+  pub readonly land: Land,
+  pub readonly larder: Larder,
+  pub readonly band: [Meerkat; band.size],
+  pub readonly beat: Size = 0,
+  // What happened in the last beat, whether or not the player could tell.
+  pub readonly events: List<Event> = [],
+  rng: Rng,
+}
+
+fn bury_food(ground: Land, edit rng: Rng) -> List<(Kind, Spot)> {
+  var spots = land.all_spots().filter(spot => ground.is_open_sand(spot))
+  rng.shuffle(edit spots)
+  var buried = List<(Kind, Spot)>()
+  for kind in Kind.all {
+    for _ in 0..daily_count(kind) { buried.push((kind, spots[buried.size])) }
+  }
+
+  buried
+}
+
+// Everyone starts at the burrow.
+pub fn World.new(take rng: Rng, bellies: [Size; band.size]) -> World {
+  ground = Land.new(edit rng)
+  food = Larder.new(bury_food(ground, edit rng), bellies)
+  meerkats = arrays.map(Who.all, who => Meerkat { who, at: land.middle })
+  World { land: ground, larder: food, band: meerkats, rng }
+}
+
+pub fn World.meerkat(self, who: Who) -> Meerkat { @band[Int(who)] }
+
+pub fn World.refusal(self, action: Action) -> Refusal? {
+  player = @meerkat(:you)
+  has_scorpion = @larder.carried_by(:you) is not none
+  match action {
+    :walk(side) if player.at.neighbor(side) is none => :edge
+    :dig if has_scorpion => :mouth_full
+    :dig if @larder.buried_at(player.at) is none => :nothing_buried
+    :eat if not has_scorpion => :no_scorpion
+    else => none
+  }
+}
+
+// Plays one beat, or fails with a Refusal and changes nothing.
 pub fn World.play(edit self, action: Action) {
-  if action is :walk(side) and @player.neighbor(side) is some(next) { @player = next }
+  if @refusal(action) is some(reason) { fail reason }
+
+  @events.clear()
+  @move_player(action)
+  @beat += 1
+  if @beat % beats_per_burn == 0 {
+    for who in Who.all { @larder.burn(who, 1) }
+  }
+}
+
+fn World.move_player(edit self, action: Action) {
+  if action is not :dig { @stand_up(:you) }
+  match action {
+    :walk(side) => {
+      edit player = @band[Int(Who.you)]
+      player.at = player.at.neighbor(side) else panic("walking off the edge is refused")
+    }
+    :look => {}
+    :dig => @dig(:you)
+    :eat => @eat(:you)
+  }
+}
+
+fn World.stand_up(edit self, who: Who) {
+  edit meerkat = @band[Int(who)]
+  if meerkat.posture is :digging { @larder.let_sand_slip(meerkat.at) }
+  meerkat.posture = :upright
+}
+
+// A beetle or a grub is swallowed at once. A scorpion has to be killed first, so it's carried.
+fn World.dig(edit self, who: Who) {
+  spot = @meerkat(who).at
+  @band[Int(who)].posture = :digging
+  kind = @larder.dig(who, spot) else return
+
+  for edit meerkat in @band {
+    if meerkat.at == spot { meerkat.posture = :upright }
+  }
+
+  if kind is :scorpion { @events.push(:caught_scorpion(who)) } else { @eat(who) }
+}
+
+fn World.eat(edit self, who: Who) {
+  if @larder.feed(who, who) is some(kind) { @events.push(:ate(who, kind)) }
 }

@@ -1,0 +1,31 @@
+// The game as the player knows it. The world is private to this module, so the screen can show only
+// her own body and her chart.
+import random
+import ./band { Meerkat }
+import ./chart { Chart }
+import ./land { Land }
+import ./world { Action, World }
+
+const first_bellies: [Size; band.size] = [30, 75, 50, 40, 30]
+
+pub type Game { world: World, pub readonly chart: Chart }
+
+pub fn Game.new(seed: u32) -> Game {
+  var game = Game { world: World.new(random.new(seed), first_bellies), chart: Chart.new() }
+  game.chart.update(game.world)
+  game
+}
+
+pub fn Game.land(self) -> read Land { @world.land }
+
+pub fn Game.player(self) -> Meerkat { @world.meerkat(:you) }
+
+pub fn Game.belly(self) -> Size { @world.larder.belly(:you) }
+
+pub fn Game.play(edit self, action: Action) {
+  // **Blind while digging.**
+  claim if @player().posture is :digging { @chart == old @chart }
+
+  @world.play(action) catch _ { return }
+  @chart.update(@world)
+}
