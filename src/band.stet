@@ -1,5 +1,5 @@
-// The meerkats, and what each of them can see.
-import ./land { Spot }
+// The meerkats, and what each of them can see and hear.
+import ./land { Side, Spot }
 
 pub table Who | title: Str {
   you         | "You"
@@ -13,14 +13,64 @@ pub const size = 5
 
 // The grass is tall, so nobody sees far from the ground.
 pub const ground_sight = 4
+pub const mound_sight = 11
+pub const earshot = 14
 
-pub type Posture = upright | digging
+pub type Posture = upright | digging | watching(blind_sides: List<Side>)
 
 pub data Meerkat { who: Who, at: Spot, posture: Posture = :upright }
 
+// This is worded from the compass, apart from the geometry that the game runs.
+spec fn is_behind_thorns(side: Side, right: Int, down: Int) -> Bool {
+  match side {
+    :north => down < 0 and down <= right <= -down
+    :south => down > 0 and -down <= right <= down
+    :west => right < 0 and right <= down <= -right
+    :east => right > 0 and -right <= down <= right
+  }
+}
+
+pub spec fn is_in_view(meerkat: Meerkat, spot: Spot) -> Bool {
+  right = spot.x - meerkat.at.x
+  down = spot.y - meerkat.at.y
+  match meerkat.posture {
+    :digging => false
+    :upright => right * right + down * down <= 4 * 4
+    :watching(blind_sides) => right * right + down * down <= 11 * 11
+      and every side in blind_sides { not is_behind_thorns(side, right, down) }
+  }
+}
+
 pub fn Meerkat.sees(self, spot: Spot) -> Bool {
+  claim result == is_in_view(self, spot)
+
   match @posture {
     :digging => false
     :upright => @at.is_within(ground_sight, spot)
+    :watching(blind_sides) =>
+      @at.is_within(mound_sight, spot) and not blind_sides.any(side => @at.has_on_side(side, spot))
   }
+}
+
+// Ears work in any posture.
+pub fn Meerkat.hears(self, spot: Spot) -> Bool { @at.is_within(earshot, spot) }
+
+// Returns the nearest sentry whose peeping the listener can hear.
+pub fn peeper(meerkats: [Meerkat], listener: Meerkat) -> Meerkat? {
+  // **The peeping never lies.**
+  claim (result is not none) == meerkats.any(other => is_heard_on_watch(other, listener))
+  claim if result is some(sentry) { meerkats.has(sentry) and is_heard_on_watch(sentry, listener) }
+
+  meerkats
+    .filter(other => other.who != listener.who and other.posture is :watching(_))
+    .filter(sentry => listener.hears(sentry.at))
+    .min_by(sentry => listener.at.steps_to(sentry.at))
+}
+
+spec fn is_heard_on_watch(other: Meerkat, listener: Meerkat) -> Bool {
+  right = other.at.x - listener.at.x
+  down = other.at.y - listener.at.y
+  other.who != listener.who
+    and other.posture is :watching(_)
+    and right * right + down * down <= 14 * 14
 }

@@ -25,11 +25,33 @@ pub fn Spot.neighbor(self, side: Side) -> Spot? {
 // Nobody moves diagonally, so this is the length of the walk.
 pub fn Spot.steps_to(self, other: Spot) -> Int { (other.x - @x).abs() + (other.y - @y).abs() }
 
+// Takes up to that many steps, each along whichever way there's farther to go.
+pub fn Spot.toward(self, goal: Spot, steps: Size) -> Spot {
+  var x: Int = @x, y: Int = @y
+  for _ in 0..steps {
+    if (goal.x - x).abs() >= (goal.y - y).abs() {
+      x += (goal.x - x).sign()
+    } else {
+      y += (goal.y - y).sign()
+    }
+  }
+
+  Spot { x, y }
+}
+
 // Measures in a straight line, as sight and sound travel.
 pub fn Spot.is_within(self, range: u8, other: Spot) -> Bool {
   dx = other.x - @x
   dy = other.y - @y
   dx * dx + dy * dy <= Int(range) * Int(range)
+}
+
+// Says whether `other` is in the quarter of the land on that side, counting both its diagonals.
+pub fn Spot.has_on_side(self, side: Side, other: Spot) -> Bool {
+  dx = other.x - @x
+  dy = other.y - @y
+  ahead = dx * side.dx + dy * side.dy
+  ahead > 0 and ahead >= (dx * side.dy + dy * side.dx).abs()
 }
 
 // A lookout. Thorn trees hide everything on its blind sides.

@@ -18,3 +18,9 @@ test "every mound has a blind side and a clear one, and shelter is never far" (s
   expect land.holes.all(hole => not land.has_thorns_at(hole))
   expect all_spots().all(spot => land.holes.any(hole => hole.steps_to(spot) <= 11))
 }
+
+test "a walk takes the shortest way, and stops at its goal" (from: Spot, goal: Spot, steps: u8) {
+  reached = from.toward(goal, steps)
+  expect reached.steps_to(goal) == max(from.steps_to(goal) - steps, 0)
+  expect from.steps_to(reached) <= steps
+}

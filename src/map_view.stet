@@ -1,5 +1,6 @@
 // Draws the map. A spot is two columns wide, so that it's about square.
 import extra/tui { Color, Frame, Style }
+import ./band { Posture }
 import ./game { Game }
 import ./land { Spot }
 import ./larder { Kind }
@@ -12,6 +13,12 @@ table morsel_glyph(kind: Kind) -> Str {
   :beetle   => "•"
   :scorpion => "§"
   :grub     => "∞"
+}
+
+table posture_glyph(posture: Posture) -> Str {
+  :upright     => " "
+  :digging     => "v"
+  :watching(_) => "^"
 }
 
 // The sand is bright where the player can see it now, and the whole map is grey while she digs.
@@ -39,6 +46,5 @@ pub fn draw(edit frame: Frame, game: Game) {
 
   player = game.player()
   style = Style { color: :numbered(231), background: black, bold: true }
-  glyph = if player.posture is :digging { "@v" } else { "@ " }
-  frame.put(player.at.x * 2, player.at.y, glyph, style)
+  frame.put(player.at.x * 2, player.at.y, "@{posture_glyph(player.posture)}", style)
 }

@@ -2,17 +2,18 @@
 import arrays
 import random { Rng }
 import ./band { Meerkat, Who }
-import ./land { Land, Side, Spot }
+import ./land { Land, Mound, Side, Spot }
 import ./larder { Kind, Larder }
 
 // What the player does with one beat.
-pub type Action = walk(Side) | look | dig | eat
+pub type Action = walk(Side) | look | dig | eat | watch
 
 // Why the player can't do something. A refused action takes no time.
 pub table Refusal | message: Str {
   edge            | "That's the end of the band's range."
   nothing_buried  | "Nothing is buried here. Stand on • § or ∞ to dig."
   mouth_full      | "There's a scorpion in your mouth. Eat it or give it away first."
+  not_on_mound    | `Stand on a mound /\ to keep watch.`
   no_scorpion     | "You aren't carrying a scorpion."
 }
 
@@ -65,6 +66,7 @@ pub fn World.refusal(self, action: Action) -> Refusal? {
     :dig if has_scorpion => :mouth_full
     :dig if @larder.buried_at(player.at) is none => :nothing_buried
     :eat if not has_scorpion => :no_scorpion
+    :watch if @land.mound_at(player.at) is none => :not_on_mound
     else => none
   }
 }
@@ -91,6 +93,7 @@ fn World.move_player(edit self, action: Action) {
     :look => {}
     :dig => @dig(:you)
     :eat => @eat(:you)
+    :watch => @keep_watch(:you, @land.mound_at(@meerkat(:you).at) else panic("it was checked"))
   }
 }
 
@@ -98,6 +101,10 @@ fn World.stand_up(edit self, who: Who) {
   edit meerkat = @band[Int(who)]
   if meerkat.posture is :digging { @larder.let_sand_slip(meerkat.at) }
   meerkat.posture = :upright
+}
+
+fn World.keep_watch(edit self, who: Who, mound: Mound) {
+  @band[Int(who)].posture = :watching(mound.blind_sides)
 }
 
 // A beetle or a grub is swallowed at once. A scorpion has to be killed first, so it's carried.

@@ -46,3 +46,14 @@ test "food is buried only in open sand, one morsel to a spot" (seed: u32) {
   spots = day.larder.morsels.map(morsel => morsel.at)
   expect spots.all(spot => day.land.is_open_sand(spot) and spots.count(other => other == spot) == 1)
 }
+
+test "you can keep watch only on a mound, and get its blind sides" {
+  var day = scene([])
+  expect day.play(:watch) fails :not_on_mound
+  mound = day.land.mounds[0]
+  day.band[0].at = mound.at
+  day.play(:watch)
+  expect day.meerkat(:you).posture == :watching(mound.blind_sides)
+  day.play(:look)
+  expect day.meerkat(:you).posture is :upright
+}
