@@ -1,4 +1,5 @@
 // The meerkats, and what each of them can see and hear.
+import ./duty { Job }
 import ./land { Side, Spot }
 
 pub table Who | title: Str {
@@ -10,6 +11,7 @@ pub table Who | title: Str {
 }
 
 pub const size = 5
+pub const companions: [Who; 4] = [:bibi, :kito, :moss, :zuri]
 
 // The grass is tall, so nobody sees far from the ground.
 pub const ground_sight = 4
@@ -18,7 +20,7 @@ pub const earshot = 14
 
 pub type Posture = upright | digging | watching(blind_sides: List<Side>)
 
-pub data Meerkat { who: Who, at: Spot, posture: Posture = :upright }
+pub data Meerkat { who: Who, at: Spot, posture: Posture = :upright, job: Job = :forage }
 
 // This is worded from the compass, apart from the geometry that the game runs.
 spec fn is_behind_thorns(side: Side, right: Int, down: Int) -> Bool {

@@ -4,9 +4,11 @@ test "the chart starts with just the food that's in sight" (seed: u32) {
     == game.world.larder.morsels.filter(morsel => { land.middle.is_within(4, morsel.at) })
 }
 
-test "food that has gone out of sight is remembered" {
+test "food that has gone out of sight is remembered, even once it's eaten" {
   var game = Game.new(1)
-  first_seen = copy game.chart.morsels
   for _ in 0..10 { game.play(:walk(:west)) }
-  expect not first_seen.is_empty() and first_seen.all(morsel => game.chart.morsels.has(morsel))
+  left_behind = game.chart.morsels.filter(morsel => not game.player().sees(morsel.at))
+  for _ in 0..60 { game.play(:look) }
+  expect left_behind.all(morsel => game.chart.morsels.has(morsel))
+  expect left_behind.any(morsel => game.world.larder.buried_at(morsel.at) is none)
 }

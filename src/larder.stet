@@ -17,6 +17,8 @@ pub type Fate = buried | carried(Who) | eaten(Who)
 
 pub data Morsel { kind: Kind, at: Spot, dug: Size = 0, fate: Fate = :buried }
 
+pub fn Morsel.scoops_left(self) -> Int { @kind.depth - @dug }
+
 // Each of the lists of amounts has one for every meerkat, in the order of `Who`.
 pub type Larder {
   pub readonly morsels: List<Morsel>,

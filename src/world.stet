@@ -1,7 +1,10 @@
 // One day on the land, as it really is. It moves on a beat at a time.
+part companions
+
 import arrays
 import random { Rng }
 import ./band { Meerkat, Who }
+import ./duty
 import ./land { Land, Mound, Side, Spot }
 import ./larder { Kind, Larder }
 
@@ -76,11 +79,15 @@ pub fn World.play(edit self, action: Action) {
   if @refusal(action) is some(reason) { fail reason }
 
   @events.clear()
-  @move_player(action)
   @beat += 1
   if @beat % beats_per_burn == 0 {
     for who in Who.all { @larder.burn(who, 1) }
   }
+
+  @move_player(action)
+
+  // Each hears what those before it have just done, so two sentries never both give way.
+  for who in band.companions { @move_companion(who) }
 }
 
 fn World.move_player(edit self, action: Action) {
@@ -121,5 +128,6 @@ fn World.dig(edit self, who: Who) {
 }
 
 fn World.eat(edit self, who: Who) {
+  @stand_up(who)
   if @larder.feed(who, who) is some(kind) { @events.push(:ate(who, kind)) }
 }

@@ -2,10 +2,11 @@ import random
 
 fn at(x: Int, y: Int) -> Spot { Spot { x, y } }
 
-// A day with only this food, and the player at (10, 8).
-fn scene(food: [(Kind, Spot)]) -> World {
-  var day = World.new(random.new(1), [30; band.size])
-  day.larder = Larder.new(food, [30; band.size])
+// A day with only this food, and the player at (10, 8). The others are too far off to smell it.
+fn scene(food: [(Kind, Spot)], bellies: [Size; band.size] = [30; band.size]) -> World {
+  var day = World.new(random.new(1), bellies)
+  day.larder = Larder.new(food, bellies)
+  for edit meerkat in day.band { meerkat.at = at(26, 0) }
   day.band[0].at = at(10, 8)
   day
 }
@@ -56,4 +57,67 @@ test "you can keep watch only on a mound, and get its blind sides" {
   expect day.meerkat(:you).posture == :watching(mound.blind_sides)
   day.play(:look)
   expect day.meerkat(:you).posture is :upright
+}
+
+fn World.sentries(self) -> List<Who> {
+  @band.filter(meerkat => meerkat.posture is :watching(_)).map(meerkat => meerkat.who)
+}
+
+// Puts a meerkat on watch on the first mound, and returns where that is.
+fn World.post(edit self, who: Who) -> Spot {
+  mound = @land.mounds[0]
+  @band[Int(who)] = Meerkat {
+    who,
+    at: mound.at,
+    posture: :watching(mound.blind_sides),
+    job: :guard,
+  }
+
+  mound.at
+}
+
+test "a well-fed companion takes the watch, and leaves it as soon as it's hungry" {
+  var day = scene([], [30, 30, 65, 59, 30])
+  day.repeat(:look, 20)
+  expect day.sentries() == [:kito]
+  day.repeat(:look, 39)
+  expect day.sentries() == [:kito] and day.larder.belly(:kito) == 46
+  day.play(:look)
+  expect day.sentries().is_empty()
+}
+
+test "when all four volunteer at once, one ends up on watch" {
+  var day = scene([], [30, 75, 75, 75, 75])
+  day.repeat(:look, 20)
+  expect day.sentries().size == 1
+  expect day.band.count(meerkat => meerkat.job is :guard) == 1
+}
+
+test "taking a shift relieves the sentry" {
+  var day = scene([], [30, 75, 30, 30, 30])
+  day.band[0].at = day.post(:bibi)
+  day.play(:watch)
+  expect day.sentries() == [:you]
+}
+
+test "your shift lets a companion dig deep, and then it takes the next" {
+  var day = scene([(:grub, at(9, 8))], [30, 40, 30, 30, 30])
+  mound = day.land.mounds[0].at
+  (day.band[0].at, day.band[1].at) = (mound, at(9, 9))
+  day.repeat(:look, 3)
+  expect day.larder.buried_at(at(9, 8))?.dug == 0
+
+  day.repeat(:watch, 22)
+  expect day.larder.morsels[0].fate == :eaten(:bibi)
+  day.repeat(:look, 8)
+  expect day.sentries() == [:bibi]
+}
+
+test "when the whole band digs one hole, one of them eats" {
+  var day = scene([(:scorpion, at(10, 8))])
+  for edit meerkat in day.band { meerkat.at = at(10, 8) }
+  day.repeat(:dig, 2)
+  day.play(:eat)
+  expect Who.all.map(who => day.larder.belly(who)) == [49, 29, 29, 29, 29]
+  expect day.band.all(meerkat => meerkat.posture is :upright)
 }

@@ -1,0 +1,65 @@
+// What a companion does with its beat.
+part of world
+
+// How far off a companion can smell buried food.
+const scent_range = 8
+
+// A companion with nothing to dig drifts back until it's this near to the player.
+const huddle_steps = 3
+
+fn World.move_companion(edit self, who: Who) {
+  hears_peeping = band.peeper(@band, @meerkat(who)) is not none
+  job = duty.choose_job(@meerkat(who).job, @larder.belly(who), hears_peeping)
+  @band[Int(who)].job = job
+  match job {
+    :guard => @go_on_watch(who)
+    :forage => @forage(who, hears_peeping)
+  }
+}
+
+fn World.walk_toward(edit self, who: Who, goal: Spot, steps: Size) {
+  @stand_up(who)
+  @band[Int(who)].at = @meerkat(who).at.toward(goal, steps)
+}
+
+fn World.go_on_watch(edit self, who: Who) {
+  from = @meerkat(who).at
+  mound = @land.mound_at(from) else @best_mound(from)
+  if from == mound.at { @keep_watch(who, mound) } else { @walk_toward(who, mound.at, 1) }
+}
+
+// The band keeps together around the player, so her distance counts too.
+fn World.best_mound(self, from: Spot) -> Mound {
+  player = @meerkat(:you).at
+  @land.mounds.min_by(mound => from.steps_to(mound.at) + player.steps_to(mound.at))
+    else panic("the land has mounds")
+}
+
+fn World.forage(edit self, who: Who, hears_peeping: Bool) {
+  if @larder.carried_by(who) is not none { return @eat(who) }
+
+  from = @meerkat(who).at
+  player = @meerkat(:you).at
+  match @best_dig(who, hears_peeping) {
+    some(spot) if spot == from => @dig(who)
+    some(spot) => @walk_toward(who, spot, 1)
+    none => @walk_toward(who, player, if from.steps_to(player) > huddle_steps { 1 } else { 0 })
+  }
+}
+
+// Picks the most food for the least work, and leaves alone a spot where another is standing.
+fn World.best_dig(self, who: Who, hears_peeping: Bool) -> Spot? {
+  from = @meerkat(who).at
+  player = @meerkat(:you).at
+  choices = @larder.morsels.filter(morsel => {
+    morsel.fate is :buried
+      and from.is_within(scent_range, morsel.at)
+      and duty.will_dig(morsel.scoops_left(), @larder.belly(who), hears_peeping)
+      and (morsel.at == from or not @band.any(other => other.at == morsel.at))
+  })
+
+  choices.min_by(morsel => {
+    work = from.steps_to(morsel.at) + morsel.scoops_left() + player.steps_to(morsel.at) / 2
+    work - morsel.kind.food / 2
+  })?.at
+}
