@@ -1,16 +1,42 @@
 // The player's map: what she last saw in each place, which may no longer be true.
+import ./band { Meerkat, Who }
 import ./larder { Morsel }
 import ./world { World }
 
-pub type Chart { pub readonly morsels: List<Morsel> = [] }
+// A companion as it was at that beat. It `has_left` once its place has been seen empty.
+pub data Glimpse { meerkat: Meerkat, belly: Size, beat: Size, has_left: Bool = false }
+
+pub type Chart {
+  pub readonly morsels: List<Morsel> = [],
+  pub readonly companions: List<Glimpse> = [],
+  // The sentry that she could hear when her head was last up. She knows each mound, so its
+  // peeping tells her what it can see.
+  pub readonly sentry: Meerkat? = none,
+}
 
 pub fn Chart.new() -> Chart { Chart {} }
 
-// Replaces what the chart says about the places that the player can see.
+pub fn Chart.glimpse_of(self, who: Who) -> Glimpse? {
+  @companions.first_where(glimpse => glimpse.meerkat.who == who)
+}
+
+// Replaces what the chart says about whatever the player can see.
 pub fn Chart.update(edit self, day: World) {
   player = day.meerkat(:you)
   if player.posture is :digging { return }
 
   @morsels.retain(morsel => not player.sees(morsel.at))
   @morsels += day.larder.morsels.filter(morsel => morsel.fate is :buried and player.sees(morsel.at))
+  @sentry = band.peeper(day.band, player)
+  for edit glimpse in @companions {
+    if player.sees(glimpse.meerkat.at) { glimpse.has_left = true }
+  }
+
+  for who in band.companions {
+    meerkat = day.meerkat(who)
+    if player.sees(meerkat.at) or @sentry == meerkat {
+      @companions.retain(glimpse => glimpse.meerkat.who != who)
+      @companions.push(Glimpse { meerkat, belly: day.larder.belly(who), beat: day.beat })
+    }
+  }
 }

@@ -1,14 +1,20 @@
 // The game as the player knows it. The world is private to this module, so the screen can show only
-// her own body and her chart.
+// her own body, her chart and what she hears.
 import random
 import ./band { Meerkat }
 import ./chart { Chart }
+import ./hearing { Sound }
 import ./land { Land }
 import ./world { Action, World }
 
 const first_bellies: [Size; band.size] = [30, 75, 50, 40, 30]
 
-pub type Game { world: World, pub readonly chart: Chart }
+pub type Game {
+  world: World,
+  pub readonly chart: Chart,
+  // What she has heard today, one for each beat.
+  pub readonly sounds: List<Sound> = [:silence],
+}
 
 pub fn Game.new(seed: u32) -> Game {
   var game = Game { world: World.new(random.new(seed), first_bellies), chart: Chart.new() }
@@ -17,6 +23,8 @@ pub fn Game.new(seed: u32) -> Game {
 }
 
 pub fn Game.land(self) -> read Land { @world.land }
+
+pub fn Game.beat(self) -> Size { @world.beat }
 
 pub fn Game.player(self) -> Meerkat { @world.meerkat(:you) }
 
@@ -28,4 +36,5 @@ pub fn Game.play(edit self, action: Action) {
 
   @world.play(action) catch _ { return }
   @chart.update(@world)
+  @sounds.push(hearing.listen(@world))
 }

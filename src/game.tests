@@ -12,3 +12,11 @@ test "food that has gone out of sight is remembered, even once it's eaten" {
   expect left_behind.all(morsel => game.chart.morsels.has(morsel))
   expect left_behind.any(morsel => game.world.larder.buried_at(morsel.at) is none)
 }
+
+test "a shift is heard as steady peeping, which turns ragged before it ends" {
+  var game = Game.new(1)
+  for _ in 0..92 { game.play(:look) }
+  game.sounds.dedup()
+  expect game.sounds.first_items(3) == [:silence, :peep(:bibi), :ragged_peep(:bibi)]
+  expect game.sounds[3] != :ragged_peep(:bibi)
+}

@@ -1,6 +1,6 @@
 // Draws the map. A spot is two columns wide, so that it's about square.
 import extra/tui { Color, Frame, Style }
-import ./band { Posture }
+import ./band { Meerkat, Posture }
 import ./game { Game }
 import ./land { Spot }
 import ./larder { Kind }
@@ -21,21 +21,45 @@ table posture_glyph(posture: Posture) -> Str {
   :watching(_) => "^"
 }
 
-// The sand is bright where the player can see it now, and the whole map is grey while she digs.
-fn sand_color(game: Game, spot: Spot) -> Color {
-  if game.player().posture is :digging { return :numbered(245) }
-  if game.player().sees(spot) { :numbered(223) } else { :numbered(180) }
+fn is_guarded(game: Game, spot: Spot) -> Bool {
+  game.chart.sentry is some(sentry) and sentry.sees(spot)
+}
+
+// Ground that the sentry covers is green. It's bright where the player can see it now, and the
+// whole map is gray while she digs.
+table sand_color(is_digging: Bool, is_guarded: Bool, is_in_sight: Bool) -> Color {
+  true  | true  | _     => :numbered(248)
+  true  | false | _     => :numbered(244)
+  false | true  | true  => :numbered(193)
+  false | true  | false => :numbered(150)
+  false | false | true  => :numbered(223)
+  false | false | false => :numbered(180)
 }
 
 fn mark(edit frame: Frame, game: Game, spot: Spot, glyph: Str, color: Color) {
-  style = Style { color, background: sand_color(game, spot), bold: true }
-  frame.put(spot.x * 2, spot.y, glyph.pad_end(2), style)
+  player = game.player()
+  background = sand_color(player.posture is :digging, is_guarded(game, spot), player.sees(spot))
+  frame.put(spot.x * 2, spot.y, glyph.pad_end(2), Style { color, background, bold: true })
+}
+
+fn draw_meerkat(edit frame: Frame, meerkat: Meerkat, background: Color) {
+  initial = if meerkat.who is :you { "@" } else { meerkat.who.title.first_bytes(1) }
+  style = Style { color: :numbered(231), background, bold: true }
+  frame.put(meerkat.at.x * 2, meerkat.at.y, "{initial}{posture_glyph(meerkat.posture)}", style)
 }
 
 pub fn draw(edit frame: Frame, game: Game) {
   ground = game.land()
   for spot in land.all_spots() {
-    mark(edit frame, game, spot, if ground.has_thorns_at(spot) { "%%" } else { "" }, :numbered(22))
+    // The dots show the sentry's cover on a terminal that has no color.
+    sand = if is_guarded(game, spot) { "." } else { "" }
+    mark(
+      edit frame,
+      game,
+      spot,
+      if ground.has_thorns_at(spot) { "%%" } else { sand },
+      :numbered(22),
+    )
   }
 
   for hole in ground.holes { mark(edit frame, game, hole, "()", black) }
@@ -44,7 +68,14 @@ pub fn draw(edit frame: Frame, game: Game) {
     mark(edit frame, game, morsel.at, morsel_glyph(morsel.kind), :numbered(53))
   }
 
-  player = game.player()
-  style = Style { color: :numbered(231), background: black, bold: true }
-  frame.put(player.at.x * 2, player.at.y, "@{posture_glyph(player.posture)}", style)
+  // A companion stays where it was last seen, until the player sees that it has left.
+  for glimpse in game.chart.companions {
+    if glimpse.beat == game.beat() {
+      draw_meerkat(edit frame, glimpse.meerkat, :numbered(25))
+    } else if not glimpse.has_left {
+      draw_meerkat(edit frame, glimpse.meerkat, :numbered(240))
+    }
+  }
+
+  draw_meerkat(edit frame, game.player(), black)
 }

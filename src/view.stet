@@ -4,6 +4,7 @@ import extra/tui { Key }
 import ./game { Game }
 import ./land { Side }
 import ./map_view
+import ./panels
 
 table walking_keys(side: Side) -> [Key; 2] {
   :north => [:up, :char('k')]
@@ -14,8 +15,13 @@ table walking_keys(side: Side) -> [Key; 2] {
 
 // This runs again after every key or timer, so the state changes only inside a handler.
 pub fn show(edit game: Game) {
-  ui.label("Belly {game.belly()}")
-  ui.canvas((edit frame) => map_view.draw(edit frame, game))
+  ui.label("Whose Turn to Watch")
+  ui.row(height: :fixed(land.height), gap: 1, () => {
+    ui.canvas(width: :fixed(map_view.columns), (edit frame) => map_view.draw(edit frame, game))
+    ui.column(width: :fill, () => panels.roster(game))
+  })
+
+  panels.sound_strip(game)
   for side in Side.all {
     for key in walking_keys(side) {
       if ui.is_pressed(key) { game.play(:walk(side)) }

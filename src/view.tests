@@ -16,3 +16,8 @@ test "arrows and letters both walk" {
   expect screen_after("\x1b[C\x1b[A") == screen_after("lk")
   expect screen_after("lk").lines()[8].char_list().find('@') == 28
 }
+
+test "the screen says who is peeping, and dots the ground that's covered" {
+  expect screen_after("").contains("No peeping") and not screen_after("").contains(". . .")
+  expect screen_after(" ".repeat(14)).contains(each("♪ peep, peep, peep: Bibi", "B^", ". . ."))
+}
