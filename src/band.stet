@@ -18,9 +18,26 @@ pub const ground_sight = 4
 pub const mound_sight = 11
 pub const earshot = 14
 
-pub type Posture = upright | digging | watching(blind_sides: List<Side>)
+pub const full_strength = 3
 
-pub data Meerkat { who: Who, at: Spot, posture: Posture = :upright, job: Job = :forage }
+pub type Posture = upright | digging | watching(blind_sides: List<Side>) | lost
+
+pub data Meerkat {
+  who: Who,
+  at: Spot,
+  posture: Posture = :upright,
+  job: Job = :forage,
+  // The beats for which a companion will still hide, whatever its job.
+  fright: Size = 0,
+  strength: Size = full_strength,
+}
+
+pub fn Meerkat.is_alive(self) -> Bool { @posture is not :lost }
+
+pub fn Meerkat.weaken(edit self) {
+  if @strength > 0 { @strength -= 1 }
+  if @strength == 0 { @posture = :lost }
+}
 
 // This is worded from the compass, apart from the geometry that the game runs.
 spec fn is_behind_thorns(side: Side, right: Int, down: Int) -> Bool {
@@ -36,7 +53,7 @@ pub spec fn is_in_view(meerkat: Meerkat, spot: Spot) -> Bool {
   right = spot.x - meerkat.at.x
   down = spot.y - meerkat.at.y
   match meerkat.posture {
-    :digging => false
+    :digging | :lost => false
     :upright => right * right + down * down <= 4 * 4
     :watching(blind_sides) => right * right + down * down <= 11 * 11
       and every side in blind_sides { not is_behind_thorns(side, right, down) }
@@ -47,7 +64,7 @@ pub fn Meerkat.sees(self, spot: Spot) -> Bool {
   claim result == is_in_view(self, spot)
 
   match @posture {
-    :digging => false
+    :digging | :lost => false
     :upright => @at.is_within(ground_sight, spot)
     :watching(blind_sides) =>
       @at.is_within(mound_sight, spot) and not blind_sides.any(side => @at.has_on_side(side, spot))

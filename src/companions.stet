@@ -11,6 +11,11 @@ fn World.move_companion(edit self, who: Who) {
   hears_peeping = band.peeper(@band, @meerkat(who)) is not none
   job = duty.choose_job(@meerkat(who).job, @larder.belly(who), hears_peeping)
   @band[Int(who)].job = job
+  if @meerkat(who).fright > 0 {
+    @band[Int(who)].fright -= 1
+    return @bolt(who)
+  }
+
   match job {
     :guard => @go_on_watch(who)
     :forage => @forage(who, hears_peeping)
@@ -55,7 +60,7 @@ fn World.best_dig(self, who: Who, hears_peeping: Bool) -> Spot? {
     morsel.fate is :buried
       and from.is_within(scent_range, morsel.at)
       and duty.will_dig(morsel.scoops_left(), @larder.belly(who), hears_peeping)
-      and (morsel.at == from or not @band.any(other => other.at == morsel.at))
+      and (morsel.at == from or not @band.any(other => other.is_alive() and other.at == morsel.at))
   })
 
   choices.min_by(morsel => {

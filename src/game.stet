@@ -17,7 +17,11 @@ pub type Game {
 }
 
 pub fn Game.new(seed: u32) -> Game {
-  var game = Game { world: World.new(random.new(seed), first_bellies), chart: Chart.new() }
+  var game = Game {
+    world: World.new(random.new(seed), first_bellies, lull: 40),
+    chart: Chart.new(),
+  }
+
   game.chart.update(game.world)
   game
 }

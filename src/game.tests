@@ -15,6 +15,7 @@ test "food that has gone out of sight is remembered, even once it's eaten" {
 
 test "a shift is heard as steady peeping, which turns ragged before it ends" {
   var game = Game.new(1)
+  game.world = World.new(random.new(1), first_bellies, lull: 1000)
   for _ in 0..92 { game.play(:look) }
   game.sounds.dedup()
   expect game.sounds.first_items(3) == [:silence, :peep(:bibi), :ragged_peep(:bibi)]

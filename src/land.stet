@@ -22,6 +22,8 @@ pub fn Spot.neighbor(self, side: Side) -> Spot? {
   Spot { x: try Column.of(@x + side.dx), y: try Row.of(@y + side.dy) }
 }
 
+pub fn Spot.is_on_edge(self) -> Bool { Side.all.any(side => @neighbor(side) is none) }
+
 // Nobody moves diagonally, so this is the length of the walk.
 pub fn Spot.steps_to(self, other: Spot) -> Int { (other.x - @x).abs() + (other.y - @y).abs() }
 
@@ -57,23 +59,26 @@ pub fn Spot.has_on_side(self, side: Side, other: Spot) -> Bool {
 // A lookout. Thorn trees hide everything on its blind sides.
 pub data Mound { at: Spot, blind_sides: List<Side> }
 
-pub type Land { pub readonly mounds: List<Mound>, pub readonly holes: List<Spot> }
+pub data Land { mounds: List<Mound>, holes: List<Spot> }
 
 // Mounds and holes are scattered around these places, which are far enough apart that no two can
 // end up together, and no spot is very far from shelter.
 const mound_sites = [(7, 5), (19, 5), (7, 11), (19, 11)]
-const hole_sites = [(3, 3), (13, 2), (23, 3), (3, 13), (13, 14), (23, 13)]
+const hole_sites = [(2, 2), (13, 2), (24, 2), (2, 14), (13, 14), (24, 14)]
 
 fn near(site: (Int, Int), edit rng: Rng) -> Spot {
   Spot { x: site.0 + rng.between(-1, 1), y: site.1 + rng.between(-1, 1) }
 }
 
-// The band's burrow, in the middle, is a bolt hole too.
+// The band's burrow, in the middle, is a bolt hole too. There's also one at the foot of each mound,
+// or an eagle would outfly the sentry that called it out.
 pub fn Land.new(edit rng: Rng) -> Land {
   var mounds = List<Mound>(), holes: List<Spot> = [middle]
   for site in mound_sites {
-    blind_count = rng.between(1, 2)
-    mounds.push(Mound { at: near(site, edit rng), blind_sides: rng.sample(Side.all, blind_count) })
+    at = near(site, edit rng)
+    sides = rng.sample(Side.all, 3)
+    mounds.push(Mound { at, blind_sides: copy sides[..rng.between(1, 2)] })
+    holes.push(at.neighbor(sides[2]) else panic("no mound is on the edge"))
   }
 
   for site in hole_sites { holes.push(near(site, edit rng)) }
@@ -82,6 +87,10 @@ pub fn Land.new(edit rng: Rng) -> Land {
 }
 
 pub fn Land.mound_at(self, spot: Spot) -> Mound? { @mounds.first_where(mound => mound.at == spot) }
+
+pub fn Land.nearest_hole(self, spot: Spot) -> Spot {
+  @holes.min_by(hole => hole.steps_to(spot)) else panic("the burrow is a hole")
+}
 
 pub fn Land.has_thorns_at(self, spot: Spot) -> Bool {
   @mounds.any(mound => mound.blind_sides.any(side => mound.at.neighbor(side) == spot))

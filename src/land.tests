@@ -12,7 +12,7 @@ test "every mound has a blind side and a clear one, and shelter is never far" (s
   land = Land.new(edit rng)
   for mound in land.mounds {
     expect 1 <= mound.blind_sides.size <= 2
-    expect not land.holes.has(mound.at)
+    expect land.nearest_hole(mound.at).steps_to(mound.at) == 1
   }
 
   expect land.holes.all(hole => not land.has_thorns_at(hole))

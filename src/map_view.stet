@@ -19,6 +19,7 @@ table posture_glyph(posture: Posture) -> Str {
   :upright     => " "
   :digging     => "v"
   :watching(_) => "^"
+  :lost        => "x"
 }
 
 fn is_guarded(game: Game, spot: Spot) -> Bool {

@@ -60,6 +60,7 @@ table posture_word(posture: Posture) -> Str {
   :upright     => "about"
   :digging     => "digging"
   :watching(_) => "on watch"
+  :lost        => "is gone"
 }
 
 // Shows a companion as the chart has it, which isn't always as it is.

@@ -31,6 +31,7 @@ pub fn show(edit game: Game) {
   if ui.is_pressed(:char('d'), help: "dig") { game.play(:dig) }
   if ui.is_pressed(:char(' '), help: "look") { game.play(:look) }
   if ui.is_pressed(:char('w'), help: "watch") { game.play(:watch) }
+  if ui.is_pressed(:char('b'), help: "bolt") { game.play(:bolt) }
   if ui.is_pressed(:char('e'), help: "eat") { game.play(:eat) }
   if ui.is_pressed(:char('q'), help: "quit") { ui.quit() }
   ui.key_help()

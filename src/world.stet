@@ -1,5 +1,5 @@
 // One day on the land, as it really is. It moves on a beat at a time.
-part companions
+part companions, danger
 
 import arrays
 import random { Rng }
@@ -7,9 +7,10 @@ import ./band { Meerkat, Who }
 import ./duty
 import ./land { Land, Mound, Side, Spot }
 import ./larder { Kind, Larder }
+import ./predators { Alarm, Predator, Species }
 
 // What the player does with one beat.
-pub type Action = walk(Side) | look | dig | eat | watch
+pub type Action = walk(Side) | look | dig | eat | watch | bolt
 
 // Why the player can't do something. A refused action takes no time.
 pub table Refusal | message: Str {
@@ -20,7 +21,7 @@ pub table Refusal | message: Str {
   no_scorpion     | "You aren't carrying a scorpion."
 }
 
-pub type Event = ate(Who, Kind) | caught_scorpion(Who)
+pub type Event = ate(Who, Kind) | caught_scorpion(Who) | wounded(Who, Species) | taken(Who, Species)
 
 const beats_per_burn = 3
 
@@ -34,9 +35,13 @@ pub type World {
   pub readonly land: Land,
   pub readonly larder: Larder,
   pub readonly band: [Meerkat; band.size],
+  pub readonly prowlers: List<Predator> = [],
   pub readonly beat: Size = 0,
   // What happened in the last beat, whether or not the player could tell.
   pub readonly events: List<Event> = [],
+  // The average number of beats between one predator and the next.
+  lull: Size,
+  next_arrival: Int,
   rng: Rng,
 }
 
@@ -52,11 +57,11 @@ fn bury_food(ground: Land, edit rng: Rng) -> List<(Kind, Spot)> {
 }
 
 // Everyone starts at the burrow.
-pub fn World.new(take rng: Rng, bellies: [Size; band.size]) -> World {
+pub fn World.new(take rng: Rng, bellies: [Size; band.size], lull: Size) -> World {
   ground = Land.new(edit rng)
   food = Larder.new(bury_food(ground, edit rng), bellies)
   meerkats = arrays.map(Who.all, who => Meerkat { who, at: land.middle })
-  World { land: ground, larder: food, band: meerkats, rng }
+  World { land: ground, larder: food, band: meerkats, lull, next_arrival: lull, rng }
 }
 
 pub fn World.meerkat(self, who: Who) -> Meerkat { @band[Int(who)] }
@@ -84,10 +89,15 @@ pub fn World.play(edit self, action: Action) {
     for who in Who.all { @larder.burn(who, 1) }
   }
 
+  @spread_alarms()
   @move_player(action)
 
   // Each hears what those before it have just done, so two sentries never both give way.
-  for who in band.companions { @move_companion(who) }
+  for who in band.companions {
+    if @meerkat(who).is_alive() { @move_companion(who) }
+  }
+
+  @move_predators()
 }
 
 fn World.move_player(edit self, action: Action) {
@@ -98,6 +108,7 @@ fn World.move_player(edit self, action: Action) {
       player.at = player.at.neighbor(side) else panic("walking off the edge is refused")
     }
     :look => {}
+    :bolt => @bolt(:you)
     :dig => @dig(:you)
     :eat => @eat(:you)
     :watch => @keep_watch(:you, @land.mound_at(@meerkat(:you).at) else panic("it was checked"))
@@ -121,7 +132,7 @@ fn World.dig(edit self, who: Who) {
   kind = @larder.dig(who, spot) else return
 
   for edit meerkat in @band {
-    if meerkat.at == spot { meerkat.posture = :upright }
+    if meerkat.at == spot and meerkat.posture is :digging { meerkat.posture = :upright }
   }
 
   if kind is :scorpion { @events.push(:caught_scorpion(who)) } else { @eat(who) }

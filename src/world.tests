@@ -4,7 +4,7 @@ fn at(x: Int, y: Int) -> Spot { Spot { x, y } }
 
 // A day with only this food, and the player at (10, 8). The others are too far off to smell it.
 fn scene(food: [(Kind, Spot)], bellies: [Size; band.size] = [30; band.size]) -> World {
-  var day = World.new(random.new(1), bellies)
+  var day = World.new(random.new(1), bellies, lull: 1000)
   day.larder = Larder.new(food, bellies)
   for edit meerkat in day.band { meerkat.at = at(26, 0) }
   day.band[0].at = at(10, 8)
@@ -43,7 +43,7 @@ test "a scorpion is carried until it's eaten, and stops you digging" {
 }
 
 test "food is buried only in open sand, one morsel to a spot" (seed: u32) {
-  day = World.new(random.new(seed), [30; band.size])
+  day = World.new(random.new(seed), [30; band.size], lull: 1000)
   spots = day.larder.morsels.map(morsel => morsel.at)
   expect spots.all(spot => day.land.is_open_sand(spot) and spots.count(other => other == spot) == 1)
 }
@@ -120,4 +120,66 @@ test "when the whole band digs one hole, one of them eats" {
   day.play(:eat)
   expect Who.all.map(who => day.larder.belly(who)) == [49, 29, 29, 29, 29]
   expect day.band.all(meerkat => meerkat.posture is :upright)
+}
+
+// Bibi watches from (7, 5), blind to the south. The others are gone.
+fn watched_scene(grub: Spot, species: Species, from: Spot) -> World {
+  var day = scene([(:grub, grub)], [30, 75, 30, 30, 30])
+  day.band[0].at = grub
+  day.land = Land {
+    mounds: [Mound { at: at(7, 5), blind_sides: [:south] }],
+    holes: [land.middle, at(7, 4)],
+  }
+
+  _ = day.post(:bibi)
+  for index in 2..band.size { day.band[index].posture = :lost }
+  day.prowlers.push(Predator { species, at: from, came_from: from })
+  day
+}
+
+test "a digger who heeds the sentry's alarm escapes" {
+  var day = watched_scene(at(12, 5), each(Species.all), from: at(22, 5))
+  while day.alarms().is_empty() { day.play(:dig) }
+  expect day.alarms().map(alarm => alarm.caller.who) == [:bibi]
+  day.repeat(:bolt, 25)
+  expect day.band.all(meerkat => meerkat.strength == 3) and day.prowlers.is_empty()
+}
+
+test "a digger who ignores the alarm is struck, once" {
+  var day = watched_scene(at(12, 5), each(Species.all), from: at(22, 5))
+  day.repeat(:dig, 14)
+  expect day.meerkat(:you).strength == 2
+}
+
+test "no alarm comes from the blind side, and the peeping goes on" {
+  species = each(Species.all)
+  var day = watched_scene(at(7, 9), species, from: at(7, 16))
+  while not day.events.has(:wounded(:you, species)) {
+    expect day.alarms().is_empty() and day.sentries() == [:bibi]
+    day.play(:dig)
+  }
+}
+
+test "a sentry hides after its alarm, and then goes back to its post" {
+  var day = watched_scene(at(12, 5), :eagle, from: at(19, 5))
+  day.repeat(:bolt, 6)
+  expect day.land.holes.has(day.meerkat(:bibi).at)
+  day.repeat(:look, 20)
+  expect day.sentries() == [:bibi]
+}
+
+test "a companion out of earshot of the alarm takes no fright" {
+  var day = watched_scene(at(12, 5), :eagle, from: at(7, 0))
+  day.band[2] = Meerkat { who: :kito, at: at(21, 5) }
+  day.band[3] = Meerkat { who: :moss, at: at(22, 5) }
+  day.play(:dig)
+  expect day.meerkat(:kito).fright > 0 and day.meerkat(:moss).fright == 0
+}
+
+test "the last of a meerkat's strength is its life" {
+  var day = watched_scene(at(7, 9), :eagle, from: at(7, 10))
+  day.band[0].strength = 1
+  day.band[0].posture = :digging
+  day.play(:dig)
+  expect day.events == [:taken(:you, :eagle)] and not day.meerkat(:you).is_alive()
 }

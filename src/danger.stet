@@ -1,0 +1,60 @@
+// How predators come, strike and scatter the band.
+part of world
+
+// How long a companion stays frightened after the last alarm that it heard.
+const fright_beats = 5
+
+const bolt_speed = 2
+
+// A predator never arrives nearer than this to any meerkat.
+const arrival_steps = 9
+
+// The alarms that are being called right now.
+pub fn World.alarms(self) -> List<Alarm> { predators.alarms(@band, @prowlers) }
+
+fn World.spread_alarms(edit self) {
+  alarms = @alarms()
+  for edit meerkat in @band {
+    if alarms.any(alarm => meerkat.hears(alarm.caller.at)) { meerkat.fright = fright_beats }
+  }
+
+  for edit predator in @prowlers {
+    if alarms.any(alarm => alarm.predator == predator) { predator.call_out() }
+  }
+}
+
+fn World.bolt(edit self, who: Who) {
+  @walk_toward(who, @land.nearest_hole(@meerkat(who).at), bolt_speed)
+}
+
+fn World.move_predators(edit self) {
+  for index in 0..@prowlers.size {
+    if @prowlers[index].hunt(@land, @band) is some(victim) {
+      @strike(victim, @prowlers[index].species)
+    }
+  }
+
+  @prowlers.retain(predator => not predator.has_gone())
+  if @beat >= @next_arrival { @admit_predator() }
+}
+
+fn World.strike(edit self, who: Who, species: Species) {
+  @stand_up(who)
+  edit victim = @band[Int(who)]
+  victim.fright = fright_beats
+  victim.weaken()
+  @events.push(if victim.is_alive() { :wounded(who, species) } else { :taken(who, species) })
+}
+
+// If the band is spread along every edge, the predator waits for a later beat.
+fn World.admit_predator(edit self) {
+  entrances = land.all_spots().filter(spot => {
+    spot.is_on_edge()
+      and @band.all(meerkat => not meerkat.is_alive() or meerkat.at.steps_to(spot) >= arrival_steps)
+  })
+
+  entrance = @rng.choice(entrances) else return
+  species = @rng.choice(Species.all) else panic("there are species")
+  @prowlers.push(Predator { species, at: entrance, came_from: entrance })
+  @next_arrival = @beat + @rng.between(@lull / 2, @lull * 3 / 2)
+}
