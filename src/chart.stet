@@ -1,6 +1,7 @@
 // The player's map: what she last saw in each place, which may no longer be true.
 import ./band { Meerkat, Who }
 import ./larder { Morsel }
+import ./predators { Predator }
 import ./world { World }
 
 // A companion as it was at that beat. It `has_left` once its place has been seen empty.
@@ -9,6 +10,7 @@ pub data Glimpse { meerkat: Meerkat, belly: Size, beat: Size, has_left: Bool = f
 pub type Chart {
   pub readonly morsels: List<Morsel> = [],
   pub readonly companions: List<Glimpse> = [],
+  pub readonly prowlers: List<Predator> = [],
   // The sentry that she could hear when her head was last up. She knows each mound, so its
   // peeping tells her what it can see.
   pub readonly sentry: Meerkat? = none,
@@ -27,6 +29,7 @@ pub fn Chart.update(edit self, day: World) {
 
   @morsels.retain(morsel => not player.sees(morsel.at))
   @morsels += day.larder.morsels.filter(morsel => morsel.fate is :buried and player.sees(morsel.at))
+  @prowlers = day.prowlers.filter(predator => player.sees(predator.at))
   @sentry = band.peeper(day.band, player)
   for edit glimpse in @companions {
     if player.sees(glimpse.meerkat.at) { glimpse.has_left = true }

@@ -5,6 +5,7 @@ import ./band { Meerkat }
 import ./chart { Chart }
 import ./hearing { Sound }
 import ./land { Land }
+import ./news { Line }
 import ./world { Action, World }
 
 const first_bellies: [Size; band.size] = [30, 75, 50, 40, 30]
@@ -13,7 +14,8 @@ pub type Game {
   world: World,
   pub readonly chart: Chart,
   // What she has heard today, one for each beat.
-  pub readonly sounds: List<Sound> = [:silence],
+  pub readonly sounds: List<Sound> = [],
+  pub readonly lines: List<Line> = [],
 }
 
 pub fn Game.new(seed: u32) -> Game {
@@ -34,11 +36,19 @@ pub fn Game.player(self) -> Meerkat { @world.meerkat(:you) }
 
 pub fn Game.belly(self) -> Size { @world.larder.belly(:you) }
 
+pub fn Game.last_sound(self) -> Sound { @sounds.last() else :silence }
+
 pub fn Game.play(edit self, action: Action) {
   // **Blind while digging.**
   claim if @player().posture is :digging { @chart == old @chart }
 
-  @world.play(action) catch _ { return }
+  @world.play(action) catch refusal {
+    @lines.push(Line { beat: @beat(), text: refusal.message, tone: :plain })
+    return @lines.dedup()
+  }
+
   @chart.update(@world)
-  @sounds.push(hearing.listen(@world))
+  sound = hearing.listen(@world)
+  @lines += news.of_beat(@world, sound, @last_sound())
+  @sounds.push(sound)
 }

@@ -21,3 +21,28 @@ test "a shift is heard as steady peeping, which turns ragged before it ends" {
   expect game.sounds.first_items(3) == [:silence, :peep(:bibi), :ragged_peep(:bibi)]
   expect game.sounds[3] != :ragged_peep(:bibi)
 }
+
+test "the chart shows a predator only where the player can see it" (seed: u32) {
+  var game = Game.new(seed)
+  for _ in 0..150 {
+    game.play(:look)
+    expect game.chart.prowlers
+      == game.world.prowlers.filter(predator => land.middle.is_within(4, predator.at))
+  }
+}
+
+test "an alarm is reported once, however long the barking lasts" {
+  var game = Game.new(1)
+  while game.last_sound() is not :alarm(_) { game.play(:look) }
+  game.play(:look)
+  game.play(:look)
+  expect game.lines.count(line => line.text.contains("bark")) == 1
+}
+
+test "a refused action is explained once, and takes no time" {
+  var game = Game.new(1)
+  game.play(:dig)
+  game.play(:dig)
+  expect game.beat() == 0
+  expect game.lines.count(line => line.text.starts_with("Nothing is buried")) == 1
+}

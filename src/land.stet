@@ -56,6 +56,22 @@ pub fn Spot.has_on_side(self, side: Side, other: Spot) -> Bool {
   ahead > 0 and ahead >= (dx * side.dy + dy * side.dx).abs()
 }
 
+// Names the rough direction of `other`, such as "north" or "south-east".
+pub fn Spot.bearing_of(self, other: Spot) -> Text {
+  dx = other.x - @x
+  dy = other.y - @y
+  var parts = List<Str>()
+  if dy.abs() * 2 > dx.abs() {
+    parts.push(if dy < 0 { "north" } else { "south" })
+  }
+
+  if dx.abs() * 2 > dy.abs() {
+    parts.push(if dx < 0 { "west" } else { "east" })
+  }
+
+  if parts.is_empty() { "right here" } else { parts.join("-") }
+}
+
 // A lookout. Thorn trees hide everything on its blind sides.
 pub data Mound { at: Spot, blind_sides: List<Side> }
 

@@ -24,3 +24,9 @@ test "a walk takes the shortest way, and stops at its goal" (from: Spot, goal: S
   expect reached.steps_to(goal) == max(from.steps_to(goal) - steps, 0)
   expect from.steps_to(reached) <= steps
 }
+
+test "a bearing names one of eight directions" {
+  expect middle.bearing_of(Spot { x: 14, y: 0 }) == "north"
+  expect middle.bearing_of(Spot { x: 9, y: 11 }) == "south-west"
+  expect middle.bearing_of(Spot { x: 20, y: 5 }) == "east"
+}

@@ -78,5 +78,12 @@ pub fn draw(edit frame: Frame, game: Game) {
     }
   }
 
+  for predator in game.chart.prowlers {
+    background: Color = if predator.is_hunting() { :numbered(160) } else { :numbered(95) }
+    style = Style { color: :numbered(231), background, bold: true }
+    glyph = predator.species.title.first_bytes(1) + if predator.is_hunting() { "!" } else { " " }
+    frame.put(predator.at.x * 2, predator.at.y, glyph, style)
+  }
+
   draw_meerkat(edit frame, game.player(), black)
 }

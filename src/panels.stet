@@ -5,6 +5,7 @@ import ./band { Posture, Who }
 import ./duty
 import ./game { Game }
 import ./hearing { Sound }
+import ./news { Tone }
 
 const faint = Style { dim: true }
 
@@ -23,6 +24,7 @@ table sound_mark(sound: Sound) -> (Str, Color) {
   :silence        => ("_", :usual)
   :peep(_)        => ("♪", :green)
   :ragged_peep(_) => ("~", :yellow)
+  :alarm(_)       => ("!", :red)
 }
 
 fn sound_caption(game: Game, sound: Sound) -> Text {
@@ -31,6 +33,7 @@ fn sound_caption(game: Game, sound: Sound) -> Text {
     :silence => "No peeping. Nobody near is on watch."
     :peep(who) => "peep, peep, peep: {who.title} is on watch."
     :ragged_peep(who) => "peep... peep? {who.title} is getting hungry."
+    :alarm(bark) => "ALARM! {bark.species.title}, {bark.bearing}! Press b."
   }
 }
 
@@ -43,12 +46,26 @@ pub fn sound_strip(game: Game) {
     runs.push(Run { text: mark, style: Style { color } })
   }
 
-  if recent.last() is some(now) {
-    style = Style { color: sound_mark(now).1, bold: true }
-    runs.push(Run { text: " {sound_caption(game, now)}", style })
-  }
-
+  now = game.last_sound()
+  style = Style { color: sound_mark(now).1, bold: true, reverse: now is :alarm(_) }
+  runs += [Run { text: " " }, Run { text: sound_caption(game, now), style }]
   ui.styled_text(runs, wraps: false)
+}
+
+table tone_color(tone: Tone) -> Color {
+  :plain => :usual
+  :good  => :green
+  :bad   => :red
+}
+
+// Lines fade after this many beats.
+const fresh_beats = 4
+
+pub fn log(game: Game, rows: Size) {
+  for line in game.lines.last_items(rows) {
+    is_old = game.beat() - line.beat > fresh_beats
+    ui.label(line.text, style: Style { color: tone_color(line.tone), dim: is_old })
+  }
 }
 
 fn appetite(belly: Size) -> (Str, Color) {

@@ -6,6 +6,8 @@ import ./land { Side }
 import ./map_view
 import ./panels
 
+const log_rows = 3
+
 table walking_keys(side: Side) -> [Key; 2] {
   :north => [:up, :char('k')]
   :east  => [:right, :char('l')]
@@ -22,6 +24,7 @@ pub fn show(edit game: Game) {
   })
 
   panels.sound_strip(game)
+  ui.column(height: :fixed(log_rows), () => panels.log(game, log_rows))
   for side in Side.all {
     for key in walking_keys(side) {
       if ui.is_pressed(key) { game.play(:walk(side)) }

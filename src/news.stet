@@ -1,0 +1,41 @@
+// Puts into words what the player could tell of a beat.
+import ./hearing { Sound }
+import ./world { Event, World }
+
+pub type Tone = plain | good | bad
+
+pub data Line { beat: Size, text: Text, tone: Tone }
+
+// She has to see a companion eat, but a scream carries over the whole land.
+fn of_event(day: World, event: Event) -> (Text, Tone)? {
+  match event {
+    :ate(:you, kind) => ("You eat a {kind.name}: +{kind.food}.", :good)
+    :ate(who, :grub) if day.meerkat(:you).sees(day.meerkat(who).at) =>
+      ("{who.title} hauls up a fat grub.", :plain)
+    :caught_scorpion(:you) => ("You have a scorpion! Eat it (e), or give it away (g).", :good)
+    :ate(_, _) | :caught_scorpion(_) => none
+    :wounded(:you, species) => ("The {species.name} strikes! You tear free, bleeding.", :bad)
+    :wounded(who, species) => ("{who.title} screams: mauled by the {species.name}.", :bad)
+    :taken(:you, species) => ("The {species.name} has you.", :bad)
+    :taken(who, species) => ("{who.title} screams, and is gone. The {species.name} has fed.", :bad)
+  }
+}
+
+fn of_sound(sound: Sound, before: Sound) -> (Text, Tone)? {
+  match (before, sound) {
+    (:alarm(_), _) => none
+    (_, :alarm(bark)) => {
+      barks: Text = if bark.caller is :you { "You bark" } else { "{bark.caller.title} barks" }
+      ("{barks}: {bark.species.name}, {bark.bearing}!", :bad)
+    }
+    (:silence, :peep(who) | :ragged_peep(who)) => ("{who.title} is peeping.", :good)
+    (:peep(_) | :ragged_peep(_), :silence) => ("The peeping has stopped.", :plain)
+    else => none
+  }
+}
+
+pub fn of_beat(day: World, sound: Sound, sound_before: Sound) -> List<Line> {
+  var said = day.events.filter_map(event => of_event(day, event))
+  if of_sound(sound, sound_before) is some(change) { said.push(change) }
+  said.map(((text, tone)) => Line { beat: day.beat, text, tone })
+}
