@@ -13,6 +13,7 @@ fn of_event(day: World, event: Event) -> (Text, Tone)? {
     :ate(who, :grub) if day.meerkat(:you).sees(day.meerkat(who).at) =>
       ("{who.title} hauls up a fat grub.", :plain)
     :caught_scorpion(:you) => ("You have a scorpion! Eat it (e), or give it away (g).", :good)
+    :gave_scorpion(who) => ("{who.title} crunches up your scorpion.", :good)
     :ate(_, _) | :caught_scorpion(_) => none
     :wounded(:you, species) => ("The {species.name} strikes! You tear free, bleeding.", :bad)
     :wounded(who, species) => ("{who.title} screams: mauled by the {species.name}.", :bad)

@@ -36,6 +36,7 @@ pub fn show(edit game: Game) {
   if ui.is_pressed(:char('w'), help: "watch") { game.play(:watch) }
   if ui.is_pressed(:char('b'), help: "bolt") { game.play(:bolt) }
   if ui.is_pressed(:char('e'), help: "eat") { game.play(:eat) }
+  if ui.is_pressed(:char('g'), help: "give") { game.play(:give) }
   if ui.is_pressed(:char('q'), help: "quit") { ui.quit() }
   ui.key_help()
 }

@@ -10,7 +10,7 @@ import ./larder { Kind, Larder }
 import ./predators { Alarm, Predator, Species }
 
 // What the player does with one beat.
-pub type Action = walk(Side) | look | dig | eat | watch | bolt
+pub type Action = walk(Side) | look | dig | eat | give | watch | bolt
 
 // Why the player can't do something. A refused action takes no time.
 pub table Refusal | message: Str {
@@ -19,11 +19,18 @@ pub table Refusal | message: Str {
   mouth_full      | "There's a scorpion in your mouth. Eat it or give it away first."
   not_on_mound    | `Stand on a mound /\ to keep watch.`
   no_scorpion     | "You aren't carrying a scorpion."
+  nobody_near     | "Get within two steps of a companion to give it your scorpion."
 }
 
-pub type Event = ate(Who, Kind) | caught_scorpion(Who) | wounded(Who, Species) | taken(Who, Species)
+pub type Event =
+  | ate(Who, Kind)
+  | caught_scorpion(Who)
+  | gave_scorpion(Who)
+  | wounded(Who, Species)
+  | taken(Who, Species)
 
 const beats_per_burn = 3
+const gift_steps = 2
 
 table daily_count(kind: Kind) -> Size {
   :beetle   => 22
@@ -66,6 +73,16 @@ pub fn World.new(take rng: Rng, bellies: [Size; band.size], lull: Size) -> World
 
 pub fn World.meerkat(self, who: Who) -> Meerkat { @band[Int(who)] }
 
+// Who would get the player's scorpion: the nearest companion in reach, and of those the fullest,
+// since it's the nearest to standing guard.
+pub fn World.gift_taker(self) -> Who? {
+  player = @meerkat(:you)
+  @band
+    .filter(other => other.who is not :you and other.is_alive() and player.sees(other.at))
+    .filter(other => player.at.steps_to(other.at) <= gift_steps)
+    .min_by(other => (player.at.steps_to(other.at), -@larder.belly(other.who)))?.who
+}
+
 pub fn World.refusal(self, action: Action) -> Refusal? {
   player = @meerkat(:you)
   has_scorpion = @larder.carried_by(:you) is not none
@@ -73,7 +90,8 @@ pub fn World.refusal(self, action: Action) -> Refusal? {
     :walk(side) if player.at.neighbor(side) is none => :edge
     :dig if has_scorpion => :mouth_full
     :dig if @larder.buried_at(player.at) is none => :nothing_buried
-    :eat if not has_scorpion => :no_scorpion
+    :eat | :give if not has_scorpion => :no_scorpion
+    :give if @gift_taker() is none => :nobody_near
     :watch if @land.mound_at(player.at) is none => :not_on_mound
     else => none
   }
@@ -101,6 +119,7 @@ pub fn World.play(edit self, action: Action) {
 }
 
 fn World.move_player(edit self, action: Action) {
+  taker = @gift_taker()
   if action is not :dig { @stand_up(:you) }
   match action {
     :walk(side) => {
@@ -111,7 +130,9 @@ fn World.move_player(edit self, action: Action) {
     :bolt => @bolt(:you)
     :dig => @dig(:you)
     :eat => @eat(:you)
-    :watch => @keep_watch(:you, @land.mound_at(@meerkat(:you).at) else panic("it was checked"))
+    :give => @give(taker else panic("a gift to nobody is refused"))
+    :watch =>
+      @keep_watch(:you, @land.mound_at(@meerkat(:you).at) else panic("a watch needs a mound"))
   }
 }
 
@@ -141,4 +162,8 @@ fn World.dig(edit self, who: Who) {
 fn World.eat(edit self, who: Who) {
   @stand_up(who)
   if @larder.feed(who, who) is some(kind) { @events.push(:ate(who, kind)) }
+}
+
+fn World.give(edit self, taker: Who) {
+  if @larder.feed(:you, taker) is not none { @events.push(:gave_scorpion(taker)) }
 }

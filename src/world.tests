@@ -183,3 +183,35 @@ test "the last of a meerkat's strength is its life" {
   day.play(:dig)
   expect day.events == [:taken(:you, :eagle)] and not day.meerkat(:you).is_alive()
 }
+
+// The player has just dug up a scorpion, at (10, 8).
+fn scorpion_scene(bellies: [Size; band.size]) -> World {
+  var day = scene([(:scorpion, at(10, 8))], bellies)
+  day.repeat(:dig, 6)
+  day
+}
+
+test "a scorpion buys a shift from a companion that it fills, and feeds only that one" {
+  var day = scorpion_scene([30, 50, 30, 30, 30])
+  expect day.play(:give) fails :nobody_near
+  day.band[1].at = at(10, 6)
+  day.play(:give)
+  expect Who.all.map(who => day.larder.belly(who)) == [28, 68, 28, 28, 28]
+  expect day.play(each(:give, :eat)) fails :no_scorpion
+  day.repeat(:look, 8)
+  expect day.sentries() == [:bibi]
+}
+
+test "a scorpion buys nothing from a companion that's still not well fed" {
+  var day = scorpion_scene([30, 40, 30, 30, 30])
+  day.band[1].at = at(10, 6)
+  day.play(:give)
+  expect day.meerkat(:bibi).job is :forage
+}
+
+test "a gift goes to the nearest, then to the fullest, and never to the dead" {
+  var day = scorpion_scene([30, 20, 40, 50, 55])
+  (day.band[1].at, day.band[2].at, day.band[3].at) = (at(9, 8), at(11, 8), at(12, 8))
+  day.band[4] = Meerkat { who: :zuri, at: at(10, 8), posture: :lost, strength: 0 }
+  expect day.gift_taker() == :kito
+}
