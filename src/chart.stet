@@ -37,7 +37,9 @@ pub fn Chart.update(edit self, day: World) {
 
   for who in band.companions {
     meerkat = day.meerkat(who)
-    if player.sees(meerkat.at) or @sentry == meerkat {
+
+    // A sentry is known by its peeping, and a loss by its scream.
+    if player.sees(meerkat.at) or @sentry == meerkat or not meerkat.is_alive() {
       @companions.retain(glimpse => glimpse.meerkat.who != who)
       @companions.push(Glimpse { meerkat, belly: day.larder.belly(who), beat: day.beat })
     }

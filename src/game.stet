@@ -1,29 +1,37 @@
 // The game as the player knows it. The world is private to this module, so the screen can show only
 // her own body, her chart and what she hears.
+import arrays
 import random
-import ./band { Meerkat }
+import ./band { Meerkat, Who }
 import ./chart { Chart }
 import ./hearing { Sound }
 import ./land { Land }
 import ./news { Line }
+import ./season { Day }
 import ./world { Action, World }
 
-const first_bellies: [Size; band.size] = [30, 75, 50, 40, 30]
+pub type Outcome = rain | caught | starved
+
+// `shortfall` is how much the player's supper lacked.
+pub type Phase = day | dusk(shortfall: Size) | over(Outcome)
 
 pub type Game {
+  pub readonly seed: u32,
+  pub readonly today: Day,
+  pub readonly phase: Phase = :day,
   world: World,
-  pub readonly chart: Chart,
+  pub readonly chart: Chart = Chart.new(),
   // What she has heard today, one for each beat.
   pub readonly sounds: List<Sound> = [],
-  pub readonly lines: List<Line> = [],
+  pub readonly lines: List<Line>,
 }
 
 pub fn Game.new(seed: u32) -> Game {
-  var game = Game {
-    world: World.new(random.new(seed), first_bellies, lull: 40),
-    chart: Chart.new(),
-  }
+  dawn(seed, :first, World.new(random.stream(seed, 0), season.first_bellies, Day.first.lull))
+}
 
+fn dawn(seed: u32, today: Day, take world: World) -> Game {
+  var game = Game { seed, today, world, lines: [Line { beat: 0, text: today.omen, tone: :plain }] }
   game.chart.update(game.world)
   game
 }
@@ -32,9 +40,16 @@ pub fn Game.land(self) -> read Land { @world.land }
 
 pub fn Game.beat(self) -> Size { @world.beat }
 
+pub fn Game.beats_left(self) -> Int { season.day_beats - @beat() }
+
 pub fn Game.player(self) -> Meerkat { @world.meerkat(:you) }
 
 pub fn Game.belly(self) -> Size { @world.larder.belly(:you) }
+
+// The belly that would see her through the rest of the day, and the night.
+pub fn Game.need(self) -> Int { @today.supper + @world.burn_until(season.day_beats) }
+
+pub fn Game.survivors(self) -> Int { band.companions.count(who => @world.meerkat(who).is_alive()) }
 
 pub fn Game.last_sound(self) -> Sound { @sounds.last() else :silence }
 
@@ -42,6 +57,7 @@ pub fn Game.play(edit self, action: Action) {
   // **Blind while digging.**
   claim if @player().posture is :digging { @chart == old @chart }
 
+  if @phase is not :day { return }
   @world.play(action) catch refusal {
     @lines.push(Line { beat: @beat(), text: refusal.message, tone: :plain })
     return @lines.dedup()
@@ -51,4 +67,27 @@ pub fn Game.play(edit self, action: Action) {
   sound = hearing.listen(@world)
   @lines += news.of_beat(@world, sound, @last_sound())
   @sounds.push(sound)
+  if not @player().is_alive() { @phase = :over(:caught) } else if @beats_left() == 0 { @end_day() }
+}
+
+fn Game.end_day(edit self) {
+  shortfall = max(@today.supper - @belly(), 0)
+  @world.sleep(@today)
+  @phase = if not @player().is_alive() {
+    :over(:starved)
+  } else if @today.next() is none {
+    :over(:rain)
+  } else {
+    :dusk(shortfall)
+  }
+}
+
+// After dusk, starts the next day on fresh ground.
+pub fn Game.wake(edit self) {
+  if @phase is not :dusk(_) { return }
+  tomorrow = @today.next() else panic("the last day ends the game")
+  bellies = arrays.map(Who.all, who => @world.larder.belly(who))
+  strengths = arrays.map(Who.all, who => @world.meerkat(who).strength)
+  rng = random.stream(@seed, Int(tomorrow))
+  self = dawn(@seed, tomorrow, World.new(rng, bellies, tomorrow.lull, strengths))
 }

@@ -15,7 +15,7 @@ test "food that has gone out of sight is remembered, even once it's eaten" {
 
 test "a shift is heard as steady peeping, which turns ragged before it ends" {
   var game = Game.new(1)
-  game.world = World.new(random.new(1), first_bellies, lull: 1000)
+  game.world = World.new(random.new(1), season.first_bellies, lull: 1000)
   for _ in 0..92 { game.play(:look) }
   game.sounds.dedup()
   expect game.sounds.first_items(3) == [:silence, :peep(:bibi), :ragged_peep(:bibi)]
@@ -45,4 +45,41 @@ test "a refused action is explained once, and takes no time" {
   game.play(:dig)
   expect game.beat() == 0
   expect game.lines.count(line => line.text.starts_with("Nothing is buried")) == 1
+}
+
+// Starts that day with this much in the player's belly, with no predators, and without Kito.
+fn quiet_day(today: Day, belly: Size, strength: Size = 3) -> Game {
+  dawn(1, today, World.new(random.new(1), [belly, 0, 0, 0, 0], 1000, [strength, 3, 0, 3, 3]))
+}
+
+fn Game.wait_for_dusk(edit self) {
+  while @phase is :day { @play(:look) }
+}
+
+test "a belly that meets the need lasts the night, and the rest is kept" {
+  spare = each(0, 7)
+  var game = quiet_day(:first, 110 + spare)
+  expect game.need() == 110
+  game.wait_for_dusk()
+  expect game.beat() == 180 and game.phase == :dusk(shortfall: 0)
+  game.wake()
+  expect game.today is :second and game.beat() == 0 and game.belly() == spare
+  expect game.player().strength == 3 and not game.world.meerkat(:kito).is_alive()
+}
+
+test "a hungry night costs strength, and can be the last" {
+  var game = quiet_day(:first, 109, strength: 2)
+  game.wait_for_dusk()
+  expect game.phase == :dusk(shortfall: 1) and game.player().strength == 1
+  game.wake()
+  game.wait_for_dusk()
+  expect game.phase == :over(:starved)
+}
+
+test "the rain comes after the fifth night, and then nothing moves" {
+  var game = quiet_day(:fifth, 200)
+  game.wait_for_dusk()
+  game.wake()
+  game.play(:walk(:east))
+  expect game.phase == :over(:rain) and game.beat() == 180 and game.survivors() == 3
 }

@@ -71,6 +71,7 @@ pub fn draw(edit frame: Frame, game: Game) {
 
   // A companion stays where it was last seen, until the player sees that it has left.
   for glimpse in game.chart.companions {
+    if not glimpse.meerkat.is_alive() { continue }
     if glimpse.beat == game.beat() {
       draw_meerkat(edit frame, glimpse.meerkat, :numbered(25))
     } else if not glimpse.has_left {

@@ -1,11 +1,12 @@
 // The text around the map.
 import extra/term_ui as ui
 import extra/tui { Color, Run, Style }
-import ./band { Posture, Who }
+import ./band { Meerkat, Posture, Who }
 import ./duty
 import ./game { Game }
 import ./hearing { Sound }
 import ./news { Tone }
+import ./season { Day }
 
 const faint = Style { dim: true }
 
@@ -85,14 +86,17 @@ fn companion(game: Game, who: Who) {
   glimpse = game.chart.glimpse_of(who) else panic("everyone is seen at the burrow at dawn")
   age = game.beat() - glimpse.beat
   meerkat = glimpse.meerkat
+  if not meerkat.is_alive() { return ui.label("{who.title} is gone.", style: faint) }
+
   doing = if meerkat.job is :guard and meerkat.posture is :upright {
-    "off to a mound"
+    "to a mound"
   } else {
     posture_word(meerkat.posture)
   }
 
   status = if age == 0 { "{doing}" } else { "seen {age} ago" }
-  ui.label("{who.title} {status}", style: Style { dim: age > 0, bold: age == 0 })
+  style = Style { dim: age > 0, bold: age == 0 }
+  ui.styled_text([hearts(meerkat), Run { text: " {who.title} {status}", style }], wraps: false)
   (word, color) = appetite(glimpse.belly)
   ui.styled_text(
     bar(glimpse.belly, duty.stuffed, 10, color) + [Run { text: " {glimpse.belly} {word}" }],
@@ -100,7 +104,28 @@ fn companion(game: Game, who: Who) {
   )
 }
 
+fn hearts(meerkat: Meerkat) -> Run {
+  text = "♥".repeat(meerkat.strength).pad_end(band.full_strength, '-')
+  Run { text, style: Style { color: :red } }
+}
+
+fn player(game: Game) {
+  name = Run { text: " You", style: Style { bold: true } }
+  ui.styled_text([hearts(game.player()), name], wraps: false)
+  color: Color = if game.belly() >= game.need() { :green } else { :cyan }
+  amount = Run { text: " {game.belly()} of {game.need()}" }
+  ui.styled_text(bar(game.belly(), game.need(), 10, color) + [amount], wraps: false)
+}
+
+pub fn header(game: Game) {
+  title = Run { text: "Whose Turn to Watch", style: Style { bold: true } }
+  dusk = "Dusk in {game.beats_left()}".pad_start(19)
+  day = Run { text: "      Day {game.today.number()} of {Day.all.size} {dusk} " }
+  sun = bar(game.beats_left(), season.day_beats, 24, :yellow)
+  ui.styled_text([title, day] + sun, wraps: false)
+}
+
 pub fn roster(game: Game) {
-  ui.label("You: belly {game.belly()}")
+  player(game)
   for who in band.companions { companion(game, who) }
 }

@@ -17,7 +17,7 @@ table walking_keys(side: Side) -> [Key; 2] {
 
 // This runs again after every key or timer, so the state changes only inside a handler.
 pub fn show(edit game: Game) {
-  ui.label("Whose Turn to Watch")
+  panels.header(game)
   ui.row(height: :fixed(land.height), gap: 1, () => {
     ui.canvas(width: :fixed(map_view.columns), (edit frame) => map_view.draw(edit frame, game))
     ui.column(width: :fill, () => panels.roster(game))
@@ -38,5 +38,6 @@ pub fn show(edit game: Game) {
   if ui.is_pressed(:char('e'), help: "eat") { game.play(:eat) }
   if ui.is_pressed(:char('g'), help: "give") { game.play(:give) }
   if ui.is_pressed(:char('q'), help: "quit") { ui.quit() }
+  if game.phase is :dusk(_) and ui.is_pressed(:enter, help: "wake up") { game.wake() }
   ui.key_help()
 }

@@ -8,6 +8,7 @@ import ./duty
 import ./land { Land, Mound, Side, Spot }
 import ./larder { Kind, Larder }
 import ./predators { Alarm, Predator, Species }
+import ./season { Day }
 
 // What the player does with one beat.
 pub type Action = walk(Side) | look | dig | eat | give | watch | bolt
@@ -63,13 +64,30 @@ fn bury_food(ground: Land, edit rng: Rng) -> List<(Kind, Spot)> {
   buried
 }
 
-// Everyone starts at the burrow.
-pub fn World.new(take rng: Rng, bellies: [Size; band.size], lull: Size) -> World {
+// Everyone starts at the burrow. Those with no strength were lost on an earlier day.
+pub fn World.new(
+  take rng: Rng,
+  bellies: [Size; band.size],
+  lull: Size,
+  strengths: [Size; band.size] = [band.full_strength; band.size],
+) -> World {
   ground = Land.new(edit rng)
   food = Larder.new(bury_food(ground, edit rng), bellies)
-  meerkats = arrays.map(Who.all, who => Meerkat { who, at: land.middle })
+  meerkats = arrays.map(Who.all, who => {
+    strength = strengths[Int(who)]
+    Meerkat {
+      who,
+      at: land.middle,
+      posture: if strength == 0 { :lost } else { :upright },
+      strength,
+    }
+  })
+
   World { land: ground, larder: food, band: meerkats, lull, next_arrival: lull, rng }
 }
+
+// What a belly will burn between now and that beat.
+pub fn World.burn_until(self, beat: Int) -> Int { beat / beats_per_burn - @beat / beats_per_burn }
 
 pub fn World.meerkat(self, who: Who) -> Meerkat { @band[Int(who)] }
 
@@ -116,6 +134,12 @@ pub fn World.play(edit self, action: Action) {
   }
 
   @move_predators()
+}
+
+// The night burns what it costs. If the player's belly can't pay for it, her strength does.
+pub fn World.sleep(edit self, today: Day) {
+  if @larder.belly(:you) < today.supper { @band[Int(Who.you)].weaken() }
+  for who in Who.all { @larder.burn(who, today.night_cost(who)) }
 }
 
 fn World.move_player(edit self, action: Action) {
