@@ -6,12 +6,13 @@ import io
 import screen_io { ScreenIo }
 import terminal
 import extra/term_ui as ui
-import ./game { Game }
+import ./app { App }
 import ./view
 
 // Forage as a meerkat who is blind while she digs.
 data Options {
-  seed: u32?,  // play the season that has this number
+  seed: u32?,   // play the season that has this number
+  turns: Bool,  // wait for a key at every beat, even in a dig
 }
 
 Options is cli.Cli { seed as "--seed N" }
@@ -20,7 +21,7 @@ Options is cli.Cli { seed as "--seed N" }
 const time_to_stop = 5s
 
 // Takes over the terminal, runs the view until it ends, and then puts the terminal back.
-fn run_on_screen(edit app: Game) -> ui.Ending {
+fn run_on_screen(edit app: App) -> ui.Ending {
   (ending, received) = terminal.full_screen(time_to_stop, screen => with ScreenIo = screen.io() {
     ui.run(edit app, (edit draft, edit provider) => with ui.View = edit provider {
       view.show(edit draft)
@@ -34,7 +35,7 @@ fn run_on_screen(edit app: Game) -> ui.Ending {
 
 fn main() -> u8 {
   options = cli.read<Options>("whose-turn") catch e { return cli.report(e) }
-  var app = Game.new(options.seed else u32(Random.below(100_000)))
+  var app = App.new(options.seed else u32(Random.below(100_000)), has_clock: not options.turns)
   ending = run_on_screen(edit app) catch e {
     return io.report(1, "whose-turn: can't use the terminal: {e}")
   }

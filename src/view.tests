@@ -2,9 +2,9 @@
 
 // Returns the text on the screen after these keys are typed.
 fn screen_after(keys: Str) -> Text {
-  var game = Game.new(1), session = ui.Session.new((80, 24))
+  var app = App.new(1, has_clock: true), session = ui.Session.new((80, 24))
   session.send_keys(keys)
-  frame = session.render((edit provider) => with ui.View = edit provider { show(edit game) })
+  frame = session.render((edit provider) => with ui.View = edit provider { show(edit app) })
   frame.text()
 }
 

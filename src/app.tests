@@ -1,0 +1,54 @@
+import ./land { Side, Spot }
+
+fn App.walk_to(edit self, goal: Spot) {
+  while @game.player().at != goal {
+    from = @game.player().at
+    side = Side.all.first_where(side => from.neighbor(side) == from.toward(goal, 1))
+    @press(:walk(side else panic("a step goes to a neighbor")))
+  }
+}
+
+// Starts to dig the first grub that can be seen from the burrow.
+fn digging_for_grub(has_clock: Bool) -> App {
+  var app = App.new(1, has_clock)
+  grub = app.game.chart.morsels.first_where(morsel => morsel.kind is :grub) else panic("no grub")
+  app.walk_to(grub.at)
+  app.press(:dig)
+  app
+}
+
+test "a dig runs by itself until the grub comes up" {
+  var app = digging_for_grub(has_clock: true)
+  start = app.game.beat()
+  for _ in 0..30 { app.tick() }
+  expect app.routine is none and app.game.beat() == start + 14 and app.game.belly() > 50
+}
+
+test "neither a held d nor a refused key disturbs a dig, but looking up ends it" {
+  var app = digging_for_grub(has_clock: true)
+  start = app.game.beat()
+  app.press(each(:dig, :eat, :watch))
+  expect app.routine == :dig and app.game.beat() == start
+  app.press(:look)
+  expect app.routine is none
+}
+
+test "with no clock, each scoop takes a key" {
+  var app = digging_for_grub(has_clock: false)
+  start = app.game.beat()
+  app.tick()
+  app.press(:dig)
+  expect app.game.beat() == start + 1 and app.routine is none
+}
+
+test "a shift stops at an alarm, and a bolt at the hole" {
+  var app = App.new(1, has_clock: true)
+  app.walk_to(app.game.land().mounds[0].at)
+  app.press(:watch)
+  while app.routine is not none { app.tick() }
+  expect app.game.last_sound() is :alarm(_)
+
+  app.press(:bolt)
+  while app.routine is not none { app.tick() }
+  expect app.game.land().holes.has(app.game.player().at)
+}
