@@ -2,10 +2,14 @@
 import ./game { Game }
 import ./world { Action }
 
+// While anything covers the board, the clock stands still.
+pub type Cover = help | quit_question
+
 pub type App {
   pub readonly game: Game,
   // An action that repeats on the clock until it's done, or another key is pressed.
   pub readonly routine: Action? = none,
+  pub cover: Cover? = :help,
   // If this is false, every beat waits for a key.
   has_clock: Bool,
 }
@@ -44,3 +48,5 @@ pub fn App.tick(edit self) {
 }
 
 pub fn App.wake(edit self) { @game.wake() }
+
+pub fn App.start_next_season(edit self) { @game = Game.new(@game.seed +% 1) }

@@ -6,6 +6,7 @@ import ./band { Meerkat, Who }
 import ./chart { Chart }
 import ./hearing { Sound }
 import ./land { Land }
+import ./larder { Morsel }
 import ./news { Line }
 import ./season { Day }
 import ./world { Action, World }
@@ -50,6 +51,19 @@ pub fn Game.belly(self) -> Size { @world.larder.belly(:you) }
 pub fn Game.need(self) -> Int { @today.supper + @world.burn_until(season.day_beats) }
 
 pub fn Game.survivors(self) -> Int { band.companions.count(who => @world.meerkat(who).is_alive()) }
+
+// Each heart that's left in the band is worth 20, and her spare food is added.
+pub fn Game.score(self) -> Int { 20 * @world.band.sum(meerkat => meerkat.strength) + @belly() }
+
+// Who would get her scorpion, if she has one.
+pub fn Game.gift_taker(self) -> Who? {
+  if @has_scorpion() { @world.gift_taker() } else { none }
+}
+
+pub fn Game.has_scorpion(self) -> Bool { @world.larder.carried_by(:you) is not none }
+
+// The morsel under her feet. She can feel how near it is, even while she digs.
+pub fn Game.underfoot(self) -> Morsel? { @world.larder.buried_at(@player().at) }
 
 pub fn Game.last_sound(self) -> Sound { @sounds.last() else :silence }
 

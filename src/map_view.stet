@@ -9,7 +9,7 @@ pub const columns = land.width * 2
 
 const black: Color = :numbered(16)
 
-table morsel_glyph(kind: Kind) -> Str {
+pub table morsel_glyph(kind: Kind) -> Str {
   :beetle   => "•"
   :scorpion => "§"
   :grub     => "∞"

@@ -9,6 +9,7 @@ import ./news { Tone }
 import ./season { Day }
 
 const faint = Style { dim: true }
+const bold = Style { bold: true }
 
 // The number of past beats that the strip of sounds shows.
 const strip_beats = 30
@@ -110,15 +111,46 @@ fn hearts(meerkat: Meerkat) -> Run {
 }
 
 fn player(game: Game) {
-  name = Run { text: " You", style: Style { bold: true } }
+  name = Run { text: " You", style: bold }
   ui.styled_text([hearts(game.player()), name], wraps: false)
   color: Color = if game.belly() >= game.need() { :green } else { :cyan }
   amount = Run { text: " {game.belly()} of {game.need()}" }
   ui.styled_text(bar(game.belly(), game.need(), 10, color) + [amount], wraps: false)
 }
 
+// Says what the player is doing, or could do where she stands.
+fn prospects(game: Game) {
+  here = game.player()
+  if game.has_scorpion() {
+    ui.label("§ in your mouth: e eats", style: bold)
+    ui.label(
+      if game.gift_taker() is some(who) {
+        "g gives it to {who.title}"
+      } else {
+        "Nobody's in reach for g"
+      }
+    )
+  } else if game.underfoot() is some(morsel) {
+    is_digging = here.posture is :digging
+    ui.label(
+      if is_digging { "Head down: you're blind" } else { "A {morsel.kind.name}: d digs" },
+      style: bold,
+    )
+    left = Run { text: " {morsel.scoops_left()} to go" }
+    ui.styled_text(bar(morsel.dug, morsel.kind.depth, 15, :magenta) + [left], wraps: false)
+  } else if game.land().mound_at(here.at) is some(mound) {
+    ui.label(
+      if here.posture is :watching(_) { "You're on watch" } else { "A mound: w keeps watch" },
+      style: bold,
+    )
+    ui.label("Blind: {mound.blind_sides.map(side => side.name).join(", ")}")
+  } else if game.land().holes.has(here.at) {
+    ui.label("Safe in a bolt hole", style: bold)
+  }
+}
+
 pub fn header(game: Game) {
-  title = Run { text: "Whose Turn to Watch", style: Style { bold: true } }
+  title = Run { text: "Whose Turn to Watch", style: bold }
   dusk = "Dusk in {game.beats_left()}".pad_start(19)
   day = Run { text: "      Day {game.today.number()} of {Day.all.size} {dusk} " }
   sun = bar(game.beats_left(), season.day_beats, 24, :yellow)
@@ -127,5 +159,6 @@ pub fn header(game: Game) {
 
 pub fn roster(game: Game) {
   player(game)
+  ui.column(height: :fixed(4), padding: (0, 1), () => prospects(game))
   for who in band.companions { companion(game, who) }
 }

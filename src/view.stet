@@ -1,13 +1,16 @@
 // What the screen shows, and what each key does.
 import extra/term_ui as ui
-import extra/tui { Key }
+import extra/tui { Key, Style }
 import ./app { App }
-import ./game { Game }
+import ./game { Game, Outcome }
 import ./land { Side }
 import ./map_view
+import ./pages
 import ./panels
 import ./world { Action }
 
+const screen_columns = 80
+const screen_rows = 24
 const log_rows = 4
 const beat_time = 400ms
 
@@ -18,22 +21,85 @@ table walking_keys(side: Side) -> [Key; 2] {
   :west  => [:left, :char('h')]
 }
 
-const action_keys: List<(Char, Action, Str)> = [
-  ('d', :dig, "dig"),
-  (' ', :look, "look"),
-  ('b', :bolt, "bolt"),
-  ('w', :watch, "watch"),
-  ('e', :eat, "eat"),
-  ('g', :give, "give"),
+const action_keys: List<(Char, Action)> = [
+  ('d', :dig),
+  (' ', :look),
+  ('b', :bolt),
+  ('w', :watch),
+  ('e', :eat),
+  ('g', :give),
 ]
+
+const key_line = "arrows walk  d dig  space look  b bolt  w watch  e eat  g give  ? help  q quit"
+
+const closing_keys: List<Key> = [:enter, :escape, :char(' '), :char('?')]
 
 // This runs again after every key or timer, so the state changes only inside a handler.
 pub fn show(edit app: App) {
+  ui.with_size((columns, rows) => {
+    if columns < screen_columns or rows < screen_rows {
+      ui.text("Paused. Make the terminal at least {screen_columns} by {screen_rows}, or press q.")
+      if ui.is_pressed(:char('q')) { ui.quit() }
+    } else {
+      margins = ((columns - screen_columns) / 2, (rows - screen_rows) / 2)
+      ui.column(height: :fill, padding: margins, () => screen(edit app))
+    }
+  })
+}
+
+fn screen(edit app: App) {
+  if app.cover == :help {
+    ui.column(padding: (2, 0), () => pages.help())
+    for key in closing_keys {
+      if ui.is_pressed(key) { app.cover = none }
+    }
+
+    if ui.is_pressed(:char('q')) { ask_to_quit(edit app) }
+    return
+  }
+
   board(app.game)
-  play_keys(edit app)
-  if app.game.phase is :dusk(_) and ui.is_pressed(:enter, help: "wake up") { app.wake() }
-  if ui.is_pressed(:char('q'), help: "quit") { ui.quit() }
-  ui.key_help()
+  ui.label(key_line, style: Style { dim: true })
+  if app.cover == :quit_question { return quit_dialog(edit app) }
+
+  match app.game.phase {
+    :day => play_keys(edit app)
+    :dusk(shortfall) => dusk_dialog(edit app, shortfall)
+    :over(outcome) => ending_dialog(edit app, outcome)
+  }
+}
+
+// Nothing is saved, and q is next to keys that are pressed in a hurry.
+fn ask_to_quit(edit app: App) {
+  is_unplayed = app.game.today is :first and app.game.beat() == 0
+  if is_unplayed { ui.quit() } else { app.cover = :quit_question }
+}
+
+fn quit_dialog(edit app: App) {
+  ui.dialog("quit", "Leave the band?", () => {
+    ui.text("This season won't be saved.")
+    if ui.is_pressed(:char('y'), help: "quit") { ui.quit() }
+    if ui.is_pressed(:char('n'), help: "play on") or ui.is_pressed(:escape) { app.cover = none }
+    ui.key_help()
+  })
+}
+
+fn dusk_dialog(edit app: App, shortfall: Size) {
+  ui.dialog("dusk", "Night {app.game.today.number()}", () => {
+    pages.dusk(app.game, shortfall)
+    if ui.is_pressed(:enter, help: "wake up") { app.wake() }
+    if ui.is_pressed(:char('q'), help: "quit") { ask_to_quit(edit app) }
+    ui.key_help()
+  })
+}
+
+fn ending_dialog(edit app: App, outcome: Outcome) {
+  ui.dialog("ending", pages.ending_title(outcome), () => {
+    pages.ending(app.game, outcome)
+    if ui.is_pressed(:enter, help: "new season") { app.start_next_season() }
+    if ui.is_pressed(:char('q'), help: "quit") { ui.quit() }
+    ui.key_help()
+  })
 }
 
 fn board(game: Game) {
@@ -54,9 +120,11 @@ fn play_keys(edit app: App) {
     }
   }
 
-  for (letter, action, help) in action_keys {
-    if ui.is_pressed(:char(letter), help: help) { app.press(action) }
+  for (letter, action) in action_keys {
+    if ui.is_pressed(:char(letter)) { app.press(action) }
   }
 
+  if ui.is_pressed(:char('?')) { app.cover = :help }
+  if ui.is_pressed(:char('q')) { ask_to_quit(edit app) }
   if app.routine is not none and ui.every("beat", beat_time) { app.tick() }
 }

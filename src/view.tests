@@ -1,11 +1,32 @@
 // A Session runs the view with no terminal.
 
+type Seat { app: App, session: ui.Session }
+
+fn Seat.new() -> Seat {
+  Seat { app: App.new(1, has_clock: true), session: ui.Session.new((80, 24)) }
+}
+
 // Returns the text on the screen after these keys are typed.
+fn Seat.type(edit self, keys: Str) -> Text {
+  @session.send_keys(keys)
+  @session.render((edit provider) => with ui.View = edit provider { show(edit @app) }).text()
+}
+
+// Returns the number of beats that the game plays by itself in that many of the clock's.
+fn Seat.wait(edit self, beats: Int) -> Int {
+  start = @app.game.beat()
+  for _ in 0..beats {
+    @session.advance(beat_time)
+    _ = @type("")
+  }
+
+  @app.game.beat() - start
+}
+
+// Closes the help, and then types these keys.
 fn screen_after(keys: Str) -> Text {
-  var app = App.new(1, has_clock: true), session = ui.Session.new((80, 24))
-  session.send_keys(keys)
-  frame = session.render((edit provider) => with ui.View = edit provider { show(edit app) })
-  frame.text()
+  var seat = Seat.new()
+  seat.type("\r{keys}")
 }
 
 test "the map shows mounds, thorns and holes" {
@@ -20,4 +41,50 @@ test "arrows and letters both walk" {
 test "the screen says who is peeping, and dots the ground that's covered" {
   expect screen_after("").contains("No peeping") and not screen_after("").contains(". . .")
   expect screen_after(" ".repeat(14)).contains(each("♪ peep, peep, peep: Bibi", "B^", ". . ."))
+}
+
+test "the help comes first, and all of it fits" {
+  var seat = Seat.new()
+  help = seat.type("")
+  expect help.contains("Press Enter to play.") and not help.contains("…")
+}
+
+test "the clock runs during a shift, but not under the help, a question or a small screen" {
+  var seat = Seat.new()
+  mound = seat.app.game.land().mounds[0].at
+  _ = seat.type("\r" + "h".repeat(13 - mound.x) + "k".repeat(8 - mound.y))
+  expect seat.wait(3) == 0
+  expect seat.type("w").contains("You peep") and seat.wait(3) == 3
+
+  expect seat.type("?").contains("Press Enter") and seat.wait(3) == 0
+  expect seat.type("\rq").contains("Leave the band?") and seat.wait(3) == 0
+  seat.session.resize((79, 24))
+  expect seat.type("").contains("Paused") and seat.wait(3) == 0
+  seat.session.resize((80, 24))
+  expect seat.type("").contains("Leave the band?")
+  expect seat.type("n").contains("You peep") and seat.wait(3) == 3
+}
+
+test "q asks first, once there's something to lose" {
+  var seat = Seat.new()
+  _ = seat.type("\r q")
+  expect not seat.session.has_quit()
+  _ = seat.type("y")
+  expect seat.session.has_quit()
+}
+
+test "hiding all day ends in starvation, and Enter starts a new season" {
+  var seat = Seat.new()
+  expect seat.type("\r" + " ".repeat(185)).contains("Your supper was 50 short")
+  expect seat.type("\r").contains("Day 2 of 5")
+  _ = seat.type(" ".repeat(180))
+  expect seat.type("\r" + " ".repeat(180)).contains("Starved")
+  expect seat.type("\r").contains("Day 1 of 5") and seat.app.game.seed == 2
+}
+
+test "a screen of any size can be drawn" (columns: u8, rows: u8) {
+  var seat = Seat.new()
+  seat.session.resize((Int(columns), Int(rows)))
+  _ = seat.type("")
+  _ = seat.type("\r ")
 }

@@ -1,6 +1,4 @@
 // Types into the built program, PROGRAM, on a terminal of its own, and checks what it draws.
-//
-// Keep this to starting, a key or two and quitting. Test whole screens with a ui.Session.
 import exec
 import net
 import settings
@@ -15,6 +13,15 @@ fn wait_for(terminal: net.Conn, edit screen: tui.Pane, text: Str) {
   }
 }
 
+// Returns the column and the row where that character first appears.
+fn place_of(char: Char, screen: tui.Pane) -> (Int, Int) {
+  for row, line in screen.frame(0).text().lines() {
+    if line.char_list().find(char) is some(column) { return (column, row) }
+  }
+
+  panic("there's no {char} on the screen")
+}
+
 fn main() {
   program = settings.program("PROGRAM") else panic("PROGRAM isn't set")
   options = exec.Start {
@@ -25,12 +32,23 @@ fn main() {
     input_permit: exec.any_input(),
   }
 
-  // To pass arguments, write "{program} ARG" in place of `program`.
   :started(child) = exec.start(program, options) else panic("it didn't start")
   terminal = Exec.stream(child, :input) else panic("it has no terminal")
   var screen = tui.Pane.new(80, 24, 0)
-  wait_for(terminal, edit screen, "@")
-  terminal.add("q".bytes)
+  wait_for(terminal, edit screen, "Press Enter to play.")
+  terminal.add("\r".bytes)
+  wait_for(terminal, edit screen, "Dusk in 180")
+
+  // Walk north and then along to the first mound. A shift there should run on the real clock.
+  wait_for(terminal, edit screen, "q quit")
+  (player_x, player_y) = place_of('@', screen)
+  (mound_x, mound_y) = place_of('/', screen)
+  across = if mound_x < player_x { "h" } else { "l" }
+  terminal.add("k".repeat(player_y - mound_y).bytes)
+  terminal.add("{across.repeat((mound_x - player_x).abs() / 2)}w".bytes)
+  wait_for(terminal, edit screen, "You're on watch")
+  wait_for(terminal, edit screen, "Dusk in 165")
+  terminal.add("qy".bytes)
 
   // Read to the end, since it can't end while the terminal's buffer is full.
   while tasks.limit_waits(10s, () => terminal.next()) is not none {}

@@ -1,0 +1,79 @@
+// The words of the help page, and of the boxes at dusk and at the end.
+import extra/term_ui as ui
+import extra/tui { Style }
+import ./duty
+import ./game { Game, Outcome }
+import ./larder { Kind }
+import ./map_view
+
+const heading = Style { color: :yellow, bold: true }
+
+fn menu_line(kind: Kind) -> Text {
+  "  {map_view.morsel_glyph(kind)} {kind.name.pad_end(9)}{"{kind.depth}".pad_start(2)} scoops, feeds {kind.food}"
+}
+
+pub fn help() {
+  ui.label("Whose Turn to Watch", style: heading)
+  ui.text("""
+    You are a meerkat, five days from the rain. Fill your belly by each dusk.
+    A hungry night or a predator's strike costs one of your three hearts.
+
+    The best food lies deep, and with your head in a hole you see nothing.
+    So listen: steady peeping ♪ means a sentry is up. It covers the green,
+    dotted ground, but can't see past the thorns beside its mound.
+
+    A companion stands guard once its belly is {duty.well_fed}, and quits at {duty.hungry}. Give it a
+    scorpion, or take a shift so that it dares to dig deep and fill up.
+    """)
+  ui.label("")
+  ui.label("{menu_line(:beetle).pad_end(38)}@ you     B K M Z your companions")
+  ui.label("{menu_line(:scorpion).pad_end(38)}/\\ mound  %% thorns  () bolt hole")
+  ui.label("{menu_line(:grub).pad_end(38)}J! jackal  E! eagle")
+  ui.text("""
+
+    Arrows or hjkl  walk                  w    keep watch, on a mound
+    d      dig, until it's done           b    bolt for the nearest hole
+    Space  look up (sand slips back)      e g  eat or give a scorpion
+
+    Time waits for you, unless you're digging, watching or bolting.
+    """)
+  ui.label("")
+  ui.label("Press Enter to play.", style: heading)
+}
+
+pub fn dusk(game: Game, shortfall: Size) {
+  if shortfall == 0 {
+    ui.text("You sleep warm and full, with {game.belly()} to spare for tomorrow.")
+  } else {
+    ui.text("Your supper was {shortfall} short. The cold night costs you a heart.")
+  }
+}
+
+pub table ending_title(outcome: Outcome) -> Str {
+  :rain    => "Rain!"
+  :caught  => "Taken"
+  :starved => "Starved"
+}
+
+table band_report(survivors: Int) -> Str {
+  0    => "Nobody is left to keep watch for you."
+  1    => "One companion is beside you."
+  2    => "Two companions are beside you."
+  3    => "Three companions are beside you."
+  else => "The whole band is beside you."
+}
+
+pub fn ending(game: Game, outcome: Outcome) {
+  day = game.today.number()
+  match outcome {
+    :rain => {
+      ui.text("You wake to thunder, and the sand boils with termites.")
+      ui.text(band_report(game.survivors()))
+      ui.text("Score: {game.score()}")
+    }
+    :caught => ui.text("On day {day}, you were a moment too far from a hole.")
+    :starved => ui.text("On night {day}, there was too little in your belly to keep out the cold.")
+  }
+
+  ui.label("This was season {game.seed}.", style: Style { dim: true })
+}
