@@ -8,11 +8,13 @@ fn App.walk_to(edit self, goal: Spot) {
   }
 }
 
-// Starts to dig the first grub that can be seen from the burrow.
+// Starts to dig the first grub that can be seen from the burrow, once a sentry is up. An unguarded
+// dig would be cut short by an alarm.
 fn digging_for_grub(has_clock: Bool) -> App {
   var app = App.new(1, has_clock)
   grub = app.game.chart.morsels.first_where(morsel => morsel.kind is :grub) else panic("no grub")
   app.walk_to(grub.at)
+  while app.game.last_sound() is :silence { app.press(:look) }
   app.press(:dig)
   app
 }

@@ -9,6 +9,9 @@ const bolt_speed = 2
 // A predator never arrives nearer than this to any meerkat.
 const arrival_steps = 9
 
+// How many extra beats of the lull pass in each beat of an unguarded deep dig.
+const temptation = 8
+
 // The alarms that are being called right now.
 pub fn World.alarms(self) -> List<Alarm> { predators.alarms(@band, @prowlers) }
 
@@ -35,7 +38,17 @@ fn World.move_predators(edit self) {
   }
 
   @prowlers.retain(predator => not predator.has_gone())
-  if @beat >= @next_arrival { @admit_predator() }
+  @next_arrival -= if @is_tempting() { 1 + temptation } else { 1 }
+  if @next_arrival <= 0 { @admit_predator() }
+}
+
+// Predators are drawn to the sand that flies from a deep hole, when no peeping warns them off.
+fn World.is_tempting(self) -> Bool {
+  @prowlers.is_empty() and @band.any(meerkat => {
+    meerkat.posture is :digging
+      and @larder.buried_at(meerkat.at)?.kind == :grub
+      and band.peeper(@band, meerkat) is none
+  })
 }
 
 fn World.strike(edit self, who: Who, species: Species) {
@@ -56,5 +69,5 @@ fn World.admit_predator(edit self) {
   entrance = @rng.choice(entrances) else return
   species = @rng.choice(Species.all) else panic("there are species")
   @prowlers.push(Predator { species, at: entrance, came_from: entrance })
-  @next_arrival = @beat + @rng.between(@lull / 2, @lull * 3 / 2)
+  @next_arrival = @rng.between(@lull / 2, @lull * 3 / 2)
 }

@@ -1,3 +1,5 @@
+import ./bots
+
 test "the chart starts with just the food that's in sight" (seed: u32) {
   game = Game.new(seed)
   expect game.chart.morsels
@@ -82,4 +84,12 @@ test "the rain comes after the fifth night, and then nothing moves" {
   game.wake()
   game.play(:walk(:east))
   expect game.phase == :over(:rain) and game.beat() == 180 and game.survivors() == 3
+}
+
+// The numbers in the tables are tuned so that this holds.
+test "helping with the watch wins far more seasons than any other way of playing" {
+  set_time_limit(120s)
+  neighborly = bots.wins(:neighborly, seasons: 60)
+  expect neighborly >= 24
+  expect bots.wins(each(:reckless, :timid, :freeloader), seasons: 60) * 3 <= neighborly * 2
 }

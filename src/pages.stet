@@ -21,6 +21,7 @@ pub fn help() {
     The best food lies deep, and with your head in a hole you see nothing.
     So listen: steady peeping ♪ means a sentry is up. It covers the green,
     dotted ground, but can't see past the thorns beside its mound.
+    Digging for a grub with nobody on watch soon draws a hunter.
 
     A companion stands guard once its belly is {duty.well_fed}, and quits at {duty.hungry}. Give it a
     scorpion, or take a shift so that it dares to dig deep and fill up.

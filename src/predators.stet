@@ -4,15 +4,15 @@ import ./land { Land, Spot }
 
 // Speeds are in steps to a beat. A meerkat walks at 1, and bolts at 2.
 pub table Species | title: Str | stalking_speed: Size | charging_speed: Size {
-  jackal          | "Jackal"   | 1                    | 2
-  eagle           | "Eagle"    | 2                    | 3
+  jackal          | "Jackal"   | 1                    | 3
+  eagle           | "Eagle"    | 2                    | 4
 }
 
 // A predator stalks until it's called out. Then it makes one rush, and gives up.
 pub type Mood = stalking | charging | leaving
 
 const stalking_beats = 30
-const charging_beats = 5
+const charging_beats = 4
 
 pub data Predator {
   species: Species,

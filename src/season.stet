@@ -15,7 +15,7 @@ pub const day_beats = 180
 pub const first_bellies: [Size; band.size] = [30, 75, 50, 40, 30]
 
 // The companions sleep in a heap, while the player lies by the draft to shelter the pups.
-const companion_supper = 20
+const companion_supper = 35
 
 pub fn Day.number(self) -> Int { Int(self) + 1 }
 

@@ -35,8 +35,8 @@ const gift_steps = 2
 
 table daily_count(kind: Kind) -> Size {
   :beetle   => 22
-  :scorpion => 9
-  :grub     => 15
+  :scorpion => 6
+  :grub     => 14
 }
 
 pub type World {
@@ -49,6 +49,7 @@ pub type World {
   pub readonly events: List<Event> = [],
   // The average number of beats between one predator and the next.
   lull: Size,
+  // What's left of the present lull.
   next_arrival: Int,
   rng: Rng,
 }

@@ -215,3 +215,15 @@ test "a gift goes to the nearest, then to the fullest, and never to the dead" {
   day.band[4] = Meerkat { who: :zuri, at: at(10, 8), posture: :lost, strength: 0 }
   expect day.gift_taker() == :kito
 }
+
+test "a deep dig draws a predator early, unless a sentry is peeping" {
+  is_guarded = each(false, true)
+  var day = scene([(:grub, at(10, 8))], [30, if is_guarded { 75 } else { 30 }, 30, 30, 30])
+  day.next_arrival = 45
+  if is_guarded { _ = day.post(:bibi) }
+  day.repeat(:dig, 5)
+  expect day.prowlers.size == if is_guarded { 0 } else { 1 }
+  for predator in day.prowlers {
+    expect day.band.all(meerkat => meerkat.at.steps_to(predator.at) >= 9)
+  }
+}
