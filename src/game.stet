@@ -85,8 +85,7 @@ pub fn Game.play(edit self, action: Action) {
 }
 
 fn Game.end_day(edit self) {
-  shortfall = max(@today.supper - @belly(), 0)
-  @world.sleep(@today)
+  shortfall = @world.sleep(@today)
   @phase = if not @player().is_alive() {
     :over(:starved)
   } else if @today.next() is none {

@@ -138,9 +138,17 @@ pub fn World.play(edit self, action: Action) {
 }
 
 // The night burns what it costs. If the player's belly can't pay for it, her strength does.
-pub fn World.sleep(edit self, today: Day) {
-  if @larder.belly(:you) < today.supper { @band[Int(Who.you)].weaken() }
+// Returns how much she lacked.
+pub fn World.sleep(edit self, today: Day) -> Size {
+  // A scorpion that's still being carried is eaten at bedtime.
+  for meerkat in @band {
+    if meerkat.is_alive() { _ = @larder.feed(meerkat.who, meerkat.who) }
+  }
+
+  shortfall = max(today.supper - @larder.belly(:you), 0)
+  if shortfall > 0 { @band[Int(Who.you)].weaken() }
   for who in Who.all { @larder.burn(who, today.night_cost(who)) }
+  shortfall
 }
 
 fn World.move_player(edit self, action: Action) {

@@ -227,3 +227,9 @@ test "a deep dig draws a predator early, unless a sentry is peeping" {
     expect day.band.all(meerkat => meerkat.at.steps_to(predator.at) >= 9)
   }
 }
+
+test "a scorpion that's carried at dusk counts toward supper" {
+  var day = scorpion_scene([40, 30, 30, 30, 30])
+  expect day.sleep(:first) == 0
+  expect day.larder.belly(:you) == 8 and day.meerkat(:you).strength == 3
+}
