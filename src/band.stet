@@ -86,10 +86,12 @@ pub fn peeper(meerkats: [Meerkat], listener: Meerkat) -> Meerkat? {
     .min_by(sentry => listener.at.steps_to(sentry.at))
 }
 
-spec fn is_heard_on_watch(other: Meerkat, listener: Meerkat) -> Bool {
-  right = other.at.x - listener.at.x
-  down = other.at.y - listener.at.y
-  other.who != listener.who
-    and other.posture is :watching(_)
-    and right * right + down * down <= 14 * 14
+pub spec fn is_in_earshot(listener: Meerkat, caller: Meerkat) -> Bool {
+  right = caller.at.x - listener.at.x
+  down = caller.at.y - listener.at.y
+  right * right + down * down <= 14 * 14
+}
+
+pub spec fn is_heard_on_watch(other: Meerkat, listener: Meerkat) -> Bool {
+  other.who != listener.who and other.posture is :watching(_) and is_in_earshot(listener, other)
 }

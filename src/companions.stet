@@ -8,6 +8,16 @@ const scent_range = 8
 const huddle_steps = 3
 
 fn World.move_companion(edit self, who: Who) {
+  // The job comes from this companion's own belly and ears, and it watches only as a guard.
+  claim @meerkat(who).job == duty.choose_job(
+    (old self).meerkat(who).job,
+    (old self).larder.belly(who),
+    band.peeper(old @band, (old self).meerkat(who)) is not none,
+  )
+  claim if @meerkat(who).posture is :watching(_) {
+    @meerkat(who).job is :guard and @larder.belly(who) > 45
+  }
+
   hears_peeping = band.peeper(@band, @meerkat(who)) is not none
   job = duty.choose_job(@meerkat(who).job, @larder.belly(who), hears_peeping)
   @band[Int(who)].job = job

@@ -1,5 +1,5 @@
 // What reaches the player's ears, which work even while she digs.
-import ./band { Who }
+import ./band { Meerkat, Who }
 import ./duty
 import ./predators { Species }
 import ./world { World }
@@ -9,8 +9,31 @@ pub data Bark { caller: Who, species: Species, bearing: Text }
 
 pub type Sound = silence | peep(Who) | ragged_peep(Who) | alarm(Bark)
 
+spec fn is_heard_warning(day: World, caller: Meerkat) -> Bool {
+  band.is_in_earshot(day.meerkat(:you), caller) and any predator in day.prowlers {
+    predator.mood is not :leaving and band.is_in_view(caller, predator.at)
+  }
+}
+
 // An alarm drowns out any peeping. Of several, she heeds the one about the nearest predator.
 pub fn listen(day: World) -> Sound {
+  // She hears the peeping of a real sentry, and silence only if there's none in earshot.
+  claim if result is :peep(who) | :ragged_peep(who) {
+    any other in day.band {
+      other.who == who and band.is_heard_on_watch(other, day.meerkat(:you))
+    }
+  }
+
+  claim if result is :silence {
+    every other in day.band { not band.is_heard_on_watch(other, day.meerkat(:you)) }
+  }
+
+  // She hears an alarm just when someone in earshot has a hunter in view.
+  claim (result is :alarm(_)) == any caller in day.band { is_heard_warning(day, caller) }
+  claim if result is :alarm(bark) {
+    any caller in day.band { caller.who == bark.caller and is_heard_warning(day, caller) }
+  }
+
   player = day.meerkat(:you)
   heard = day.alarms().filter(alarm => player.hears(alarm.caller.at))
   if heard.min_by(alarm => player.at.steps_to(alarm.predator.at)) is some(alarm) {
