@@ -8,6 +8,8 @@ const scent_range = 8
 const huddle_steps = 3
 
 fn World.move_companion(edit self, who: Who) {
+  claim harms_nobody(old @band, @band)
+
   // The job comes from this companion's own belly and ears, and it watches only as a guard.
   claim @meerkat(who).job == duty.choose_job(
     (old self).meerkat(who).job,

@@ -16,6 +16,8 @@ const temptation = 8
 pub fn World.alarms(self) -> List<Alarm> { predators.alarms(@band, @prowlers) }
 
 fn World.spread_alarms(edit self) {
+  claim harms_nobody(old @band, @band)
+
   alarms = @alarms()
   for edit meerkat in @band {
     if alarms.any(alarm => meerkat.hears(alarm.caller.at)) { meerkat.fright = fright_beats }
@@ -30,8 +32,18 @@ fn World.bolt(edit self, who: Who) {
   @walk_toward(who, @land.nearest_hole(@meerkat(who).at), bolt_speed)
 }
 
+spec fn spares_the_sheltered(ground: Land, before: [Meerkat], after: [Meerkat]) -> Bool {
+  after.size == before.size and every i in 0..before.size {
+    after[i].at == before[i].at and (after[i] == before[i] or not ground.holes.has(before[i].at))
+  }
+}
+
 fn World.move_predators(edit self) {
+  claim spares_the_sheltered(@land, old @band, @band)
+
   for index in 0..@prowlers.size {
+    invariant spares_the_sheltered(@land, old @band, @band)
+
     if @prowlers[index].hunt(@land, @band) is some(victim) {
       @strike(victim, @prowlers[index].species)
     }

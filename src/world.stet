@@ -53,6 +53,7 @@ pub type World {
   next_arrival: Int,
   rng: Rng,
 }
+  claim every i in 0..band.size { Int(@band[i].who) == i }
 
 fn bury_food(ground: Land, edit rng: Rng) -> List<(Kind, Spot)> {
   var spots = land.all_spots().filter(spot => ground.is_open_sand(spot))
@@ -118,6 +119,15 @@ pub fn World.refusal(self, action: Action) -> Refusal? {
 
 // Plays one beat, or fails with a Refusal and changes nothing.
 pub fn World.play(edit self, action: Action) {
+  claim if fails { identical(self, old self) }
+
+  // Whoever ends the beat in a hole has come to no harm.
+  claim every who: Who {
+    if @land.holes.has(@meerkat(who).at) {
+      @meerkat(who).strength == (old self).meerkat(who).strength
+    }
+  }
+
   if @refusal(action) is some(reason) { fail reason }
 
   @events.clear()
@@ -131,6 +141,8 @@ pub fn World.play(edit self, action: Action) {
 
   // Each hears what those before it have just done, so two sentries never both give way.
   for who in band.companions {
+    invariant harms_nobody(old @band, @band)
+
     if @meerkat(who).is_alive() { @move_companion(who) }
   }
 
@@ -151,7 +163,14 @@ pub fn World.sleep(edit self, today: Day) -> Size {
   shortfall
 }
 
+spec fn harms_nobody(before: [Meerkat], after: [Meerkat]) -> Bool {
+  after.size == before.size
+    and every i in 0..before.size { after[i].strength == before[i].strength }
+}
+
 fn World.move_player(edit self, action: Action) {
+  claim harms_nobody(old @band, @band)
+
   taker = @gift_taker()
   if action is not :dig { @stand_up(:you) }
   match action {
