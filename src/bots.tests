@@ -42,7 +42,7 @@ fn take_shift(game: Game) -> Action {
   if from == mound.at { :watch } else { step_toward(game, mound.at) }
 }
 
-fn next_action(manner: Manner, game: Game) -> Action {
+pub fn next_action(manner: Manner, game: Game) -> Action {
   from = game.player().at
   if game.sounds.last_items(5).any(sound => sound is :alarm(_)) { return :bolt }
   if game.has_scorpion() {

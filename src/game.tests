@@ -93,3 +93,55 @@ test "helping with the watch wins far more seasons than any other way of playing
   expect neighborly >= 24
   expect bots.wins(each(:reckless, :timid, :freeloader), seasons: 60) * 3 <= neighborly * 2
 }
+
+fn expect_fair_beat(before: Game, after: Game) {
+  for who in Who.all {
+    was = before.world.meerkat(who)
+    now = after.world.meerkat(who)
+    belly = after.world.larder.belly(who)
+    var gained = 0
+    for index, morsel in after.world.larder.morsels {
+      earlier = before.world.larder.morsels[index]
+      if earlier.fate is :eaten(_) { expect morsel == earlier }
+      if morsel.fate == :eaten(who) and morsel != earlier { gained += morsel.kind.food }
+    }
+
+    burned = if after.beat() % 3 == 0 { 1 } else { 0 }
+    expect belly == max(before.world.larder.belly(who) - burned, 0) + gained
+    if not was.is_alive() { expect not now.is_alive() and gained == 0 }
+    if now.posture is :digging { expect after.world.larder.buried_at(now.at) is not none }
+    if now.posture is :watching(blind_sides) {
+      expect after.land().mound_at(now.at)?.blind_sides == blind_sides
+      expect who is :you or belly > 45
+    }
+
+    if was.job is :forage and now.job is :guard { expect belly >= 60 }
+  }
+
+  for morsel in after.chart.morsels {
+    expect before.chart.morsels.has(morsel) or after.player().sees(morsel.at)
+  }
+}
+
+// Every so often the bot's choice is replaced by a whim.
+test "every beat of a season keeps the rules" (
+  seed: u32,
+  manner: bots.Manner,
+  whims: List<Action>,
+) {
+  set_time_limit(120s)
+  var game = Game.new(seed), turn = 0
+  while game.phase is not :over(_) {
+    turn += 1
+    is_whim = turn % 7 == 0 and not whims.is_empty()
+    before = copy game
+    game.play(if is_whim { whims[turn / 7 % whims.size] } else { bots.next_action(manner, game) })
+    if game.phase is :day and game.beat() > before.beat() { expect_fair_beat(before, game) }
+    game.wake()
+  }
+}
+
+test "a seed always gives the same season, and another seed a different one" {
+  expect bots.play_season(:neighborly, 7).lines == bots.play_season(:neighborly, 7).lines
+  expect Game.new(7).land() != Game.new(8).land()
+}

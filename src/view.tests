@@ -1,4 +1,5 @@
 // A Session runs the view with no terminal.
+import ./bots
 
 type Seat { app: App, session: ui.Session }
 
@@ -87,4 +88,57 @@ test "a screen of any size can be drawn" (columns: u8, rows: u8) {
   seat.session.resize((Int(columns), Int(rows)))
   _ = seat.type("")
   _ = seat.type("\r ")
+}
+
+// The part of the screen that the map takes up.
+fn map_of(screen: Str) -> List<List<Char>> {
+  screen.lines()[1..=land.height].map(line => copy line.pad_end(80).char_list()[..map_view.columns])
+}
+
+table key_for(action: Action) -> Str {
+  :walk(:north) => "k"
+  :walk(:east)  => "l"
+  :walk(:south) => "j"
+  :walk(:west)  => "h"
+  :look         => " "
+  :dig          => "d"
+  :eat          => "e"
+  :give         => "g"
+  :watch        => "w"
+  :bolt         => "b"
+}
+
+test "through a season's play, the drawn map never changes in the middle of a dig" {
+  var seat = Seat.new(), blind_beats = 0
+  seat.app = App.new(u32(each(1..4)), has_clock: false)
+  var screen = seat.type("\r")
+  while seat.app.game.phase is not :over(_) {
+    was_digging = seat.app.game.player().posture is :digging
+    before = map_of(screen)
+    key = if seat.app.game.phase is :day {
+      key_for(bots.next_action(:reckless, seat.app.game))
+    } else {
+      "\r"
+    }
+
+    screen = seat.type(key)
+    expect not screen.contains("…")
+    if was_digging and seat.app.game.player().posture is :digging and seat.app.game.phase is :day {
+      expect map_of(screen) == before and screen.contains("you're blind")
+      blind_beats += 1
+    }
+  }
+
+  expect blind_beats > 20
+}
+
+test "no keys can break the screen" (choices: List<u8>) {
+  var seat = Seat.new()
+  _ = seat.type("")
+  for choice in choices {
+    events = seat.session.active_events()
+    seat.session.send_event(events[choice % events.size])
+    _ = seat.wait(1)
+    if seat.session.has_quit() { return }
+  }
 }
