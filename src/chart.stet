@@ -4,7 +4,7 @@ import ./larder { Morsel }
 import ./predators { Predator }
 import ./world { World }
 
-// A companion as it was at that beat. It `has_left` once its place has been seen empty.
+// A companion as it was at that beat. It `has_left` once its place has been found empty.
 pub data Glimpse { meerkat: Meerkat, belly: Size, beat: Size, has_left: Bool = false }
 
 pub type Chart {
@@ -22,7 +22,7 @@ pub fn Chart.glimpse_of(self, who: Who) -> Glimpse? {
   @companions.first_where(glimpse => glimpse.meerkat.who == who)
 }
 
-// Replaces what the chart says about whatever the player can see.
+// Replaces what the chart says about whatever the player can make out.
 pub fn Chart.update(edit self, day: World) {
   player = day.meerkat(:you)
   if player.posture is :digging { return }
@@ -31,15 +31,16 @@ pub fn Chart.update(edit self, day: World) {
   @morsels += day.larder.morsels.filter(morsel => morsel.fate is :buried and player.sees(morsel.at))
   @prowlers = day.prowlers.filter(predator => player.sees(predator.at))
   @sentry = band.peeper(day.band, player)
+
+  // Companions murmur as they go, so with her head up she can place them beyond her sight. A loss
+  // is known by its scream, at any distance.
   for edit glimpse in @companions {
-    if player.sees(glimpse.meerkat.at) { glimpse.has_left = true }
+    if player.hears(glimpse.meerkat.at) { glimpse.has_left = true }
   }
 
   for who in band.companions {
     meerkat = day.meerkat(who)
-
-    // A sentry is known by its peeping, and a loss by its scream.
-    if player.sees(meerkat.at) or @sentry == meerkat or not meerkat.is_alive() {
+    if player.hears(meerkat.at) or not meerkat.is_alive() {
       @companions.retain(glimpse => glimpse.meerkat.who != who)
       @companions.push(Glimpse { meerkat, belly: day.larder.belly(who), beat: day.beat })
     }

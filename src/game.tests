@@ -145,3 +145,19 @@ test "a seed always gives the same season, and another seed a different one" {
   expect bots.play_season(:neighborly, 7).lines == bots.play_season(:neighborly, 7).lines
   expect Game.new(7).land() != Game.new(8).land()
 }
+
+test "with her head up, the player can place every companion in earshot" {
+  var game = Game.new(1), beyond_sight = 0
+  for _ in 0..60 {
+    game.play(:look)
+    for who in band.companions {
+      meerkat = game.world.meerkat(who)
+      is_current = game.chart.glimpse_of(who)?.beat == game.beat()
+      expect is_current == land.middle.is_within(14, meerkat.at)
+      if is_current { expect game.chart.glimpse_of(who)?.meerkat == meerkat }
+      if is_current and not game.player().sees(meerkat.at) { beyond_sight += 1 }
+    }
+  }
+
+  expect beyond_sight > 0
+}

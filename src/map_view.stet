@@ -69,7 +69,7 @@ pub fn draw(edit frame: Frame, game: Game) {
     mark(edit frame, game, morsel.at, morsel_glyph(morsel.kind), :numbered(53))
   }
 
-  // A companion stays where it was last seen, until the player sees that it has left.
+  // A companion stays where it was last placed, until the player finds that it has left.
   for glimpse in game.chart.companions {
     if not glimpse.meerkat.is_alive() { continue }
     if glimpse.beat == game.beat() {
