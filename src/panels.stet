@@ -35,7 +35,10 @@ fn sound_caption(game: Game, sound: Sound) -> Text {
     :silence => "No peeping. Nobody near is on watch."
     :peep(who) => "peep, peep, peep: {who.title} is on watch."
     :ragged_peep(who) => "peep... peep? {who.title} is getting hungry."
-    :alarm(bark) => "ALARM! {bark.species.title}, {bark.bearing}! Press b."
+    :alarm(bark) => {
+      advice = if game.land().holes.has(game.player().at) { "Stay in." } else { "Press b." }
+      "ALARM! {bark.species.title}, {bark.bearing}! {advice}"
+    }
   }
 }
 
@@ -76,7 +79,7 @@ fn appetite(belly: Size) -> (Str, Color) {
 }
 
 table posture_word(posture: Posture) -> Str {
-  :upright     => "about"
+  :upright     => "roaming"
   :digging     => "digging"
   :watching(_) => "on watch"
   :lost        => "is gone"
@@ -89,7 +92,9 @@ fn companion(game: Game, who: Who) {
   meerkat = glimpse.meerkat
   if not meerkat.is_alive() { return ui.label("{who.title} is gone.", style: faint) }
 
-  doing = if meerkat.job is :guard and meerkat.posture is :upright {
+  doing = if meerkat.fright > 0 {
+    "hiding"
+  } else if meerkat.job is :guard and meerkat.posture is :upright {
     "to a mound"
   } else {
     posture_word(meerkat.posture)
@@ -113,6 +118,8 @@ fn hearts(meerkat: Meerkat) -> Run {
 fn player(game: Game) {
   name = Run { text: " You", style: bold }
   ui.styled_text([hearts(game.player()), name], wraps: false)
+  if game.phase is not :day { return ui.label("{game.belly()} left in your belly") }
+
   color: Color = if game.belly() >= game.need() { :green } else { :cyan }
   amount = Run { text: " {game.belly()} of {game.need()}" }
   ui.styled_text(bar(game.belly(), game.need(), 10, color) + [amount], wraps: false)

@@ -142,3 +142,11 @@ test "no keys can break the screen" (choices: List<u8>) {
     if seat.session.has_quit() { return }
   }
 }
+
+test "at an alarm, the screen says to bolt, or to stay in a hole" {
+  (first_step, advice) = each((" ", "Stay in."), ("l", "Press b."))
+  var seat = Seat.new(), screen = seat.type("\r{first_step}")
+  while not screen.contains("ALARM!") { screen = seat.type(" ") }
+  expect screen.contains(advice)
+  expect seat.type("b").contains("hiding")
+}
