@@ -1,6 +1,5 @@
 // The game as the player knows it. The world is private to this module, so the screen can show only
 // her own body, her chart and what she hears.
-import arrays
 import random
 import ./band { Meerkat, Who }
 import ./chart { Chart }
@@ -99,8 +98,12 @@ fn Game.end_day(edit self) {
 pub fn Game.wake(edit self) {
   if @phase is not :dusk(_) { return }
   tomorrow = @today.next() else panic("the last day ends the game")
-  bellies = arrays.map(Who.all, who => @world.larder.belly(who))
-  strengths = arrays.map(Who.all, who => @world.meerkat(who).strength)
+  var bellies: [Size; band.size] = [0; band.size], strengths: [Size; band.size] = [0; band.size]
+  for index, who in Who.all {
+    bellies[index] = @world.larder.belly(who)
+    strengths[index] = @world.meerkat(who).strength
+  }
+
   rng = random.stream(@seed, Int(tomorrow))
   self = dawn(@seed, tomorrow, World.new(rng, bellies, tomorrow.lull, strengths))
 }

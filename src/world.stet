@@ -1,9 +1,8 @@
 // One day on the land, as it really is. It moves on a beat at a time.
 part companions, danger
 
-import arrays
 import random { Rng }
-import ./band { Meerkat, Who }
+import ./band { Meerkat, Posture, Who }
 import ./duty
 import ./land { Land, Mound, Side, Spot }
 import ./larder { Kind, Larder }
@@ -75,15 +74,12 @@ pub fn World.new(
 ) -> World {
   ground = Land.new(edit rng)
   food = Larder.new(bury_food(ground, edit rng), bellies)
-  meerkats = arrays.map(Who.all, who => {
-    strength = strengths[Int(who)]
-    Meerkat {
-      who,
-      at: land.middle,
-      posture: if strength == 0 { :lost } else { :upright },
-      strength,
-    }
-  })
+  var meerkats = [Meerkat { who: :you, at: land.middle }; band.size]
+  for index in 0..band.size {
+    strength = strengths[index]
+    posture: Posture = if strength == 0 { :lost } else { :upright }
+    meerkats[index] = Meerkat { who: Who.all[index], at: land.middle, posture, strength }
+  }
 
   World { land: ground, larder: food, band: meerkats, lull, next_arrival: lull, rng }
 }
