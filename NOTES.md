@@ -5,6 +5,8 @@
   season, and you win if you live to see the rain.
 - SPEC.md doesn't say whether time runs by itself. Here it waits for a key, except during a dig, a
   shift or a dash for a hole.
+- SPEC.md speaks only of sentries' warnings. Here a meerkat on the ground with its head up barks
+  too, but it sees only 4 spots, where a sentry sees 11.
 
 ## Rules that must always hold
 1. While I dig, my map shows me nothing new.
@@ -12,5 +14,31 @@
 3. A sentry warns only of predators in its view, and never keeps quiet about a hunter that it sees.
 4. A companion picks its job from its own hunger and the calls that it can hear. It takes the watch
    only when well fed, and gives it up when hungry.
-5. The peeping never lies: I hear it just when someone else is on watch within earshot.
+5. The peeping never lies: unless an alarm drowns it out, I hear it just when someone else is on
+   watch within earshot.
 6. Nobody is caught in a bolt hole.
+
+## Other rules
+- A day has 180 beats, on fresh ground. A belly burns 1 in every 3 beats, and has no upper limit.
+- A night costs you 50 on the first day, rising by 10 to 90, and costs a companion 35. What's left
+  is kept. Only you lose a heart by going short, and hearts never come back.
+- The number beside your belly is what it needs now to last the rest of the day and the night.
+- Lifting your head lets 4 scoops of sand slip back. Anyone may finish a hole or share one, and the
+  last scoop gets the morsel.
+- You can't dig while you carry a scorpion. One that's still carried at dusk is eaten then.
+- A gift reaches 2 steps. It goes to the nearest companion, and of those to the fullest.
+- A companion guards from a belly of 60 until 45, peeps raggedly from 48, and stops digging at 80.
+  It gives way to any other sentry that it hears, including you.
+- Without peeping, a companion digs only what's within 6 scoops, unless its belly is down to 12.
+- Calls carry 14 spots, and a scream carries everywhere. With your head up, you know where each
+  companion in earshot is, and how full. Food and predators have to be seen.
+- A blind side is a quarter of the compass, with both its diagonals. Each mound has a hole beside it.
+- Companions hide for 5 beats after the last alarm that they hear. A sentry then returns to its post.
+- Predators come more often each day, and much sooner while anyone digs for a grub with no peeping
+  in earshot. They prefer diggers. One that's called out makes a 4-beat rush, and each strikes once
+  at most before it leaves.
+- A companion has three hearts too, and is gone for good without them.
+- A key that's refused takes no time. The clock stands still under the help, under a question, and
+  while the terminal is too small.
+- The score is 20 for each heart left in the band, plus what's left in your belly.
+- Nothing is saved. A new season after an ending has the next number.
