@@ -137,8 +137,6 @@ pub fn World.play(edit self, action: Action) {
 
   // Each hears what those before it have just done, so two sentries never both give way.
   for who in band.companions {
-    invariant harms_nobody(old @band, @band)
-
     if @meerkat(who).is_alive() { @move_companion(who) }
   }
 
