@@ -5,12 +5,21 @@ import settings
 import tasks
 import extra/tui
 
-// Plays the program's output on `screen`, which is a terminal emulator, until that shows `text`.
+// Plays the program's next output on `screen`, which is a terminal emulator.
+fn read_more(terminal: net.Conn, edit screen: tui.Pane, awaited: Str) {
+  output = tasks.limit_waits(10s, () => terminal.next()) catch _ { none }
+  _ = screen.push(output else panic("it didn't show {awaited}, but {screen.frame(0).text()}"))
+}
+
 fn wait_for(terminal: net.Conn, edit screen: tui.Pane, text: Str) {
-  while not screen.frame(0).text().contains(text) {
-    output = tasks.limit_waits(10s, () => terminal.next()) catch _ { none }
-    _ = screen.push(output else panic("it didn't show {text}, but {screen.frame(0).text()}"))
-  }
+  while not screen.frame(0).text().contains(text) { read_more(terminal, edit screen, text) }
+}
+
+fn beats_left(screen: tui.Pane) -> Int {
+  text = screen.frame(0).text()
+  (_, rest) = text.cut_text("Dusk in ")
+  digits = (rest else "").first_bytes(3)
+  digits.to_int() else panic("there's no clock in {text}")
 }
 
 // Returns the column and the row where that character first appears.
@@ -47,7 +56,7 @@ fn main() {
   terminal.add("k".repeat(player_y - mound_y).bytes)
   terminal.add("{across.repeat((mound_x - player_x).abs() / 2)}w".bytes)
   wait_for(terminal, edit screen, "You're on watch")
-  wait_for(terminal, edit screen, "Dusk in 165")
+  while beats_left(screen) > 165 { read_more(terminal, edit screen, "the clock running") }
   terminal.add("qy".bytes)
 
   // Read to the end, since it can't end while the terminal's buffer is full.
