@@ -133,6 +133,7 @@ test "through a season's play, the drawn map never changes in the middle of a di
 }
 
 test "no keys can break the screen" (choices: List<u8>) {
+  set_time_limit(120s)
   var seat = Seat.new()
   _ = seat.type("")
   for choice in choices {
