@@ -40,7 +40,7 @@ pub fn Meerkat.weaken(edit self) {
 }
 
 // This is worded from the compass, apart from the geometry that the game runs.
-spec fn is_behind_thorns(side: Side, right: Int, down: Int) -> Bool {
+pub spec fn is_behind_thorns(side: Side, right: Int, down: Int) -> Bool {
   match side {
     :north => down < 0 and down <= right <= -down
     :south => down > 0 and -down <= right <= down

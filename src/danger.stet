@@ -13,7 +13,24 @@ const arrival_steps = 9
 const temptation = 8
 
 // The alarms that are being called right now.
-pub fn World.alarms(self) -> List<Alarm> { predators.alarms(@band, @prowlers) }
+pub fn World.alarms(self) -> List<Alarm> {
+  // No sentry warns of what's behind the thorns of the mound under its feet.
+  claim every alarm in result {
+    if alarm.caller.posture is :watching(_) {
+      any mound in @land.mounds {
+        mound.at == alarm.caller.at and is_clear(mound, alarm.predator.at)
+      }
+    }
+  }
+
+  predators.alarms(@band, @prowlers)
+}
+
+spec fn is_clear(mound: Mound, spot: Spot) -> Bool {
+  every side in mound.blind_sides {
+    not band.is_behind_thorns(side, spot.x - mound.at.x, spot.y - mound.at.y)
+  }
+}
 
 fn World.spread_alarms(edit self) {
   claim harms_nobody(old @band, @band)

@@ -30,3 +30,20 @@ test "a bearing names one of eight directions" {
   expect middle.bearing_of(Spot { x: 9, y: 11 }) == "south-west"
   expect middle.bearing_of(Spot { x: 20, y: 5 }) == "east"
 }
+
+test "no two mounds share a spot, and thorns grow on just their blind sides" (seed: u32) {
+  var rng = random.new(seed)
+  land = Land.new(edit rng)
+  for mound in land.mounds {
+    expect land.mounds.count(other => other.at == mound.at) == 1
+    for (side, right, down) in [
+      (Side.north, 0, -1),
+      (:east, 1, 0),
+      (:south, 0, 1),
+      (:west, -1, 0),
+    ] {
+      beside = Spot { x: mound.at.x + right, y: mound.at.y + down }
+      expect land.has_thorns_at(beside) == mound.blind_sides.has(side)
+    }
+  }
+}

@@ -54,6 +54,13 @@ pub type World {
 }
   claim every i in 0..band.size { Int(@band[i].who) == i }
 
+  // **A sentry stands on a mound,** and has just that mound's blind sides.
+  claim every meerkat in @band {
+    if meerkat.posture is :watching(blind_sides) {
+      any mound in @land.mounds { mound.at == meerkat.at and mound.blind_sides == blind_sides }
+    }
+  }
+
 fn bury_food(ground: Land, edit rng: Rng) -> List<(Kind, Spot)> {
   var spots = land.all_spots().filter(spot => ground.is_open_sand(spot))
   rng.shuffle(edit spots)
@@ -189,6 +196,8 @@ fn World.stand_up(edit self, who: Who) {
 }
 
 fn World.keep_watch(edit self, who: Who, mound: Mound) {
+  proved require @land.mounds.has(mound) and mound.at == @meerkat(who).at
+
   @band[Int(who)].posture = :watching(mound.blind_sides)
 }
 
