@@ -8,6 +8,8 @@ const scent_range = 8
 const huddle_steps = 3
 
 fn World.move_companion(edit self, who: Who) {
+  proved require @meerkat(who).is_alive()
+
   claim harms_nobody(old @band, @band)
 
   // The job comes from this companion's own belly and ears, and it watches only as a guard.
@@ -35,11 +37,15 @@ fn World.move_companion(edit self, who: Who) {
 }
 
 fn World.walk_toward(edit self, who: Who, goal: Spot, steps: Size) {
+  proved require @meerkat(who).is_alive()
+
   @stand_up(who)
   @band[Int(who)].at = @meerkat(who).at.toward(goal, steps)
 }
 
 fn World.go_on_watch(edit self, who: Who) {
+  proved require @meerkat(who).is_alive()
+
   from = @meerkat(who).at
   mound = @land.mound_at(from) else @best_mound(from)
   if from == mound.at { @keep_watch(who, mound) } else { @walk_toward(who, mound.at, 1) }
@@ -53,6 +59,8 @@ fn World.best_mound(self, from: Spot) -> Mound {
 }
 
 fn World.forage(edit self, who: Who, hears_peeping: Bool) {
+  proved require @meerkat(who).is_alive()
+
   if @larder.carried_by(who) is not none { return @eat(who) }
 
   from = @meerkat(who).at

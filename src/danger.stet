@@ -46,12 +46,16 @@ fn World.spread_alarms(edit self) {
 }
 
 fn World.bolt(edit self, who: Who) {
+  proved require @meerkat(who).is_alive()
+
   @walk_toward(who, @land.nearest_hole(@meerkat(who).at), bolt_speed)
 }
 
 spec fn spares_the_sheltered(ground: Land, before: [Meerkat], after: [Meerkat]) -> Bool {
   after.size == before.size and every i in 0..before.size {
-    after[i].at == before[i].at and (after[i] == before[i] or not ground.holes.has(before[i].at))
+    after[i].at == before[i].at
+      and after[i].strength <= before[i].strength
+      and (after[i] == before[i] or not ground.holes.has(before[i].at))
   }
 }
 
@@ -81,6 +85,8 @@ fn World.is_tempting(self) -> Bool {
 }
 
 fn World.strike(edit self, who: Who, species: Species) {
+  proved require @meerkat(who).is_alive()
+
   @stand_up(who)
   edit victim = @band[Int(who)]
   victim.fright = fright_beats

@@ -25,12 +25,23 @@ pub type Game {
   pub readonly sounds: List<Sound> = [],
   pub readonly lines: List<Line>,
 }
+  // The season goes on only while she lives.
+  claim if @phase is not :over(_) { @player().is_alive() }
+
+  // **Hearts never come back,** by day or by night.
+  claim every method {
+    every who: Who {
+      @world.meerkat(who).strength <= (old self).world.meerkat(who).strength
+    }
+  }
 
 pub fn Game.new(seed: u32) -> Game {
   dawn(seed, :first, World.new(random.stream(seed, 0), season.first_bellies, Day.first.lull))
 }
 
 fn dawn(seed: u32, today: Day, take world: World) -> Game {
+  proved require world.meerkat(:you).is_alive()
+
   var game = Game { seed, today, world, lines: [Line { beat: 0, text: today.omen, tone: :plain }] }
   game.chart.update(game.world)
   game
@@ -70,7 +81,15 @@ pub fn Game.play(edit self, action: Action) {
   // **Blind while digging.**
   claim if @player().posture is :digging { @chart == old @chart }
 
+  // **Holes are safe.** All that can hurt in one is the player's own hungry night.
+  claim every who: Who {
+    if @land().holes.has(@world.meerkat(who).at) and (who is not :you or @beats_left() != 0) {
+      @world.meerkat(who).strength == (old self).world.meerkat(who).strength
+    }
+  }
+
   if @phase is not :day { return }
+  sound_before = @last_sound()
   @world.play(action) catch refusal {
     @lines.push(Line { beat: @beat(), text: refusal.message, tone: :plain })
     return @lines.dedup()
@@ -78,14 +97,18 @@ pub fn Game.play(edit self, action: Action) {
 
   @chart.update(@world)
   sound = hearing.listen(@world)
-  @lines += news.of_beat(@world, sound, @last_sound())
+  @lines += news.of_beat(@world, sound, sound_before)
   @sounds.push(sound)
-  if not @player().is_alive() { @phase = :over(:caught) } else if @beats_left() == 0 { @end_day() }
+  if not @world.meerkat(:you).is_alive() {
+    @phase = :over(:caught)
+  } else if @beats_left() == 0 {
+    @end_day()
+  }
 }
 
 fn Game.end_day(edit self) {
   shortfall = @world.sleep(@today)
-  @phase = if not @player().is_alive() {
+  @phase = if not @world.meerkat(:you).is_alive() {
     :over(:starved)
   } else if @today.next() is none {
     :over(:rain)
@@ -96,6 +119,10 @@ fn Game.end_day(edit self) {
 
 // After dusk, starts the next day on fresh ground.
 pub fn Game.wake(edit self) {
+  claim every who: Who {
+    @world.meerkat(who).strength == (old self).world.meerkat(who).strength
+  }
+
   if @phase is not :dusk(_) { return }
   tomorrow = @today.next() else panic("the last day ends the game")
   var bellies: [Size; band.size] = [0; band.size], strengths: [Size; band.size] = [0; band.size]

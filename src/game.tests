@@ -78,6 +78,15 @@ test "a hungry night costs strength, and can be the last" {
   expect game.phase == :over(:starved)
 }
 
+test "each meerkat wakes with the hearts that it had, and the lost stay lost" {
+  var game = dawn(1, :first, World.new(random.new(1), [200, 0, 0, 90, 0], 1000, [2, 1, 0, 2, 3]))
+  game.wait_for_dusk()
+  game.wake()
+  expect game.today is :second
+  expect game.world.band.map(meerkat => meerkat.strength) == [2, 1, 0, 2, 3]
+  expect game.world.band.map(meerkat => meerkat.is_alive()) == [true, true, false, true, true]
+}
+
 test "the rain comes after the fifth night, and then nothing moves" {
   var game = quiet_day(:fifth, 200)
   game.wait_for_dusk()

@@ -54,6 +54,9 @@ pub type World {
 }
   claim every i in 0..band.size { Int(@band[i].who) == i }
 
+  // A meerkat is gone just when it has no hearts.
+  claim every meerkat in @band { (meerkat.posture is :lost) == (meerkat.strength == 0) }
+
   // **A sentry stands on a mound,** and has just that mound's blind sides.
   claim every meerkat in @band {
     if meerkat.posture is :watching(blind_sides) {
@@ -79,6 +82,8 @@ pub fn World.new(
   lull: Size,
   strengths: [Size; band.size] = [band.full_strength; band.size],
 ) -> World {
+  claim every who: Who { result.meerkat(who).strength == strengths[Int(who)] }
+
   ground = Land.new(edit rng)
   food = Larder.new(bury_food(ground, edit rng), bellies)
   var meerkats = [Meerkat { who: :you, at: land.middle }; band.size]
@@ -122,7 +127,13 @@ pub fn World.refusal(self, action: Action) -> Refusal? {
 
 // Plays one beat, or fails with a Refusal and changes nothing.
 pub fn World.play(edit self, action: Action) {
+  proved require @meerkat(:you).is_alive()
+
   claim if fails { identical(self, old self) }
+  claim @land == old @land
+
+  // Hearts never come back.
+  claim every who: Who { @meerkat(who).strength <= (old self).meerkat(who).strength }
 
   // Whoever ends the beat in a hole has come to no harm.
   claim every who: Who {
@@ -153,6 +164,19 @@ pub fn World.play(edit self, action: Action) {
 // The night burns what it costs. If the player's belly can't pay for it, her strength does.
 // Returns how much she lacked.
 pub fn World.sleep(edit self, today: Day) -> Size {
+  // Only the player loses a heart in the night, and just one, if she goes short.
+  claim every who: Who {
+    lost = if who is :you and result > 0 { 1 } else { 0 }
+    @meerkat(who).strength == max((old self).meerkat(who).strength - lost, 0)
+  }
+
+  // Otherwise everyone stays as they were at dusk.
+  claim every who: Who {
+    was = (old self).meerkat(who)
+    now = @meerkat(who)
+    now.at == was.at and (now.posture == was.posture or (who is :you and now.posture is :lost))
+  }
+
   // A scorpion that's still being carried is eaten at bedtime.
   for meerkat in @band {
     if meerkat.is_alive() { _ = @larder.feed(meerkat.who, meerkat.who) }
@@ -170,6 +194,8 @@ spec fn harms_nobody(before: [Meerkat], after: [Meerkat]) -> Bool {
 }
 
 fn World.move_player(edit self, action: Action) {
+  proved require @meerkat(:you).is_alive()
+
   claim harms_nobody(old @band, @band)
 
   taker = @gift_taker()
@@ -190,12 +216,15 @@ fn World.move_player(edit self, action: Action) {
 }
 
 fn World.stand_up(edit self, who: Who) {
+  proved require @meerkat(who).is_alive()
+
   edit meerkat = @band[Int(who)]
   if meerkat.posture is :digging { @larder.let_sand_slip(meerkat.at) }
   meerkat.posture = :upright
 }
 
 fn World.keep_watch(edit self, who: Who, mound: Mound) {
+  proved require @meerkat(who).is_alive()
   proved require @land.mounds.has(mound) and mound.at == @meerkat(who).at
 
   @band[Int(who)].posture = :watching(mound.blind_sides)
@@ -203,6 +232,8 @@ fn World.keep_watch(edit self, who: Who, mound: Mound) {
 
 // A beetle or a grub is swallowed at once. A scorpion has to be killed first, so it's carried.
 fn World.dig(edit self, who: Who) {
+  proved require @meerkat(who).is_alive()
+
   spot = @meerkat(who).at
   @band[Int(who)].posture = :digging
   kind = @larder.dig(who, spot) else return
@@ -215,6 +246,8 @@ fn World.dig(edit self, who: Who) {
 }
 
 fn World.eat(edit self, who: Who) {
+  proved require @meerkat(who).is_alive()
+
   @stand_up(who)
   if @larder.feed(who, who) is some(kind) { @events.push(:ate(who, kind)) }
 }

@@ -132,7 +132,10 @@ fn watched_scene(grub: Spot, species: Species, from: Spot) -> World {
   }
 
   _ = day.post(:bibi)
-  for index in 2..band.size { day.band[index].posture = :lost }
+  for index in 2..band.size {
+    (day.band[index].posture, day.band[index].strength) = (:lost, 0)
+  }
+
   day.prowlers.push(Predator { species, at: from, came_from: from })
   day
 }
@@ -142,7 +145,7 @@ test "a digger who heeds the sentry's alarm escapes" {
   while day.alarms().is_empty() { day.play(:dig) }
   expect day.alarms().map(alarm => alarm.caller.who) == [:bibi]
   day.repeat(:bolt, 25)
-  expect day.band.all(meerkat => meerkat.strength == 3) and day.prowlers.is_empty()
+  expect day.band.map(meerkat => meerkat.strength) == [3, 3, 0, 0, 0] and day.prowlers.is_empty()
 }
 
 test "a digger who ignores the alarm is struck, once" {
