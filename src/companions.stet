@@ -11,6 +11,7 @@ fn World.move_companion(edit self, who: Who) {
   proved require @meerkat(who).is_alive()
 
   claim harms_nobody(old @band, @band)
+  claim larder.only_meals(old @larder, @larder)
 
   // The job comes from this companion's own belly and ears, and it watches only as a guard.
   claim @meerkat(who).job == duty.choose_job(

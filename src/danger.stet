@@ -61,6 +61,7 @@ spec fn spares_the_sheltered(ground: Land, before: [Meerkat], after: [Meerkat]) 
 
 fn World.move_predators(edit self) {
   claim spares_the_sheltered(@land, old @band, @band)
+  claim larder.only_meals(old @larder, @larder)
 
   for index in 0..@prowlers.size {
     invariant spares_the_sheltered(@land, old @band, @band)

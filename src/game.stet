@@ -28,6 +28,19 @@ pub type Game {
   // The season goes on only while she lives.
   claim if @phase is not :over(_) { @player().is_alive() }
 
+  // **Only morsels fill a belly.** Within a day it gains no more than it has eaten, and a new day
+  // finds it as the night left it.
+  claim every method {
+    if @today == old @today {
+      larder.keeps_meals(old @world.larder.morsels, @world.larder.morsels) and every who: Who {
+        @world.larder.belly(who) - (old @world.larder).belly(who)
+          <= larder.meals_between(old @world.larder, @world.larder, who)
+      }
+    } else {
+      every who: Who { @world.larder.belly(who) == (old @world.larder).belly(who) }
+    }
+  }
+
   // **Hearts never come back,** by day or by night.
   claim every method {
     every who: Who {

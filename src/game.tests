@@ -87,6 +87,14 @@ test "each meerkat wakes with the hearts that it had, and the lost stay lost" {
   expect game.world.band.map(meerkat => meerkat.is_alive()) == [true, true, false, true, true]
 }
 
+test "a night costs a companion 35, and it wakes with the rest" {
+  var game = dawn(1, :first, World.new(random.new(1), [200, 200, 150, 190, 160], 1000))
+  game.wait_for_dusk()
+  game.wake()
+  expect Who.all.map(who => game.world.larder.belly(who)) == [90, 105, 55, 95, 65]
+  expect game.world.band.all(meerkat => meerkat.strength == 3)
+}
+
 test "the rain comes after the fifth night, and then nothing moves" {
   var game = quiet_day(:fifth, 200)
   game.wait_for_dusk()

@@ -39,9 +39,21 @@ spec fn food_eaten(morsels: [Morsel], who: Who) -> Int {
   morsels.sum(morsel => if morsel.fate == :eaten(who) { morsel.kind.food } else { 0 })
 }
 
-spec fn keeps_meals(before: [Morsel], after: [Morsel]) -> Bool {
+pub spec fn keeps_meals(before: [Morsel], after: [Morsel]) -> Bool {
   after.size == before.size and every i in 0..before.size {
     after[i].kind == before[i].kind and (before[i].fate is not :eaten(_) or after[i] == before[i])
+  }
+}
+
+// The food in the morsels that `who` has eaten between the two.
+pub spec fn meals_between(before: Larder, after: Larder, who: Who) -> Int {
+  food_eaten(after.morsels, who) - food_eaten(before.morsels, who)
+}
+
+// Meals may have been eaten, but nothing else has been added to a belly or taken from it.
+pub spec fn only_meals(before: Larder, after: Larder) -> Bool {
+  keeps_meals(before.morsels, after.morsels) and every who: Who {
+    after.belly(who) == before.belly(who) + meals_between(before, after, who)
   }
 }
 

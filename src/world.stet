@@ -83,6 +83,7 @@ pub fn World.new(
   strengths: [Size; band.size] = [band.full_strength; band.size],
 ) -> World {
   claim every who: Who { result.meerkat(who).strength == strengths[Int(who)] }
+  claim every who: Who { result.larder.belly(who) == bellies[Int(who)] }
 
   ground = Land.new(edit rng)
   food = Larder.new(bury_food(ground, edit rng), bellies)
@@ -135,6 +136,18 @@ pub fn World.play(edit self, action: Action) {
   // Hearts never come back.
   claim every who: Who { @meerkat(who).strength <= (old self).meerkat(who).strength }
 
+  // A belly burns 1 in every 3 beats, and gains just the morsels that it ate.
+  claim larder.keeps_meals(old @larder.morsels, @larder.morsels)
+  claim if succeeds { @beat == old @beat + 1 }
+  claim if succeeds {
+    every who: Who {
+      burned = if @beat % 3 == 0 { 1 } else { 0 }
+      @larder.belly(who)
+        == max((old @larder).belly(who) - burned, 0)
+          + larder.meals_between(old @larder, @larder, who)
+    }
+  }
+
   // Whoever ends the beat in a hole has come to no harm.
   claim every who: Who {
     if @land.holes.has(@meerkat(who).at) {
@@ -146,15 +159,16 @@ pub fn World.play(edit self, action: Action) {
 
   @events.clear()
   @beat += 1
-  if @beat % beats_per_burn == 0 {
-    for who in Who.all { @larder.burn(who, 1) }
-  }
+  if @beat % beats_per_burn == 0 { @burn_bellies() }
+  spec before_meals = @larder
 
   @spread_alarms()
   @move_player(action)
 
   // Each hears what those before it have just done, so two sentries never both give way.
   for who in band.companions {
+    invariant larder.only_meals(before_meals, @larder)
+
     if @meerkat(who).is_alive() { @move_companion(who) }
   }
 
@@ -170,7 +184,15 @@ pub fn World.sleep(edit self, today: Day) -> Size {
     @meerkat(who).strength == max((old self).meerkat(who).strength - lost, 0)
   }
 
-  // Otherwise everyone stays as they were at dusk.
+  // Each belly pays for the night out of what it had, and what it ate at bedtime.
+  claim larder.keeps_meals(old @larder.morsels, @larder.morsels)
+  claim every who: Who {
+    had = (old @larder).belly(who) + larder.meals_between(old @larder, @larder, who)
+    cost = if who is :you { today.supper } else { 35 }
+    @larder.belly(who) == max(had - cost, 0) and (who is not :you or result == max(cost - had, 0))
+  }
+
+  // Nobody moves in the night.
   claim every who: Who {
     was = (old self).meerkat(who)
     now = @meerkat(who)
@@ -193,10 +215,18 @@ spec fn harms_nobody(before: [Meerkat], after: [Meerkat]) -> Bool {
     and every i in 0..before.size { after[i].strength == before[i].strength }
 }
 
+fn World.burn_bellies(edit self) {
+  claim @larder.morsels == old @larder.morsels
+  claim every who: Who { @larder.belly(who) == max((old @larder).belly(who) - 1, 0) }
+
+  for who in Who.all { @larder.burn(who, 1) }
+}
+
 fn World.move_player(edit self, action: Action) {
   proved require @meerkat(:you).is_alive()
 
   claim harms_nobody(old @band, @band)
+  claim larder.only_meals(old @larder, @larder)
 
   taker = @gift_taker()
   if action is not :dig { @stand_up(:you) }
