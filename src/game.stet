@@ -28,6 +28,10 @@ pub type Game {
   // The season goes on only while she lives.
   claim if @phase is not :over(_) { @player().is_alive() }
 
+  // **The peeping never lies,** whatever she's doing. By day, nor does any other sound.
+  claim hearing.is_true_peeping(@world, @sounds.last() else :silence)
+  claim if @phase is :day { hearing.is_true_sound(@world, @sounds.last() else :silence) }
+
   // **Only morsels fill a belly.** Within a day it gains no more than it has eaten, and a new day
   // finds it as the night left it.
   claim every method {
@@ -54,6 +58,7 @@ pub fn Game.new(seed: u32) -> Game {
 
 fn dawn(seed: u32, today: Day, take world: World) -> Game {
   proved require world.meerkat(:you).is_alive()
+  proved require world.is_still()
 
   var game = Game { seed, today, world, lines: [Line { beat: 0, text: today.omen, tone: :plain }] }
   game.chart.update(game.world)
@@ -88,11 +93,20 @@ pub fn Game.has_scorpion(self) -> Bool { @world.larder.carried_by(:you) is not n
 // The morsel under her feet. She can feel how near it is, even while she digs.
 pub fn Game.underfoot(self) -> Morsel? { @world.larder.buried_at(@player().at) }
 
-pub fn Game.last_sound(self) -> Sound { @sounds.last() else :silence }
+pub fn Game.last_sound(self) -> Sound {
+  claim hearing.is_true_peeping(@world, result)
+  claim if @phase is :day { hearing.is_true_sound(@world, result) }
+
+  @sounds.last() else :silence
+}
 
 pub fn Game.play(edit self, action: Action) {
   // **Blind while digging.**
   claim if @player().posture is :digging { @chart == old @chart }
+
+  // Each beat adds one sound to what she has heard, and changes none of the others.
+  claim @sounds
+    == if @beat() == (old self).beat() { old @sounds } else { old @sounds + [@last_sound()] }
 
   // **Holes are safe.** All that can hurt in one is the player's own hungry night.
   claim every who: Who {

@@ -15,24 +15,35 @@ spec fn is_heard_warning(day: World, caller: Meerkat) -> Bool {
   }
 }
 
-// An alarm drowns out any peeping. Of several, she heeds the one about the nearest predator.
-pub fn listen(day: World) -> Sound {
-  // She hears the peeping of a real sentry, and silence only if there's none in earshot.
-  claim if result is :peep(who) | :ragged_peep(who) {
-    any other in day.band {
-      other.who == who and band.is_heard_on_watch(other, day.meerkat(:you))
+// She hears the peeping of a real sentry, and silence only if there's none in earshot.
+pub spec fn is_true_peeping(day: World, sound: Sound) -> Bool {
+  player = day.meerkat(:you)
+  match sound {
+    :peep(who) | :ragged_peep(who) => any other in day.band {
+      other.who == who and band.is_heard_on_watch(other, player)
+    }
+    :silence => every other in day.band { not band.is_heard_on_watch(other, player) }
+    :alarm(_) => true
+  }
+}
+
+// Besides that, she hears an alarm just when someone in earshot has a hunter in view, and the
+// peeping is ragged just when that sentry's belly is down to 48.
+pub spec fn is_true_sound(day: World, sound: Sound) -> Bool {
+  is_warned = any caller in day.band { is_heard_warning(day, caller) }
+  is_true_peeping(day, sound) and (sound is :alarm(_)) == is_warned and match sound {
+    :silence => true
+    :peep(who) => day.larder.belly(who) > 48
+    :ragged_peep(who) => day.larder.belly(who) <= 48
+    :alarm(bark) => any caller in day.band {
+      caller.who == bark.caller and is_heard_warning(day, caller)
     }
   }
+}
 
-  claim if result is :silence {
-    every other in day.band { not band.is_heard_on_watch(other, day.meerkat(:you)) }
-  }
-
-  // She hears an alarm just when someone in earshot has a hunter in view.
-  claim (result is :alarm(_)) == any caller in day.band { is_heard_warning(day, caller) }
-  claim if result is :alarm(bark) {
-    any caller in day.band { caller.who == bark.caller and is_heard_warning(day, caller) }
-  }
+// An alarm drowns out any peeping. Of several, she heeds the one about the nearest predator.
+pub fn listen(day: World) -> Sound {
+  claim is_true_sound(day, result)
 
   player = day.meerkat(:you)
   heard = day.alarms().filter(alarm => player.hears(alarm.caller.at))

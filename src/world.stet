@@ -75,6 +75,11 @@ fn bury_food(ground: Land, edit rng: Rng) -> List<(Kind, Spot)> {
   buried
 }
 
+// Nobody is on watch, and nothing hunts.
+pub spec fn World.is_still(self) -> Bool {
+  @prowlers.is_empty() and every meerkat in @band { meerkat.posture is not :watching(_) }
+}
+
 // Everyone starts at the burrow. Those with no strength were lost on an earlier day.
 pub fn World.new(
   take rng: Rng,
@@ -84,6 +89,7 @@ pub fn World.new(
 ) -> World {
   claim every who: Who { result.meerkat(who).strength == strengths[Int(who)] }
   claim every who: Who { result.larder.belly(who) == bellies[Int(who)] }
+  claim result.is_still()
 
   ground = Land.new(edit rng)
   food = Larder.new(bury_food(ground, edit rng), bellies)
@@ -192,7 +198,8 @@ pub fn World.sleep(edit self, today: Day) -> Size {
     @larder.belly(who) == max(had - cost, 0) and (who is not :you or result == max(cost - had, 0))
   }
 
-  // Nobody moves in the night.
+  // Nobody moves in the night, and no time passes.
+  claim @beat == old @beat
   claim every who: Who {
     was = (old self).meerkat(who)
     now = @meerkat(who)
