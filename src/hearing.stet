@@ -1,7 +1,8 @@
 // What reaches the player's ears, which work even while she digs.
 import ./band { Meerkat, Who }
 import ./duty
-import ./predators { Species }
+import ./land
+import ./predators { Predator, Species }
 import ./world { World }
 
 // A bark says what kind of predator it is, and roughly which way it lies from the player.
@@ -9,9 +10,21 @@ pub data Bark { caller: Who, species: Species, bearing: Text }
 
 pub type Sound = silence | peep(Who) | ragged_peep(Who) | alarm(Bark)
 
-spec fn is_heard_warning(day: World, caller: Meerkat) -> Bool {
-  band.is_in_earshot(day.meerkat(:you), caller) and any predator in day.prowlers {
-    predator.mood is not :leaving and band.is_in_view(caller, predator.at)
+spec fn is_heard_warning(listener: Meerkat, caller: Meerkat, predator: Predator) -> Bool {
+  band.is_in_earshot(listener, caller)
+    and predator.mood is not :leaving
+    and band.is_in_view(caller, predator.at)
+}
+
+// The caller is in earshot and sees a hunter of that species, which lies that way from the player.
+spec fn is_true_bark(day: World, bark: Bark) -> Bool {
+  player = day.meerkat(:you)
+  any caller in day.band {
+    caller.who == bark.caller and any predator in day.prowlers {
+      is_heard_warning(player, caller, predator)
+        and bark.species == predator.species
+        and land.is_bearing(bark.bearing, player.at, predator.at)
+    }
   }
 }
 
@@ -30,14 +43,15 @@ pub spec fn is_true_peeping(day: World, sound: Sound) -> Bool {
 // Besides that, she hears an alarm just when someone in earshot has a hunter in view, and the
 // peeping is ragged just when that sentry's belly is down to 48.
 pub spec fn is_true_sound(day: World, sound: Sound) -> Bool {
-  is_warned = any caller in day.band { is_heard_warning(day, caller) }
+  is_warned = any caller in day.band {
+    any predator in day.prowlers { is_heard_warning(day.meerkat(:you), caller, predator) }
+  }
+
   is_true_peeping(day, sound) and (sound is :alarm(_)) == is_warned and match sound {
     :silence => true
     :peep(who) => day.larder.belly(who) > 48
     :ragged_peep(who) => day.larder.belly(who) <= 48
-    :alarm(bark) => any caller in day.band {
-      caller.who == bark.caller and is_heard_warning(day, caller)
-    }
+    :alarm(bark) => is_true_bark(day, bark)
   }
 }
 

@@ -56,8 +56,30 @@ pub fn Spot.has_on_side(self, side: Side, other: Spot) -> Bool {
   ahead > 0 and ahead >= (dx * side.dy + dy * side.dx).abs()
 }
 
+// This is worded from the compass, apart from the geometry that the game runs. A way has a single
+// name if it goes at least twice as far in that direction as it does across.
+pub spec fn is_bearing(name: Str, from: Spot, to: Spot) -> Bool {
+  north = from.y - to.y
+  east = to.x - from.x
+  is_slanted = north.abs() < 2 * east.abs() and east.abs() < 2 * north.abs()
+  match name {
+    "north" => north > 0 and north >= 2 * east.abs()
+    "south" => north < 0 and -north >= 2 * east.abs()
+    "east" => east > 0 and east >= 2 * north.abs()
+    "west" => east < 0 and -east >= 2 * north.abs()
+    "north-east" => is_slanted and north > 0 and east > 0
+    "north-west" => is_slanted and north > 0 and east < 0
+    "south-east" => is_slanted and north < 0 and east > 0
+    "south-west" => is_slanted and north < 0 and east < 0
+    "right here" => from == to
+    else => false
+  }
+}
+
 // Names the rough direction of `other`, such as "north" or "south-east".
 pub fn Spot.bearing_of(self, other: Spot) -> Text {
+  claim is_bearing(result, self, other)
+
   dx = other.x - @x
   dy = other.y - @y
   var parts = List<Str>()

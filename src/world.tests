@@ -1,4 +1,5 @@
 import random
+import ./hearing { Bark }
 
 fn at(x: Int, y: Int) -> Spot { Spot { x, y } }
 
@@ -152,6 +153,16 @@ test "a digger who ignores the alarm is struck, once" {
   var day = watched_scene(at(12, 5), each(Species.all), from: at(22, 5))
   day.repeat(:dig, 14)
   expect day.meerkat(:you).strength == 2
+}
+
+test "an alarm names the nearest hunter, and which way it lies from the player" {
+  var day = watched_scene(at(12, 5), :jackal, from: at(1, 5))
+  day.band[0].posture = :digging
+  expect hearing.listen(day) == :alarm(Bark { caller: :bibi, species: :jackal, bearing: "west" })
+
+  // This one is east of the sentry.
+  day.prowlers.push(Predator { species: :eagle, at: at(12, 1), came_from: at(12, 0) })
+  expect hearing.listen(day) == :alarm(Bark { caller: :bibi, species: :eagle, bearing: "north" })
 }
 
 test "no alarm comes from the blind side, and the peeping goes on" {
