@@ -22,8 +22,19 @@ pub fn Chart.glimpse_of(self, who: Who) -> Glimpse? {
   @companions.first_where(glimpse => glimpse.meerkat.who == who)
 }
 
+// The chart has a real sentry that she can hear, and none only if there's none in earshot.
+pub spec fn Chart.has_true_sentry(self, day: World) -> Bool {
+  player = day.meerkat(:you)
+  match @sentry {
+    some(sentry) => day.band.has(sentry) and band.is_heard_on_watch(sentry, player)
+    none => every other in day.band { not band.is_heard_on_watch(other, player) }
+  }
+}
+
 // Replaces what the chart says about whatever the player can make out.
 pub fn Chart.update(edit self, day: World) {
+  claim day.meerkat(:you).posture is :digging or @has_true_sentry(day)
+
   player = day.meerkat(:you)
   if player.posture is :digging { return }
 

@@ -32,6 +32,9 @@ pub type Game {
   claim hearing.is_true_peeping(@world, @sounds.last() else :silence)
   claim if @phase is :day { hearing.is_true_sound(@world, @sounds.last() else :silence) }
 
+  // With her head up, the cover on her chart is that of a sentry who is there now.
+  claim if @phase is :day and @player().posture is not :digging { @chart.has_true_sentry(@world) }
+
   // **Only morsels fill a belly.** Within a day it gains no more than it has eaten, and a new day
   // finds it as the night left it.
   claim every method {

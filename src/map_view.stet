@@ -23,6 +23,9 @@ table posture_glyph(posture: Posture) -> Str {
 }
 
 fn is_guarded(game: Game, spot: Spot) -> Bool {
+  // Cover is promised just where the sentry on her chart would see a predator.
+  claim result == (game.chart.sentry is some(sentry) and band.is_in_view(sentry, spot))
+
   game.chart.sentry is some(sentry) and sentry.sees(spot)
 }
 

@@ -1,4 +1,5 @@
 // Puts into words what the player could tell of a beat.
+import ./band
 import ./hearing { Sound }
 import ./world { Event, World }
 
@@ -6,8 +7,25 @@ pub type Tone = plain | good | bad
 
 pub data Line { beat: Size, text: Text, tone: Tone }
 
-// She has to see a companion eat, but a scream carries over the whole land.
+// She knows what she does herself, and a scream carries over the whole land. Of what the others
+// eat, she notices only a grub, and she has to see it.
+spec fn is_noticed(day: World, event: Event) -> Bool {
+  match event {
+    :ate(who, kind) =>
+      who is :you or (kind is :grub and band.is_in_view(day.meerkat(:you), day.meerkat(who).at))
+    :caught_scorpion(who) => who is :you
+    :gave_scorpion(_) | :wounded(_, _) | :taken(_, _) => true
+  }
+}
+
 fn of_event(day: World, event: Event) -> (Text, Tone)? {
+  claim (result is not none) == is_noticed(day, event)
+
+  // **Blind while digging.** She's told nothing of a companion's food.
+  claim if day.meerkat(:you).posture is :digging and event is :ate(who, _) | :caught_scorpion(who) {
+    who is :you or result is none
+  }
+
   match event {
     :ate(:you, kind) => ("You eat a {kind.name}: +{kind.food}.", :good)
     :ate(who, :grub) if day.meerkat(:you).sees(day.meerkat(who).at) =>
@@ -36,6 +54,11 @@ fn of_sound(sound: Sound, before: Sound) -> (Text, Tone)? {
 }
 
 pub fn of_beat(day: World, sound: Sound, sound_before: Sound) -> List<Line> {
+  // There's a line for each event that she noticed, and one for a change of sound.
+  claim result.size
+    == day.events.count(event => is_noticed(day, event))
+      + if of_sound(sound, sound_before) is none { 0 } else { 1 }
+
   var said = day.events.filter_map(event => of_event(day, event))
   if of_sound(sound, sound_before) is some(change) { said.push(change) }
   said.map(((text, tone)) => Line { beat: day.beat, text, tone })
