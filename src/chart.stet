@@ -31,9 +31,50 @@ pub spec fn Chart.has_true_sentry(self, day: World) -> Bool {
   }
 }
 
+spec fn is_same_sighting(a: Glimpse, b: Glimpse) -> Bool {
+  a.meerkat == b.meerkat and a.belly == b.belly and a.beat == b.beat
+}
+
+spec fn is_heard_now(day: World, glimpse: Glimpse) -> Bool {
+  meerkat = day.meerkat(glimpse.meerkat.who)
+  glimpse.meerkat == meerkat
+    and glimpse.belly == day.larder.belly(meerkat.who)
+    and glimpse.beat == day.beat
+    and (band.is_in_earshot(day.meerkat(:you), meerkat) or meerkat.posture is :lost)
+}
+
 // Replaces what the chart says about whatever the player can make out.
 pub fn Chart.update(edit self, day: World) {
   claim day.meerkat(:you).posture is :digging or @has_true_sentry(day)
+
+  // Whatever is new on the chart is really there, and she can see it, or hear it if it's a
+  // companion.
+  claim every morsel in @morsels {
+    (old @morsels).has(morsel)
+      or (day.larder.morsels.has(morsel)
+        and morsel.fate is :buried
+        and band.is_in_view(day.meerkat(:you), morsel.at))
+  }
+
+  claim day.meerkat(:you).posture is :digging or every predator in @prowlers {
+    day.prowlers.has(predator) and band.is_in_view(day.meerkat(:you), predator.at)
+  }
+
+  claim every glimpse in @companions {
+    (any earlier in old @companions { is_same_sighting(earlier, glimpse) })
+      or is_heard_now(day, glimpse)
+  }
+
+  // She misses no food or predator that's in view.
+  claim every morsel in day.larder.morsels {
+    if morsel.fate is :buried and band.is_in_view(day.meerkat(:you), morsel.at) {
+      @morsels.has(morsel)
+    }
+  }
+
+  claim every predator in day.prowlers {
+    if band.is_in_view(day.meerkat(:you), predator.at) { @prowlers.has(predator) }
+  }
 
   player = day.meerkat(:you)
   if player.posture is :digging { return }
