@@ -7,6 +7,14 @@ const scent_range = 8
 // A companion with nothing to dig drifts back until it's this near to the player.
 const huddle_steps = 3
 
+// `belly` is what the companion has at the end of the beat.
+spec fn follows_hunger(was: Meerkat, now: Meerkat, belly: Size) -> Bool {
+  now.posture is :lost or match now.job {
+    :guard => belly > 45 and (was.job is :guard or belly >= 60)
+    :forage => now.posture is not :watching(_)
+  }
+}
+
 fn World.move_companion(edit self, who: Who) {
   proved require @meerkat(who).is_alive()
 
@@ -22,6 +30,19 @@ fn World.move_companion(edit self, who: Who) {
   claim if @meerkat(who).posture is :watching(_) {
     @meerkat(who).job is :guard and @larder.belly(who) > 45
   }
+
+  // It leaves the others alone, except that any who share its hole stand up when it's empty.
+  claim every other: Who {
+    was = (old self).meerkat(other)
+    now = @meerkat(other)
+    other == who
+      or (@larder.belly(other) == (old @larder).belly(other)
+        and now.job == was.job
+        and now.at == was.at
+        and (now.posture == was.posture or (was.posture is :digging and now.posture is :upright)))
+  }
+
+  claim @larder.belly(who) >= (old @larder).belly(who)
 
   hears_peeping = band.peeper(@band, @meerkat(who)) is not none
   job = duty.choose_job(@meerkat(who).job, @larder.belly(who), hears_peeping)

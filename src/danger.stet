@@ -35,6 +35,13 @@ spec fn is_clear(mound: Mound, spot: Spot) -> Bool {
 fn World.spread_alarms(edit self) {
   claim harms_nobody(old @band, @band)
 
+  // Just those who hear an alarm take fright, and nothing else about anyone changes.
+  claim every i in 0..band.size {
+    was = old @band[i]
+    is_warned = (old self).alarms().any(alarm => band.is_in_earshot(was, alarm.caller))
+    @band[i] == Meerkat { ..was, fright: if is_warned { 5 } else { was.fright } }
+  }
+
   alarms = @alarms()
   for edit meerkat in @band {
     if alarms.any(alarm => meerkat.hears(alarm.caller.at)) { meerkat.fright = fright_beats }
@@ -59,12 +66,22 @@ spec fn spares_the_sheltered(ground: Land, before: [Meerkat], after: [Meerkat]) 
   }
 }
 
+// Nobody has changed jobs, or gone on watch.
+spec fn keeps_jobs(before: [Meerkat], after: [Meerkat]) -> Bool {
+  after.size == before.size and every i in 0..before.size {
+    after[i].job == before[i].job
+      and (after[i].posture is not :watching(_) or after[i].posture == before[i].posture)
+  }
+}
+
 fn World.move_predators(edit self) {
   claim spares_the_sheltered(@land, old @band, @band)
+  claim keeps_jobs(old @band, @band)
   claim larder.only_meals(old @larder, @larder)
 
   for index in 0..@prowlers.size {
     invariant spares_the_sheltered(@land, old @band, @band)
+    invariant keeps_jobs(old @band, @band)
 
     if @prowlers[index].hunt(@land, @band) is some(victim) {
       @strike(victim, @prowlers[index].species)

@@ -1,4 +1,5 @@
 import ./bots
+import ./land { Spot }
 
 test "the chart starts with just the food that's in sight" (seed: u32) {
   game = Game.new(seed)
@@ -140,6 +141,42 @@ fn expect_fair_beat(before: Game, after: Game) {
   }
 }
 
+fn is_near(a: Spot, b: Spot, range: Int) -> Bool {
+  (a.x - b.x).pow(2) + (a.y - b.y).pow(2) <= range * range
+}
+
+// Works out each companion's job from nothing but its own belly and the peeping that it could hear
+// at its turn, when those before it had moved and those after it hadn't.
+fn expect_own_choices(before: World, after: World) {
+  // A strike knocks its victim off watch, and so hides what the others had heard.
+  if after.events.any(event => event is :wounded(_, _) | :taken(_, _)) { return }
+
+  for turn, was in before.band {
+    if was.who is :you or not was.is_alive() { continue }
+    burned = if after.beat % 3 == 0 { 1 } else { 0 }
+    gift = if after.events.has(:gave_scorpion(was.who)) { 20 } else { 0 }
+    belly = max(before.larder.belly(was.who) - burned, 0) + gift
+    others = after.band[..turn] + before.band[turn + 1..]
+    hears_peeping =
+      others.any(other => other.posture is :watching(_) and is_near(was.at, other.at, 14))
+    is_fed_enough = if was.job is :guard { belly > 45 } else { belly >= 60 }
+    expect (after.band[turn].job is :guard) == (is_fed_enough and not hears_peeping)
+  }
+}
+
+// A companion that hears an alarm runs 2 steps toward the nearest hole, whatever it was doing.
+fn expect_alarms_heeded(before: World, after: World) {
+  for who in band.companions {
+    was = before.meerkat(who)
+    now = after.meerkat(who)
+    if now.is_alive() and before.alarms().any(alarm => is_near(was.at, alarm.caller.at, 14)) {
+      steps_left = before.land.holes.map(hole => was.at.steps_to(hole)).min() else panic("no holes")
+      expect after.land.holes.map(hole => now.at.steps_to(hole)).min() == max(steps_left - 2, 0)
+      expect now.posture is :upright
+    }
+  }
+}
+
 // Every so often the bot's choice is replaced by a whim.
 test "every beat of a season keeps the rules" (
   seed: u32,
@@ -153,7 +190,12 @@ test "every beat of a season keeps the rules" (
     is_whim = turn % 7 == 0 and not whims.is_empty()
     before = copy game
     game.play(if is_whim { whims[turn / 7 % whims.size] } else { bots.next_action(manner, game) })
-    if game.phase is :day and game.beat() > before.beat() { expect_fair_beat(before, game) }
+    if game.phase is :day and game.beat() > before.beat() {
+      expect_fair_beat(before, game)
+      expect_own_choices(before.world, game.world)
+      expect_alarms_heeded(before.world, game.world)
+    }
+
     game.wake()
   }
 }

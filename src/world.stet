@@ -154,6 +154,13 @@ pub fn World.play(edit self, action: Action) {
     }
   }
 
+  // A companion takes the watch only when it's well fed, and has given it up if it's hungry.
+  claim if succeeds {
+    every i in 1..band.size {
+      follows_hunger(old @band[i], @band[i], @larder.belly(@band[i].who))
+    }
+  }
+
   // Whoever ends the beat in a hole has come to no harm.
   claim every who: Who {
     if @land.holes.has(@meerkat(who).at) {
@@ -172,8 +179,15 @@ pub fn World.play(edit self, action: Action) {
   @move_player(action)
 
   // Each hears what those before it have just done, so two sentries never both give way.
-  for who in band.companions {
+  for done, who in band.companions {
     invariant larder.only_meals(before_meals, @larder)
+    invariant every i in 1..band.size {
+      if i <= done {
+        follows_hunger(old @band[i], @band[i], @larder.belly(@band[i].who))
+      } else {
+        @band[i].job == old @band[i].job
+      }
+    }
 
     if @meerkat(who).is_alive() { @move_companion(who) }
   }

@@ -190,6 +190,19 @@ test "a companion out of earshot of the alarm takes no fright" {
   expect day.meerkat(:kito).fright > 0 and day.meerkat(:moss).fright == 0
 }
 
+test "a companion hides for 5 beats after the last alarm that it hears" {
+  var day = watched_scene(at(12, 5), :eagle, from: at(7, 0))
+  day.play(:dig)
+  day.prowlers.clear()
+  for _ in 0..4 {
+    day.play(:look)
+    expect day.meerkat(:bibi).at == at(7, 4)
+  }
+
+  day.play(:look)
+  expect day.meerkat(:bibi).at == at(7, 5)
+}
+
 test "the last of a meerkat's strength is its life" {
   var day = watched_scene(at(7, 9), :eagle, from: at(7, 10))
   day.band[0].strength = 1
