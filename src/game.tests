@@ -1,5 +1,6 @@
 import ./bots
 import ./land { Spot }
+import ./world { Event }
 
 test "the chart starts with just the food that's in sight" (seed: u32) {
   game = Game.new(seed)
@@ -133,6 +134,11 @@ fn expect_fair_beat(before: Game, after: Game) {
       expect who is :you or belly > 45
     }
 
+    // A heart is lost to a strike, and to nothing else.
+    strikes = after.world.events.count(
+      event => event is :wounded(victim, _) | :taken(victim, _) and victim == who
+    )
+    expect now.strength == was.strength - strikes
     if was.job is :forage and now.job is :guard { expect belly >= 60 }
   }
 
@@ -177,6 +183,38 @@ fn expect_alarms_heeded(before: World, after: World) {
   }
 }
 
+// Returns how the log's line about that event begins, if the player should be told of it.
+fn opening_for(event: Event, day: World) -> Text? {
+  match event {
+    :ate(:you, kind) => "You eat a {kind.name}"
+    :ate(who, kind) => {
+      is_seen = day.meerkat(:you).sees(day.meerkat(who).at)
+      if kind is :grub and is_seen { "{who.title} hauls up" } else { none }
+    }
+    :caught_scorpion(who) => if who is :you { "You have a scorpion" } else { none }
+    :gave_scorpion(who) => "{who.title} crunches up"
+    :wounded(:you, species) | :taken(:you, species) => "The {species.name}"
+    :wounded(who, _) => "{who.title} screams: mauled"
+    :taken(who, _) => "{who.title} screams, and is gone"
+  }
+}
+
+// The log gains the events that she could tell of, and then any change in what she hears.
+fn expect_true_log(before: Game, after: Game) {
+  var openings = after.world.events.filter_map(event => opening_for(event, after.world))
+  match (before.last_sound(), after.last_sound()) {
+    (:alarm(_), _) => {}
+    (_, :alarm(bark)) => openings.push("{bark.caller.title} bark")
+    (:silence, :peep(who) | :ragged_peep(who)) => openings.push("{who.title} is peeping")
+    (:peep(_) | :ragged_peep(_), :silence) => openings.push("The peeping has stopped")
+    else => {}
+  }
+
+  added = after.lines[before.lines.size..]
+  expect added.size == openings.size
+  for index, line in added { expect line.text.starts_with(openings[index]) }
+}
+
 // Every so often the bot's choice is replaced by a whim.
 test "every beat of a season keeps the rules" (
   seed: u32,
@@ -192,6 +230,7 @@ test "every beat of a season keeps the rules" (
     game.play(if is_whim { whims[turn / 7 % whims.size] } else { bots.next_action(manner, game) })
     if game.phase is :day and game.beat() > before.beat() {
       expect_fair_beat(before, game)
+      expect_true_log(before, game)
       expect_own_choices(before.world, game.world)
       expect_alarms_heeded(before.world, game.world)
     }

@@ -1,0 +1,19 @@
+import ./hearing { Bark }
+
+const bark = Bark { caller: :kito, species: :eagle, bearing: "north-west" }
+
+fn said(before: Sound, now: Sound) -> Text? { of_sound(now, before)?.0 }
+
+test "the start and the end of peeping are told, but not its going on" {
+  peeping = each(Sound.peep(:bibi), Sound.ragged_peep(:bibi))
+  expect said(:silence, peeping) == "Bibi is peeping."
+  expect said(peeping, :silence) == "The peeping has stopped."
+  expect said(:peep(:bibi), peeping) is none and said(:silence, :silence) is none
+}
+
+test "an alarm is told as it was barked, and only when it starts" {
+  expect said(each(Sound.silence, Sound.peep(:bibi)), :alarm(bark))
+    == "Kito barks: eagle, north-west!"
+  expect said(:silence, :alarm(Bark { ..bark, caller: :you })) == "You bark: eagle, north-west!"
+  expect said(:alarm(bark), :alarm(bark)) is none
+}
