@@ -1,5 +1,7 @@
 // A Session runs the view with no terminal.
+import extra/tui { Color, Frame }
 import ./bots
+import ./land { Spot }
 
 type Seat { app: App, session: ui.Session }
 
@@ -7,11 +9,13 @@ fn Seat.new() -> Seat {
   Seat { app: App.new(1, has_clock: true), session: ui.Session.new((80, 24)) }
 }
 
-// Returns the text on the screen after these keys are typed.
-fn Seat.type(edit self, keys: Str) -> Text {
+fn Seat.frame_after(edit self, keys: Str) -> Frame {
   @session.send_keys(keys)
-  @session.render((edit provider) => with ui.View = edit provider { show(edit @app) }).text()
+  @session.render((edit provider) => with ui.View = edit provider { show(edit @app) })
 }
+
+// Returns the text on the screen after these keys are typed.
+fn Seat.type(edit self, keys: Str) -> Text { @frame_after(keys).text() }
 
 // Returns the number of beats that the game plays by itself in that many of the clock's.
 fn Seat.wait(edit self, beats: Int) -> Int {
@@ -130,6 +134,96 @@ test "through a season's play, the drawn map never changes in the middle of a di
   }
 
   expect blind_beats > 20
+}
+
+data Cell { char: Char, background: Color }
+
+// The left cell of each spot on the map, by row and then by column.
+fn map_cells(frame: Frame) -> List<List<Cell>> {
+  frame.runs()[1..=land.height].map(runs => {
+    cells = runs.flat_map(run => run.text.char_list()
+      .map(char => Cell { char, background: run.style.background }))
+    List.filled_by(land.width, x => cells[x * 2])
+  })
+}
+
+// Works out the cover from the mound and the compass, and not from what the sentry says it sees.
+fn is_covered(game: Game, spot: Spot) -> Bool {
+  sentry = game.chart.sentry else return false
+  mound = game.land().mound_at(sentry.at) else panic("a sentry stands on a mound")
+  (east, north) = (spot.x - mound.at.x, mound.at.y - spot.y)
+  is_hidden = spot != mound.at and mound.blind_sides.any(side => match side {
+    :north => north >= east.abs()
+    :south => -north >= east.abs()
+    :east => east >= north.abs()
+    :west => -east >= north.abs()
+  })
+
+  east * east + north * north <= 121 and not is_hidden
+}
+
+// The backgrounds of covered ground: two greens, and the lighter gray of a dig.
+const cover_colors: List<Color> = [:numbered(150), :numbered(193), :numbered(248)]
+
+fn expect_true_map(game: Game, cells: [List<Cell>]) {
+  for spot in land.all_spots() {
+    cell = cells[spot.y][spot.x]
+    expect (cell.char is 'J' | 'E')
+      == (spot != game.player().at and game.chart.prowlers.any(predator => predator.at == spot))
+    if cell.char is '@' | 'B' | 'K' | 'M' | 'Z' | 'J' | 'E' { continue }
+
+    expect cover_colors.has(cell.background) == is_covered(game, spot)
+    if cell.char is '.' | ' ' { expect (cell.char == '.') == is_covered(game, spot) }
+    expect (cell.char == '%') == game.land().has_thorns_at(spot)
+    expect (cell.char == '(') == game.land().holes.has(spot)
+    expect (cell.char is '•' | '§' | '∞') == game.chart.morsels.any(morsel => morsel.at == spot)
+  }
+}
+
+fn expect_true_strip(game: Game, frame: Frame) {
+  said: Text = match game.last_sound() {
+    :silence => if game.player().posture is :watching(_) { "_ You peep" } else { "_ No peeping" }
+    :peep(who) => "♪ peep, peep, peep: {who.title} "
+    :ragged_peep(who) => "~ peep... peep? {who.title} "
+    :alarm(bark) => "! ALARM! {bark.species.title}, {bark.bearing}!"
+  }
+
+  expect frame.text().lines()[land.height + 1].contains(said)
+}
+
+// What the roster says of the companions, without the ages of the sightings, which do count up.
+fn roster_of(frame: Frame) -> List<List<Char>> {
+  frame.text().lines()[7..=land.height].map(line => {
+    copy line.cut_text(" seen ").0.pad_end(80).char_list()[map_view.columns..]
+  })
+}
+
+test "through a day's play, the screen shows just what the player knows" {
+  set_time_limit(120s)
+  manner = each(bots.Manner.reckless, bots.Manner.freeloader, bots.Manner.neighborly)
+  var blind_beats = 0, covered_beats = 0
+  for seed in 1..=3 {
+    var seat = Seat.new()
+    seat.app = App.new(u32(seed), has_clock: false)
+    var frame = seat.frame_after("\r")
+    loop {
+      (earlier, earlier_frame) = (copy seat.app.game, copy frame)
+      frame = seat.frame_after(key_for(bots.next_action(manner, earlier)))
+      game = seat.app.game
+      if game.phase is not :day { break }
+
+      expect_true_map(game, map_cells(frame))
+      expect_true_strip(game, frame)
+      if game.chart.sentry is not none { covered_beats += 1 }
+      if earlier.player().posture is :digging and game.player().posture is :digging {
+        expect map_cells(frame) == map_cells(earlier_frame)
+        expect roster_of(frame) == roster_of(earlier_frame)
+        blind_beats += 1
+      }
+    }
+  }
+
+  expect blind_beats > 60 and covered_beats > 60
 }
 
 test "no keys can break the screen" (choices: List<u8>) {
