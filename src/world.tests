@@ -260,3 +260,56 @@ test "a scorpion that's carried at dusk counts toward supper" {
   expect day.sleep(:first) == 0
   expect day.larder.belly(:you) == 8 and day.meerkat(:you).strength == 3
 }
+
+test "a companion eats its scorpion at dusk too, unless it's gone" {
+  (strength, belly) = each((1, 25), (0, 5))
+  var day = scene([(:scorpion, at(26, 0))], [90, 40, 0, 0, 0])
+  for _ in 0..6 { _ = day.larder.dig(:bibi, at(26, 0)) }
+  day.band[1].strength = strength + 1
+  day.band[1].weaken()
+  _ = day.sleep(:first)
+  expect day.larder.belly(:bibi) == belly
+}
+
+test "only a sentry in earshot makes a companion dare to dig deep" {
+  (grub, scoops) = each((at(21, 5), 1), (at(22, 5), 0))
+  var day = watched_scene(grub, :eagle, from: at(0, 16))
+  day.prowlers.clear()
+  day.band[0].at = at(7, 4)
+  day.band[2] = Meerkat { who: :kito, at: grub }
+  day.play(:look)
+  expect day.sentries() == [:bibi] and day.larder.buried_at(grub)?.dug == scoops
+}
+
+test "a gift doesn't reach three steps" {
+  var day = scorpion_scene([30, 50, 30, 30, 30])
+  day.band[1].at = at(11, 6)
+  expect day.play(:give) fails :nobody_near
+}
+
+test "a shallow dig draws no predator" {
+  var day = scene([(:scorpion, at(10, 8))])
+  day.next_arrival = 45
+  day.repeat(:dig, 5)
+  expect day.next_arrival == 40
+}
+
+test "a predator passes a nearer meerkat for a digger, and its strike lets the sand slip" {
+  var day = scene([(:grub, at(10, 8))])
+  day.repeat(:dig, 6)
+  day.band[1].at = at(10, 11)
+  day.prowlers.push(Predator { species: :eagle, at: at(10, 10), came_from: at(10, 16) })
+  day.move_predators()
+  expect day.events == [:wounded(:you, :eagle)] and day.larder.buried_at(at(10, 8))?.dug == 2
+}
+
+test "a predator that's called out rushes for 4 beats, and then leaves" {
+  var day = watched_scene(at(7, 4), :jackal, from: at(7, 1))
+  for _ in 0..4 {
+    day.play(:look)
+    expect day.prowlers.map(predator => predator.mood) == [:charging]
+  }
+
+  day.play(:look)
+  expect day.prowlers.all(predator => predator.mood is :leaving)
+}
