@@ -79,6 +79,13 @@ pub fn peeper(meerkats: [Meerkat], listener: Meerkat) -> Meerkat? {
   // **The peeping never lies.**
   claim (result is not none) == meerkats.any(other => is_heard_on_watch(other, listener))
   claim if result is some(sentry) { meerkats.has(sentry) and is_heard_on_watch(sentry, listener) }
+  claim if result is some(sentry) {
+    every other in meerkats {
+      if is_heard_on_watch(other, listener) {
+        listener.at.steps_to(sentry.at) <= listener.at.steps_to(other.at)
+      }
+    }
+  }
 
   meerkats
     .filter(other => other.who != listener.who and other.posture is :watching(_))

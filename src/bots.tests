@@ -12,7 +12,7 @@ pub type Manner =
   | freeloader  // digs deep only under cover, and does nothing to earn it
   | neighborly  // the same, but gives scorpions and takes shifts
 
-fn step_toward(game: Game, goal: Spot) -> Action {
+pub fn step_toward(game: Game, goal: Spot) -> Action {
   from = game.player().at
   side = Side.all.first_where(side => from.neighbor(side) == from.toward(goal, 1))
   :walk(side else return :look)

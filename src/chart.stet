@@ -65,6 +65,13 @@ pub fn Chart.update(edit self, day: World) {
       or is_heard_now(day, glimpse)
   }
 
+  // Food that she can see isn't there is taken off it.
+  claim every morsel in @morsels {
+    if band.is_in_view(day.meerkat(:you), morsel.at) {
+      morsel.fate is :buried and day.larder.morsels.has(morsel)
+    }
+  }
+
   // She misses no food or predator that's in view.
   claim every morsel in day.larder.morsels {
     if morsel.fate is :buried and band.is_in_view(day.meerkat(:you), morsel.at) {

@@ -215,6 +215,28 @@ fn expect_true_log(before: Game, after: Game) {
   for index, line in added { expect line.text.starts_with(openings[index]) }
 }
 
+fn expect_true_peeping(game: Game) {
+  sentries = game.world.band[1..].filter(
+    other => other.posture is :watching(_) and is_near(game.player().at, other.at, 14)
+  )
+  match game.last_sound() {
+    :silence => expect sentries.is_empty()
+    :peep(who) | :ragged_peep(who) => expect sentries.any(sentry => sentry.who == who)
+    :alarm(_) => expect not game.world.alarms().is_empty()
+  }
+}
+
+// With her head up she knows of every loss, and that a companion has left a place in earshot.
+fn expect_true_glimpses(game: Game) {
+  if game.player().posture is :digging { return }
+  for glimpse in game.chart.companions {
+    expect glimpse.meerkat.is_alive() == game.world.meerkat(glimpse.meerkat.who).is_alive()
+    if glimpse.beat < game.beat() and is_near(game.player().at, glimpse.meerkat.at, 14) {
+      expect glimpse.has_left
+    }
+  }
+}
+
 // Every so often the bot's choice is replaced by a whim.
 test "every beat of a season keeps the rules" (
   seed: u32,
@@ -230,6 +252,8 @@ test "every beat of a season keeps the rules" (
     game.play(if is_whim { whims[turn / 7 % whims.size] } else { bots.next_action(manner, game) })
     if game.phase is :day and game.beat() > before.beat() {
       expect_fair_beat(before, game)
+      expect_true_peeping(game)
+      expect_true_glimpses(game)
       expect_true_log(before, game)
       expect_own_choices(before.world, game.world)
       expect_alarms_heeded(before.world, game.world)
@@ -258,4 +282,15 @@ test "with her head up, the player can place every companion in earshot" {
   }
 
   expect beyond_sight > 0
+}
+
+test "a digger hears silence on the very beat that the sentry quits" {
+  var game = dawn(1, :first, World.new(random.new(1), [30, 60, 0, 0, 0], 1000, [3, 3, 0, 0, 0]))
+  grub = game.chart.morsels.first_where(morsel => morsel.kind is :grub) else panic("no grub")
+  while game.player().at != grub.at { game.play(bots.step_toward(game, grub.at)) }
+  while game.beat() < 40 { game.play(:look) }
+  for _ in 0..4 { game.play(:dig) }
+  expect game.last_sound() == :ragged_peep(:bibi)
+  game.play(:dig)
+  expect game.player().posture is :digging and game.last_sound() is :silence
 }
