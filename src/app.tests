@@ -1,3 +1,4 @@
+import ./bots
 import ./land { Side, Spot }
 
 fn App.walk_to(edit self, goal: Spot) {
@@ -53,4 +54,22 @@ test "a shift stops at an alarm, and a bolt at the hole" {
   app.press(:bolt)
   while app.routine is not none { app.tick() }
   expect app.game.land().holes.has(app.game.player().at)
+}
+
+test "an alarm stops a dig, and silence doesn't" {
+  var app = App.new(1, has_clock: true), silent_beats = 0, stops = 0
+  while app.game.phase is not :over(_) {
+    action = bots.next_action(:reckless, app.game)
+    if action is :dig and app.routine == :dig { app.tick() } else { app.press(action) }
+    if app.game.phase is :day and app.game.player().posture is :digging {
+      is_alarm = app.game.last_sound() is :alarm(_)
+      expect app.routine == if is_alarm { none } else { :dig }
+      if is_alarm { stops += 1 }
+      if app.game.last_sound() is :silence { silent_beats += 1 }
+    }
+
+    app.wake()
+  }
+
+  expect stops > 0 and silent_beats > 0
 }

@@ -294,3 +294,47 @@ test "a digger hears silence on the very beat that the sentry quits" {
   game.play(:dig)
   expect game.player().posture is :digging and game.last_sound() is :silence
 }
+
+test "each day has fresh ground, a dearer night and a shorter wait for its first predator" {
+  // Nobody this full digs, so no predator is drawn early.
+  var game = dawn(1, :first, World.new(random.new(1), [2000; band.size], Day.first.lull))
+  var grounds = List<Land>(), suppers = List<Int>(), arrivals = List<Int>()
+  for _ in Day.all {
+    expect not grounds.has(game.land())
+    grounds.push(game.land())
+    at_dawn = game.belly()
+    while game.world.prowlers.is_empty() { game.play(:look) }
+    arrivals.push(game.beat())
+    game.wait_for_dusk()
+    suppers.push(at_dawn - 60 - game.belly())
+    game.wake()
+  }
+
+  expect suppers == [50, 60, 70, 80, 90] and arrivals == [50, 44, 38, 32, 26]
+}
+
+test "the need falls as the belly burns, so what she has to spare stays the same" {
+  var game = quiet_day(:third, 150)
+  while game.phase is :day {
+    expect game.belly() - game.need() == 20
+    game.play(:look)
+  }
+}
+
+test "the score is 20 for each heart in the band, and the belly that's left" {
+  var game = quiet_day(:fifth, 157, strength: 2)
+  game.wait_for_dusk()
+  expect game.phase == :over(:rain) and game.score() == 11 * 20 + 7
+}
+
+test "losing the last heart to a predator ends the season at once" {
+  var game = dawn(1, :first, World.new(random.new(1), [200; band.size], 10, [1, 0, 0, 0, 0]))
+  game.play(:walk(:east))
+  while game.player().is_alive() and game.phase is :day { game.play(:look) }
+  expect game.phase == :over(:caught) and game.beat() < 180
+}
+
+test "nobody is offered a gift while the player has no scorpion" {
+  game = Game.new(1)
+  expect game.world.gift_taker() is not none and game.gift_taker() is none
+}

@@ -191,6 +191,27 @@ fn expect_true_strip(game: Game, frame: Frame) {
   expect frame.text().lines()[land.height + 1].contains(said)
 }
 
+fn hearts_of(strength: Size) -> Text { "♥".repeat(strength) + "-".repeat(3 - strength) }
+
+fn expect_true_roster(game: Game, screen: Str) {
+  player = game.player()
+  expect screen.contains("{hearts_of(player.strength)} You")
+  expect screen.contains(" {game.belly()} of {game.need()}")
+  for glimpse in game.chart.companions {
+    (name, strength) = (glimpse.meerkat.who.title, glimpse.meerkat.strength)
+    expect screen.contains(
+      if strength == 0 { "{name} is gone." } else { "{hearts_of(strength)} {name}" }
+    )
+  }
+
+  if game.land().mound_at(player.at) is some(mound) and not game.has_scorpion() {
+    named = screen.cut_text("Blind: ").1?.cut('\n').0 else panic("the blind sides aren't named")
+    for side in Side.all {
+      expect named.contains(side.name) == mound.blind_sides.has(side)
+    }
+  }
+}
+
 // What the roster says of the companions, without the ages of the sightings, which do count up.
 fn roster_of(frame: Frame) -> List<List<Char>> {
   frame.text().lines()[7..=land.height].map(line => {
@@ -214,6 +235,7 @@ test "through a day's play, the screen shows just what the player knows" {
 
       expect_true_map(game, map_cells(frame))
       expect_true_strip(game, frame)
+      expect_true_roster(game, frame.text())
       if game.chart.sentry is not none { covered_beats += 1 }
       if earlier.player().posture is :digging and game.player().posture is :digging {
         expect map_cells(frame) == map_cells(earlier_frame)
