@@ -45,7 +45,7 @@ spec fn is_heard_now(day: World, glimpse: Glimpse) -> Bool {
 
 // Replaces what the chart says about whatever the player can make out.
 pub fn Chart.update(edit self, day: World) {
-  claim day.meerkat(:you).posture is :digging or @has_true_sentry(day)
+  claim if day.meerkat(:you).posture is :digging { self == old self } else { @has_true_sentry(day) }
 
   // Whatever is new on the chart is really there, and she can see it, or hear it if it's a
   // companion.

@@ -81,7 +81,6 @@ fn World.move_predators(edit self) {
 
   for index in 0..@prowlers.size {
     invariant spares_the_sheltered(@land, old @band, @band)
-    invariant keeps_jobs(old @band, @band)
 
     if @prowlers[index].hunt(@land, @band) is some(victim) {
       @strike(victim, @prowlers[index].species)

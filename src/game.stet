@@ -137,6 +137,10 @@ pub fn Game.play(edit self, action: Action) {
 }
 
 fn Game.end_day(edit self) {
+  // The night leaves her chart alone, and doesn't start her digging.
+  claim @chart == old @chart
+  claim if @player().posture is :digging { (old self).player().posture is :digging }
+
   shortfall = @world.sleep(@today)
   @phase = if not @world.meerkat(:you).is_alive() {
     :over(:starved)
