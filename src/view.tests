@@ -248,6 +248,19 @@ test "through a day's play, the screen shows just what the player knows" {
   expect blind_beats > 60 and covered_beats > 60
 }
 
+test "on each mound, the screen names all of its blind sides" {
+  var seat = Seat.new(), screen = seat.type("\r")
+  mounds = seat.app.game.land().mounds
+  expect mounds.any(mound => mound.blind_sides.size == 2)
+  goal = mounds[each(0..4)].at
+  while seat.app.game.player().at != goal {
+    screen = seat.type(key_for(bots.step_toward(seat.app.game, goal)))
+  }
+
+  expect screen.contains("Blind: ")
+  expect_true_roster(seat.app.game, screen)
+}
+
 test "no keys can break the screen" (choices: List<u8>) {
   set_time_limit(120s)
   var seat = Seat.new()
