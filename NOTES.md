@@ -9,19 +9,21 @@
   too, but it sees only 4 spots, where a sentry sees 11.
 
 ## Rules that must always hold
-1. While I dig, my map shows me nothing new.
+1. While I dig, my map shows me nothing new, and I'm told of nothing that I'd have to see.
 2. Each morsel feeds exactly one animal, and nothing else fills a belly.
 3. A sentry warns only of predators in its view, and never keeps quiet about a hunter that it sees.
+   It stands on a mound and has that mound's blind sides, and the green ground is just its view.
 4. A companion picks its job from its own hunger and the calls that it can hear. It takes the watch
    only when well fed, and gives it up when hungry.
 5. The peeping never lies: unless an alarm drowns it out, I hear it just when someone else is on
    watch within earshot.
 6. Nobody is caught in a bolt hole.
+7. Hearts never come back.
 
 ## Other rules
 - A day has 180 beats, on fresh ground. A belly burns 1 in every 3 beats, and has no upper limit.
 - A night costs you 50 on the first day, rising by 10 to 90, and costs a companion 35. What's left
-  is kept. Only you lose a heart by going short, and hearts never come back.
+  is kept. Only you lose a heart by going short.
 - The number beside your belly is what it needs now to last the rest of the day and the night.
 - Lifting your head lets 4 scoops of sand slip back. Anyone may finish a hole or share one, and the
   last scoop gets the morsel.
@@ -32,6 +34,9 @@
 - Without peeping, a companion digs only what's within 6 scoops, unless its belly is down to 12.
 - Calls carry 14 spots, and a scream carries everywhere. With your head up, you know where each
   companion in earshot is, and how full. Food and predators have to be seen.
+- Of several sentries, you hear the nearest. Of several alarms, you hear the one about the predator
+  that's nearest to you, and its direction is from you, not from the caller.
+- Of what companions dig up, you're told only of a grub, and only if you see it eaten.
 - A blind side is a quarter of the compass, with both its diagonals. Each mound has a hole beside it.
 - Companions hide for 5 beats after the last alarm that they hear. A sentry then returns to its post.
 - Predators come more often each day, and much sooner while anyone digs for a grub with no peeping

@@ -31,19 +31,38 @@ for peeping, `~` when the sentry is about to quit, `_` for silence and `!` for a
 stops the clock. Silence doesn't.
 
 ## What's proved
-- A beat that leaves you digging doesn't change your map's record. Drawing it is only tested.
-- Within a day, each belly gains just the morsels that it ate, a morsel has one eater at most, and
-  what's eaten stays eaten. Carrying bellies over to the next day is only tested.
-- A meerkat barks at a predator just when it's hunting and in view: never from down a dig, out of
-  range or on a mound's blind side.
-- You hear an alarm just when someone in earshot barks. Otherwise you hear peeping just when
-  another meerkat is on watch in earshot. The species and the direction in an alarm are only tested.
-- At each of its turns, a companion chooses to guard only if it's well fed and hears no peeping,
-  and gives up just when it's hungry or hears another sentry. That it then reaches a mound, and that
-  it hides at an alarm, are only tested.
-- Nobody who ends a beat in a bolt hole is hurt during that beat.
+- **Digging.** A beat that leaves you digging doesn't change your map's record, and the news that's
+  made of it has no line about a companion's food. The wording of the news, and that nothing else
+  gets into the log, are only tested.
+- **The map.** With your head up, an update records just the food and predators in view, and keeps
+  no food in view that has gone. A companion is newly placed only if it's in earshot or lost. That
+  every such companion is placed, and that food out of sight is remembered, are only tested.
+- **Food.** A morsel has one eater at most, and what's eaten stays eaten. A belly gains just the
+  morsels that it ate, burns 1 in every 3 beats, pays for the night, and starts the next day with
+  what was left. Who gets a morsel or a gift is only tested.
+- **Sentries.** Whoever is on watch stands on a mound, and has that mound's blind sides. A meerkat
+  barks at a predator just when it's hunting and in view: never from down a dig, out of range or on
+  its mound's blind side. That the thorns grow on those sides is only tested.
+- **Cover.** Ground counts as covered just where the sentry on your map would see a predator. By
+  day, with your head up, that's a real sentry in earshot, and there's none only if none is in
+  earshot. Painting that ground green is only tested.
+- **Sounds.** Digging or not, you're given peeping only from another meerkat who is on watch in
+  earshot, and silence only if there's none. By day, you're given an alarm just when someone in
+  earshot barks, with the species of a hunter that the caller sees and its direction from you, and
+  the peeping is ragged just when that sentry's belly is down to 48. Which of several alarms you
+  hear is only tested.
+- **Jobs.** At each of its turns, a companion chooses to guard only if it's well fed and hears no
+  peeping, and gives up just when it's hungry or hears another sentry. No beat makes a guard of one
+  that isn't well fed, or leaves a hungry one on watch. That a guard then reaches a mound, that it
+  hides at an alarm, and what a companion dares to dig are only tested.
+- **Holes.** Nobody who ends a beat in a bolt hole is hurt during that beat. A hungry night still
+  costs you a heart there.
+- **Hearts.** Hearts never come back within a season, and a meerkat is gone just when it has none.
+  A night takes one only from you, and only if you go short. That each strike takes exactly one is
+  only tested.
 
-The rest is only tested: what the map shows with your head up, how animals move, gifts, nights, the
-clock and the screen. Bots play whole seasons to check the rules at every beat, and to check that
-helping with the watch wins more often than reckless, timid or selfish play. Indexes and sums are
-checked as it runs.
+The rest is only tested: how animals move, the score, the endings, the clock and all that's drawn.
+Bots play whole seasons to check the rules and the log at every beat, and to check that helping with
+the watch wins more often than reckless, timid or selfish play. They also play whole days on the
+screen, where the map, the cover, the sounds and the roster are compared with what the player knows.
+Indexes and sums are checked as it runs.
