@@ -280,3 +280,23 @@ test "at an alarm, the screen says to bolt, or to stay in a hole" {
   expect screen.contains(advice)
   expect seat.type("b").contains("hiding")
 }
+
+// A terminal repeats a key that's held, about this often.
+const repeat_time = 30ms
+
+// Repeats that key for so long, and returns the text on the screen.
+fn Seat.hold(edit self, key: Str, time: Duration) -> Text {
+  for _ in 0..time.ms() / repeat_time.ms() {
+    @session.advance(repeat_time)
+    _ = @type(key)
+  }
+
+  @type("")
+}
+
+test "an alarm stops a dig even if d is held down" {
+  var seat = Seat.new()
+  _ = seat.type("\rll")
+  expect seat.hold("d", 9s).contains("ALARM!")
+  expect seat.app.game.beat() == 13 and seat.app.game.player().strength == 3
+}
