@@ -300,3 +300,58 @@ test "an alarm stops a dig even if d is held down" {
   expect seat.hold("d", 9s).contains("ALARM!")
   expect seat.app.game.beat() == 13 and seat.app.game.player().strength == 3
 }
+
+fn Seat.is_alarmed(self) -> Bool {
+  @app.game.phase is :day and @app.game.last_sound() is :alarm(_)
+}
+
+// Presses that key, and holds it for as long as the clock runs. It first repeats after `delay`.
+fn Seat.hold_while_running(edit self, key: Str, delay: Duration) {
+  _ = @type(key)
+  var pause = delay
+  while @app.routine is not none {
+    @session.advance(pause)
+    _ = @type("")
+    was_alarmed = @is_alarmed()
+    beat = @app.game.beat()
+    _ = @type(key)
+    expect not was_alarmed or @app.game.beat() == beat
+    pause = 90ms
+  }
+}
+
+// Keyboards wait from about 250 to 660 ms before they repeat.
+test "an alarm stops any dig or shift until the player chooses what to do" {
+  set_time_limit(120s)
+  (manner, held) = each((bots.Manner.reckless, Action.dig), (:neighborly, :watch))
+  delay = each(250ms, 660ms)
+  choice = each(held, Action.bolt)
+  var alarms = 0
+  for seed in 1..=4 {
+    var seat = Seat.new()
+    seat.app = App.new(u32(seed), has_clock: true)
+    _ = seat.type("\r")
+    while seat.app.game.phase is :day {
+      action = bots.next_action(manner, seat.app.game)
+      if action != held {
+        if seat.app.routine == action { _ = seat.wait(1) } else { _ = seat.type(key_for(action)) }
+        continue
+      }
+
+      seat.hold_while_running(key_for(held), delay)
+      if not seat.is_alarmed() or seat.app.game.player().posture is :upright { continue }
+
+      alarms += 1
+      beat = seat.app.game.beat()
+      _ = seat.hold(key_for(held), 2s)
+      expect seat.app.game.beat() == beat
+
+      // She can bolt at once, or let the key go and then brave the alarm.
+      if choice == held { _ = seat.wait(2) }
+      _ = seat.type(key_for(choice))
+      expect seat.app.game.beat() == beat + 1
+    }
+  }
+
+  expect alarms >= 3
+}
