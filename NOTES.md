@@ -45,5 +45,7 @@
 - A companion has three hearts too, and is gone for good without them.
 - A key that's refused takes no time. The clock stands still under the help, under a question, and
   while the terminal is too small.
+- If d or w is being held when an alarm stops the clock, it's ignored until it has been let go for
+  0.7 s. Any other key works at once.
 - The score is 20 for each heart left in the band, plus what's left in your belly.
 - Nothing is saved. A new season after an ending has the next number.

@@ -1,11 +1,14 @@
 import ./bots
 import ./land { Side, Spot }
 
+// Presses a key a second after the last one.
+fn App.tap(edit self, action: Action) { @press(action, (@last_key?.at else 0s) + 1s) }
+
 fn App.walk_to(edit self, goal: Spot) {
   while @game.player().at != goal {
     from = @game.player().at
     side = Side.all.first_where(side => from.neighbor(side) == from.toward(goal, 1))
-    @press(:walk(side else panic("a step goes to a neighbor")))
+    @tap(:walk(side else panic("a step goes to a neighbor")))
   }
 }
 
@@ -15,8 +18,8 @@ fn digging_for_grub(has_clock: Bool) -> App {
   var app = App.new(1, has_clock)
   grub = app.game.chart.morsels.first_where(morsel => morsel.kind is :grub) else panic("no grub")
   app.walk_to(grub.at)
-  while app.game.last_sound() is :silence { app.press(:look) }
-  app.press(:dig)
+  while app.game.last_sound() is :silence { app.tap(:look) }
+  app.tap(:dig)
   app
 }
 
@@ -30,9 +33,9 @@ test "a dig runs by itself until the grub comes up" {
 test "neither a held d nor a refused key disturbs a dig, but looking up ends it" {
   var app = digging_for_grub(has_clock: true)
   start = app.game.beat()
-  app.press(each(:dig, :eat, :watch))
+  app.tap(each(:dig, :eat, :watch))
   expect app.routine == :dig and app.game.beat() == start
-  app.press(:look)
+  app.tap(:look)
   expect app.routine is none
 }
 
@@ -40,18 +43,18 @@ test "with no clock, each scoop takes a key" {
   var app = digging_for_grub(has_clock: false)
   start = app.game.beat()
   app.tick()
-  app.press(:dig)
+  app.tap(:dig)
   expect app.game.beat() == start + 1 and app.routine is none
 }
 
 test "a shift stops at an alarm, and a bolt at the hole" {
   var app = App.new(1, has_clock: true)
   app.walk_to(app.game.land().mounds[0].at)
-  app.press(:watch)
+  app.tap(:watch)
   while app.routine is not none { app.tick() }
   expect app.game.last_sound() is :alarm(_)
 
-  app.press(:bolt)
+  app.tap(:bolt)
   while app.routine is not none { app.tick() }
   expect app.game.land().holes.has(app.game.player().at)
 }
@@ -60,7 +63,7 @@ test "an alarm stops a dig, and silence doesn't" {
   var app = App.new(1, has_clock: true), silent_beats = 0, stops = 0
   while app.game.phase is not :over(_) {
     action = bots.next_action(:reckless, app.game)
-    if action is :dig and app.routine == :dig { app.tick() } else { app.press(action) }
+    if action is :dig and app.routine == :dig { app.tick() } else { app.tap(action) }
     if app.game.phase is :day and app.game.player().posture is :digging {
       is_alarm = app.game.last_sound() is :alarm(_)
       expect app.routine == if is_alarm { none } else { :dig }

@@ -116,12 +116,12 @@ fn board(game: Game) {
 fn play_keys(edit app: App) {
   for side in Side.all {
     for key in walking_keys(side) {
-      if ui.is_pressed(key) { app.press(:walk(side)) }
+      if ui.is_pressed(key) { app.press(:walk(side), ui.elapsed()) }
     }
   }
 
   for (letter, action) in action_keys {
-    if ui.is_pressed(:char(letter)) { app.press(action) }
+    if ui.is_pressed(:char(letter)) { app.press(action, ui.elapsed()) }
   }
 
   if ui.is_pressed(:char('?')) { app.cover = :help }
