@@ -313,3 +313,12 @@ test "a predator that's called out rushes for 4 beats, and then leaves" {
   day.play(:look)
   expect day.prowlers.all(predator => predator.mood is :leaving)
 }
+
+test "a sentry's gift reaches a companion on her blind side" {
+  var day = scorpion_scene([30, 50, 30, 30, 30])
+  day.land.mounds[0] = Mound { at: at(10, 8), blind_sides: [:south] }
+  day.play(:watch)
+  day.band[1].at = at(10, 9)
+  day.play(:give)
+  expect day.events.has(:gave_scorpion(:bibi))
+}
