@@ -28,7 +28,8 @@
 - Lifting your head lets 4 scoops of sand slip back. Anyone may finish a hole or share one, and the
   last scoop gets the morsel.
 - You can't dig while you carry a scorpion. One that's still carried at dusk is eaten then.
-- A gift reaches 2 steps. It goes to the nearest companion, and of those to the fullest.
+- A gift reaches 2 steps, even behind thorns. It goes to the nearest companion, and of those to the
+  fullest.
 - A companion guards from a belly of 60 until 45, peeps raggedly from 48, and stops digging at 80.
   It gives way to any other sentry that it hears, including you.
 - Without peeping, a companion digs only what's within 6 scoops, unless its belly is down to 12.

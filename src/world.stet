@@ -129,7 +129,7 @@ pub fn World.gift_taker(self) -> Who? {
 
   player = @meerkat(:you)
   @band
-    .filter(other => other.who is not :you and other.is_alive() and player.sees(other.at))
+    .filter(other => other.who is not :you and other.is_alive())
     .filter(other => player.at.steps_to(other.at) <= gift_steps)
     .min_by(other => (player.at.steps_to(other.at), -@larder.belly(other.who)))?.who
 }
