@@ -322,3 +322,12 @@ test "a sentry's gift reaches a companion on her blind side" {
   day.play(:give)
   expect day.events.has(:gave_scorpion(:bibi))
 }
+
+test "a gift goes to the companion that was named, though the beat empties both bellies" {
+  var day = scorpion_scene([30, 2, 3, 30, 30])
+  day.repeat(:look, 2)
+  (day.band[1].at, day.band[2].at) = (at(9, 8), at(11, 8))
+  expect day.gift_taker() == :kito
+  day.play(:give)
+  expect day.larder.morsels[0].fate == :eaten(:kito)
+}
