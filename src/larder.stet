@@ -50,6 +50,13 @@ pub spec fn meals_between(before: Larder, after: Larder, who: Who) -> Int {
   food_eaten(after.morsels, who) - food_eaten(before.morsels, who)
 }
 
+// Between the two, `eater` has eaten a morsel that `holder` was carrying.
+pub spec fn has_fed(before: Larder, after: Larder, holder: Who, eater: Who) -> Bool {
+  after.morsels.size == before.morsels.size and any i in 0..before.morsels.size {
+    before.morsels[i].fate == :carried(holder) and after.morsels[i].fate == :eaten(eater)
+  }
+}
+
 // Meals may have been eaten, but nothing else has been added to a belly or taken from it.
 pub spec fn only_meals(before: Larder, after: Larder) -> Bool {
   keeps_meals(before.morsels, after.morsels) and every who: Who {

@@ -170,6 +170,11 @@ pub fn World.play(edit self, action: Action) {
     }
   }
 
+  // A gift feeds the companion that was named before the beat.
+  claim if succeeds and action is :give {
+    (old self).gift_taker() is some(taker) and larder.has_fed(old @larder, @larder, :you, taker)
+  }
+
   // A companion takes the watch only when it's well fed, and has given it up if it's hungry.
   claim if succeeds {
     every i in 1..band.size {
