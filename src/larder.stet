@@ -102,6 +102,7 @@ pub fn Larder.let_sand_slip(edit self, spot: Spot) {
 // Feeds `eater` a morsel that `holder` is carrying. They differ if it's a gift.
 pub fn Larder.feed(edit self, holder: Who, eater: Who) -> Kind? {
   claim (result is none) == ((old self).carried_by(holder) is none)
+  claim result is none or has_fed(old self, self, holder, eater)
   claim every who: Who {
     gain = if who == eater and result is some(kind) { kind.food } else { 0 }
     @belly(who) == (old self).belly(who) + gain

@@ -191,17 +191,24 @@ pub fn World.play(edit self, action: Action) {
 
   if @refusal(action) is some(reason) { fail reason }
 
+  // This comes before bellies burn, which could turn the choice into a tie.
+  taker = @gift_taker()
   @events.clear()
   @beat += 1
   if @beat % beats_per_burn == 0 { @burn_bellies() }
   spec before_meals = @larder
 
   @spread_alarms()
-  @move_player(action)
+  @move_player(action, taker)
+  spec after_player = @larder
+  prove if action is :give {
+    taker is some(who) and larder.has_fed(old @larder, after_player, :you, who)
+  }
 
   // Each hears what those before it have just done, so two sentries never both give way.
   for done, who in band.companions {
     invariant larder.only_meals(before_meals, @larder)
+    invariant larder.keeps_meals(after_player.morsels, @larder.morsels)
     invariant every i in 1..band.size {
       if i <= done {
         follows_hunger(old @band[i], @band[i], @larder.belly(@band[i].who))
@@ -264,13 +271,15 @@ fn World.burn_bellies(edit self) {
   for who in Who.all { @larder.burn(who, 1) }
 }
 
-fn World.move_player(edit self, action: Action) {
+fn World.move_player(edit self, action: Action, taker: Who?) {
   proved require @meerkat(:you).is_alive()
 
   claim harms_nobody(old @band, @band)
   claim larder.only_meals(old @larder, @larder)
+  claim if action is :give and (old @larder).carried_by(:you) is not none {
+    taker is some(who) and larder.has_fed(old @larder, @larder, :you, who)
+  }
 
-  taker = @gift_taker()
   if action is not :dig { @stand_up(:you) }
   match action {
     :walk(side) => {
