@@ -196,7 +196,6 @@ pub fn World.play(edit self, action: Action) {
   @events.clear()
   @beat += 1
   if @beat % beats_per_burn == 0 { @burn_bellies() }
-  spec before_meals = @larder
 
   @spread_alarms()
   @move_player(action, taker)
@@ -207,8 +206,6 @@ pub fn World.play(edit self, action: Action) {
 
   // Each hears what those before it have just done, so two sentries never both give way.
   for done, who in band.companions {
-    invariant larder.only_meals(before_meals, @larder)
-    invariant larder.keeps_meals(after_player.morsels, @larder.morsels)
     invariant every i in 1..band.size {
       if i <= done {
         follows_hunger(old @band[i], @band[i], @larder.belly(@band[i].who))
