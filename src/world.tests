@@ -331,3 +331,13 @@ test "a gift goes to the companion that was named, though the beat empties both 
   day.play(:give)
   expect day.larder.morsels[0].fate == :eaten(:kito)
 }
+
+test "a sentry goes back to its post, though the player is beyond another mound" {
+  var day = watched_scene(at(20, 5), :eagle, from: at(7, 0))
+  day.land.mounds.push(Mound { at: at(19, 5), blind_sides: [:north] })
+  day.land.holes[1] = at(8, 5)
+  day.play(:look)
+  day.prowlers.clear()
+  day.repeat(:look, 20)
+  expect day.sentries() == [:bibi] and day.meerkat(:bibi).at == at(7, 5)
+}
