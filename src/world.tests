@@ -341,3 +341,22 @@ test "a sentry goes back to its post, though the player is beyond another mound"
   day.repeat(:look, 20)
   expect day.sentries() == [:bibi] and day.meerkat(:bibi).at == at(7, 5)
 }
+
+test "wherever the player is, a sentry is back on its own mound as soon as it has hidden" (
+  seed: u32,
+  player: Spot,
+) {
+  var day = World.new(random.new(seed), [30, 75, 0, 0, 0], 1000, [3, 3, 0, 0, 0])
+  day.land.mounds.swap(0, each(0..4))
+  day.band[0].at = player
+  post = day.post(:bibi)
+  day.prowlers.push(Predator { species: :jackal, at: post, came_from: post })
+  day.spread_alarms()
+  day.prowlers.clear()
+  day.repeat(:look, 5)
+  expect day.land.holes.has(day.meerkat(:bibi).at)
+
+  // It takes a beat to climb the mound, and another to start peeping.
+  day.repeat(:look, 2)
+  expect day.sentries() == [:bibi] and day.meerkat(:bibi).at == post
+}
