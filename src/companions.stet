@@ -69,8 +69,14 @@ fn World.go_on_watch(edit self, who: Who) {
   proved require @meerkat(who).is_alive()
 
   from = @meerkat(who).at
-  mound = @land.mound_at(from) else @best_mound(from)
+  mound = @post_at(from) else @best_mound(from)
   if from == mound.at { @keep_watch(who, mound) } else { @walk_toward(who, mound.at, 1) }
+}
+
+// A sentry hides in the hole at the foot of its mound, so that belongs to the post too.
+fn World.post_at(self, spot: Spot) -> Mound? {
+  reach = if @land.holes.has(spot) { 1 } else { 0 }
+  @land.mounds.first_where(mound => mound.at.steps_to(spot) <= reach)
 }
 
 // The band keeps together around the player, so her distance counts too.
