@@ -355,3 +355,9 @@ test "an alarm stops any dig or shift until the player chooses what to do" {
 
   expect alarms >= 3
 }
+
+test "with no clock, the help doesn't say that a dig runs by itself" {
+  var seat = Seat.new()
+  seat.app = App.new(1, has_clock: false)
+  expect not seat.type("").contains(each("until it's done", "unless you're digging"))
+}
