@@ -361,3 +361,15 @@ test "with no clock, the help doesn't say that a dig runs by itself" {
   seat.app = App.new(1, has_clock: false)
   expect not seat.type("").contains(each("until it's done", "unless you're digging"))
 }
+
+test "the help says that time runs by itself just when it does" {
+  (keys, word) = each(("lld", "digging"), ("hhhhhkkkw", "watching"), ("hhhhhhhhhb", "bolting"))
+  var seat = Seat.new()
+  seat.app = App.new(1, has_clock: each(true, false))
+  help = seat.type("")
+  expect help.contains("Press Enter to play.") and not help.contains("…")
+
+  _ = seat.type("\r{keys}")
+  expect seat.app.game.beat() == keys.size
+  expect (help.cut_text("Time waits").1 else "").contains(word) == (seat.wait(1) == 1)
+}
