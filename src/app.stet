@@ -17,7 +17,7 @@ pub type App {
   pub readonly routine: Action? = none,
   pub cover: Cover? = :help,
   // If this is false, every beat waits for a key.
-  has_clock: Bool,
+  pub readonly has_clock: Bool,
   last_key: Keystroke? = none,
 }
 

@@ -12,7 +12,13 @@ fn menu_line(kind: Kind) -> Text {
   "  {map_view.morsel_glyph(kind)} {kind.name.pad_end(9)}{"{kind.depth}".pad_start(2)} scoops, feeds {kind.food}"
 }
 
-pub fn help() {
+pub fn help(has_clock: Bool) {
+  (dig, time) = if has_clock {
+    ("dig, until it's done", "Time waits for you, unless you're digging, watching or bolting.")
+  } else {
+    ("dig one scoop", "Time waits for a key at every beat. Press d, w or b again to go on.")
+  }
+
   ui.label("Whose Turn to Watch", style: heading)
   ui.text("""
     You are a meerkat, five days from the rain. Fill your belly by each dusk.
@@ -33,10 +39,10 @@ pub fn help() {
   ui.text("""
 
     Arrows or hjkl  walk                  w    keep watch, on a mound
-    d      dig, until it's done           b    bolt for the nearest hole
+    d      {dig.pad_end(31)}b    bolt for the nearest hole
     Space  look up (sand slips back)      e g  eat or give a scorpion
 
-    Time waits for you, unless you're digging, watching or bolting.
+    {time}
     """)
   ui.label("")
   ui.label("Press Enter to play.", style: heading)

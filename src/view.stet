@@ -49,7 +49,7 @@ pub fn show(edit app: App) {
 
 fn screen(edit app: App) {
   if app.cover == :help {
-    ui.column(padding: (2, 0), () => pages.help())
+    ui.column(padding: (2, 0), () => pages.help(app.has_clock))
     for key in closing_keys {
       if ui.is_pressed(key) { app.cover = none }
     }
