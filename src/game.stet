@@ -141,6 +141,16 @@ fn Game.end_day(edit self) {
   claim @chart == old @chart
   claim if @player().posture is :digging { (old self).player().posture is :digging }
 
+  // Each belly pays for today's night, once, and she loses a heart just if hers can't.
+  claim every who: Who {
+    (before, after) = (old @world.larder, @world.larder)
+    had = before.belly(who) + larder.meals_between(before, after, who)
+    cost = if who is :you { (old @today).supper } else { 35 }
+    lost = if who is :you and had < cost { 1 } else { 0 }
+    after.belly(who) == max(had - cost, 0)
+      and @world.meerkat(who).strength == max((old @world).meerkat(who).strength - lost, 0)
+  }
+
   shortfall = @world.sleep(@today)
   @phase = if not @world.meerkat(:you).is_alive() {
     :over(:starved)
