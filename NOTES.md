@@ -7,6 +7,14 @@
   shift or a dash for a hole.
 - SPEC.md speaks only of sentries' warnings. Here a meerkat on the ground with its head up barks
   too, but it sees only 4 spots, where a sentry sees 11.
+- Should a digger learn what struck a companion? Here a scream names the species, as a bark does,
+  even if she's digging and nobody barked. If that counts as seeing, it breaks rule 1.
+- Should a companion that's passing by take the morsel from a hole that you began? Here it can, and
+  unless that's a grub, the log doesn't say where your food went. It could leave your hole alone.
+- SPEC.md says that each morsel feeds exactly one animal. Here a scorpion that's in a companion's
+  mouth when it's killed feeds nobody. It could drop to the ground instead.
+- Should an alarm stop every held key? Here it stops only d and w, and only with the clock on. Space,
+  an arrow, or any key under `--turns` plays a beat at each repeat, so an alarm can flash by.
 
 ## Rules that must always hold
 1. While I dig, my map shows me nothing new, and I'm told of nothing that I'd have to see.
@@ -40,6 +48,8 @@
 - Of what companions dig up, you're told only of a grub, and only if you see it eaten.
 - A blind side is a quarter of the compass, with both its diagonals. Each mound has a hole beside it.
 - Companions hide for 5 beats after the last alarm that they hear. A sentry then returns to its post.
+- A new guard heads for the mound with the fewest steps from it and from you, added together. It
+  takes any other that it crosses, or whose hole it's in.
 - Predators come more often each day, and much sooner while anyone digs for a grub with no peeping
   in earshot. They prefer diggers. One that's called out makes a 4-beat rush, and each strikes once
   at most before it leaves.

@@ -39,7 +39,9 @@ stops the clock. Silence doesn't.
   every such companion is placed, and that food out of sight is remembered, are only tested.
 - **Food.** A morsel has one eater at most, and what's eaten stays eaten. A belly gains just the
   morsels that it ate, burns 1 in every 3 beats, pays for the night, and starts the next day with
-  what was left. Who gets a morsel or a gift is only tested.
+  what was left. Who gets a morsel that's dug up is only tested.
+- **Gifts.** A scorpion that you give feeds the nearest companion within two steps, and of those
+  the fullest, as they were when you pressed g. That a gift isn't wrongly refused is only tested.
 - **Sentries.** Whoever is on watch stands on a mound, and has that mound's blind sides. A meerkat
   barks at a predator just when it's hunting and in view: never from down a dig, out of range or on
   its mound's blind side. That the thorns grow on those sides is only tested.
