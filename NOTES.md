@@ -13,8 +13,8 @@
   unless that's a grub, the log doesn't say where your food went. It could leave your hole alone.
 - SPEC.md says that each morsel feeds exactly one animal. Here a scorpion that's in a companion's
   mouth when it's killed feeds nobody. It could drop to the ground instead.
-- Should an alarm stop every held key? Here it stops only d and w, and only with the clock on. Space,
-  an arrow, or any key under `--turns` plays a beat at each repeat, so an alarm can flash by.
+- Should an alarm stop every held key? Here it stops only d and w, and only with the clock on.
+  Space, an arrow, or any key under `--turns` plays a beat at each repeat, so an alarm can flash by.
 
 ## Rules that must always hold
 1. While I dig, my map shows me nothing new, and I'm told of nothing that I'd have to see.
@@ -46,8 +46,10 @@
 - Of several sentries, you hear the nearest. Of several alarms, you hear the one about the predator
   that's nearest to you, and its direction is from you, not from the caller.
 - Of what companions dig up, you're told only of a grub, and only if you see it eaten.
-- A blind side is a quarter of the compass, with both its diagonals. Each mound has a hole beside it.
-- Companions hide for 5 beats after the last alarm that they hear. A sentry then returns to its post.
+- A blind side is a quarter of the compass, with both its diagonals. Each mound has a hole beside
+  it.
+- Companions hide for 5 beats after the last alarm that they hear. A sentry then returns to its
+  post.
 - A new guard heads for the mound with the fewest steps from it and from you, added together. It
   takes any other that it crosses, or whose hole it's in.
 - Predators come more often each day, and much sooner while anyone digs for a grub with no peeping

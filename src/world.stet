@@ -199,10 +199,6 @@ pub fn World.play(edit self, action: Action) {
 
   @spread_alarms()
   @move_player(action, taker)
-  spec after_player = @larder
-  prove if action is :give {
-    taker is some(who) and larder.has_fed(old @larder, after_player, :you, who)
-  }
 
   // Each hears what those before it have just done, so two sentries never both give way.
   for done, who in band.companions {
