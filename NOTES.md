@@ -1,18 +1,8 @@
 # Notes
 
 ## Open questions
-- SPEC.md gives no goal and no ending. Here you must eat enough for each night of a five-day dry
-  season, and you win if you live to see the rain.
-- SPEC.md doesn't say whether time runs by itself. Here it waits for a key, except during a dig, a
-  shift or a dash for a hole.
-- SPEC.md speaks only of sentries' warnings. Here a meerkat on the ground with its head up barks
-  too, but it sees only 4 spots, where a sentry sees 11.
-- Should a digger learn what struck a companion? Here a scream names the species, as a bark does,
-  even if she's digging and nobody barked. If that counts as seeing, it breaks rule 1.
 - Should a companion that's passing by take the morsel from a hole that you began? Here it can, and
   unless that's a grub, the log doesn't say where your food went. It could leave your hole alone.
-- SPEC.md says that each morsel feeds exactly one animal. Here a scorpion that's in a companion's
-  mouth when it's killed feeds nobody. It could drop to the ground instead.
 - Should an alarm stop every held key? Here it stops only d and w, and only with the clock on.
   Space, an arrow, or any key under `--turns` plays a beat at each repeat, so an alarm can flash by.
 
@@ -29,13 +19,17 @@
 7. Hearts never come back.
 
 ## Other rules
+- You must eat enough for each night of a five-day dry season, and you win if you live to see the
+  rain.
+- Time waits for a key. The clock runs only in a dig, a shift or a bolt.
 - A day has 180 beats, on fresh ground. A belly burns 1 in every 3 beats, and has no upper limit.
 - A night costs you 50 on the first day, rising by 10 to 90, and costs a companion 35. What's left
   is kept. Only you lose a heart by going short.
 - The number beside your belly is what it needs now to last the rest of the day and the night.
 - Lifting your head lets 4 scoops of sand slip back. Anyone may finish a hole or share one, and the
   last scoop gets the morsel.
-- You can't dig while you carry a scorpion. One that's still carried at dusk is eaten then.
+- You can't dig while you carry a scorpion. One that's still carried at dusk is eaten then. One in
+  a killed meerkat's mouth goes with it to the predator, and feeds no meerkat.
 - A gift reaches 2 steps, even behind thorns. It goes to the nearest companion, and of those to the
   fullest.
 - A companion guards from a belly of 60 until 45, peeps raggedly from 48, and stops digging at 80.
@@ -43,6 +37,10 @@
 - Without peeping, a companion digs only what's within 6 scoops, unless its belly is down to 12.
 - Calls carry 14 spots, and a scream carries everywhere. With your head up, you know where each
   companion in earshot is, and how full. Food and predators have to be seen.
+- A meerkat on the ground with its head up barks too, but it sees only 4 spots, where a sentry
+  sees 11.
+- A scream is a call, so it names the species even to a digger, as a bark does. It puts nothing on
+  her map.
 - Of several sentries, you hear the nearest. Of several alarms, you hear the one about the predator
   that's nearest to you, and its direction is from you, not from the caller.
 - Of what companions dig up, you're told only of a grub, and only if you see it eaten.
