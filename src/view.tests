@@ -5,8 +5,8 @@ import ./land { Spot }
 
 type Seat { app: App, session: ui.Session }
 
-fn Seat.new() -> Seat {
-  Seat { app: App.new(1, has_clock: true), session: ui.Session.new((80, 24)) }
+fn Seat.new(seed: u32 = 1, has_clock: Bool = true) -> Seat {
+  Seat { app: App.new(seed, has_clock), session: ui.Session.new((80, 24)) }
 }
 
 fn Seat.frame_after(edit self, keys: Str) -> Frame {
@@ -372,4 +372,34 @@ test "the help says that time runs by itself just when it does" {
   _ = seat.type("\r{keys}")
   expect seat.app.game.beat() == keys.size
   expect (help.cut_text("Time waits").1 else "").contains(word) == (seat.wait(1) == 1)
+}
+
+fn expect_all(screen: Str, phrases: [Str]) {
+  for phrase in phrases { expect screen.contains(phrase) }
+}
+
+test "with no clock, an alarm stops a held d until it has been let go" {
+  var seat = Seat.new(has_clock: false)
+  _ = seat.type("\rll")
+  screen = seat.hold("d", 2s)
+  expect_all(screen, ["Dusk in 167", "ALARM! Eagle, east!", "♥♥♥ You", " 4 to go", "let go"])
+
+  seat.session.advance(1s)
+  expect not seat.type("").contains("let go")
+  expect seat.type("d").contains("Dusk in 166")
+}
+
+test "an alarm stops a held Space, and b then plays at once" {
+  var seat = Seat.new()
+  _ = seat.type("\rll")
+  expect_all(seat.hold(" ", 3s), ["Dusk in 125", "ALARM!", "♥♥♥ You", "let go"])
+  screen = seat.type("b")
+  expect screen.contains("Dusk in 124") and not screen.contains("let go")
+}
+
+test "an alarm stops a held walking key" {
+  var seat = Seat.new(seed: 2)
+  _ = seat.type("\r" + " ".repeat(45))
+  screen = seat.hold(each("h", "\x1b[D"), 1s)
+  expect_all(screen, ["Dusk in 130", "ALARM! Eagle, south-west!", "♥♥♥ You", "let go"])
 }
