@@ -76,3 +76,69 @@ test "an alarm stops a dig, and silence doesn't" {
 
   expect stops > 0 and silent_beats > 0
 }
+
+const every_action: List<Action> =
+  Side.all.map(side => Action.walk(side)) + [:look, :dig, :eat, :give, :watch, :bolt]
+
+fn App.expect_works(edit self, key: Action, now: Duration) {
+  var expected = copy @game
+  expected.play(key)
+  @press(key, now)
+  expect @game.beat() == expected.beat() and @game.player() == expected.player()
+}
+
+// Only b, and Space in a hole, may go on.
+fn App.expect_repeat_is_harmless(edit self, key: Action, now: Duration) {
+  if key is :bolt or (key is :look and @game.land().holes.has(@game.player().at)) {
+    return @expect_works(key, now)
+  }
+
+  beat = @game.beat()
+  @press(key, now)
+  expect @game.beat() == beat
+}
+
+// `key` was last pressed at `start`, and an alarm has just begun.
+fn expect_alarm_stands(alarmed: App, key: Action, start: Duration) {
+  var app = copy alarmed
+  app.expect_repeat_is_harmless(key, start + 699ms)
+  app.expect_repeat_is_harmless(key, start + 1398ms)
+  if app.game.beat() == alarmed.game.beat() { app.expect_works(key, start + 2098ms) }
+
+  // Any other key works at once, and that isn't the same as letting go.
+  for other in every_action {
+    if other == key { continue }
+    app = alarmed
+    app.expect_works(other, start + 10ms)
+    app.expect_repeat_is_harmless(key, start + 30ms)
+  }
+}
+
+// A bot plays a day. At each beat, every key is tried in its place, even one that's refused while
+// the clock plays on.
+test "no key that's already held carries her past the start of an alarm" (
+  seed: u32,
+  manner: bots.Manner,
+  has_clock: Bool,
+) {
+  set_time_limit(120s)
+  var app = App.new(seed, has_clock), now = 0s
+  while app.game.phase is :day {
+    now += 1s
+    for key in every_action {
+      var trial = copy app
+      trial.press(key, now)
+      if trial.game.beat() == app.game.beat() { trial.tick() }
+      if trial.game.phase is not :day {
+        // An alarm doesn't outlast its day.
+        trial.wake()
+        trial.expect_works(key, now)
+      } else if is_calm(app.game) and not is_calm(trial.game) {
+        expect_alarm_stands(trial, key, now)
+      }
+    }
+
+    action = bots.next_action(manner, app.game)
+    if app.routine == action { app.tick() } else { app.press(action, now) }
+  }
+}

@@ -403,3 +403,16 @@ test "an alarm stops a held walking key" {
   screen = seat.hold(each("h", "\x1b[D"), 1s)
   expect_all(screen, ["Dusk in 130", "ALARM! Eagle, south-west!", "♥♥♥ You", "let go"])
 }
+
+test "a key that's held right through a pause hasn't been let go" {
+  var seat = Seat.new(has_clock: false)
+  _ = seat.type("\rll")
+  _ = seat.hold("d", 1s)
+  (opening, closing, columns) = each(("?", "\r", 80), ("q", "n", 80), ("", "", 40))
+  seat.session.resize((columns, 24))
+  _ = seat.type(opening)
+  _ = seat.hold("d", 2s)
+  seat.session.resize((80, 24))
+  _ = seat.type(closing)
+  expect_all(seat.hold("d", 1s), ["Dusk in 167", "ALARM!", "let go"])
+}
