@@ -3,8 +3,6 @@
 ## Open questions
 - Should a companion that's passing by take the morsel from a hole that you began? Here it can, and
   unless that's a grub, the log doesn't say where your food went. It could leave your hole alone.
-- Should an alarm stop every held key? Here it stops only d and w, and only with the clock on.
-  Space, an arrow, or any key under `--turns` plays a beat at each repeat, so an alarm can flash by.
 
 ## Rules that must always hold
 1. While I dig, my map shows me nothing new, and I'm told of nothing that I'd have to see.
@@ -17,6 +15,7 @@
    watch within earshot.
 6. Nobody is caught in a bolt hole.
 7. Hearts never come back.
+8. No key that I was already holding leaves me out in the open past the start of an alarm, except b.
 
 ## Other rules
 - You must eat enough for each night of a five-day dry season, and you win if you live to see the
@@ -56,7 +55,12 @@
 - A companion has three hearts too, and is gone for good without them.
 - A key that's refused takes no time. The clock stands still under the help, under a question, and
   while the terminal is too small.
-- If d or w is being held when an alarm stops the clock, it's ignored until it has been let go for
-  0.7 s. Any other key works at once.
+- An alarm starts on a beat when you hear one, and heard none on the beat before. The key whose beat
+  that was is ignored until it has been let go for 0.7 s, with the clock or without. So is a key
+  that was being held and refused while the clock played that beat, even e or g.
+- An arrow and its letter count as one key. A key for any other action works at once, but pressing
+  it doesn't count as letting go, and nor does a pause. b is never ignored, nor is Space in a hole.
+- An ignored key takes no time. Until it's let go, or another is pressed, a line under the log says
+  to let go of it.
 - The score is 20 for each heart left in the band, plus what's left in your belly.
 - Nothing is saved. A new season after an ending has the next number.

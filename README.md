@@ -30,6 +30,10 @@ Green, dotted ground is what the sentry can see. The strip under the map is what
 for peeping, `~` when the sentry is about to quit, `_` for silence and `!` for an alarm. An alarm
 stops the clock. Silence doesn't.
 
+An alarm also stops the key that you're holding, until you've let go of it for 0.7 s. Other keys
+work at once, and b always does, as does Space in a hole. A terminal can't tell quick taps from a
+held key, so taps that are less than 0.7 s apart are ignored too.
+
 ## What's proved
 - **Digging.** A beat that leaves you digging doesn't change your map's record, and the news that's
   made of it has no line about a companion's food. The wording of the news, and that nothing else
@@ -63,8 +67,9 @@ stops the clock. Silence doesn't.
   A night takes one only from you, and only if you go short. That each strike takes exactly one is
   only tested.
 
-The rest is only tested: how animals move, the score, the endings, the clock and all that's drawn.
-Bots play whole seasons to check the rules and the log at every beat, and to check that helping with
-the watch wins more often than reckless, timid or selfish play. They also play whole days on the
-screen, where the map, the cover, the sounds and the roster are compared with what the player knows.
+The rest is only tested: how animals move, the score, the endings, the clock, held keys and all
+that's drawn. Bots play whole seasons to check the rules and the log at every beat, and to check
+that helping with the watch wins more often than reckless, timid or selfish play. They also play
+whole days on the screen, where the map, the cover, the sounds and the roster are compared with what
+the player knows.
 Indexes and sums are checked as it runs.

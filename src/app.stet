@@ -8,7 +8,7 @@ pub type Cover = help | quit_question
 // A terminal doesn't say when a key is let go. One that's held repeats sooner than this.
 const release_time = 700ms
 
-// `is_stopped` means that an alarm has stopped its action since the key first went down.
+// `is_stopped` means that the key has been held since before an alarm.
 data Keystroke { action: Action, at: Duration, is_stopped: Bool = false }
 
 pub type App {
@@ -18,7 +18,10 @@ pub type App {
   pub cover: Cover? = :help,
   // If this is false, every beat waits for a key.
   pub readonly has_clock: Bool,
-  last_key: Keystroke? = none,
+  // The latest press of each key that may still be down, with the newest last.
+  held_keys: List<Keystroke> = [],
+  // When the latest key was pressed, if it was ignored.
+  ignored_at: Duration? = none,
 }
 
 pub fn App.new(seed: u32, has_clock: Bool) -> App { App { game: Game.new(seed), has_clock } }
@@ -37,6 +40,16 @@ fn carries_on(game: Game, action: Action) -> Bool {
   }
 }
 
+// Says whether a repeat of that key could cost her a beat in the open.
+fn is_risky(game: Game, action: Action) -> Bool {
+  match action {
+    :bolt => false
+    :look => not game.land().holes.has(game.player().at)
+    :eat | :give => game.has_scorpion()
+    :walk(_) | :dig | :watch => true
+  }
+}
+
 fn App.play(edit self, action: Action) {
   beat_before = @game.beat()
   was_calm = is_calm(@game)
@@ -44,20 +57,40 @@ fn App.play(edit self, action: Action) {
   was_refused = @game.beat() == beat_before
   if was_refused { return }
   @routine = if @has_clock and carries_on(@game, action) { action } else { none }
-  if @has_clock and action is :dig | :watch and was_calm and not is_calm(@game) {
-    if edit @last_key is some(key) and key.action == action { key.is_stopped = true }
+  if was_calm and not is_calm(@game) and @game.phase is :day { @stop_keys(action) }
+}
+
+// An alarm stops the key whose beat began it. If the clock played that beat, she may be holding
+// another, which has been refused so far.
+fn App.stop_keys(edit self, played: Action) {
+  latest = @held_keys.last()?.action
+  for edit key in @held_keys {
+    if key.action == played or key.action == latest { key.is_stopped = true }
   }
 }
 
-// `now` is how long the program has been running.
+fn App.is_stopped(self, action: Action) -> Bool {
+  is_risky(@game, action) and @held_keys.any(key => key.action == action and key.is_stopped)
+}
+
+// Notes that a key is down, without acting on it. `now` is how long the program has been running.
+pub fn App.note_key(edit self, action: Action, now: Duration) {
+  @held_keys.retain(key => now - key.at < release_time)
+  is_stopped = @is_stopped(action)
+  @held_keys.retain(key => key.action != action)
+  @held_keys.push(Keystroke { action, at: now, is_stopped })
+}
+
+pub fn App.is_ignoring_key(self, now: Duration) -> Bool {
+  @ignored_at is some(at) and now - at < release_time
+}
+
 pub fn App.press(edit self, action: Action, now: Duration) {
+  @note_key(action, now)
+
   // A key that has been held since before an alarm is no answer to it.
-  is_stopped = @last_key is some(key)
-    and key.is_stopped
-    and key.action == action
-    and now - key.at < release_time
-  @last_key = Keystroke { action, at: now, is_stopped }
-  if is_stopped { return }
+  @ignored_at = if @is_stopped(action) { now } else { none }
+  if @ignored_at is not none { return }
 
   // A held key would race through the dig, too fast to hear anything.
   if action is :dig and @routine == :dig { return }

@@ -2,7 +2,7 @@ import ./bots
 import ./land { Side, Spot }
 
 // Presses a key a second after the last one.
-fn App.tap(edit self, action: Action) { @press(action, (@last_key?.at else 0s) + 1s) }
+fn App.tap(edit self, action: Action) { @press(action, (@held_keys.last()?.at else 0s) + 1s) }
 
 fn App.walk_to(edit self, goal: Spot) {
   while @game.player().at != goal {

@@ -2,8 +2,8 @@
 import extra/term_ui as ui
 import extra/tui { Key, Style }
 import ./app { App }
-import ./game { Game, Outcome }
-import ./land { Side }
+import ./game { Outcome }
+import ./land
 import ./map_view
 import ./pages
 import ./panels
@@ -14,20 +14,21 @@ const screen_rows = 24
 const log_rows = 4
 const beat_time = 400ms
 
-table walking_keys(side: Side) -> [Key; 2] {
-  :north => [:up, :char('k')]
-  :east  => [:right, :char('l')]
-  :south => [:down, :char('j')]
-  :west  => [:left, :char('h')]
-}
-
-const action_keys: List<(Char, Action)> = [
-  ('d', :dig),
-  (' ', :look),
-  ('b', :bolt),
-  ('w', :watch),
-  ('e', :eat),
-  ('g', :give),
+const action_keys: List<(Key, Action)> = [
+  (:up, :walk(:north)),
+  (:right, :walk(:east)),
+  (:down, :walk(:south)),
+  (:left, :walk(:west)),
+  (:char('k'), :walk(:north)),
+  (:char('l'), :walk(:east)),
+  (:char('j'), :walk(:south)),
+  (:char('h'), :walk(:west)),
+  (:char('d'), :dig),
+  (:char(' '), :look),
+  (:char('b'), :bolt),
+  (:char('w'), :watch),
+  (:char('e'), :eat),
+  (:char('g'), :give),
 ]
 
 const key_line = "arrows walk  d dig  space look  b bolt  w watch  e eat  g give  ? help  q quit"
@@ -36,6 +37,7 @@ const closing_keys: List<Key> = [:enter, :escape, :char(' '), :char('?')]
 
 // This runs again after every key or timer, so the state changes only inside a handler.
 pub fn show(edit app: App) {
+  note_keys(edit app)
   ui.with_size((columns, rows) => {
     if columns < screen_columns or rows < screen_rows {
       ui.text("Paused. Make the terminal at least {screen_columns} by {screen_rows}, or press q.")
@@ -44,6 +46,18 @@ pub fn show(edit app: App) {
       margins = ((columns - screen_columns) / 2, (rows - screen_rows) / 2)
       ui.column(height: :fill, padding: margins, () => screen(edit app))
     }
+  })
+}
+
+// A key that repeats under the help, a question or the pause hasn't been let go.
+fn note_keys(edit app: App) {
+  now = ui.elapsed()
+  ui.intercept_keys(event => {
+    for (key, action) in action_keys {
+      if event == :key(key, :plain) { app.note_key(action, now) }
+    }
+
+    false
   })
 }
 
@@ -58,7 +72,7 @@ fn screen(edit app: App) {
     return
   }
 
-  board(app.game)
+  board(app)
   ui.label(key_line, style: Style { dim: true })
   if app.cover == :quit_question { return quit_dialog(edit app) }
 
@@ -102,7 +116,8 @@ fn ending_dialog(edit app: App, outcome: Outcome) {
   })
 }
 
-fn board(game: Game) {
+fn board(app: App) {
+  game = app.game
   panels.header(game)
   ui.row(height: :fixed(land.height), gap: 1, () => {
     ui.canvas(width: :fixed(map_view.columns), (edit frame) => map_view.draw(edit frame, game))
@@ -110,18 +125,25 @@ fn board(game: Game) {
   })
 
   panels.sound_strip(game)
-  ui.column(height: :fixed(log_rows), () => panels.log(game, log_rows))
+  ui.column(height: :fixed(log_rows), () => messages(app))
+}
+
+// While a key is ignored, the log gives up a row to say so.
+fn messages(app: App) {
+  if not app.is_ignoring_key(ui.elapsed()) { return panels.log(app.game, log_rows) }
+
+  panels.log(app.game, log_rows - 1)
+  ui.label("The alarm has stopped that key: let go of it for a moment.", style: Style {
+    bold: true,
+  })
+
+  // No key comes to say that it has been let go, so this redraws until the line has gone.
+  _ = ui.every("let go", 100ms)
 }
 
 fn play_keys(edit app: App) {
-  for side in Side.all {
-    for key in walking_keys(side) {
-      if ui.is_pressed(key) { app.press(:walk(side), ui.elapsed()) }
-    }
-  }
-
-  for (letter, action) in action_keys {
-    if ui.is_pressed(:char(letter)) { app.press(action, ui.elapsed()) }
+  for (key, action) in action_keys {
+    if ui.is_pressed(key) { app.press(action, ui.elapsed()) }
   }
 
   if ui.is_pressed(:char('?')) { app.cover = :help }

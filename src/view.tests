@@ -1,7 +1,8 @@
 // A Session runs the view with no terminal.
 import extra/tui { Color, Frame }
 import ./bots
-import ./land { Spot }
+import ./game { Game }
+import ./land { Side, Spot }
 
 type Seat { app: App, session: ui.Session }
 
@@ -26,6 +27,11 @@ fn Seat.wait(edit self, beats: Int) -> Int {
   }
 
   @app.game.beat() - start
+}
+
+// Lets go of every key, unless the clock would play on meanwhile.
+fn Seat.let_go(edit self) {
+  if @app.routine is none { @session.advance(1s) }
 }
 
 // Closes the help, and then types these keys.
@@ -125,6 +131,7 @@ test "through a season's play, the drawn map never changes in the middle of a di
       "\r"
     }
 
+    seat.let_go()
     screen = seat.type(key)
     expect not screen.contains("…")
     if was_digging and seat.app.game.player().posture is :digging and seat.app.game.phase is :day {
@@ -229,6 +236,7 @@ test "through a day's play, the screen shows just what the player knows" {
     var frame = seat.frame_after("\r")
     loop {
       (earlier, earlier_frame) = (copy seat.app.game, copy frame)
+      seat.let_go()
       frame = seat.frame_after(key_for(bots.next_action(manner, earlier)))
       game = seat.app.game
       if game.phase is not :day { break }
@@ -332,6 +340,7 @@ test "an alarm stops any dig or shift until the player chooses what to do" {
     seat.app = App.new(u32(seed), has_clock: true)
     _ = seat.type("\r")
     while seat.app.game.phase is :day {
+      seat.let_go()
       action = bots.next_action(manner, seat.app.game)
       if action != held {
         if seat.app.routine == action { _ = seat.wait(1) } else { _ = seat.type(key_for(action)) }
