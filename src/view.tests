@@ -425,3 +425,24 @@ test "a key that's held right through a pause hasn't been let go" {
   _ = seat.type(closing)
   expect_all(seat.hold("d", 1s), ["Dusk in 167", "ALARM!", "let go"])
 }
+
+test "a passing companion leaves me the scorpion that I'm digging for" {
+  var seat = Seat.new(seed: 6)
+  _ = seat.type("\rlklkd")
+  _ = seat.wait(20)
+  expect_all(seat.type(""), ["Dusk in 170", "§ in your mouth"])
+}
+
+test "a passing companion leaves me the grub that I'm digging for" {
+  var seat = Seat.new(seed: 5)
+  _ = seat.type("\rhhhhd")
+  _ = seat.wait(20)
+  expect_all(seat.type(""), ["Dusk in 161", "You eat a grub", " 60 of "])
+}
+
+test "a companion that was digging first may win, and the log says so" {
+  var seat = Seat.new(seed: 2, has_clock: false)
+  screen = seat.type("\r  hhhhjdd")
+  expect_all(screen, ["Dusk in 171", "Kito gets the scorpion first."])
+  expect not seat.app.game.has_scorpion()
+}
