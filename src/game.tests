@@ -1,5 +1,6 @@
 import ./bots
 import ./land { Spot }
+import ./larder { Kind }
 import ./world { Event }
 
 test "the chart starts with just the food that's in sight" (seed: u32) {
@@ -364,4 +365,48 @@ test "a scream names the species to a digger, and puts nothing on her map" {
   }
 
   expect screams > 0
+}
+
+// Plays a beat. If a companion gets the morsel that she's digging for, the log has to say so, and
+// mustn't otherwise. This goes by where the morsel went, and not by the world's events.
+fn Game.play_and_check_loss(edit self, action: Action) -> Kind? {
+  wanted = @world.larder.morsels.find_where(morsel => action is :dig and morsel == @underfoot())
+  told = @lines.size
+  @play(action)
+  added = @lines[told..].map(line => copy line.text)
+  if wanted is some(index)
+      and @world.larder.morsels[index] is Morsel { kind, fate: :carried(who) | :eaten(who), .. }
+      and who is not :you {
+    expect added.filter(text => text.starts_with(who.title) and text.contains(kind.name))
+      == ["{who.title} gets the {kind.name} first."]
+    return kind
+  }
+
+  expect not added.any(text => text.contains("first."))
+  none
+}
+
+// She follows the diggers about, and digs in their holes on most beats.
+test "one line tells her of each morsel that she's beaten to, of any kind" {
+  var lost = Set<Kind>()
+  for seed in 0..30 {
+    var game = Game.new(u32(seed))
+    while game.phase is :day {
+      from = game.player().at
+      rival = game.world.band[1..]
+        .filter(other => other.posture is :digging)
+        .min_by(other => from.steps_to(other.at))
+      action: Action = if game.has_scorpion() {
+        :eat
+      } else if game.underfoot() is not none {
+        if game.beat() % 7 == 0 { :look } else { :dig }
+      } else {
+        bots.step_toward(game, rival?.at else from)
+      }
+
+      if game.play_and_check_loss(action) is some(kind) { lost.add(kind) }
+    }
+  }
+
+  expect lost.size == Kind.all.size
 }

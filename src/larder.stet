@@ -57,6 +57,15 @@ pub spec fn has_fed(before: Larder, after: Larder, holder: Who, eater: Who) -> B
   }
 }
 
+// Between the two, nothing that was buried at that spot has come into this one's mouth or belly.
+pub spec fn leaves_alone(before: Larder, after: Larder, who: Who, spot: Spot) -> Bool {
+  after.morsels.size == before.morsels.size and every i in 0..before.morsels.size {
+    if before.morsels[i].at == spot and before.morsels[i].fate is :buried {
+      after.morsels[i].fate != :carried(who) and after.morsels[i].fate != :eaten(who)
+    }
+  }
+}
+
 // Meals may have been eaten, but nothing else has been added to a belly or taken from it.
 pub spec fn only_meals(before: Larder, after: Larder) -> Bool {
   keeps_meals(before.morsels, after.morsels) and every who: Who {

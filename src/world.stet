@@ -148,6 +148,10 @@ pub fn World.refusal(self, action: Action) -> Refusal? {
   }
 }
 
+spec fn is_digging_at(meerkat: Meerkat, spot: Spot) -> Bool {
+  meerkat.posture is :digging and meerkat.at == spot
+}
+
 // Plays one beat, or fails with a Refusal and changes nothing.
 pub fn World.play(edit self, action: Action) {
   proved require @meerkat(:you).is_alive()
@@ -173,6 +177,16 @@ pub fn World.play(edit self, action: Action) {
   // A gift feeds the companion that was named before the beat.
   claim if succeeds and action is :give {
     (old self).gift_taker() is some(taker) and larder.has_fed(old @larder, @larder, :you, taker)
+  }
+
+  // **Her hole is hers.** Unless a companion was already digging where she now stands, it isn't
+  // digging there now, and hasn't got what was buried there.
+  claim every who: Who {
+    spot = @meerkat(:you).at
+    if who is not :you and not is_digging_at((old self).meerkat(who), spot) {
+      not is_digging_at(@meerkat(who), spot)
+        and larder.leaves_alone(old @larder, @larder, who, spot)
+    }
   }
 
   // A companion takes the watch only when it's well fed, and has given it up if it's hungry.
