@@ -1,8 +1,7 @@
 # Notes
 
 ## Open questions
-- Should a companion that's passing by take the morsel from a hole that you began? Here it can, and
-  unless that's a grub, the log doesn't say where your food went. It could leave your hole alone.
+None.
 
 ## Rules that must always hold
 1. While I dig, my map shows me nothing new, and I'm told of nothing that I'd have to see.
@@ -16,6 +15,7 @@
 6. Nobody is caught in a bolt hole.
 7. Hearts never come back.
 8. No key that I was already holding leaves me out in the open past the start of an alarm, except b.
+9. If nobody was digging a morsel when I stepped onto it, nobody else gets it while I stay there.
 
 ## Other rules
 - You must eat enough for each night of a five-day dry season, and you win if you live to see the
@@ -25,8 +25,10 @@
 - A night costs you 50 on the first day, rising by 10 to 90, and costs a companion 35. What's left
   is kept. Only you lose a heart by going short.
 - The number beside your belly is what it needs now to last the rest of the day and the night.
-- Lifting your head lets 4 scoops of sand slip back. Anyone may finish a hole or share one, and the
-  last scoop gets the morsel.
+- Lifting your head lets 4 scoops of sand slip back. Anyone may finish a hole that's been left.
+- A companion never begins to dig on the spot where you stand, whether your head is up or down. One
+  that was already digging there may go on, until it lifts its head. Companions share holes among
+  themselves. In any shared hole, the last scoop gets the morsel.
 - You can't dig while you carry a scorpion. One that's still carried at dusk is eaten then. One in
   a killed meerkat's mouth goes with it to the predator, and feeds no meerkat.
 - A gift reaches 2 steps, even behind thorns. It goes to the nearest companion, and of those to the
@@ -42,7 +44,9 @@
   her map.
 - Of several sentries, you hear the nearest. Of several alarms, you hear the one about the predator
   that's nearest to you, and its direction is from you, not from the caller.
-- Of what companions dig up, you're told only of a grub, and only if you see it eaten.
+- If a companion gets a morsel on a beat when you dig for it too, one line says so: "Kito gets the
+  scorpion first." Of what else companions dig up, you're told only of a grub, and only if you see
+  it eaten.
 - A blind side is a quarter of the compass, with both its diagonals. Each mound has a hole beside
   it.
 - Companions hide for 5 beats after the last alarm that they hear. A sentry then returns to its

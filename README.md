@@ -43,7 +43,10 @@ held key, so taps that are less than 0.7 s apart are ignored too.
   every such companion is placed, and that food out of sight is remembered, are only tested.
 - **Food.** A morsel has one eater at most, and what's eaten stays eaten. A belly gains just the
   morsels that it ate, burns 1 in every 3 beats, pays for the night, and starts the next day with
-  what was left. Who gets a morsel that's dug up is only tested.
+  what was left.
+- **Your hole.** No companion begins to dig on the spot where you stand, and only one that was
+  already digging there can get what's buried there. That the last scoop wins, that a companion
+  finds something else to do, and that the log tells you when you're beaten are only tested.
 - **Gifts.** A scorpion that you give feeds the nearest companion within two steps, and of those
   the fullest, as they were when you pressed g. That a gift isn't wrongly refused is only tested.
 - **Sentries.** Whoever is on watch stands on a mound, and has that mound's blind sides. A meerkat

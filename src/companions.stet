@@ -42,6 +42,16 @@ fn World.move_companion(edit self, who: Who) {
         and (now.posture == was.posture or (was.posture is :digging and now.posture is :upright)))
   }
 
+  claim if who is not :you and (old self).tells_digger_of_no_loss() { @tells_digger_of_no_loss() }
+
+  // It keeps out of the player's hole, and all that it does with food is to take it for itself.
+  claim who is :you or keeps_out_of_her_hole(old self, self, who)
+  claim every i in 0..@larder.morsels.size {
+    (was, now) = ((old @larder).morsels[i].fate, @larder.morsels[i].fate)
+    now == was
+      or ((was is :buried or was == :carried(who)) and (now == :carried(who) or now == :eaten(who)))
+  }
+
   claim @larder.belly(who) >= (old @larder).belly(who)
 
   hears_peeping = band.peeper(@band, @meerkat(who)) is not none
@@ -100,7 +110,18 @@ fn World.forage(edit self, who: Who, hears_peeping: Bool) {
   }
 }
 
-// Picks the most food for the least work, and leaves alone a spot where another is standing.
+// A companion doesn't make for a spot where another is standing. Once it's there it will share the
+// hole, but with the player only if it was digging before she came.
+fn World.is_free_for(self, who: Who, spot: Spot) -> Bool {
+  meerkat = @meerkat(who)
+  if spot != meerkat.at {
+    return not @band.any(other => other.is_alive() and other.at == spot)
+  }
+
+  spot != @meerkat(:you).at or meerkat.posture is :digging
+}
+
+// Picks the most food for the least work.
 fn World.best_dig(self, who: Who, hears_peeping: Bool) -> Spot? {
   from = @meerkat(who).at
   player = @meerkat(:you).at
@@ -108,7 +129,7 @@ fn World.best_dig(self, who: Who, hears_peeping: Bool) -> Spot? {
     morsel.fate is :buried
       and from.is_within(scent_range, morsel.at)
       and duty.will_dig(morsel.scoops_left(), @larder.belly(who), hears_peeping)
-      and (morsel.at == from or not @band.any(other => other.is_alive() and other.at == morsel.at))
+      and @is_free_for(who, morsel.at)
   })
 
   choices.min_by(morsel => {

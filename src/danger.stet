@@ -77,6 +77,12 @@ spec fn keeps_jobs(before: [Meerkat], after: [Meerkat]) -> Bool {
 fn World.move_predators(edit self) {
   claim spares_the_sheltered(@land, old @band, @band)
   claim keeps_jobs(old @band, @band)
+  claim if (old self).tells_digger_of_no_loss() { @tells_digger_of_no_loss() }
+  claim starts_no_companion_digging(old @band, @band)
+  claim every i in 0..@larder.morsels.size {
+    @larder.morsels[i].fate == (old @larder).morsels[i].fate
+  }
+
   claim larder.only_meals(old @larder, @larder)
 
   for index in 0..@prowlers.size {

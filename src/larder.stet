@@ -32,7 +32,7 @@ pub type Larder {
     @bellies[Int(who)] + @burned[Int(who)] == @at_dawn[Int(who)] + food_eaten(@morsels, who)
   }
 
-  // No morsel appears, vanishes or changes its kind, and one that's eaten stays eaten.
+  // No morsel appears, vanishes, moves or changes its kind, and one that's eaten stays eaten.
   claim every method { keeps_meals(old @morsels, @morsels) }
 
 spec fn food_eaten(morsels: [Morsel], who: Who) -> Int {
@@ -41,7 +41,9 @@ spec fn food_eaten(morsels: [Morsel], who: Who) -> Int {
 
 pub spec fn keeps_meals(before: [Morsel], after: [Morsel]) -> Bool {
   after.size == before.size and every i in 0..before.size {
-    after[i].kind == before[i].kind and (before[i].fate is not :eaten(_) or after[i] == before[i])
+    after[i].kind == before[i].kind
+      and after[i].at == before[i].at
+      and (before[i].fate is not :eaten(_) or after[i] == before[i])
   }
 }
 
@@ -63,6 +65,17 @@ pub spec fn leaves_alone(before: Larder, after: Larder, who: Who, spot: Spot) ->
     if before.morsels[i].at == spot and before.morsels[i].fate is :buried {
       after.morsels[i].fate != :carried(who) and after.morsels[i].fate != :eaten(who)
     }
+  }
+}
+
+// Between the two, whatever has been dug up has gone to this one.
+pub spec fn digs_up_only_for(before: Larder, after: Larder, who: Who) -> Bool {
+  after.morsels.size == before.morsels.size and every i in 0..before.morsels.size {
+    fate = after.morsels[i].fate
+    before.morsels[i].fate is not :buried
+      or fate is :buried
+      or fate == :carried(who)
+      or fate == :eaten(who)
   }
 }
 

@@ -7,21 +7,22 @@ pub type Tone = plain | good | bad
 
 pub data Line { beat: Size, text: Text, tone: Tone }
 
-// She knows what she does herself, and a scream carries over the whole land. Of what the others
-// eat, she notices only a grub, and she has to see it.
+// She knows what she does herself, and what's taken from under her nose, and a scream carries over
+// the whole land. Of what else the others eat, she notices only a grub, and she has to see it.
 spec fn is_noticed(day: World, event: Event) -> Bool {
   match event {
     :ate(who, kind) =>
       who is :you or (kind is :grub and band.is_in_view(day.meerkat(:you), day.meerkat(who).at))
     :caught_scorpion(who) => who is :you
-    :gave_scorpion(_) | :wounded(_, _) | :taken(_, _) => true
+    :got_first(_, _) | :gave_scorpion(_) | :wounded(_, _) | :taken(_, _) => true
   }
 }
 
 fn of_event(day: World, event: Event) -> (Text, Tone)? {
   claim (result is not none) == is_noticed(day, event)
 
-  // **Blind while digging.** She's told nothing of a companion's food.
+  // **Blind while digging.** She's told nothing of a companion's food. World.play gives a digger
+  // no `got_first`.
   claim if day.meerkat(:you).posture is :digging and event is :ate(who, _) | :caught_scorpion(who) {
     who is :you or result is none
   }
@@ -31,6 +32,7 @@ fn of_event(day: World, event: Event) -> (Text, Tone)? {
     :ate(who, :grub) if day.meerkat(:you).sees(day.meerkat(who).at) =>
       ("{who.title} hauls up a fat grub.", :plain)
     :caught_scorpion(:you) => ("You have a scorpion! Eat it (e), or give it away (g).", :good)
+    :got_first(who, kind) => ("{who.title} gets the {kind.name} first.", :plain)
     :gave_scorpion(who) => ("{who.title} crunches up your scorpion.", :good)
     :ate(_, _) | :caught_scorpion(_) => none
     :wounded(:you, species) => ("The {species.name} strikes! You tear free, bleeding.", :bad)

@@ -437,7 +437,8 @@ test "a passing companion leaves me the grub that I'm digging for" {
   var seat = Seat.new(seed: 5)
   _ = seat.type("\rhhhhd")
   _ = seat.wait(20)
-  expect_all(seat.type(""), ["Dusk in 161", "You eat a grub", " 60 of "])
+  expect_all(seat.type(""), ["Dusk in 162", "ALARM! Jackal", " 1 to go"])
+  expect_all(seat.type("d"), ["Dusk in 161", "You eat a grub", " 60 of "])
 }
 
 test "a companion that was digging first may win, and the log says so" {

@@ -25,6 +25,8 @@ pub table Refusal | message: Str {
 pub type Event =
   | ate(Who, Kind)
   | caught_scorpion(Who)
+  // A companion got the morsel that the player was digging for. It's that morsel's only event.
+  | got_first(Who, Kind)
   | gave_scorpion(Who)
   | wounded(Who, Species)
   | taken(Who, Species)
@@ -152,6 +154,20 @@ spec fn is_digging_at(meerkat: Meerkat, spot: Spot) -> Bool {
   meerkat.posture is :digging and meerkat.at == spot
 }
 
+// Unless this companion was already digging where the player now stands, it isn't digging there
+// now, and hasn't got what was buried there.
+spec fn keeps_out_of_her_hole(before: World, after: World, who: Who) -> Bool {
+  spot = after.meerkat(:you).at
+  is_digging_at(before.meerkat(who), spot)
+    or (not is_digging_at(after.meerkat(who), spot)
+      and larder.leaves_alone(before.larder, after.larder, who, spot))
+}
+
+// Losing a morsel ends her dig, so a digger is never told of one.
+spec fn World.tells_digger_of_no_loss(self) -> Bool {
+  @meerkat(:you).posture is not :digging or every event in @events { event is not :got_first(_, _) }
+}
+
 // Plays one beat, or fails with a Refusal and changes nothing.
 pub fn World.play(edit self, action: Action) {
   proved require @meerkat(:you).is_alive()
@@ -179,15 +195,9 @@ pub fn World.play(edit self, action: Action) {
     (old self).gift_taker() is some(taker) and larder.has_fed(old @larder, @larder, :you, taker)
   }
 
-  // **Her hole is hers.** Unless a companion was already digging where she now stands, it isn't
-  // digging there now, and hasn't got what was buried there.
-  claim every who: Who {
-    spot = @meerkat(:you).at
-    if who is not :you and not is_digging_at((old self).meerkat(who), spot) {
-      not is_digging_at(@meerkat(who), spot)
-        and larder.leaves_alone(old @larder, @larder, who, spot)
-    }
-  }
+  // **Her hole is hers.**
+  claim every who: Who { who is :you or keeps_out_of_her_hole(old self, self, who) }
+  claim if succeeds { @tells_digger_of_no_loss() }
 
   // A companion takes the watch only when it's well fed, and has given it up if it's hungry.
   claim if succeeds {
@@ -216,6 +226,11 @@ pub fn World.play(edit self, action: Action) {
 
   // Each hears what those before it have just done, so two sentries never both give way.
   for done, who in band.companions {
+    invariant @tells_digger_of_no_loss()
+    invariant every other: Who {
+      other is :you or keeps_out_of_her_hole(old self, self, other)
+    }
+
     invariant every i in 1..band.size {
       if i <= done {
         follows_hunger(old @band[i], @band[i], @larder.belly(@band[i].who))
@@ -271,6 +286,12 @@ spec fn harms_nobody(before: [Meerkat], after: [Meerkat]) -> Bool {
     and every i in 0..before.size { after[i].strength == before[i].strength }
 }
 
+spec fn starts_no_companion_digging(before: [Meerkat], after: [Meerkat]) -> Bool {
+  after.size == before.size and every i in 1..before.size {
+    if after[i].posture is :digging { is_digging_at(before[i], after[i].at) }
+  }
+}
+
 fn World.burn_bellies(edit self) {
   claim @larder.morsels == old @larder.morsels
   claim every who: Who { @larder.belly(who) == max((old @larder).belly(who) - 1, 0) }
@@ -283,6 +304,9 @@ fn World.move_player(edit self, action: Action, taker: Who?) {
 
   claim harms_nobody(old @band, @band)
   claim larder.only_meals(old @larder, @larder)
+  claim if (old @events).is_empty() { @tells_digger_of_no_loss() }
+  claim starts_no_companion_digging(old @band, @band)
+  claim larder.digs_up_only_for(old @larder, @larder, :you)
   claim if action is :give and (old @larder).carried_by(:you) is not none {
     taker is some(who) and larder.has_fed(old @larder, @larder, :you, who)
   }
@@ -325,12 +349,23 @@ fn World.dig(edit self, who: Who) {
   spot = @meerkat(who).at
   @band[Int(who)].posture = :digging
   kind = @larder.dig(who, spot) else return
+  player = @meerkat(:you)
+  has_beaten_player = who is not :you and player.at == spot and player.posture is :digging
 
   for edit meerkat in @band {
     if meerkat.at == spot and meerkat.posture is :digging { meerkat.posture = :upright }
   }
 
-  if kind is :scorpion { @events.push(:caught_scorpion(who)) } else { @eat(who) }
+  if kind is not :scorpion { _ = @larder.feed(who, who) }
+  @events.push(
+    if has_beaten_player {
+      :got_first(who, kind)
+    } else if kind is :scorpion {
+      :caught_scorpion(who)
+    } else {
+      :ate(who, kind)
+    }
+  )
 }
 
 fn World.eat(edit self, who: Who) {

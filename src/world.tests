@@ -1,5 +1,6 @@
 import random
 import ./hearing { Bark }
+import ./news
 
 fn at(x: Int, y: Int) -> Spot { Spot { x, y } }
 
@@ -116,11 +117,51 @@ test "your shift lets a companion dig deep, and then it takes the next" {
 
 test "when the whole band digs one hole, one of them eats" {
   var day = scene([(:scorpion, at(10, 8))])
-  for edit meerkat in day.band { meerkat.at = at(10, 8) }
+  for edit meerkat in day.band { (meerkat.at, meerkat.posture) = (at(10, 8), :digging) }
   day.repeat(:dig, 2)
   day.play(:eat)
   expect Who.all.map(who => day.larder.belly(who)) == [49, 29, 29, 29, 29]
   expect day.band.all(meerkat => meerkat.posture is :upright)
+}
+
+test "a companion on the player's spot goes off to other food, whether her head is up or down" {
+  var day = scene([(:scorpion, at(10, 8)), (:beetle, at(13, 8))])
+  day.band[1].at = at(10, 8)
+  day.repeat(each(:look, :dig), 5)
+  expect day.larder.morsels.map(morsel => morsel.fate) == [:buried, :eaten(:bibi)]
+}
+
+test "the last scoop wins a morsel of any kind, and the player is told once that she lost" {
+  kind = each(Kind.all)
+  var day = scene([(kind, at(10, 8))], [30, 5, 30, 30, 30])
+  for _ in 2..kind.depth { _ = day.larder.dig(:bibi, at(10, 8)) }
+  day.band[1] = Meerkat { who: :bibi, at: at(10, 8), posture: :digging }
+  day.play(:dig)
+  expect news.of_beat(day, :silence, :silence).map(line => copy line.text)
+    == ["Bibi gets the {kind.name} first."]
+  day.play(:look)
+  expect day.larder.morsels[0].fate == :eaten(:bibi)
+  expect news.of_beat(day, :silence, :silence).is_empty()
+}
+
+test "a hole that the player has walked away from is anyone's, and companions share it" {
+  var day = scene([(:scorpion, at(10, 8))])
+  day.repeat(:dig, 5)
+  (day.band[1].at, day.band[2].at) = (at(10, 8), at(10, 8))
+  day.play(:walk(:east))
+  expect day.larder.morsels[0].dug == 3
+  day.repeat(:look, 2)
+  expect day.events == [:caught_scorpion(:bibi)]
+}
+
+test "a companion that has lifted its head can't start again where the player stands" {
+  var day = scene([(:scorpion, at(10, 8))])
+  day.band[1] = Meerkat { who: :bibi, at: at(10, 8), posture: :digging }
+  day.play(:look)
+  expect day.larder.morsels[0].dug == 1
+  day.stand_up(:bibi)
+  day.repeat(:look, 10)
+  expect day.larder.morsels[0].dug == 0
 }
 
 // Bibi watches from (7, 5), blind to the south. The others are gone.
