@@ -447,3 +447,16 @@ test "a companion that was digging first may win, and the log says so" {
   expect_all(screen, ["Dusk in 171", "Kito gets the scorpion first."])
   expect not seat.app.game.has_scorpion()
 }
+
+test "holding w doesn't race a shift" {
+  var tapped = Seat.new(), held = Seat.new()
+  _ = tapped.type("\rlllljljw")
+  _ = held.type("\rlllljljw")
+  expect held.hold("w", 2s) == tapped.hold("", 2s)
+  expect held.app.game.beat() == 12
+}
+
+test "with no clock, each w plays a beat" {
+  var seat = Seat.new(has_clock: false)
+  expect_all(seat.type("\rlllljljwww"), ["Dusk in 170", "You're on watch"])
+}
