@@ -142,3 +142,24 @@ test "no key that's already held carries her past the start of an alarm" (
     if app.routine == action { app.tick() } else { app.press(action, now) }
   }
 }
+
+// A bot plays a day. A held b is left out, since hurrying to a hole does no harm.
+test "a dig or a shift that's running by itself keeps the clock's pace, though its key repeats" (
+  seed: u32,
+  manner: bots.Manner,
+) {
+  var app = App.new(seed, has_clock: true)
+  while app.game.phase is :day {
+    action = bots.next_action(manner, app.game)
+    if app.routine != action or action is :bolt {
+      app.tap(action)
+      continue
+    }
+
+    beat = app.game.beat()
+    app.tap(action)
+    expect app.game.beat() == beat and app.routine == action
+    app.tick()
+    expect app.game.beat() == beat + 1
+  }
+}
