@@ -20,7 +20,8 @@ None.
 ## Other rules
 - You must eat enough for each night of a five-day dry season, and you win if you live to see the
   rain.
-- Time waits for a key. The clock runs only in a dig, a shift or a bolt.
+- Time waits for a key. The clock runs only in a dig, a shift or a bolt. While a dig or a shift is
+  running by itself, its own key does nothing.
 - A day has 180 beats, on fresh ground. A belly burns 1 in every 3 beats, and has no upper limit.
 - A night costs you 50 on the first day, rising by 10 to 90, and costs a companion 35. What's left
   is kept. Only you lose a heart by going short.

@@ -92,8 +92,8 @@ pub fn App.press(edit self, action: Action, now: Duration) {
   @ignored_at = if @is_stopped(action) { now } else { none }
   if @ignored_at is not none { return }
 
-  // A held key would race through the dig, too fast to hear anything.
-  if action is :dig and @routine == :dig { return }
+  // A held key would race through the dig or the shift, too fast to hear anything.
+  if action is :dig | :watch and @routine == action { return }
   @play(action)
 }
 
