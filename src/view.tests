@@ -460,3 +460,22 @@ test "with no clock, each w plays a beat" {
   var seat = Seat.new(has_clock: false)
   expect_all(seat.type("\rlllljljwww"), ["Dusk in 170", "You're on watch"])
 }
+
+test "in a terminal that's too small, q asks first" {
+  var seat = Seat.new()
+  _ = seat.type("\rll")
+  seat.session.resize((40, 10))
+  pause = seat.type("")
+  question = seat.type("q")
+  expect not seat.session.has_quit() and not question.contains("…")
+  expect_all(question, ["Leave the band?", "This season won't be saved.", "y quit", "n go back"])
+
+  answer = each("y", "n", "\x1b")
+  screen = seat.type(answer)
+  expect seat.session.has_quit() == (answer == "y")
+  if answer == "y" { return }
+
+  expect screen == pause
+  seat.session.resize((80, 24))
+  expect seat.type("").contains("Dusk in 178") and not seat.type("").contains("Leave the band?")
+}
