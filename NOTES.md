@@ -67,5 +67,8 @@ None.
   it doesn't count as letting go, and nor does a pause. b is never ignored, nor is Space in a hole.
 - An ignored key takes no time. Until it's let go, or another is pressed, a line under the log says
   to let go of it.
+- q asks first, in a terminal of any size, unless no beat has been played or the season is over.
+  If the terminal is too small, n or Escape goes back to the pause, and leaves the help open if it
+  was.
 - The score is 20 for each heart left in the band, plus what's left in your belly.
 - Nothing is saved. A new season after an ending has the next number.

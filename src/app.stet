@@ -3,7 +3,7 @@ import ./game { Game }
 import ./world { Action }
 
 // While anything covers the board, the clock stands still.
-pub type Cover = help | quit_question
+pub type Cover = help | quit_question(is_over_help: Bool)
 
 // A terminal doesn't say when a key is let go. One that's held repeats sooner than this.
 const release_time = 700ms

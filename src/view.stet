@@ -1,7 +1,7 @@
 // What the screen shows, and what each key does.
 import extra/term_ui as ui
 import extra/tui { Key, Style }
-import ./app { App }
+import ./app { App, Cover }
 import ./game { Outcome }
 import ./land
 import ./map_view
@@ -40,8 +40,7 @@ pub fn show(edit app: App) {
   note_keys(edit app)
   ui.with_size((columns, rows) => {
     if columns < screen_columns or rows < screen_rows {
-      ui.text("Paused. Make the terminal at least {screen_columns} by {screen_rows}, or press q.")
-      if ui.is_pressed(:char('q')) { ui.quit() }
+      pause(edit app)
     } else {
       margins = ((columns - screen_columns) / 2, (rows - screen_rows) / 2)
       ui.column(height: :fill, padding: margins, () => screen(edit app))
@@ -61,6 +60,15 @@ fn note_keys(edit app: App) {
   })
 }
 
+fn pause(edit app: App) {
+  ui.text("Paused. Make the terminal at least {screen_columns} by {screen_rows}, or press q.")
+  if app.cover is :quit_question(is_over_help) {
+    quit_dialog(edit app, "go back", back_to: if is_over_help { :help } else { none })
+  } else if ui.is_pressed(:char('q')) {
+    ask_to_quit(edit app)
+  }
+}
+
 fn screen(edit app: App) {
   if app.cover == :help {
     ui.column(padding: (2, 0), () => pages.help(app.has_clock))
@@ -74,7 +82,7 @@ fn screen(edit app: App) {
 
   board(app)
   ui.label(key_line, style: Style { dim: true })
-  if app.cover == :quit_question { return quit_dialog(edit app) }
+  if app.cover is :quit_question(_) { return quit_dialog(edit app, "play on") }
 
   match app.game.phase {
     :day => play_keys(edit app)
@@ -86,14 +94,15 @@ fn screen(edit app: App) {
 // Nothing is saved, and q is next to keys that are pressed in a hurry.
 fn ask_to_quit(edit app: App) {
   is_unplayed = app.game.today is :first and app.game.beat() == 0
-  if is_unplayed { ui.quit() } else { app.cover = :quit_question }
+  if is_unplayed or app.game.phase is :over(_) { return ui.quit() }
+  app.cover = :quit_question(is_over_help: app.cover == :help)
 }
 
-fn quit_dialog(edit app: App) {
+fn quit_dialog(edit app: App, no_label: Str, back_to: Cover? = none) {
   ui.dialog("quit", "Leave the band?", () => {
     ui.text("This season won't be saved.")
     if ui.is_pressed(:char('y'), help: "quit") { ui.quit() }
-    if ui.is_pressed(:char('n'), help: "play on") or ui.is_pressed(:escape) { app.cover = none }
+    if ui.is_pressed(:char('n'), help: no_label) or ui.is_pressed(:escape) { app.cover = back_to }
     ui.key_help()
   })
 }
@@ -111,7 +120,7 @@ fn ending_dialog(edit app: App, outcome: Outcome) {
   ui.dialog("ending", pages.ending_title(outcome), () => {
     pages.ending(app.game, outcome)
     if ui.is_pressed(:enter, help: "new season") { app.start_next_season() }
-    if ui.is_pressed(:char('q'), help: "quit") { ui.quit() }
+    if ui.is_pressed(:char('q'), help: "quit") { ask_to_quit(edit app) }
     ui.key_help()
   })
 }
