@@ -44,8 +44,8 @@ held key, so taps that are less than 0.7 s apart are ignored too.
 - **Food.** A morsel has one eater at most, and what's eaten stays eaten. A belly gains just the
   morsels that it ate, burns 1 in every 3 beats, pays for the night, and starts the next day with
   what was left.
-- **Your hole.** No companion begins to dig on the spot where you stand, and only one that was
-  already digging there can get what's buried there. That the last scoop wins, that a companion
+- **Your hole.** Unless a companion was already digging on the spot where you stand, no beat leaves
+  it digging there, or gives it what's buried there. That the last scoop wins, that a companion
   finds something else to do, and that the log tells you when you're beaten are only tested.
 - **Gifts.** A scorpion that you give feeds the nearest companion within two steps, and of those
   the fullest, as they were when you pressed g. That a gift isn't wrongly refused is only tested.
@@ -70,7 +70,7 @@ held key, so taps that are less than 0.7 s apart are ignored too.
   A night takes one only from you, and only if you go short. That each strike takes exactly one is
   only tested.
 
-The rest is only tested: how animals move, the score, the endings, the clock, held keys and all
+The rest is only tested: how animals move, the score, the endings, the clock, the keys and all
 that's drawn. Bots play whole seasons to check the rules and the log at every beat, and to check
 that helping with the watch wins more often than reckless, timid or selfish play. They also play
 whole days on the screen, where the map, the cover, the sounds and the roster are compared with what

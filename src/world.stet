@@ -197,6 +197,8 @@ pub fn World.play(edit self, action: Action) {
 
   // **Her hole is hers.**
   claim every who: Who { who is :you or keeps_out_of_her_hole(old self, self, who) }
+
+  // **Blind while digging.**
   claim if succeeds { @tells_digger_of_no_loss() }
 
   // A companion takes the watch only when it's well fed, and has given it up if it's hungry.
@@ -226,7 +228,6 @@ pub fn World.play(edit self, action: Action) {
 
   // Each hears what those before it have just done, so two sentries never both give way.
   for done, who in band.companions {
-    invariant @tells_digger_of_no_loss()
     invariant every other: Who {
       other is :you or keeps_out_of_her_hole(old self, self, other)
     }
