@@ -10,12 +10,15 @@ None.
    It stands on a mound and has that mound's blind sides, and the green ground is just its view.
 4. A companion picks its job from its own hunger and the calls that it can hear. It takes the watch
    only when well fed, and gives it up when hungry.
-5. The peeping never lies: unless an alarm drowns it out, I hear it just when someone else is on
-   watch within earshot.
+5. The peeping never lies: unless a bark or a soft call drowns it out, I hear it just when someone
+   else is on watch within earshot.
 6. Nobody is caught in a bolt hole.
 7. Hearts never come back.
 8. No key that I was already holding leaves me out in the open past the start of an alarm, except b.
 9. If nobody was digging a morsel when I stepped onto it, nobody else gets it while I stay there.
+10. A favor buys one minding, from the companion that owed it. An unanswered call spends none.
+11. A minder calls every hunter in its view, softly or aloud, and no other.
+12. No call puts or keeps a hungry companion on watch.
 
 ## Other rules
 - You must eat enough for each night of a five-day dry season, and you win if you live to see the
@@ -35,7 +38,7 @@ None.
 - A gift reaches 2 steps, even behind thorns. It goes to the nearest companion, and of those to the
   fullest.
 - A companion guards from a belly of 60 until 45, peeps raggedly from 48, and stops digging at 80.
-  It gives way to any other sentry that it hears, including you.
+  Unless it's minding you, it gives way to any other sentry that it hears, including you.
 - Without peeping, a companion digs only what's within 6 scoops, unless its belly is down to 12.
 - Calls carry 14 spots, and a scream carries everywhere. With your head up, you know where each
   companion in earshot is, and how full. Food and predators have to be seen.
@@ -43,32 +46,56 @@ None.
   sees 11.
 - A scream is a call, so it names the species even to a digger, as a bark does. It puts nothing on
   her map.
-- Of several sentries, you hear the nearest. Of several alarms, you hear the one about the predator
-  that's nearest to you, and its direction is from you, not from the caller.
+- A bark drowns a soft call, and either drowns peeping. Of several sentries, you hear the nearest.
+  Of several barks, or several soft calls, you hear the one about the predator that's fewest steps
+  from you, and its direction is from you, not from the caller.
 - If a companion gets a morsel on a beat when you dig for it too, one line says so: "Kito gets the
   scorpion first." Of what else companions dig up, you're told only of a grub, and only if you see
-  it eaten.
+  it eaten. You're told of a favor that it earns you even if you don't.
 - A blind side is a quarter of the compass, with both its diagonals. Each mound has a hole beside
   it.
-- Companions hide for 5 beats after the last alarm that they hear. A sentry then returns to its
-  post.
-- A new guard heads for the mound with the fewest steps from it and from you, added together. It
-  takes any other that it crosses, or whose hole it's in.
+- Companions hide for 5 beats after the last bark or soft call that they hear, but a minder doesn't
+  hide from its own soft call. A sentry then returns to its post.
+- An ordinary new guard heads for the mound with the fewest steps from it and from you, added
+  together. It takes any other that it crosses, or whose hole it's in.
+- c always takes a beat, and lifts your head as Space does. Bellies count after that beat's burn,
+  and of equally full companions the first in the roster is named. One that's hiding can answer, and
+  goes to its post afterward.
+- You have one minder at a time. If nobody answers c, the log gives the first reason that applies:
+  you have a minder already, no mound can see your spot, nobody in earshot owes you, or the fullest
+  that does is too hungry.
+- A minder's post is the mound with the fewest steps from it, of those that see the spot where you
+  called. Ties go to the northernmost, then the westernmost. It passes or leaves any other mound,
+  and the post doesn't follow you.
+- A minding lasts 40 beats, counting the call's, and the minder is then an ordinary guard. The
+  roster counts from 40 down to 1. Hunger, death or dusk ends it sooner, and the favor stays spent.
+  On the beat when it runs out or the minder turns hungry, c can already call the next.
+- A minder can come to owe a new favor. A gift on the very beat that it would turn hungry keeps it
+  minding.
+- With your head up, the roster's favors, its minder and the map's post are up to date, even for a
+  companion that's out of earshot.
+- Whether a call is soft doesn't depend on whether you can hear it. One that's made on a minding's
+  last beat sets off no rush either.
+- The log has a line when you begin to hear a soft call, even if a bark had been drowning it, and
+  none when it ends.
 - Predators come more often each day, and much sooner while anyone digs for a grub with no peeping
-  in earshot. They prefer diggers. One that's called out makes a 4-beat rush, and each strikes once
+  in earshot. They prefer diggers. One that's barked at makes a 4-beat rush, and each strikes once
   at most before it leaves.
 - A companion has three hearts too, and is gone for good without them.
 - A key that's refused takes no time. The clock stands still under the help, under a question, and
   while the terminal is too small.
-- An alarm starts on a beat when you hear one, and heard none on the beat before. The key whose beat
-  that was is ignored until it has been let go for 0.7 s, with the clock or without. So is a key
-  that was being held and refused while the clock played that beat, even e or g.
+- For the clock and for held keys, an alarm is a bark or a soft call. One starts on a beat when you
+  hear either, and heard neither on the beat before, or when a bark follows a soft call. The key
+  whose beat that was is ignored until it has been let go for 0.7 s, with the clock or without. So
+  is a key that was being held and refused while the clock played that beat, even e or g.
 - An arrow and its letter count as one key. A key for any other action works at once, but pressing
-  it doesn't count as letting go, and nor does a pause. b is never ignored, nor is Space in a hole.
+  it doesn't count as letting go, and nor does a pause. b is never ignored, nor is Space in a hole,
+  though c is.
 - An ignored key takes no time. Until it's let go, or another is pressed, a line under the log says
   to let go of it.
 - q asks first, in a terminal of any size, unless no beat has been played or the season is over.
   If the terminal is too small, n or Escape goes back to the pause, and leaves the help open if it
   was.
+- The help opens at its first page, and the same keys close either page.
 - The score is 20 for each heart left in the band, plus what's left in your belly.
 - Nothing is saved. A new season after an ending has the next number.
