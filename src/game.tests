@@ -413,3 +413,31 @@ test "one line tells her of each morsel that she's beaten to" {
   // kind.
   expect lost.has(:scorpion) and lost.has(:grub)
 }
+
+// Sums up where everyone was, what they did and how full they were, at every beat of ten seasons.
+fn fingerprint(manner: bots.Manner) -> Int {
+  var print = 0
+  for seed in 0..10 {
+    var game = Game.new(u32(seed))
+    while game.phase is not :over(_) {
+      game.play(bots.next_action(manner, game))
+      var facts = game.world.prowlers.flat_map(predator => [predator.at.x, predator.at.y])
+      for meerkat in game.world.band {
+        facts += [meerkat.at.x, meerkat.at.y, Int(meerkat.job), meerkat.fright, meerkat.strength]
+        facts.push(game.world.larder.belly(meerkat.who))
+      }
+
+      for fact in facts { print = (print * 31 + fact) % 1_000_000_007 }
+      game.wake()
+    }
+  }
+
+  print
+}
+
+// These were recorded before there were favors. None of these bots presses c.
+test "without a call, seasons play out as they always have" {
+  set_time_limit(120s)
+  expect [bots.Manner.reckless, :timid, :freeloader, :neighborly].map(manner => fingerprint(manner))
+    == [766501352, 23549310, 29640145, 70510264]
+}
