@@ -14,6 +14,8 @@ pub type Chart {
   // The sentry that she could hear when her head was last up. She knows each mound, so its
   // peeping tells her what it can see.
   pub readonly sentry: Meerkat? = none,
+  // She keeps count of her favors herself, so they don't depend on who is in earshot.
+  pub readonly debtors: List<Who> = [],
 }
 
 pub fn Chart.new() -> Chart { Chart {} }
@@ -90,6 +92,7 @@ pub fn Chart.update(edit self, day: World) {
   @morsels += day.larder.morsels.filter(morsel => morsel.fate is :buried and player.sees(morsel.at))
   @prowlers = day.prowlers.filter(predator => player.sees(predator.at))
   @sentry = band.peeper(day.band, player)
+  @debtors = day.debtors()
 
   // Companions murmur as they go, so with her head up she can place them beyond her sight. A loss
   // is known by its scream, at any distance.

@@ -176,5 +176,5 @@ pub fn Game.wake(edit self) {
   }
 
   rng = random.stream(@seed, Int(tomorrow))
-  self = dawn(@seed, tomorrow, World.new(rng, bellies, tomorrow.lull, strengths))
+  self = dawn(@seed, tomorrow, World.new(rng, bellies, tomorrow.lull, strengths, @world.owes))
 }

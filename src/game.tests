@@ -195,6 +195,7 @@ fn opening_for(event: Event, day: World) -> Text? {
     :caught_scorpion(who) => if who is :you { "You have a scorpion" } else { none }
     :got_first(who, kind) => "{who.title} gets the {kind.name} first."
     :gave_scorpion(who) => "{who.title} crunches up"
+    :owes_favor(who) => "{who.title} owes you a favor."
     :wounded(:you, species) | :taken(:you, species) => "The {species.name}"
     :wounded(who, _) => "{who.title} screams: mauled"
     :taken(who, _) => "{who.title} screams, and is gone"
@@ -440,4 +441,12 @@ test "without a call, seasons play out as they always have" {
   set_time_limit(120s)
   expect [bots.Manner.reckless, :timid, :freeloader, :neighborly].map(manner => fingerprint(manner))
     == [766501352, 23549310, 29640145, 70510264]
+}
+
+test "a favor is kept overnight" {
+  owes = [false, false, true, false, true]
+  var game = dawn(1, :first, World.new(random.new(1), [200; band.size], 1000, owes: owes))
+  game.wait_for_dusk()
+  game.wake()
+  expect game.today is :second and game.chart.debtors == [:kito, :zuri]
 }

@@ -14,7 +14,7 @@ spec fn is_noticed(day: World, event: Event) -> Bool {
     :ate(who, kind) =>
       who is :you or (kind is :grub and band.is_in_view(day.meerkat(:you), day.meerkat(who).at))
     :caught_scorpion(who) => who is :you
-    :got_first(_, _) | :gave_scorpion(_) | :wounded(_, _) | :taken(_, _) => true
+    :got_first(_, _) | :gave_scorpion(_) | :owes_favor(_) | :wounded(_, _) | :taken(_, _) => true
   }
 }
 
@@ -34,6 +34,7 @@ fn of_event(day: World, event: Event) -> (Text, Tone)? {
     :caught_scorpion(:you) => ("You have a scorpion! Eat it (e), or give it away (g).", :good)
     :got_first(who, kind) => ("{who.title} gets the {kind.name} first.", :plain)
     :gave_scorpion(who) => ("{who.title} crunches up your scorpion.", :good)
+    :owes_favor(who) => ("{who.title} owes you a favor.", :good)
     :ate(_, _) | :caught_scorpion(_) => none
     :wounded(:you, species) => ("The {species.name} strikes! You tear free, bleeding.", :bad)
     :wounded(who, species) => ("{who.title} screams: mauled by the {species.name}.", :bad)

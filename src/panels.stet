@@ -11,6 +11,9 @@ import ./season { Day }
 const faint = Style { dim: true }
 const bold = Style { bold: true }
 
+// This follows the name of a companion that owes her a favor.
+const favor_mark = "*"
+
 // The number of past beats that the strip of sounds shows.
 const strip_beats = 30
 
@@ -102,7 +105,11 @@ fn companion(game: Game, who: Who) {
 
   status = if age == 0 { "{doing}" } else { "seen {age} ago" }
   style = Style { dim: age > 0, bold: age == 0 }
-  ui.styled_text([hearts(meerkat), Run { text: " {who.title} {status}", style }], wraps: false)
+  mark = if game.chart.debtors.has(who) { favor_mark } else { "" }
+  ui.styled_text(
+    [hearts(meerkat), Run { text: " {who.title}{mark} {status}", style }],
+    wraps: false,
+  )
   (word, color) = appetite(glimpse.belly)
   ui.styled_text(
     bar(glimpse.belly, duty.stuffed, 10, color) + [Run { text: " {glimpse.belly} {word}" }],
@@ -168,4 +175,5 @@ pub fn roster(game: Game) {
   player(game)
   ui.column(height: :fixed(4), padding: (0, 1), () => prospects(game))
   for who in band.companions { companion(game, who) }
+  if not game.chart.debtors.is_empty() { ui.label("{favor_mark} owes you a favor", style: faint) }
 }

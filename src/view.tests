@@ -209,6 +209,7 @@ fn expect_true_roster(game: Game, screen: Str) {
     expect screen.contains(
       if strength == 0 { "{name} is gone." } else { "{hearts_of(strength)} {name}" }
     )
+    expect screen.contains("{name}*") == game.chart.debtors.has(glimpse.meerkat.who)
   }
 
   if game.land().mound_at(player.at) is some(mound) and not game.has_scorpion() {
@@ -514,4 +515,18 @@ test "turning the question down leaves the pause just as it was" {
   expect seat.type(each("n", "\x1b")).contains("Paused") and seat.wait(3) == 0
   seat.session.resize((80, 24))
   expect seat.type("") == before
+}
+
+test "a scorpion earns a favor, which the log and the roster show" {
+  var seat = Seat.new(seed: 191, has_clock: false)
+  expect not seat.type("\rkdddddd").contains(each("owes", "*"))
+  expect_all(seat.type("g"), ["Dusk in 172", "Kito owes you a favor.", "Kito* ", "* owes you"])
+}
+
+test "a grub that's eaten on my watch earns a favor" {
+  var seat = Seat.new(seed: 4, has_clock: false)
+  screen = seat.type("\rllllllkk" + "w".repeat(12))
+  expect screen.contains("Dusk in 160") and not screen.contains("owes")
+  expect_all(seat.type("w"), ["Dusk in 159", "Kito owes you a favor.", "Kito* "])
+  expect seat.app.game.chart.debtors == [:kito]
 }

@@ -1,5 +1,5 @@
 // One day on the land, as it really is. It moves on a beat at a time.
-part companions, danger
+part companions, danger, favors
 
 import random { Rng }
 import ./band { Meerkat, Posture, Who }
@@ -28,6 +28,7 @@ pub type Event =
   // A companion got the morsel that the player was digging for. It's that morsel's only event.
   | got_first(Who, Kind)
   | gave_scorpion(Who)
+  | owes_favor(Who)
   | wounded(Who, Species)
   | taken(Who, Species)
 
@@ -44,6 +45,8 @@ pub type World {
   pub readonly land: Land,
   pub readonly larder: Larder,
   pub readonly band: [Meerkat; band.size],
+  // Who owes the player a favor, in the order of `Who`.
+  pub readonly owes: [Bool; band.size],
   pub readonly prowlers: List<Predator> = [],
   pub readonly beat: Size = 0,
   // What happened in the last beat, whether or not the player could tell.
@@ -88,6 +91,7 @@ pub fn World.new(
   bellies: [Size; band.size],
   lull: Size,
   strengths: [Size; band.size] = [band.full_strength; band.size],
+  owes: [Bool; band.size] = [false; band.size],
 ) -> World {
   claim every who: Who { result.meerkat(who).strength == strengths[Int(who)] }
   claim every who: Who { result.larder.belly(who) == bellies[Int(who)] }
@@ -102,7 +106,7 @@ pub fn World.new(
     meerkats[index] = Meerkat { who: Who.all[index], at: land.middle, posture, strength }
   }
 
-  World { land: ground, larder: food, band: meerkats, lull, next_arrival: lull, rng }
+  World { land: ground, larder: food, band: meerkats, owes, lull, next_arrival: lull, rng }
 }
 
 // What a belly will burn between now and that beat.
@@ -367,6 +371,8 @@ fn World.dig(edit self, who: Who) {
       :ate(who, kind)
     }
   )
+
+  if kind is :grub and player.posture is :watching(_) and player.hears(spot) { @owe_favor(who) }
 }
 
 fn World.eat(edit self, who: Who) {
@@ -377,5 +383,7 @@ fn World.eat(edit self, who: Who) {
 }
 
 fn World.give(edit self, taker: Who) {
-  if @larder.feed(:you, taker) is not none { @events.push(:gave_scorpion(taker)) }
+  if @larder.feed(:you, taker) is none { return }
+  @events.push(:gave_scorpion(taker))
+  @owe_favor(taker)
 }

@@ -401,3 +401,33 @@ test "wherever the player is, a sentry is back on its own mound as soon as it ha
   day.repeat(:look, 2)
   expect day.sentries() == [:bibi] and day.meerkat(:bibi).at == post
 }
+
+test "a gift earns one favor at most, however hungry its taker is" {
+  var day = scene([(:scorpion, at(10, 8)), (:scorpion, at(10, 8))], [30, 5, 30, 30, 30])
+  for is_first in [true, false] {
+    day.repeat(:dig, 6)
+    day.band[1].at = at(10, 6)
+    day.play(:give)
+    expect day.debtors() == [:bibi] and day.events.has(:owes_favor(:bibi)) == is_first
+    day.band[1].at = at(26, 0)
+  }
+}
+
+test "only a grub that's eaten in earshot of the player's watch earns a favor" {
+  (kind, action, x) = (each(Kind.all), each(Action.watch, Action.look), each(24, 25))
+  var day = scene([(kind, at(x, 8))], [30, 5, 30, 30, 30])
+  day.land.mounds[0] = Mound { at: at(10, 8), blind_sides: [:east] }
+  for index in 1..band.size {
+    day.band[index].at = if index == 1 { at(x, 8) } else { at(0, 0) }
+  }
+
+  while day.larder.morsels[0].fate != :eaten(:bibi) { day.play(action) }
+  expect day.debtors() == if kind is :grub and action is :watch and x == 24 { [:bibi] } else { [] }
+}
+
+test "a companion that's gone owes nothing" {
+  var day = scene([])
+  day.owes = [false, true, true, false, false]
+  (day.band[1].posture, day.band[1].strength) = (:lost, 0)
+  expect day.debtors() == [:kito]
+}
