@@ -36,7 +36,7 @@ fn carries_on(game: Game, action: Action) -> Bool {
     :dig => player.posture is :digging and is_calm(game)
     :watch => player.posture is :watching(_) and is_calm(game)
     :bolt => not game.land().holes.has(player.at)
-    :walk(_) | :look | :eat | :give => false
+    :walk(_) | :look | :eat | :give | :call => false
   }
 }
 
@@ -46,7 +46,7 @@ fn is_risky(game: Game, action: Action) -> Bool {
     :bolt => false
     :look => not game.land().holes.has(game.player().at)
     :eat | :give => game.has_scorpion()
-    :walk(_) | :dig | :watch => true
+    :walk(_) | :dig | :watch | :call => true
   }
 }
 

@@ -78,7 +78,7 @@ test "an alarm stops a dig, and silence doesn't" {
 }
 
 const every_action: List<Action> =
-  Side.all.map(side => Action.walk(side)) + [:look, :dig, :eat, :give, :watch, :bolt]
+  Side.all.map(side => Action.walk(side)) + [:look, :dig, :eat, :give, :watch, :bolt, :call]
 
 fn App.expect_works(edit self, key: Action, now: Duration) {
   var expected = copy @game

@@ -21,11 +21,12 @@ fn World.move_companion(edit self, who: Who) {
   claim harms_nobody(old @band, @band)
   claim larder.only_meals(old @larder, @larder)
 
-  // The job comes from this companion's own belly and ears, and it watches only as a guard.
+  // The job comes from this companion's own belly and ears, and it watches only as a guard. A
+  // minder pays no heed to peeping.
   claim @meerkat(who).job == duty.choose_job(
     (old self).meerkat(who).job,
     (old self).larder.belly(who),
-    band.peeper(old @band, (old self).meerkat(who)) is not none,
+    band.peeper(old @band, (old self).meerkat(who)) is not none and (old @minding)?.who != who,
   )
   claim if @meerkat(who).posture is :watching(_) {
     @meerkat(who).job is :guard and @larder.belly(who) > 45
@@ -55,7 +56,8 @@ fn World.move_companion(edit self, who: Who) {
   claim @larder.belly(who) >= (old @larder).belly(who)
 
   hears_peeping = band.peeper(@band, @meerkat(who)) is not none
-  job = duty.choose_job(@meerkat(who).job, @larder.belly(who), hears_peeping)
+  gives_way = hears_peeping and @minding?.who != who
+  job = duty.choose_job(@meerkat(who).job, @larder.belly(who), gives_way)
   @band[Int(who)].job = job
   if @meerkat(who).fright > 0 {
     @band[Int(who)].fright -= 1
@@ -79,7 +81,7 @@ fn World.go_on_watch(edit self, who: Who) {
   proved require @meerkat(who).is_alive()
 
   from = @meerkat(who).at
-  mound = @post_at(from) else @best_mound(from)
+  mound = @minder_post(who) else @post_at(from) else @best_mound(from)
   if from == mound.at { @keep_watch(who, mound) } else { @walk_toward(who, mound.at, 1) }
 }
 

@@ -114,7 +114,10 @@ fn World.strike(edit self, who: Who, species: Species) {
   edit victim = @band[Int(who)]
   victim.fright = fright_beats
   victim.weaken()
-  @events.push(if victim.is_alive() { :wounded(who, species) } else { :taken(who, species) })
+  if victim.is_alive() { return @events.push(:wounded(who, species)) }
+
+  @events.push(:taken(who, species))
+  if @minding?.who == who { @minding = none }
 }
 
 // If the band is spread along every edge, the predator waits for a later beat.

@@ -32,6 +32,11 @@ pub proof fn choice_is_steady(current: Job, belly: Size, hears_peeping: Bool) {
     == choose_job(current, belly, hears_peeping)
 }
 
+// Says whether a companion has the belly to answer the player's call.
+pub fn can_mind(belly: Size, is_on_watch: Bool) -> Bool {
+  belly >= well_fed or (is_on_watch and belly > hungry)
+}
+
 pub fn is_restless(belly: Size) -> Bool { belly <= restless }
 
 pub fn will_dig(scoops_left: Int, belly: Size, hears_peeping: Bool) -> Bool {

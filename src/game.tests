@@ -153,7 +153,8 @@ fn is_near(a: Spot, b: Spot, range: Int) -> Bool {
 }
 
 // Works out each companion's job from nothing but its own belly and the peeping that it could hear
-// at its turn, when those before it had moved and those after it hadn't.
+// at its turn, when those before it had moved and those after it hadn't. A minder gives way to
+// nobody.
 fn expect_own_choices(before: World, after: World) {
   // A strike knocks its victim off watch, and so hides what the others had heard.
   if after.events.any(event => event is :wounded(_, _) | :taken(_, _)) { return }
@@ -167,7 +168,8 @@ fn expect_own_choices(before: World, after: World) {
     hears_peeping =
       others.any(other => other.posture is :watching(_) and is_near(was.at, other.at, 14))
     is_fed_enough = if was.job is :guard { belly > 45 } else { belly >= 60 }
-    expect (after.band[turn].job is :guard) == (is_fed_enough and not hears_peeping)
+    is_minder = after.minding?.who == was.who
+    expect (after.band[turn].job is :guard) == (is_fed_enough and (is_minder or not hears_peeping))
   }
 }
 
@@ -196,6 +198,11 @@ fn opening_for(event: Event, day: World) -> Text? {
     :got_first(who, kind) => "{who.title} gets the {kind.name} first."
     :gave_scorpion(who) => "{who.title} crunches up"
     :owes_favor(who) => "{who.title} owes you a favor."
+    :called(:will_mind(who, _)) => "{who.title} will mind you."
+    :called(:already_minding(who)) => "{who.title} is already minding you."
+    :called(:no_mound_sees) => "No mound can see this spot."
+    :called(:no_debtor) => "Nobody in earshot owes you a favor."
+    :called(:too_hungry(who)) => "{who.title} is too hungry to watch."
     :wounded(:you, species) | :taken(:you, species) => "The {species.name}"
     :wounded(who, _) => "{who.title} screams: mauled"
     :taken(who, _) => "{who.title} screams, and is gone"

@@ -1,7 +1,7 @@
 // Puts into words what the player could tell of a beat.
 import ./band
 import ./hearing { Sound }
-import ./world { Event, World }
+import ./world { Event, Reply, World }
 
 pub type Tone = plain | good | bad
 
@@ -14,7 +14,18 @@ spec fn is_noticed(day: World, event: Event) -> Bool {
     :ate(who, kind) =>
       who is :you or (kind is :grub and band.is_in_view(day.meerkat(:you), day.meerkat(who).at))
     :caught_scorpion(who) => who is :you
-    :got_first(_, _) | :gave_scorpion(_) | :owes_favor(_) | :wounded(_, _) | :taken(_, _) => true
+    :got_first(_, _) | :gave_scorpion(_) | :wounded(_, _) | :taken(_, _) => true
+    :owes_favor(_) | :called(_) => true
+  }
+}
+
+fn of_reply(reply: Reply) -> (Text, Tone) {
+  match reply {
+    :will_mind(who, _) => ("{who.title} will mind you.", :good)
+    :already_minding(who) => ("{who.title} is already minding you.", :plain)
+    :no_mound_sees => ("No mound can see this spot.", :plain)
+    :no_debtor => ("Nobody in earshot owes you a favor.", :plain)
+    :too_hungry(who) => ("{who.title} is too hungry to watch.", :plain)
   }
 }
 
@@ -35,6 +46,7 @@ fn of_event(day: World, event: Event) -> (Text, Tone)? {
     :got_first(who, kind) => ("{who.title} gets the {kind.name} first.", :plain)
     :gave_scorpion(who) => ("{who.title} crunches up your scorpion.", :good)
     :owes_favor(who) => ("{who.title} owes you a favor.", :good)
+    :called(reply) => of_reply(reply)
     :ate(_, _) | :caught_scorpion(_) => none
     :wounded(:you, species) => ("The {species.name} strikes! You tear free, bleeding.", :bad)
     :wounded(who, species) => ("{who.title} screams: mauled by the {species.name}.", :bad)

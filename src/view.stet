@@ -29,9 +29,10 @@ const action_keys: List<(Key, Action)> = [
   (:char('w'), :watch),
   (:char('e'), :eat),
   (:char('g'), :give),
+  (:char('c'), :call),
 ]
 
-const key_line = "arrows walk  d dig  space look  b bolt  w watch  e eat  g give  ? help  q quit"
+const key_line = "arrows walk|d dig|space look|b bolt|w watch|e eat|g give|c call|? help|q quit"
 
 const closing_keys: List<Key> = [:enter, :escape, :char(' '), :char('?')]
 

@@ -116,6 +116,7 @@ table key_for(action: Action) -> Str {
   :give         => "g"
   :watch        => "w"
   :bolt         => "b"
+  :call         => "c"
 }
 
 test "through a season's play, the drawn map never changes in the middle of a dig" {
@@ -529,4 +530,18 @@ test "a grub that's eaten on my watch earns a favor" {
   expect screen.contains("Dusk in 160") and not screen.contains("owes")
   expect_all(seat.type("w"), ["Dusk in 159", "Kito owes you a favor.", "Kito* "])
   expect seat.app.game.chart.debtors == [:kito]
+}
+
+test "a call that nobody answers takes a beat, and the log says why" {
+  (seed, reason) =
+    each((1, "Nobody in earshot owes you a favor."), (39, "No mound can see this spot."))
+  var seat = Seat.new(seed: u32(seed), has_clock: false)
+  expect_all(seat.type("\rc"), ["Dusk in 179", reason])
+}
+
+test "a companion that's too hungry to watch still owes me" {
+  var seat = Seat.new(seed: 14, has_clock: false)
+  screen = seat.type("\rkddddddgc")
+  expect_all(screen, ["Dusk in 171", "Moss is too hungry to watch.", "Moss* "])
+  expect seat.app.game.chart.glimpse_of(:moss)?.belly == 57
 }

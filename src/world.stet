@@ -10,7 +10,7 @@ import ./predators { Alarm, Predator, Species }
 import ./season { Day }
 
 // What the player does with one beat.
-pub type Action = walk(Side) | look | dig | eat | give | watch | bolt
+pub type Action = walk(Side) | look | dig | eat | give | watch | bolt | call
 
 // Why the player can't do something. A refused action takes no time.
 pub table Refusal | message: Str {
@@ -29,6 +29,7 @@ pub type Event =
   | got_first(Who, Kind)
   | gave_scorpion(Who)
   | owes_favor(Who)
+  | called(Reply)
   | wounded(Who, Species)
   | taken(Who, Species)
 
@@ -47,6 +48,7 @@ pub type World {
   pub readonly band: [Meerkat; band.size],
   // Who owes the player a favor, in the order of `Who`.
   pub readonly owes: [Bool; band.size],
+  pub readonly minding: Minding? = none,
   pub readonly prowlers: List<Predator> = [],
   pub readonly beat: Size = 0,
   // What happened in the last beat, whether or not the player could tell.
@@ -68,6 +70,9 @@ pub type World {
       any mound in @land.mounds { mound.at == meerkat.at and mound.blind_sides == blind_sides }
     }
   }
+
+  // A minder's post is a real mound.
+  claim if @minding is some(minding) { @land.mounds.has(minding.post) }
 
 fn bury_food(ground: Land, edit rng: Rng) -> List<(Kind, Spot)> {
   var spots = land.all_spots().filter(spot => ground.is_open_sand(spot))
@@ -230,6 +235,10 @@ pub fn World.play(edit self, action: Action) {
   @spread_alarms()
   @move_player(action, taker)
 
+  // A gift can save a minding that hunger would end, and a call can follow one that has just ended.
+  @count_down_minding()
+  if action is :call { @call() }
+
   // Each hears what those before it have just done, so two sentries never both give way.
   for done, who in band.companions {
     invariant every other: Who {
@@ -274,6 +283,8 @@ pub fn World.sleep(edit self, today: Day) -> Size {
     now = @meerkat(who)
     now.at == was.at and (now.posture == was.posture or (who is :you and now.posture is :lost))
   }
+
+  @minding = none
 
   // A scorpion that's still being carried is eaten at bedtime.
   for meerkat in @band {
@@ -322,7 +333,7 @@ fn World.move_player(edit self, action: Action, taker: Who?) {
       edit player = @band[Int(Who.you)]
       player.at = player.at.neighbor(side) else panic("walking off the edge is refused")
     }
-    :look => {}
+    :look | :call => {}
     :bolt => @bolt(:you)
     :dig => @dig(:you)
     :eat => @eat(:you)

@@ -431,3 +431,154 @@ test "a companion that's gone owes nothing" {
   (day.band[1].posture, day.band[1].strength) = (:lost, 0)
   expect day.debtors() == [:kito]
 }
+
+// Everyone owes the player, and is beside her. Of two mounds, only the second sees her.
+fn favor_scene(bellies: [Size; band.size]) -> World {
+  var day = scene([], bellies)
+  day.owes = [false, true, true, true, true]
+  for edit meerkat in day.band[1..] { meerkat.at = at(9, 8) }
+  day.land = Land {
+    mounds: [
+      Mound { at: at(9, 6), blind_sides: [:south] },
+      Mound { at: at(9, 3), blind_sides: [:north] },
+    ],
+    holes: [land.middle, at(8, 6)],
+  }
+
+  day
+}
+
+// Plays a call, and returns what came of it.
+fn World.play_call(edit self) -> Reply {
+  @play(:call)
+  :called(reply) = @events[0] else panic("a call is its beat's first event")
+  reply
+}
+
+test "a call goes to the fullest debtor that can watch, and a tie to the first in the roster" {
+  (bibi, tied, minder) = each((60, 70, Who.kito), (59, 59, :zuri))
+  var day = favor_scene([30, bibi, tied, tied, 60])
+  expect day.play_call() == :will_mind(minder, post: day.land.mounds[1])
+  expect day.debtors() == band.companions.filter(who => who != minder)
+  expect day.meerkat(minder).job is :guard
+}
+
+test "a sentry that isn't hungry answers, though a fuller debtor can't" {
+  var day = favor_scene([30, 59, 46, 30, 30])
+  _ = day.post(:kito)
+  expect day.play_call() is :will_mind(:kito, _)
+  expect day.meerkat(:kito).job is :guard and day.meerkat(:kito).at == at(9, 5)
+}
+
+test "bellies count after the beat's burn, and an unanswered call spends nothing" {
+  is_on_watch = each(false, true)
+  var day = favor_scene([30, 30, if is_on_watch { 46 } else { 60 }, 30, 30])
+  if is_on_watch { _ = day.post(:kito) }
+  day.beat = 2
+  expect day.play_call() == :too_hungry(:kito)
+  expect day.debtors().size == 4 and day.minding is none and day.meerkat(:kito).job is :forage
+}
+
+test "a call reaches only debtors in earshot" {
+  var day = favor_scene([30, 70, 70, 70, 30])
+  day.owes = [false, false, true, true, false]
+  day.band[2].at = at(25, 8)
+  is_near = each(true, false)
+  day.band[3].at = at(if is_near { 24 } else { 25 }, 8)
+  reply = day.play_call()
+  expect if is_near { reply is :will_mind(:moss, _) } else { reply is :no_debtor }
+}
+
+test "an unanswered call gives the first reason that applies" {
+  var day = favor_scene([30, 70, 65, 30, 30])
+  _ = day.play_call()
+  expect day.play_call() == :already_minding(:bibi)
+  day.band[0].at = at(26, 16)
+  expect day.play_call() == :already_minding(:bibi) and day.debtors().size == 3
+  day.minding = none
+  expect day.play_call() == :no_mound_sees
+}
+
+test "a call takes a beat and lifts the player's head" {
+  var day = scene([(:grub, at(10, 8))])
+  day.repeat(:dig, 6)
+  day.play(:call)
+  expect day.beat == 7 and day.meerkat(:you).posture is :upright
+  expect day.larder.buried_at(at(10, 8))?.dug == 2
+}
+
+test "of the mounds nearest to the minder, its post is the northernmost, then the westernmost" {
+  var day = favor_scene([30, 70, 30, 30, 30])
+  spots = [at(10, 4), at(5, 8), at(11, 6), at(7, 6), at(9, 12)]
+  day.land.mounds = spots.map(spot => Mound { at: spot, blind_sides: [] })
+  day.land.mounds.swap(0, each(0..5))
+  expect day.play_call() is :will_mind(:bibi, post) and post.at == at(7, 6)
+}
+
+test "a minder passes another mound, and goes back to its post after hiding" {
+  var day = favor_scene([30, 80, 30, 30, 30])
+  day.play(:call)
+  for _ in 0..2 {
+    while day.sentries().is_empty() { day.play(:look) }
+    expect day.meerkat(:bibi).at == at(9, 3) and day.minding?.who == :bibi
+
+    // The nearest hole is at the foot of the other mound.
+    day.band[1].fright = 5
+    day.repeat(:look, 5)
+    expect day.meerkat(:bibi).at == at(8, 6)
+  }
+}
+
+test "a minder doesn't give way to the player until its 40 beats are up" {
+  var day = favor_scene([30, 80, 30, 30, 30])
+  day.play(:call)
+  day.band[0].at = at(9, 6)
+  day.repeat(:watch, 39)
+  expect day.sentries() == [:you, :bibi]
+  day.play(:watch)
+  expect day.sentries() == [:you] and day.minding is none
+}
+
+test "hunger ends a minding, unless a gift comes on that beat" {
+  var day = favor_scene([30, 46, 30, 30, 30])
+  day.larder = Larder.new([(:scorpion, at(9, 7))], [30, 46, 30, 30, 30])
+  for _ in 0..6 { _ = day.larder.dig(:you, at(9, 7)) }
+  day.land.mounds.swap(0, 1)
+  day.band[0].at = day.post(:bibi)
+  day.play(:call)
+  day.play(:look)
+  action = each(Action.look, Action.give)
+  day.play(action)
+  is_fed = action is :give
+  expect (day.minding is not none) == is_fed and day.sentries().has(:bibi) == is_fed
+  expect day.debtors().has(:bibi) == is_fed
+}
+
+test "on the beat that a minding runs out or its minder turns hungry, the next can be called" {
+  (belly, beats) = each((90, 40), (46, 2))
+  var day = favor_scene([30, belly, 80, 30, 30])
+  _ = day.post(:bibi)
+  day.owes[2] = false
+  expect day.play_call() is :will_mind(:bibi, _)
+  day.owes[2] = true
+  for _ in 1..beats { expect day.play_call() == :already_minding(:bibi) }
+  expect day.play_call() is :will_mind(:kito, _)
+}
+
+test "death ends a minding, and a wound doesn't" {
+  var day = favor_scene([30, 80, 30, 30, 30])
+  day.play(:call)
+  for hearts in [2, 1, 0] {
+    day.strike(:kito, :eagle)
+    expect day.minding is not none
+    day.strike(:bibi, :eagle)
+    expect (day.minding is not none) == (hearts > 0)
+  }
+}
+
+test "dusk ends a minding" {
+  var day = favor_scene([90, 80, 30, 30, 30])
+  day.play(:call)
+  _ = day.sleep(:first)
+  expect day.minding is none and day.debtors() == [:kito, :moss, :zuri]
+}
