@@ -2,7 +2,7 @@
 import ./band { Meerkat, Who }
 import ./larder { Morsel }
 import ./predators { Predator }
-import ./world { World }
+import ./world { Minding, World }
 
 // A companion as it was at that beat. It `has_left` once its place has been found empty.
 pub data Glimpse { meerkat: Meerkat, belly: Size, beat: Size, has_left: Bool = false }
@@ -14,8 +14,9 @@ pub type Chart {
   // The sentry that she could hear when her head was last up. She knows each mound, so its
   // peeping tells her what it can see.
   pub readonly sentry: Meerkat? = none,
-  // She keeps count of her favors herself, so they don't depend on who is in earshot.
+  // She keeps track of her favors and her minder, whoever is in earshot.
   pub readonly debtors: List<Who> = [],
+  pub readonly minding: Minding? = none,
 }
 
 pub fn Chart.new() -> Chart { Chart {} }
@@ -93,6 +94,7 @@ pub fn Chart.update(edit self, day: World) {
   @prowlers = day.prowlers.filter(predator => player.sees(predator.at))
   @sentry = band.peeper(day.band, player)
   @debtors = day.debtors()
+  @minding = day.minding
 
   // Companions murmur as they go, so with her head up she can place them beyond her sight. A loss
   // is known by its scream, at any distance.

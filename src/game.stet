@@ -8,7 +8,7 @@ import ./land { Land }
 import ./larder { Morsel }
 import ./news { Line }
 import ./season { Day }
-import ./world { Action, World }
+import ./world { Action, Minding, World }
 
 pub type Outcome = rain | caught | starved
 
@@ -89,6 +89,11 @@ pub fn Game.score(self) -> Int { 20 * @world.band.sum(meerkat => meerkat.strengt
 // Who would get her scorpion, if she has one.
 pub fn Game.gift_taker(self) -> Who? {
   if @has_scorpion() { @world.gift_taker() } else { none }
+}
+
+// The minding as her chart has it. Dusk ends it, but leaves the chart alone.
+pub fn Game.minding(self) -> Minding? {
+  if @phase is :day { @chart.minding } else { none }
 }
 
 pub fn Game.has_scorpion(self) -> Bool { @world.larder.carried_by(:you) is not none }

@@ -457,3 +457,15 @@ test "a favor is kept overnight" {
   game.wake()
   expect game.today is :second and game.chart.debtors == [:kito, :zuri]
 }
+
+test "a minder is no longer shown at dusk, and its favor stays spent" {
+  owes = [false, false, true, false, false]
+  var game = dawn(1, :first, World.new(random.new(1), [200; band.size], 1000, owes: owes))
+  while game.beats_left() > 10 { game.play(:look) }
+  game.play(:call)
+  expect game.minding()?.who == :kito
+  game.wait_for_dusk()
+  expect game.minding() is none
+  game.wake()
+  expect game.minding() is none and game.chart.debtors.is_empty()
+}

@@ -90,4 +90,10 @@ pub fn draw(edit frame: Frame, game: Game) {
   }
 
   draw_meerkat(edit frame, game.player(), black)
+
+  // This points at the post from beside it, so that it shows even when someone is standing there.
+  if game.minding()?.post.at is some(post) {
+    style = Style { color: :numbered(231), background: :numbered(25), bold: true }
+    frame.put(post.x * 2 - 1, post.y, ">", style)
+  }
 }

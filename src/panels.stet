@@ -176,4 +176,7 @@ pub fn roster(game: Game) {
   ui.column(height: :fixed(4), padding: (0, 1), () => prospects(game))
   for who in band.companions { companion(game, who) }
   if not game.chart.debtors.is_empty() { ui.label("{favor_mark} owes you a favor", style: faint) }
+  if game.minding() is some(minding) {
+    ui.label("{minding.who.title} minds you: {minding.beats_left.with_noun("beat")}", style: bold)
+  }
 }

@@ -173,6 +173,12 @@ fn is_covered(game: Game, spot: Spot) -> Bool {
 // The backgrounds of covered ground: two greens, and the lighter gray of a dig.
 const cover_colors: List<Color> = [:numbered(150), :numbered(193), :numbered(248)]
 
+// The spots that the map marks as a post.
+fn marked_posts(screen: Str) -> List<Spot> {
+  map = map_of(screen)
+  land.all_spots().filter(spot => spot.x > 0 and map[spot.y][spot.x * 2 - 1] == '>')
+}
+
 fn expect_true_map(game: Game, cells: [List<Cell>]) {
   for spot in land.all_spots() {
     cell = cells[spot.y][spot.x]
@@ -544,4 +550,27 @@ test "a companion that's too hungry to watch still owes me" {
   screen = seat.type("\rkddddddgc")
   expect_all(screen, ["Dusk in 171", "Moss is too hungry to watch.", "Moss* "])
   expect seat.app.game.chart.glimpse_of(:moss)?.belly == 57
+}
+
+test "a minder takes over a mound that sees my dig, and minds me for 40 beats" {
+  var seat = Seat.new(seed: 191, has_clock: false)
+  var screen = seat.type("\rkddddddghc")
+  expect_all(screen, ["Dusk in 170", "Kito will mind you.", "Kito minds you: 40 beats"])
+  north_west = seat.app.game.land().mounds[0].at
+  expect marked_posts(screen) == [north_west]
+    and screen.contains(">B^")
+    and not screen.contains("*")
+
+  // The count and the mark stay as they were until she lifts her head.
+  expect_all(seat.type("d".repeat(14)), ["Kito minds you: 40 beats", ">B^"])
+  screen = seat.type("d")
+  expect_all(screen, ["Dusk in 155", " 58 of ", "Kito on watch", ">K^", "Kito minds you: 25 beats"])
+  expect seat.app.game.chart.glimpse_of(:bibi)?.meerkat.at != north_west
+
+  expect_all(seat.type("c"), ["Dusk in 154", "Kito is already minding you."])
+  expect_all(seat.type(" ".repeat(23)), ["Dusk in 131", "Kito minds you: 1 beat", ">K^"])
+  screen = seat.type(" ")
+  expect_all(screen, ["Dusk in 130", "Kito on watch"])
+  expect not screen.contains("minds you") and marked_posts(screen).is_empty()
+  expect seat.app.game.chart.sentry?.at == north_west
 }
