@@ -174,11 +174,13 @@ fn expect_own_choices(before: World, after: World) {
 }
 
 // A companion that hears an alarm runs 2 steps toward the nearest hole, whatever it was doing.
+// Only a minder's own soft call leaves it up.
 fn expect_alarms_heeded(before: World, after: World) {
   for who in band.companions {
     was = before.meerkat(who)
     now = after.meerkat(who)
-    if now.is_alive() and before.alarms().any(alarm => is_near(was.at, alarm.caller.at, 14)) {
+    heeded = before.alarms().filter(alarm => alarm.caller.who != who or not before.is_soft(alarm))
+    if now.is_alive() and heeded.any(alarm => is_near(was.at, alarm.caller.at, 14)) {
       steps_left = before.land.holes.map(hole => was.at.steps_to(hole)).min() else panic("no holes")
       expect after.land.holes.map(hole => now.at.steps_to(hole)).min() == max(steps_left - 2, 0)
       expect now.posture is :upright
@@ -213,7 +215,8 @@ fn opening_for(event: Event, day: World) -> Text? {
 fn expect_true_log(before: Game, after: Game) {
   var openings = after.world.events.filter_map(event => opening_for(event, after.world))
   match (before.last_sound(), after.last_sound()) {
-    (:alarm(_), _) => {}
+    (:alarm(_), :alarm(_)) | (:soft_call(_), :soft_call(_)) => {}
+    (_, :soft_call(call)) => openings.push("{call.caller.title} calls softly")
     (_, :alarm(bark)) => openings.push("{bark.caller.title} bark")
     (:silence, :peep(who) | :ragged_peep(who)) => openings.push("{who.title} is peeping")
     (:peep(_) | :ragged_peep(_), :silence) => openings.push("The peeping has stopped")
@@ -232,7 +235,7 @@ fn expect_true_peeping(game: Game) {
   match game.last_sound() {
     :silence => expect sentries.is_empty()
     :peep(who) | :ragged_peep(who) => expect sentries.any(sentry => sentry.who == who)
-    :alarm(_) => expect not game.world.alarms().is_empty()
+    :soft_call(_) | :alarm(_) => expect not game.world.alarms().is_empty()
   }
 }
 

@@ -8,7 +8,10 @@ import ./world { World }
 // A bark says what kind of predator it is, and roughly which way it lies from the player.
 pub data Bark { caller: Who, species: Species, bearing: Text }
 
-pub type Sound = silence | peep(Who) | ragged_peep(Who) | alarm(Bark)
+// A minder's soft call also says how many steps it is from her.
+pub data SoftCall { caller: Who, species: Species, bearing: Text, steps: Int }
+
+pub type Sound = silence | peep(Who) | ragged_peep(Who) | soft_call(SoftCall) | alarm(Bark)
 
 spec fn is_heard_warning(listener: Meerkat, caller: Meerkat, predator: Predator) -> Bool {
   band.is_in_earshot(listener, caller)
@@ -16,14 +19,39 @@ spec fn is_heard_warning(listener: Meerkat, caller: Meerkat, predator: Predator)
     and band.is_in_view(caller, predator.at)
 }
 
-// The caller is in earshot and sees a hunter of that species, which lies that way from the player.
+// The caller is in earshot and barks at a hunter of that species, which lies that way from the
+// player.
 spec fn is_true_bark(day: World, bark: Bark) -> Bool {
   player = day.meerkat(:you)
   any caller in day.band {
     caller.who == bark.caller and any predator in day.prowlers {
       is_heard_warning(player, caller, predator)
+        and not day.calls_softly(caller, predator)
         and bark.species == predator.species
         and land.is_bearing(bark.bearing, player.at, predator.at)
+    }
+  }
+}
+
+// The same goes for a soft call, whose hunter is just that many steps from her. No other that's
+// being called is nearer.
+spec fn is_true_soft_call(day: World, call: SoftCall) -> Bool {
+  player = day.meerkat(:you)
+  is_real = any caller in day.band {
+    caller.who == call.caller and any predator in day.prowlers {
+      is_heard_warning(player, caller, predator)
+        and day.calls_softly(caller, predator)
+        and call.species == predator.species
+        and land.is_bearing(call.bearing, player.at, predator.at)
+        and call.steps == (predator.at.x - player.at.x).abs() + (predator.at.y - player.at.y).abs()
+    }
+  }
+
+  is_real and every caller in day.band {
+    every predator in day.prowlers {
+      if is_heard_warning(player, caller, predator) {
+        call.steps <= player.at.steps_to(predator.at)
+      }
     }
   }
 }
@@ -36,34 +64,54 @@ pub spec fn is_true_peeping(day: World, sound: Sound) -> Bool {
       other.who == who and band.is_heard_on_watch(other, player)
     }
     :silence => every other in day.band { not band.is_heard_on_watch(other, player) }
-    :alarm(_) => true
+    :soft_call(_) | :alarm(_) => true
   }
 }
 
-// Besides that, she hears an alarm just when someone in earshot has a hunter in view, and the
-// peeping is ragged just when that sentry's belly is down to 48.
+// Besides that, she hears a bark or a soft call just when someone in earshot has a hunter in view,
+// and a bark unless every such call is soft. The peeping is ragged just when that sentry's belly is
+// down to 48.
 pub spec fn is_true_sound(day: World, sound: Sound) -> Bool {
   is_warned = any caller in day.band {
     any predator in day.prowlers { is_heard_warning(day.meerkat(:you), caller, predator) }
   }
 
-  is_true_peeping(day, sound) and (sound is :alarm(_)) == is_warned and match sound {
-    :silence => true
-    :peep(who) => day.larder.belly(who) > 48
-    :ragged_peep(who) => day.larder.belly(who) <= 48
+  is_barked = any caller in day.band {
+    any predator in day.prowlers {
+      is_heard_warning(day.meerkat(:you), caller, predator)
+        and not day.calls_softly(caller, predator)
+    }
+  }
+
+  is_true_peeping(day, sound) and match sound {
+    :silence => not is_warned
+    :peep(who) => not is_warned and day.larder.belly(who) > 48
+    :ragged_peep(who) => not is_warned and day.larder.belly(who) <= 48
+    :soft_call(call) => not is_barked and is_true_soft_call(day, call)
     :alarm(bark) => is_true_bark(day, bark)
   }
 }
 
-// An alarm drowns out any peeping. Of several, she heeds the one about the nearest predator.
+// A bark drowns out a soft call, and either drowns out any peeping. Of several, she heeds the one
+// about the nearest predator.
 pub fn listen(day: World) -> Sound {
   claim is_true_sound(day, result)
 
   player = day.meerkat(:you)
   heard = day.alarms().filter(alarm => player.hears(alarm.caller.at))
-  if heard.min_by(alarm => player.at.steps_to(alarm.predator.at)) is some(alarm) {
+  barks = heard.filter(alarm => not day.is_soft(alarm))
+  if barks.min_by(alarm => player.at.steps_to(alarm.predator.at)) is some(alarm) {
     bearing = player.at.bearing_of(alarm.predator.at)
     return :alarm(Bark { caller: alarm.caller.who, species: alarm.predator.species, bearing })
+  }
+
+  if heard.min_by(alarm => player.at.steps_to(alarm.predator.at)) is some(alarm) {
+    return :soft_call(SoftCall {
+      caller: alarm.caller.who,
+      species: alarm.predator.species,
+      bearing: player.at.bearing_of(alarm.predator.at),
+      steps: player.at.steps_to(alarm.predator.at),
+    })
   }
 
   sentry = band.peeper(day.band, player) else return :silence

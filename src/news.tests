@@ -1,4 +1,4 @@
-import ./hearing { Bark }
+import ./hearing { Bark, SoftCall }
 
 const bark = Bark { caller: :kito, species: :eagle, bearing: "north-west" }
 
@@ -16,4 +16,13 @@ test "an alarm is told as it was barked, and only when it starts" {
     == "Kito barks: eagle, north-west!"
   expect said(:silence, :alarm(Bark { ..bark, caller: :you })) == "You bark: eagle, north-west!"
   expect said(:alarm(bark), :alarm(bark)) is none
+}
+
+test "a soft call is told once, when she begins to hear it, and so is a bark that follows" {
+  call = SoftCall { caller: :kito, species: :eagle, bearing: "west", steps: 14 }
+  expect said(each(Sound.silence, Sound.peep(:kito), Sound.alarm(bark)), :soft_call(call))
+    == "Kito calls softly: eagle, west."
+  expect said(:soft_call(call), :soft_call(SoftCall { ..call, steps: 12 })) is none
+  expect said(:soft_call(call), :peep(:kito)) is none
+  expect said(:soft_call(call), :alarm(bark)) == "Kito barks: eagle, north-west!"
 }

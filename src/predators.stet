@@ -8,7 +8,7 @@ pub table Species | title: Str | stalking_speed: Size | charging_speed: Size {
   eagle           | "Eagle"    | 2                    | 4
 }
 
-// A predator stalks until it's called out. Then it makes one rush, and gives up.
+// A predator stalks until it's barked at. Then it makes one rush, and gives up.
 pub type Mood = stalking | charging | leaving
 
 const stalking_beats = 30
@@ -69,7 +69,7 @@ pub fn Predator.hunt(edit self, ground: Land, meerkats: [Meerkat]) -> Who? {
 
 pub data Alarm { caller: Meerkat, predator: Predator }
 
-// Whoever sees a hunter barks. From the ground that's often too late.
+// Whoever sees a hunter calls it. From the ground that's often too late.
 pub fn alarms(meerkats: [Meerkat], prowlers: [Predator]) -> List<Alarm> {
   // **No false alarms.**
   claim every alarm in result {

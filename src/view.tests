@@ -199,6 +199,7 @@ fn expect_true_strip(game: Game, frame: Frame) {
     :silence => if game.player().posture is :watching(_) { "_ You peep" } else { "_ No peeping" }
     :peep(who) => "♪ peep, peep, peep: {who.title} "
     :ragged_peep(who) => "~ peep... peep? {who.title} "
+    :soft_call(call) => "? Hush! {call.species.title}, {call.bearing}, {call.steps} steps"
     :alarm(bark) => "! ALARM! {bark.species.title}, {bark.bearing}!"
   }
 
@@ -573,4 +574,39 @@ test "a minder takes over a mound that sees my dig, and minds me for 40 beats" {
   expect_all(screen, ["Dusk in 130", "Kito on watch"])
   expect not screen.contains("minds you") and marked_posts(screen).is_empty()
   expect seat.app.game.chart.sentry?.at == north_west
+}
+
+// Gives Kito a scorpion, walks to a grub, waits and calls him.
+fn minded_seat(seed: u32, has_clock: Bool = false) -> Seat {
+  var seat = Seat.new(seed, has_clock)
+  _ = seat.type(if has_clock { "\rjd" } else { "\rjdddddd" })
+  _ = seat.wait(5)
+  expect seat.type("gkk" + " ".repeat(29) + "c").contains("Dusk in 140")
+  seat
+}
+
+// Presses a key a second after the last one.
+fn Seat.tap(edit self, key: Str) -> Text {
+  @let_go()
+  @type(key)
+}
+
+test "a soft call lets me finish my dig, and then run" {
+  var seat = minded_seat(230), screen = seat.type("")
+  for _ in 0..14 { screen = seat.tap("d") }
+  expect_all(screen, ["Dusk in 126", "? Hush! Eagle, north-west, 8 steps", " 1 to go"])
+  expect not screen.contains("E!") and seat.app.game.chart.prowlers.is_empty()
+  expect_all(seat.tap("d"), [" 48 of ", "Hush! Eagle, north-west, 6 steps"])
+  screen = seat.tap("b")
+  expect_all(screen, ["Dusk in 124", "♥♥♥ You", "Kito barks", "ALARM! Eagle, north!"])
+  expect seat.app.game.player().at == land.middle
+  expect seat.app.game.lines.count(line => line.text.contains("calls softly")) == 1
+}
+
+test "anyone else who sees the hunter still barks" {
+  var seat = minded_seat(315)
+  expect_all(seat.type("d".repeat(11)), ["Dusk in 129", "Hush! Eagle, west, 14 steps"])
+  expect seat.tap("d").contains("Hush! Eagle, west, 12 steps")
+  expect seat.app.game.last_sound() is :soft_call(call) and call.caller is :kito
+  expect_all(seat.tap("d"), ["Dusk in 127", "??! ALARM! Eagle, west!", "Bibi barks"])
 }

@@ -1,5 +1,5 @@
 import random
-import ./hearing { Bark }
+import ./hearing { Bark, SoftCall }
 import ./news
 
 fn at(x: Int, y: Int) -> Spot { Spot { x, y } }
@@ -581,4 +581,66 @@ test "dusk ends a minding" {
   day.play(:call)
   _ = day.sleep(:first)
   expect day.minding is none and day.debtors() == [:kito, :moss, :zuri]
+}
+
+// Bibi minds the player from (7, 5), blind to the south, while she digs at (12, 5).
+fn minded_scene(jackal: Spot) -> World {
+  var day = watched_scene(at(12, 5), :jackal, from: jackal)
+  day.minding = Minding { who: :bibi, post: day.land.mounds[0], beats_left: 30 }
+  day.band[0].posture = :digging
+  day
+}
+
+test "a soft call leaves the hunter stalking and the minder up, and the others hide" {
+  var day = minded_scene(jackal: at(18, 5))
+  day.band[2] = Meerkat { who: :kito, at: at(13, 12) }
+  expect hearing.listen(day)
+    == :soft_call(SoftCall { caller: :bibi, species: :jackal, bearing: "east", steps: 6 })
+  day.play(:dig)
+  expect day.prowlers[0].mood is :stalking and day.sentries() == [:bibi]
+  expect day.meerkat(:kito).at == at(13, 10) and day.meerkat(:kito).fright == 4
+  expect hearing.listen(day) is :soft_call(SoftCall { steps: 5, .. })
+
+  day.play(:dig)
+  expect hearing.listen(day) is :alarm(Bark { caller: :bibi, .. })
+  day.play(:dig)
+  expect day.prowlers[0].mood is :charging and day.sentries().is_empty()
+}
+
+test "a minder barks at a hunter within 4 spots of either of us, as sight is measured" {
+  expect hearing.listen(minded_scene(each(at(3, 5), at(5, 2), at(16, 5), at(15, 3)))) is :alarm(_)
+  expect hearing.listen(minded_scene(each(at(2, 5), at(4, 2), at(17, 5), at(16, 4))))
+    is :soft_call(_)
+}
+
+test "a minder barks at a charging hunter, or if the player is in a hole" {
+  var day = minded_scene(jackal: at(1, 5))
+  if each(true, false) { day.prowlers[0].call_out() } else { day.band[0].at = land.middle }
+  expect hearing.listen(day) is :alarm(Bark { caller: :bibi, .. })
+}
+
+test "a minder says nothing of a hunter that it can't see, or that's leaving" {
+  var day = minded_scene(jackal: each(at(7, 11), at(19, 5)))
+  day.prowlers.push(Predator { species: :eagle, at: at(1, 5), came_from: at(0, 5), mood: :leaving })
+  expect hearing.listen(day) == :peep(:bibi)
+}
+
+test "of several soft calls she hears the nearest, and any bark drowns them" {
+  var day = minded_scene(jackal: at(1, 5))
+  day.prowlers.push(Predator { species: :eagle, at: at(12, 0), came_from: at(12, 0) })
+  expect hearing.listen(day)
+    == :soft_call(SoftCall { caller: :bibi, species: :eagle, bearing: "north", steps: 5 })
+
+  day.band[2] = Meerkat { who: :kito, at: at(1, 8) }
+  expect hearing.listen(day) == :alarm(Bark { caller: :kito, species: :jackal, bearing: "west" })
+  day.play(:dig)
+  expect day.prowlers.map(predator => predator.mood) == [:charging, :stalking]
+  expect day.sentries().is_empty()
+}
+
+test "a soft call on a minding's last beat sets off no rush, and then the sentry barks" {
+  var day = minded_scene(jackal: at(18, 5))
+  day.minding = Minding { who: :bibi, post: day.land.mounds[0], beats_left: 1 }
+  day.play(:dig)
+  expect day.prowlers[0].mood is :stalking and hearing.listen(day) is :alarm(_)
 }
