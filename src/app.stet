@@ -1,5 +1,6 @@
 // The state of the interface: the game, and whatever the player has left running.
 import ./game { Game }
+import ./hearing { Sound }
 import ./world { Action }
 
 // While anything covers the board, the clock stands still.
@@ -26,7 +27,15 @@ pub type App {
 
 pub fn App.new(seed: u32, has_clock: Bool) -> App { App { game: Game.new(seed), has_clock } }
 
-fn is_calm(game: Game) -> Bool { game.last_sound() is not :alarm(_) }
+fn is_calm(game: Game) -> Bool { game.last_sound() is not :soft_call(_) | :alarm(_) }
+
+// A soft call counts as an alarm, and a bark that follows one is a new alarm.
+table starts_alarm(before: Sound, now: Sound) -> Bool {
+  :alarm(_)     | _                          => false
+  :soft_call(_) | :soft_call(_)              => false
+  _             | :soft_call(_) or :alarm(_) => true
+  _             | _                          => false
+}
 
 // An alarm stops the clock, so that escaping doesn't take quick fingers. Silence doesn't, since
 // noticing it is the game.
@@ -52,12 +61,12 @@ fn is_risky(game: Game, action: Action) -> Bool {
 
 fn App.play(edit self, action: Action) {
   beat_before = @game.beat()
-  was_calm = is_calm(@game)
+  sound_before = @game.last_sound()
   @game.play(action)
   was_refused = @game.beat() == beat_before
   if was_refused { return }
   @routine = if @has_clock and carries_on(@game, action) { action } else { none }
-  if was_calm and not is_calm(@game) and @game.phase is :day { @stop_keys(action) }
+  if starts_alarm(sound_before, @game.last_sound()) and @game.phase is :day { @stop_keys(action) }
 }
 
 // An alarm stops the key whose beat began it. If the clock played that beat, she may be holding

@@ -610,3 +610,24 @@ test "anyone else who sees the hunter still barks" {
   expect seat.app.game.last_sound() is :soft_call(call) and call.caller is :kito
   expect_all(seat.tap("d"), ["Dusk in 127", "??! ALARM! Eagle, west!", "Bibi barks"])
 }
+
+test "a soft call stops the clock, and a held d" {
+  var seat = minded_seat(315, has_clock: true)
+  expect_all(seat.hold("d", 6s), ["Dusk in 129", "Hush! Eagle", " 4 to go", "let go"])
+  expect seat.wait(5) == 0
+  expect seat.type("d").contains("Dusk in 128") and seat.wait(5) == 0
+}
+
+test "a bark that follows a soft call stops a held key again" {
+  var seat = minded_seat(315)
+  expect_all(seat.hold("d", 2s), ["Dusk in 129", "Hush!", "let go"])
+  seat.let_go()
+  expect_all(seat.hold("d", 2s), ["Dusk in 127", "ALARM!", "let go"])
+}
+
+test "an alarm stops a held c, even in a hole" {
+  var seat = Seat.new()
+  _ = seat.type(each("\r", "\rll"))
+  expect_all(seat.hold("c", 5s), ["ALARM!", "♥♥♥ You", "let go"])
+  expect seat.app.game.sounds.count(sound => sound is :alarm(_)) == 1
+}
