@@ -6,7 +6,7 @@ predator's strike costs one of your three hearts. The best grubs lie deep, and y
 while you dig, so listen for the peeping that means someone is on watch. Companions stand guard
 only when they're well fed, and thorns blind each mound on a side or two. To buy the safety for a
 long dig, give a scorpion to a companion who is nearly full, or take a shift so that the others
-dare to dig deep and fill up.
+dare to dig deep and fill up. Either can earn you a favor.
 
 ## Running it
 It needs a terminal of at least 80 by 24.
@@ -24,15 +24,39 @@ It needs a terminal of at least 80 by 24.
 | b | Bolt for the nearest hole `()` |
 | w | Keep watch on a mound `/\`, until you do something else |
 | e, g | Eat the scorpion that you carry, or give it away |
-| ?, q | Help, quit |
+| c | Call a companion that owes you a favor, to mind your dig |
+| ?, q | Help, quit. Tab turns the help's page |
 
 Green, dotted ground is what the sentry can see. The strip under the map is what you've heard: `♪`
-for peeping, `~` when the sentry is about to quit, `_` for silence and `!` for an alarm. An alarm
-stops the clock. Silence doesn't.
+for peeping, `~` when the sentry is about to quit, `_` for silence, `?` for a soft call and `!` for
+an alarm. An alarm stops the clock. Silence doesn't.
 
 An alarm also stops the key that you're holding, until you've let go of it for 0.7 s. Other keys
 work at once, and b always does, as does Space in a hole. A terminal can't tell quick taps from a
 held key, so taps that are less than 0.7 s apart are ignored too.
+
+## Favors
+A companion owes you a favor once you give it a scorpion, or once it eats a grub while you're on
+watch in its earshot. It owes one at most, and keeps it overnight. The roster puts a `*` after its
+name.
+
+Stand where you mean to dig, and press c, which takes a beat and lifts your head. Of those in
+earshot that owe you, the fullest answers that's well fed (60), or on watch and not hungry (above
+45). Its favor is then spent. If nobody answers, the log says why, and you keep your favors.
+
+Your minder goes to the nearest mound that sees the spot where you called, which the map marks
+`>/\`. It gives way to no sentry, not even you. It minds you for 40 beats, which the roster counts
+down, and is then an ordinary guard. Hunger, death or dusk ends that sooner. Like the rest, the mark
+and the count freeze while you dig.
+
+A bark sets off a hunter's rush. So on watch at its post, a minder calls softly about one that's
+still stalking, and stays up while the others hide. You hear "Hush! Eagle, west, 14 steps", measured
+from you afresh at each beat, even in a dig, and can choose between running and finishing. A
+stalking jackal takes 1 step a beat, and an eagle 2. A soft call puts nothing on your map. It stops
+the clock and a held key as an alarm does, and a bark that follows it stops them again.
+
+The minder barks after all if the hunter is within 4 spots of it or of you, or if you're in a bolt
+hole. Everyone else still barks at what they see, and a bark drowns a soft call.
 
 ## What's proved
 - **Digging.** A beat that leaves you digging doesn't change your map's record, and the news that's

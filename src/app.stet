@@ -6,6 +6,8 @@ import ./world { Action }
 // While anything covers the board, the clock stands still.
 pub type Cover = help | quit_question(is_over_help: Bool)
 
+pub type HelpPage = basics | favors
+
 // A terminal doesn't say when a key is let go. One that's held repeats sooner than this.
 const release_time = 700ms
 
@@ -17,6 +19,7 @@ pub type App {
   // An action that repeats on the clock until it's done, or another key is pressed.
   pub readonly routine: Action? = none,
   pub cover: Cover? = :help,
+  pub help_page: HelpPage = :basics,
   // If this is false, every beat waits for a key.
   pub readonly has_clock: Bool,
   // The latest press of each key that may still be down, with the newest last.

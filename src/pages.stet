@@ -1,10 +1,11 @@
-// The words of the help page, and of the boxes at dusk and at the end.
+// The words of the help pages, and of the boxes at dusk and at the end.
 import extra/term_ui as ui
 import extra/tui { Style }
 import ./duty
 import ./game { Game, Outcome }
 import ./larder { Kind }
 import ./map_view
+import ./world
 
 const heading = Style { color: :yellow, bold: true }
 
@@ -41,11 +42,42 @@ pub fn help(has_clock: Bool) {
     Arrows or hjkl  walk                  w    keep watch, on a mound
     d      {dig.pad_end(31)}b    bolt for the nearest hole
     Space  look up (sand slips back)      e g  eat or give a scorpion
+    c      call in a favor: a companion that owes you minds your dig
 
     {time}
     """)
   ui.label("")
-  ui.label("Press Enter to play.", style: heading)
+  ui.label("Press Enter to play. Tab shows page 2, on favors and soft calls.", style: heading)
+}
+
+pub fn favors_help() {
+  ui.label("Favors", style: heading)
+  ui.text("""
+    A companion owes you a favor once you give it a scorpion, or once it eats
+    a grub in earshot of your watch. It owes one at most, and keeps it
+    overnight. A * after its name shows that it owes you.
+
+    Stand where you mean to dig, and press c. That takes a beat, and lifts
+    your head. The fullest in earshot that owes you will mind you, if its
+    belly is {duty.well_fed}, or it's on watch and above {duty.hungry}. If not, you keep the favor.
+
+    Your minder goes to the nearest mound that sees that spot, marked >/\\,
+    and gives way to no other sentry. It minds you for {world.minding_beats} beats, unless
+    hunger, death or dusk comes first. You can have one minder at a time.
+    """)
+  ui.label("")
+  ui.label("Soft calls", style: heading)
+  ui.text("""
+    A bark sets off a hunter's rush. So from its post, your minder calls a
+    stalker softly. You hear ? and "Hush! Eagle, west, 14 steps", even in a
+    dig, and can run or finish. A stalking jackal takes 1 step a beat, and an
+    eagle 2. Like an alarm, a soft call stops the clock and a held key.
+
+    Your minder barks if the hunter is rushing, or within 4 spots of either of
+    you, or if you're in a bolt hole. The others hide, but bark if they see it.
+    """)
+  ui.label("")
+  ui.label("Press Enter to play. Tab goes back to page 1.", style: heading)
 }
 
 pub fn dusk(game: Game, shortfall: Size) {

@@ -72,7 +72,15 @@ fn pause(edit app: App) {
 
 fn screen(edit app: App) {
   if app.cover == :help {
-    ui.column(padding: (2, 0), () => pages.help(app.has_clock))
+    ui.column(padding: (2, 0), () => match app.help_page {
+      :basics => pages.help(app.has_clock)
+      :favors => pages.favors_help()
+    })
+
+    if ui.is_pressed(:tab) {
+      app.help_page = if app.help_page is :basics { :favors } else { :basics }
+    }
+
     for key in closing_keys {
       if ui.is_pressed(key) { app.cover = none }
     }
@@ -156,7 +164,7 @@ fn play_keys(edit app: App) {
     if ui.is_pressed(key) { app.press(action, ui.elapsed()) }
   }
 
-  if ui.is_pressed(:char('?')) { app.cover = :help }
+  if ui.is_pressed(:char('?')) { (app.cover, app.help_page) = (:help, :basics) }
   if ui.is_pressed(:char('q')) { ask_to_quit(edit app) }
   if app.routine is not none and ui.every("beat", beat_time) { app.tick() }
 }

@@ -631,3 +631,16 @@ test "an alarm stops a held c, even in a hole" {
   expect_all(seat.hold("c", 5s), ["ALARM!", "♥♥♥ You", "let go"])
   expect seat.app.game.sounds.count(sound => sound is :alarm(_)) == 1
 }
+
+test "the help's second page teaches favors, fits, and closes as the first does" {
+  var seat = Seat.new(has_clock: each(true, false))
+  first = seat.type("")
+  second = seat.type("\t")
+  expect_all(first, ["c      call in a favor", "Tab shows page 2"])
+  expect_all(second, ["Favors", `>/\`, "40 beats", "Hush!", "Press Enter to play."])
+  expect not second.contains("…") and seat.type("\t") == first
+
+  _ = seat.type("\t")
+  expect seat.type(each("\r", " ", "?", "\x1b")).contains("Dusk in 180")
+  expect seat.type("?") == first
+}
