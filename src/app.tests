@@ -115,14 +115,9 @@ fn expect_alarm_stands(alarmed: App, key: Action, start: Duration) {
 }
 
 // A bot plays a day. At each beat, every key is tried in its place, even one that's refused while
-// the clock plays on.
-test "no key that's already held carries her past the start of an alarm" (
-  seed: u32,
-  manner: bots.Manner,
-  has_clock: Bool,
-) {
-  set_time_limit(120s)
-  var app = App.new(seed, has_clock), now = 0s
+// the clock plays on. Returns how many times a bark followed a soft call.
+fn try_held_keys(seed: u32, manner: bots.Manner, has_clock: Bool) -> Int {
+  var app = App.new(seed, has_clock), now = 0s, second_alarms = 0
   while app.game.phase is :day {
     now += 1s
     for key in every_action {
@@ -135,12 +130,35 @@ test "no key that's already held carries her past the start of an alarm" (
         trial.expect_works(key, now)
       } else if is_calm(app.game) and not is_calm(trial.game) {
         expect_alarm_stands(trial, key, now)
+      } else if app.game.last_sound() is :soft_call(_) and trial.game.last_sound() is :alarm(_) {
+        expect_alarm_stands(trial, key, now)
+        second_alarms += 1
       }
     }
 
     action = bots.next_action(manner, app.game)
     if app.routine == action { app.tick() } else { app.press(action, now) }
   }
+
+  second_alarms
+}
+
+test "no key that's already held carries her past the start of an alarm" (
+  seed: u32,
+  manner: bots.Manner,
+  has_clock: Bool,
+) {
+  set_time_limit(120s)
+  _ = try_held_keys(seed, manner, has_clock)
+}
+
+test "nor past a soft call, or a bark that follows one" {
+  set_time_limit(120s)
+  has_clock = each(true, false)
+  var second_alarms = 0
+  for seed in bots.early_call_seeds { second_alarms += try_held_keys(seed, :calling, has_clock) }
+
+  expect second_alarms > 0
 }
 
 // A bot plays a day. A held b is left out, since hurrying to a hole does no harm.

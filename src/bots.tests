@@ -1,16 +1,22 @@
 // Players for the tests. They know only what the screen shows.
+import ./band { Meerkat }
 import ./duty
 import ./game { Game }
-import ./land { Side, Spot }
+import ./hearing { SoftCall }
+import ./land { Mound, Side, Spot }
 import ./larder { Morsel }
 import ./world { Action }
 
-// All of them bolt at an alarm.
+// All of them bolt at a bark.
 pub type Manner =
   | reckless    // digs deep whether or not anyone is on watch
   | timid       // never digs deep
   | freeloader  // digs deep only under cover, and does nothing to earn it
   | neighborly  // the same, but gives scorpions and takes shifts
+  | calling     // the same again, and calls in its favors
+
+// In these seasons, the calling bot hears a soft call on the first day.
+pub const early_call_seeds: [u32; 3] = [37, 66, 123]
 
 pub fn step_toward(game: Game, goal: Spot) -> Action {
   from = game.player().at
@@ -27,7 +33,34 @@ fn dares(manner: Manner, game: Game, morsel: Morsel) -> Bool {
     :reckless => true
     :timid => false
     :freeloader | :neighborly => is_covered(game, morsel.at)
+    :calling =>
+      is_covered(game, morsel.at) or is_minded(game, morsel.at) or can_call(game, morsel.at)
   }
+}
+
+pub fn overlooks(mound: Mound, spot: Spot) -> Bool {
+  Meerkat { who: :you, at: mound.at, posture: :watching(mound.blind_sides) }.sees(spot)
+}
+
+fn is_minded(game: Game, spot: Spot) -> Bool {
+  game.minding() is some(minding) and overlooks(minding.post, spot)
+}
+
+fn can_call(game: Game, spot: Spot) -> Bool {
+  game.minding() is none
+    and game.land().mounds.any(mound => overlooks(mound, spot))
+    and game.chart.companions.any(glimpse => {
+      game.chart.debtors.has(glimpse.meerkat.who)
+        and glimpse.belly >= duty.well_fed
+        and glimpse.beat == game.beat()
+    })
+}
+
+// Says whether the morsel will be up while the hunter is still two beats away.
+fn has_time_to_finish(game: Game, call: SoftCall) -> Bool {
+  game.player().posture is :digging
+    and game.underfoot() is some(morsel)
+    and (morsel.scoops_left() + 2) * call.species.stalking_speed < call.steps
 }
 
 fn is_worth_a_gift(game: Game) -> Bool {
@@ -45,21 +78,30 @@ fn take_shift(game: Game) -> Action {
 pub fn next_action(manner: Manner, game: Game) -> Action {
   from = game.player().at
   if game.sounds.last_items(5).any(sound => sound is :alarm(_)) { return :bolt }
+  if game.last_sound() is :soft_call(call) {
+    return if has_time_to_finish(game, call) { :dig } else { :bolt }
+  }
+
+  is_helpful = manner is :neighborly | :calling
   if game.has_scorpion() {
-    return if manner is :neighborly and is_worth_a_gift(game) { :give } else { :eat }
+    return if is_helpful and is_worth_a_gift(game) { :give } else { :eat }
+  }
+
+  if manner is :calling and game.underfoot()?.kind == :grub and can_call(game, from) {
+    return :call
   }
 
   if game.underfoot() is some(morsel) and dares(manner, game, morsel) { return :dig }
 
   is_fed = game.belly() >= game.need() + 30
   if is_fed {
-    return if manner is :neighborly { take_shift(game) } else { :bolt }
+    return if is_helpful { take_shift(game) } else { :bolt }
   }
 
   choices = game.chart.morsels.filter(morsel => dares(manner, game, morsel))
   best =
     choices.min_by(morsel => from.steps_to(morsel.at) + morsel.scoops_left() - morsel.kind.food / 2)
-  if manner is :neighborly and game.last_sound() is :silence {
+  if is_helpful and game.last_sound() is :silence {
     is_shift_due = game.player().posture is :watching(_) or best?.kind != :scorpion
     has_relief = game.chart.companions.any(glimpse => {
       glimpse.meerkat.is_alive()

@@ -1,7 +1,7 @@
 import ./bots
 import ./land { Spot }
 import ./larder { Kind }
-import ./world { Event }
+import ./world { Event, Reply }
 
 test "the chart starts with just the food that's in sight" (seed: u32) {
   game = Game.new(seed)
@@ -239,9 +239,16 @@ fn expect_true_peeping(game: Game) {
   }
 }
 
-// With her head up she knows of every loss, and that a companion has left a place in earshot.
+// With her head up she knows of every loss, of her favors and her minder, and that a companion has
+// left a place in earshot.
 fn expect_true_glimpses(game: Game) {
   if game.player().posture is :digging { return }
+  expect game.minding() == game.world.minding
+  for who in band.companions {
+    is_debtor = game.world.owes[Int(who)] and game.world.meerkat(who).is_alive()
+    expect game.chart.debtors.has(who) == is_debtor
+  }
+
   for glimpse in game.chart.companions {
     expect glimpse.meerkat.is_alive() == game.world.meerkat(glimpse.meerkat.who).is_alive()
     if glimpse.beat < game.beat() and is_near(game.player().at, glimpse.meerkat.at, 14) {
@@ -250,19 +257,104 @@ fn expect_true_glimpses(game: Game) {
   }
 }
 
-// Every so often the bot's choice is replaced by a whim.
-test "every beat of a season keeps the rules" (
-  seed: u32,
-  manner: bots.Manner,
-  whims: List<Action>,
-) {
-  set_time_limit(120s)
-  var game = Game.new(seed), turn = 0
+// Works out what comes of a call from the rules' words, and from the world before its beat.
+fn expected_reply(day: World) -> Reply {
+  burned = if (day.beat + 1) % 3 == 0 { 1 } else { 0 }
+  bellies = Who.all.map(who => max(day.larder.belly(who) - burned, 0))
+  if day.minding is some(minding) and minding.beats_left > 1 and bellies[Int(minding.who)] > 45 {
+    return :already_minding(minding.who)
+  }
+
+  spot = day.meerkat(:you).at
+  lookouts = day.land.mounds.filter(mound => bots.overlooks(mound, spot))
+  if lookouts.is_empty() { return :no_mound_sees }
+
+  debtors = day.band
+    .filter(other => day.owes[Int(other.who)] and other.is_alive() and is_near(spot, other.at, 14))
+    .sorted_by(other => (-bellies[Int(other.who)], Int(other.who)))
+  for other in debtors {
+    if bellies[Int(other.who)] >= if other.posture is :watching(_) { 46 } else { 60 } {
+      posts = lookouts.sorted_by(mound => (other.at.steps_to(mound.at), mound.at.y, mound.at.x))
+      return :will_mind(other.who, post: posts[0])
+    }
+  }
+
+  if debtors.is_empty() { :no_debtor } else { :too_hungry(debtors[0].who) }
+}
+
+// Favors come only from gifts and from grubs on her watch, and go only to pay for a minding.
+fn expect_fair_favors(before: World, action: Action, after: World) {
+  var owes = before.owes, minding = copy before.minding
+  if edit minding is some(going) { going.beats_left -= 1 }
+  if action is :call {
+    reply = expected_reply(before)
+    expect after.events[0] == :called(reply)
+    if reply is :will_mind(who, post) {
+      (owes[Int(who)], minding) = (false, Minding { who, post, beats_left: 40 })
+    }
+  }
+
+  for who in band.companions {
+    is_heard = is_near(after.meerkat(who).at, after.meerkat(:you).at, 14)
+    has_earned = after.events.has(:gave_scorpion(who))
+      or (action is :watch and is_heard and after.events.has(:ate(who, :grub)))
+    expect after.events.has(:owes_favor(who)) == (has_earned and not owes[Int(who)])
+    if has_earned { owes[Int(who)] = true }
+  }
+
+  expect after.owes == owes
+  some(going) = minding else {
+    expect after.minding is none
+    return
+  }
+
+  (was, now) = (before.meerkat(going.who), after.meerkat(going.who))
+  if going.beats_left == 0 or not now.is_alive() or now.job is :forage {
+    expect after.minding is none
+    expect going.beats_left == 0 or not now.is_alive() or before.larder.belly(now.who) <= 46
+    return
+  }
+
+  // Unless it's hiding or has been struck, the minder is a step nearer its post, or on watch there.
+  expect after.minding == going and after.larder.belly(now.who) > 45
+  if was.fright == 0 and now.fright == 0 {
+    expect now.at.steps_to(going.post.at) == max(was.at.steps_to(going.post.at) - 1, 0)
+    expect (now.posture is :watching(_)) == (was.at == going.post.at)
+  }
+}
+
+// A stalker begins its rush just when someone barks at it.
+fn expect_rush_only_at_bark(before: World, after: World) {
+  // A strike ends a stalk too, and so does the end of a hunter's patience.
+  if after.events.any(event => event is :wounded(_, _) | :taken(_, _)) { return }
+
+  player = before.meerkat(:you).at
+  for hunter in before.prowlers.filter(hunter => hunter.mood is :stalking and hunter.patience > 0) {
+    is_barked_at = before.band.any(caller => {
+      is_soft = before.minding?.who == caller.who
+        and caller.posture is :watching(_)
+        and not is_near(caller.at, hunter.at, 4)
+        and not is_near(player, hunter.at, 4)
+        and not before.land.holes.has(player)
+      caller.sees(hunter.at) and not is_soft
+    })
+
+    // No two arrive on one beat, so a stalker is known by its patience.
+    stalks_on =
+      after.prowlers.any(later => later.mood is :stalking and later.patience == hunter.patience - 1)
+    expect stalks_on == not is_barked_at
+  }
+}
+
+// Every so often the bot's choice is replaced by a whim. Returns how many soft calls she heard.
+fn play_checked_season(seed: u32, manner: bots.Manner, whims: [Action]) -> Int {
+  var game = Game.new(seed), turn = 0, soft_calls = 0
   while game.phase is not :over(_) {
     turn += 1
     is_whim = turn % 7 == 0 and not whims.is_empty()
     before = copy game
-    game.play(if is_whim { whims[turn / 7 % whims.size] } else { bots.next_action(manner, game) })
+    action = if is_whim { whims[turn / 7 % whims.size] } else { bots.next_action(manner, game) }
+    game.play(action)
     if game.phase is :day and game.beat() > before.beat() {
       expect_fair_beat(before, game)
       expect_true_peeping(game)
@@ -270,10 +362,35 @@ test "every beat of a season keeps the rules" (
       expect_true_log(before, game)
       expect_own_choices(before.world, game.world)
       expect_alarms_heeded(before.world, game.world)
+      expect_fair_favors(before.world, action, game.world)
+      expect_rush_only_at_bark(before.world, game.world)
+      if game.last_sound() is :soft_call(_) { soft_calls += 1 }
     }
 
     game.wake()
   }
+
+  soft_calls
+}
+
+test "every beat of a season keeps the rules" (
+  seed: u32,
+  manner: bots.Manner,
+  whims: List<Action>,
+) {
+  set_time_limit(120s)
+  _ = play_checked_season(seed, manner, whims)
+}
+
+test "so does every beat of a season that's full of calls" {
+  set_time_limit(120s)
+  whims: List<Action> = if each(true, false) { [:call] } else { [] }
+  var soft_calls = 0
+  for seed in 0..30 {
+    soft_calls += play_checked_season(u32(seed), :calling, whims)
+  }
+
+  expect soft_calls > 30
 }
 
 test "a seed always gives the same season, and another seed a different one" {

@@ -228,6 +228,15 @@ fn expect_true_roster(game: Game, screen: Str) {
   }
 }
 
+fn expect_true_minding(game: Game, screen: Str) {
+  if game.minding() is some(minding) {
+    expect screen.contains("{minding.who.title} minds you: {minding.beats_left} beat")
+    expect marked_posts(screen) == [minding.post.at]
+  } else {
+    expect not screen.contains("minds you") and marked_posts(screen).is_empty()
+  }
+}
+
 // What the roster says of the companions, without the ages of the sightings, which do count up.
 fn roster_of(frame: Frame) -> List<List<Char>> {
   frame.text().lines()[7..=land.height].map(line => {
@@ -237,11 +246,12 @@ fn roster_of(frame: Frame) -> List<List<Char>> {
 
 test "through a day's play, the screen shows just what the player knows" {
   set_time_limit(120s)
-  manner = each(bots.Manner.reckless, bots.Manner.freeloader, bots.Manner.neighborly)
-  var blind_beats = 0, covered_beats = 0
-  for seed in 1..=3 {
+  manner = each(bots.Manner.reckless, :freeloader, :neighborly, :calling)
+  var blind_beats = 0, covered_beats = 0, minded_beats = 0
+  seeds: [u32; 3] = if manner is :calling { bots.early_call_seeds } else { [1, 2, 3] }
+  for seed in seeds {
     var seat = Seat.new()
-    seat.app = App.new(u32(seed), has_clock: false)
+    seat.app = App.new(seed, has_clock: false)
     var frame = seat.frame_after("\r")
     loop {
       (earlier, earlier_frame) = (copy seat.app.game, copy frame)
@@ -253,6 +263,8 @@ test "through a day's play, the screen shows just what the player knows" {
       expect_true_map(game, map_cells(frame))
       expect_true_strip(game, frame)
       expect_true_roster(game, frame.text())
+      expect_true_minding(game, frame.text())
+      if game.minding() is not none { minded_beats += 1 }
       if game.chart.sentry is not none { covered_beats += 1 }
       if earlier.player().posture is :digging and game.player().posture is :digging {
         expect map_cells(frame) == map_cells(earlier_frame)
@@ -263,6 +275,7 @@ test "through a day's play, the screen shows just what the player knows" {
   }
 
   expect blind_beats > 60 and covered_beats > 60
+  expect (minded_beats > 0) == (manner is :calling)
 }
 
 test "on each mound, the screen names all of its blind sides" {
