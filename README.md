@@ -74,20 +74,35 @@ hole. Everyone else still barks at what they see, and a bark drowns a soft call.
 - **Gifts.** A scorpion that you give feeds the nearest companion within two steps, and of those
   the fullest, as they were when you pressed g. That a gift isn't wrongly refused is only tested.
 - **Sentries.** Whoever is on watch stands on a mound, and has that mound's blind sides. A meerkat
-  barks at a predator just when it's hunting and in view: never from down a dig, out of range or on
-  its mound's blind side. That the thorns grow on those sides is only tested.
+  calls a predator, softly or aloud, just when it's hunting and in view: never from down a dig, out
+  of range or on its mound's blind side. That the thorns grow on those sides is only tested.
 - **Cover.** Ground counts as covered just where the sentry on your map would see a predator. By
   day, with your head up, that's a real sentry in earshot, and there's none only if none is in
   earshot. Painting that ground green is only tested.
 - **Sounds.** Digging or not, you're given peeping only from another meerkat who is on watch in
-  earshot, and silence only if there's none. By day, you're given an alarm just when someone in
+  earshot, and silence only if there's none. By day, you're given a bark just when someone in
   earshot barks, with the species of a hunter that the caller sees and its direction from you, and
-  the peeping is ragged just when that sentry's belly is down to 48. Which of several alarms you
-  hear is only tested.
+  the peeping is ragged just when that sentry's belly is down to 48. Which of several barks you hear
+  is only tested.
+- **Soft calls.** A call is soft just when a minder on watch at its post makes it, about a stalker
+  more than 4 spots from you both, while you're not in a hole. By day, you're given one just when
+  it's in earshot and no bark is, with the true species, direction and steps of the nearest hunter
+  that's being called. As calls spread, only a bark sets off a rush, and a minder takes no fright at
+  its own soft call. That nothing else sets off a rush is only tested.
+- **Favors.** A minding begins only when you call, and uses up its own minder's favor. It keeps its
+  minder and its post, lasts 40 beats at most, and ends at dusk. No beat leaves a hungry minder. A
+  living companion's favor goes only when a call makes it your minder, so an unanswered call spends
+  none, and nor does the night. How favors are earned, and that a minding isn't cut short, are only
+  tested.
+- **The call.** It's answered just when you have no minder, a mound sees you, and a debtor in
+  earshot has the belly for it. The fullest of those answers, and its post is the nearest mound that
+  sees you. That c makes the call after the beat's burn, the ties, the reason that's given for no
+  answer, and that the minder gets to its post are only tested.
 - **Jobs.** At each of its turns, a companion chooses to guard only if it's well fed and hears no
-  peeping, and gives up just when it's hungry or hears another sentry. No beat makes a guard of one
-  that isn't well fed, or leaves a hungry one on watch. That a guard then reaches a mound, that it
-  hides at an alarm, and what a companion dares to dig are only tested.
+  peeping, and gives up just when it's hungry or hears another sentry. A minder chooses as if it
+  heard none. No beat, with a call or without, makes a guard of one that isn't well fed, or leaves a
+  hungry one on watch. That a guard then reaches a mound, that it hides at an alarm, and what a
+  companion dares to dig are only tested.
 - **Holes.** Nobody who ends a beat in a bolt hole is hurt during that beat. A hungry night still
   costs you a heart there.
 - **Hearts.** Hearts never come back within a season, and a meerkat is gone just when it has none.
@@ -98,5 +113,5 @@ The rest is only tested: how animals move, the score, the endings, the clock, th
 that's drawn. Bots play whole seasons to check the rules and the log at every beat, and to check
 that helping with the watch wins more often than reckless, timid or selfish play. They also play
 whole days on the screen, where the map, the cover, the sounds and the roster are compared with what
-the player knows.
+the player knows. Forty seasons without a call are compared with how they went before favors.
 Indexes and sums are checked as it runs.

@@ -55,6 +55,10 @@ fn World.move_companion(edit self, who: Who) {
 
   claim @larder.belly(who) >= (old @larder).belly(who)
 
+  // No favor is lost, and one is earned only on the player's watch.
+  claim keeps_favors(old @owes, @owes)
+  claim (old self).meerkat(:you).posture is :watching(_) or @owes == old @owes
+
   hears_peeping = band.peeper(@band, @meerkat(who)) is not none
   gives_way = hears_peeping and @minding?.who != who
   job = duty.choose_job(@meerkat(who).job, @larder.belly(who), gives_way)

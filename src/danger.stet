@@ -81,6 +81,14 @@ fn World.spread_alarms(edit self) {
     @band[i] == Meerkat { ..was, fright: if is_warned { 5 } else { was.fright } }
   }
 
+  // **A soft call sets off no rush.** A predator that nobody barks at is left as it was.
+  claim @prowlers.size == (old @prowlers).size and every i in 0..@prowlers.size {
+    was = (old @prowlers)[i]
+    @prowlers[i] == was or any alarm in (old self).alarms() {
+      alarm.predator == was and not (old self).calls_softly(alarm.caller, was)
+    }
+  }
+
   alarms = @alarms()
   barks = alarms.filter(alarm => not @is_soft(alarm))
   minder = @minding?.who
@@ -116,6 +124,14 @@ spec fn keeps_jobs(before: [Meerkat], after: [Meerkat]) -> Bool {
   }
 }
 
+// The minding is as it was, unless its minder has been killed.
+spec fn keeps_living_minder(before: World, after: World) -> Bool {
+  after.minding == before.minding
+    or (after.minding is none
+      and before.minding is some(was)
+      and after.meerkat(was.who).posture is :lost)
+}
+
 fn World.move_predators(edit self) {
   claim spares_the_sheltered(@land, old @band, @band)
   claim keeps_jobs(old @band, @band)
@@ -126,8 +142,10 @@ fn World.move_predators(edit self) {
   }
 
   claim larder.only_meals(old @larder, @larder)
+  claim keeps_living_minder(old self, self)
 
   for index in 0..@prowlers.size {
+    invariant keeps_living_minder(old self, self)
     invariant spares_the_sheltered(@land, old @band, @band)
 
     if @prowlers[index].hunt(@land, @band) is some(victim) {

@@ -20,6 +20,10 @@ pub fn World.debtors(self) -> List<Who> {
   band.companions.filter(who => @owes[Int(who)] and @meerkat(who).is_alive())
 }
 
+spec fn keeps_favors(before: [Bool; band.size], after: [Bool; band.size]) -> Bool {
+  every i in 0..band.size { after[i] or not before[i] }
+}
+
 // A companion owes one favor at most.
 fn World.owe_favor(edit self, who: Who) {
   if @owes[Int(who)] { return }
@@ -32,7 +36,45 @@ fn World.minder_post(self, who: Who) -> Mound? {
   if @minding is some(minding) and minding.who == who { minding.post } else { none }
 }
 
+// This is worded from the compass, apart from the geometry that the game runs.
+spec fn overlooks(mound: Mound, spot: Spot) -> Bool {
+  right = spot.x - mound.at.x
+  down = spot.y - mound.at.y
+  right * right + down * down <= 11 * 11 and is_clear(mound, spot)
+}
+
+spec fn World.can_answer(self, who: Who) -> Bool {
+  meerkat = @meerkat(who)
+  belly = @larder.belly(who)
+  who is not :you
+    and @owes[Int(who)]
+    and meerkat.posture is not :lost
+    and band.is_in_earshot(@meerkat(:you), meerkat)
+    and (belly >= 60 or (meerkat.posture is :watching(_) and belly > 45))
+}
+
 fn World.reply(self) -> Reply {
+  // Someone answers just when she has no minder, a mound sees her, and a debtor can come.
+  claim (result is :will_mind(_, _))
+    == (@minding is none
+      and (any mound in @land.mounds { overlooks(mound, @meerkat(:you).at) })
+      and (any who: Who { @can_answer(who) }))
+
+  // It's the fullest of those.
+  claim if result is :will_mind(minder, _) {
+    @can_answer(minder) and every who: Who {
+      if @can_answer(who) { @larder.belly(who) <= @larder.belly(minder) }
+    }
+  }
+
+  // Its post sees her, and no other mound that does is nearer to it.
+  claim if result is :will_mind(minder, post) {
+    (from, spot) = (@meerkat(minder).at, @meerkat(:you).at)
+    @land.mounds.has(post) and overlooks(post, spot) and every mound in @land.mounds {
+      if overlooks(mound, spot) { from.steps_to(post.at) <= from.steps_to(mound.at) }
+    }
+  }
+
   if @minding is some(minding) { return :already_minding(minding.who) }
 
   player = @meerkat(:you)
@@ -53,8 +95,41 @@ fn World.reply(self) -> Reply {
   :will_mind(minder, post: post else panic("a mound sees her"))
 }
 
+// Over a beat, a minding either counts down, or is new and has used up its own minder's favor.
+spec fn is_paid_for(before: World, after: World, action: Action) -> Bool {
+  now = after.minding else return true
+  is_new = action is :call
+    and now.beats_left == 40
+    and before.owes[Int(now.who)]
+    and not after.owes[Int(now.who)]
+  goes_on = before.minding is some(was)
+    and now.who == was.who
+    and now.post == was.post
+    and 1 <= now.beats_left == was.beats_left - 1
+  is_new or goes_on
+}
+
+// Over a beat, a favor goes only in a call that makes that companion her minder, though a predator
+// may take it straight away.
+spec fn spends_favors_on_minding(before: World, after: World, action: Action) -> Bool {
+  every who: Who {
+    if before.owes[Int(who)] and not after.owes[Int(who)] {
+      action is :call and match after.minding {
+        some(minding) => minding.who == who and minding.beats_left == 40
+        none => after.meerkat(who).posture is :lost
+      }
+    }
+  }
+}
+
 // The minder becomes a guard at its own turn, later in this beat.
 fn World.call(edit self) {
+  claim if (old self).reply() is :will_mind(who, post) {
+    @minding is some(minding) and minding.who == who and minding.post == post
+  } else {
+    @minding == old @minding and @owes == old @owes
+  }
+
   reply = @reply()
   if reply is :will_mind(who, post) {
     @owes[Int(who)] = false

@@ -172,6 +172,9 @@ pub fn Game.wake(edit self) {
     @world.meerkat(who).strength == (old self).world.meerkat(who).strength
   }
 
+  // Favors are kept overnight.
+  claim @world.owes == old @world.owes
+
   if @phase is not :dusk(_) { return }
   tomorrow = @today.next() else panic("the last day ends the game")
   var bellies: [Size; band.size] = [0; band.size], strengths: [Size; band.size] = [0; band.size]

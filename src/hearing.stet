@@ -2,7 +2,7 @@
 import ./band { Meerkat, Who }
 import ./duty
 import ./land
-import ./predators { Predator, Species }
+import ./predators { Alarm, Predator, Species }
 import ./world { World }
 
 // A bark says what kind of predator it is, and roughly which way it lies from the player.
@@ -99,19 +99,33 @@ pub fn listen(day: World) -> Sound {
 
   player = day.meerkat(:you)
   heard = day.alarms().filter(alarm => player.hears(alarm.caller.at))
+  prove every caller in day.band {
+    every predator in day.prowlers {
+      if is_heard_warning(player, caller, predator) { heard.has(Alarm { caller, predator }) }
+    }
+  }
+
   barks = heard.filter(alarm => not day.is_soft(alarm))
   if barks.min_by(alarm => player.at.steps_to(alarm.predator.at)) is some(alarm) {
     bearing = player.at.bearing_of(alarm.predator.at)
     return :alarm(Bark { caller: alarm.caller.who, species: alarm.predator.species, bearing })
   }
 
+  prove every alarm in heard { day.calls_softly(alarm.caller, alarm.predator) }
   if heard.min_by(alarm => player.at.steps_to(alarm.predator.at)) is some(alarm) {
-    return :soft_call(SoftCall {
+    prove day.band.has(alarm.caller) and day.prowlers.has(alarm.predator)
+    prove is_heard_warning(player, alarm.caller, alarm.predator)
+    prove day.calls_softly(alarm.caller, alarm.predator)
+    call = SoftCall {
       caller: alarm.caller.who,
       species: alarm.predator.species,
       bearing: player.at.bearing_of(alarm.predator.at),
       steps: player.at.steps_to(alarm.predator.at),
-    })
+    }
+
+    prove land.is_bearing(call.bearing, player.at, alarm.predator.at)
+    prove is_true_soft_call(day, call)
+    return :soft_call(call)
   }
 
   sentry = band.peeper(day.band, player) else return :silence

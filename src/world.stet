@@ -217,6 +217,13 @@ pub fn World.play(edit self, action: Action) {
     }
   }
 
+  // **A favor buys one minding,** from the companion that owed it.
+  claim if succeeds { is_paid_for(old self, self, action) }
+  claim spends_favors_on_minding(old self, self, action)
+
+  // A minder is never hungry.
+  claim if succeeds and @minding is some(minding) { @larder.belly(minding.who) > 45 }
+
   // Whoever ends the beat in a hole has come to no harm.
   claim every who: Who {
     if @land.holes.has(@meerkat(who).at) {
@@ -241,6 +248,11 @@ pub fn World.play(edit self, action: Action) {
 
   // Each hears what those before it have just done, so two sentries never both give way.
   for done, who in band.companions {
+    invariant is_paid_for(old self, self, action)
+    invariant spends_favors_on_minding(old self, self, action)
+    invariant @minding is not none or keeps_favors(old @owes, @owes)
+    invariant if action is :call { @meerkat(:you).posture is not :watching(_) }
+    invariant if @minding is some(minding) { @larder.belly(minding.who) > 45 }
     invariant every other: Who {
       other is :you or keeps_out_of_her_hole(old self, self, other)
     }
@@ -275,6 +287,9 @@ pub fn World.sleep(edit self, today: Day) -> Size {
     cost = if who is :you { today.supper } else { 35 }
     @larder.belly(who) == max(had - cost, 0) and (who is not :you or result == max(cost - had, 0))
   }
+
+  // The night ends any minding, and keeps every favor.
+  claim @minding is none and @owes == old @owes
 
   // Nobody moves in the night, and no time passes.
   claim @beat == old @beat
@@ -323,6 +338,8 @@ fn World.move_player(edit self, action: Action, taker: Who?) {
   claim if (old @events).is_empty() { @tells_digger_of_no_loss() }
   claim starts_no_companion_digging(old @band, @band)
   claim larder.digs_up_only_for(old @larder, @larder, :you)
+  claim keeps_favors(old @owes, @owes)
+  claim if action is :call { @owes == old @owes and @meerkat(:you).posture is :upright }
   claim if action is :give and (old @larder).carried_by(:you) is not none {
     taker is some(who) and larder.has_fed(old @larder, @larder, :you, who)
   }
