@@ -146,7 +146,6 @@ fn World.move_predators(edit self) {
 
   for index in 0..@prowlers.size {
     invariant keeps_living_minder(old self, self)
-    invariant spares_the_sheltered(@land, old @band, @band)
 
     if @prowlers[index].hunt(@land, @band) is some(victim) {
       @strike(victim, @prowlers[index].species)

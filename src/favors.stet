@@ -125,7 +125,9 @@ spec fn spends_favors_on_minding(before: World, after: World, action: Action) ->
 // The minder becomes a guard at its own turn, later in this beat.
 fn World.call(edit self) {
   claim if (old self).reply() is :will_mind(who, post) {
-    @minding is some(minding) and minding.who == who and minding.post == post
+    @minding == Minding { who, post, beats_left: 40 } and every other: Who {
+      @owes[Int(other)] == (other != who and (old @owes)[Int(other)])
+    }
   } else {
     @minding == old @minding and @owes == old @owes
   }

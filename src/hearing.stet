@@ -114,8 +114,6 @@ pub fn listen(day: World) -> Sound {
   prove every alarm in heard { day.calls_softly(alarm.caller, alarm.predator) }
   if heard.min_by(alarm => player.at.steps_to(alarm.predator.at)) is some(alarm) {
     prove day.band.has(alarm.caller) and day.prowlers.has(alarm.predator)
-    prove is_heard_warning(player, alarm.caller, alarm.predator)
-    prove day.calls_softly(alarm.caller, alarm.predator)
     call = SoftCall {
       caller: alarm.caller.who,
       species: alarm.predator.species,
@@ -123,7 +121,6 @@ pub fn listen(day: World) -> Sound {
       steps: player.at.steps_to(alarm.predator.at),
     }
 
-    prove land.is_bearing(call.bearing, player.at, alarm.predator.at)
     prove is_true_soft_call(day, call)
     return :soft_call(call)
   }

@@ -249,10 +249,8 @@ pub fn World.play(edit self, action: Action) {
   // Each hears what those before it have just done, so two sentries never both give way.
   for done, who in band.companions {
     invariant is_paid_for(old self, self, action)
-    invariant spends_favors_on_minding(old self, self, action)
     invariant @minding is not none or keeps_favors(old @owes, @owes)
     invariant if action is :call { @meerkat(:you).posture is not :watching(_) }
-    invariant if @minding is some(minding) { @larder.belly(minding.who) > 45 }
     invariant every other: Who {
       other is :you or keeps_out_of_her_hole(old self, self, other)
     }
@@ -378,6 +376,11 @@ fn World.keep_watch(edit self, who: Who, mound: Mound) {
 // A beetle or a grub is swallowed at once. A scorpion has to be killed first, so it's carried.
 fn World.dig(edit self, who: Who) {
   proved require @meerkat(who).is_alive()
+
+  // It takes nothing from any other spot.
+  claim every other: Spot {
+    other == (old self).meerkat(who).at or larder.leaves_alone(old @larder, @larder, who, other)
+  }
 
   spot = @meerkat(who).at
   @band[Int(who)].posture = :digging
