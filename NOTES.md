@@ -1,7 +1,10 @@
 # Notes
 
 ## Open questions
-None.
+- May the mark `[]` move during a dig? An alarm can change b's hole while you dig. Rule 1 keeps the
+  map from changing then, and rule 13 forbids a stale mark. So for now a dig has no mark on any spot
+  where an alarm could move it, and the roster's line gives the way. The mark gives away nothing
+  that you haven't heard, so rule 1 could make an exception for it, if the owner wants that.
 
 ## Rules that must always hold
 1. While I dig, my map shows me nothing new, and I'm told of nothing that I'd have to see.
@@ -19,6 +22,8 @@ None.
 10. A favor buys one minding, from the companion that owed it. An unanswered call spends none.
 11. A minder calls every hunter in its view, softly or aloud, and no other.
 12. No call puts or keeps a hungry companion on watch.
+13. A hole that's marked is the one that b runs for.
+14. b never runs for a hole that's more than 2 steps farther than the nearest.
 
 ## Other rules
 - You must eat enough for each night of a five-day dry season, and you win if you live to see the
@@ -54,6 +59,17 @@ None.
   it eaten. You're told of a favor that it earns you even if you don't.
 - A blind side is a quarter of the compass, with both its diagonals. Each mound has a hole beside
   it.
+- b runs for the nearest hole, unless you hear a bark or a soft call, and that hole is more than 2
+  steps away and lies toward it. Then it runs for the nearest that doesn't, if that's at most 2
+  steps farther. Ties among those go to the northernmost, then the westernmost.
+- A hole lies toward an alarm if the walk there has more steps in the direction that's named beside
+  the strip than against it. None lies toward "right here".
+- Once you've bolted, b keeps to that hole until you end a beat in any hole, or spend one on
+  something else. A refused or ignored key, a strike or running across a hole doesn't change it.
+- The map marks b's hole `[]`, and the roster gives the way there, except in a hole or once the day
+  is over. Whoever is drawn on that hole hides the mark, and a post's `>` can cover its right half.
+- In a dig, the roster's way to b's hole follows what you hear. The mark is shown only on a spot
+  where no alarm could move it.
 - Companions hide for 5 beats after the last bark or soft call that they hear, but a minder doesn't
   hide from its own soft call. A sentry then returns to its post.
 - An ordinary new guard heads for the mound with the fewest steps from it and from you, added
