@@ -543,12 +543,17 @@ test "one line tells her of each morsel that she's beaten to" {
 }
 
 // Sums up where everyone was, what they did and how full they were, at every beat of ten seasons.
-fn fingerprint(manner: bots.Manner) -> Int {
+// A bot that may not bolt walks to the nearest hole instead.
+fn fingerprint(manner: bots.Manner, may_bolt: Bool = true) -> Int {
   var print = 0
   for seed in 0..10 {
     var game = Game.new(u32(seed))
     while game.phase is not :over(_) {
-      game.play(bots.next_action(manner, game))
+      action = bots.next_action(manner, game)
+      nearest = game.land().nearest_hole(game.player().at)
+      game.play(
+        if action is :bolt and not may_bolt { bots.step_toward(game, nearest) } else { action }
+      )
       var facts = game.world.prowlers.flat_map(predator => [predator.at.x, predator.at.y])
       for meerkat in game.world.band {
         facts += [meerkat.at.x, meerkat.at.y, Int(meerkat.job), meerkat.fright, meerkat.strength]
@@ -568,6 +573,13 @@ test "without a call, seasons play out as they always have" {
   set_time_limit(120s)
   expect [bots.Manner.reckless, :timid, :freeloader, :neighborly].map(manner => fingerprint(manner))
     == [766501352, 23549310, 29640145, 70510264]
+}
+
+// These were recorded while b always ran for the nearest hole.
+test "without b, seasons play out as they always have" {
+  set_time_limit(120s)
+  expect bots.Manner.all.map(manner => fingerprint(manner, may_bolt: false))
+    == [726119970, 448370699, 133700445, 724031083, 239705707]
 }
 
 test "a favor is kept overnight" {
