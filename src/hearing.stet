@@ -1,15 +1,15 @@
 // What reaches the player's ears, which work even while she digs.
 import ./band { Meerkat, Who }
 import ./duty
-import ./land
+import ./land { Bearing }
 import ./predators { Alarm, Predator, Species }
 import ./world { World }
 
 // A bark says what kind of predator it is, and roughly which way it lies from the player.
-pub data Bark { caller: Who, species: Species, bearing: Text }
+pub data Bark { caller: Who, species: Species, bearing: Bearing }
 
 // A minder's soft call also says how many steps it is from her.
-pub data SoftCall { caller: Who, species: Species, bearing: Text, steps: Int }
+pub data SoftCall { caller: Who, species: Species, bearing: Bearing, steps: Int }
 
 pub type Sound = silence | peep(Who) | ragged_peep(Who) | soft_call(SoftCall) | alarm(Bark)
 
@@ -28,7 +28,7 @@ spec fn is_true_bark(day: World, bark: Bark) -> Bool {
       is_heard_warning(player, caller, predator)
         and not day.calls_softly(caller, predator)
         and bark.species == predator.species
-        and land.is_bearing(bark.bearing, player.at, predator.at)
+        and land.is_bearing(bark.bearing.title, player.at, predator.at)
     }
   }
 }
@@ -42,7 +42,7 @@ spec fn is_true_soft_call(day: World, call: SoftCall) -> Bool {
       is_heard_warning(player, caller, predator)
         and day.calls_softly(caller, predator)
         and call.species == predator.species
-        and land.is_bearing(call.bearing, player.at, predator.at)
+        and land.is_bearing(call.bearing.title, player.at, predator.at)
         and call.steps == (predator.at.x - player.at.x).abs() + (predator.at.y - player.at.y).abs()
     }
   }

@@ -17,6 +17,18 @@ pub table Side | dx: Int | dy: Int {
   west         | -1      | 0
 }
 
+pub table Bearing | title: Str   | dx: Int | dy: Int {
+  north           | "north"      | 0       | -1
+  north_east      | "north-east" | 1       | -1
+  east            | "east"       | 1       | 0
+  south_east      | "south-east" | 1       | 1
+  south           | "south"      | 0       | 1
+  south_west      | "south-west" | -1      | 1
+  west            | "west"       | -1      | 0
+  north_west      | "north-west" | -1      | -1
+  right_here      | "right here" | 0       | 0
+}
+
 // Returns none at the edge of the land.
 pub fn Spot.neighbor(self, side: Side) -> Spot? {
   Spot { x: try Column.of(@x + side.dx), y: try Row.of(@y + side.dy) }
@@ -76,22 +88,16 @@ pub spec fn is_bearing(name: Str, from: Spot, to: Spot) -> Bool {
   }
 }
 
-// Names the rough direction of `other`, such as "north" or "south-east".
-pub fn Spot.bearing_of(self, other: Spot) -> Text {
-  claim is_bearing(result, self, other)
+// Returns the rough direction of `other`.
+pub fn Spot.bearing_of(self, other: Spot) -> Bearing {
+  claim is_bearing(result.title, self, other)
 
   dx = other.x - @x
   dy = other.y - @y
-  var parts = List<Str>()
-  if dy.abs() * 2 > dx.abs() {
-    parts.push(if dy < 0 { "north" } else { "south" })
-  }
-
-  if dx.abs() * 2 > dy.abs() {
-    parts.push(if dx < 0 { "west" } else { "east" })
-  }
-
-  if parts.is_empty() { "right here" } else { parts.join("-") }
+  east = if dx.abs() * 2 > dy.abs() { dx.sign() } else { 0 }
+  south = if dy.abs() * 2 > dx.abs() { dy.sign() } else { 0 }
+  Bearing.all.first_where(bearing => bearing.dx == east and bearing.dy == south)
+    else panic("each pair of signs has a bearing")
 }
 
 // A lookout. Thorn trees hide everything on its blind sides.

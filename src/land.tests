@@ -26,9 +26,9 @@ test "a walk takes the shortest way, and stops at its goal" (from: Spot, goal: S
 }
 
 test "a bearing names one of eight directions" {
-  expect middle.bearing_of(Spot { x: 14, y: 0 }) == "north"
-  expect middle.bearing_of(Spot { x: 9, y: 11 }) == "south-west"
-  expect middle.bearing_of(Spot { x: 20, y: 5 }) == "east"
+  expect middle.bearing_of(Spot { x: 14, y: 0 }).title == "north"
+  expect middle.bearing_of(Spot { x: 9, y: 11 }).title == "south-west"
+  expect middle.bearing_of(Spot { x: 20, y: 5 }).title == "east"
 }
 
 test "no two mounds share a spot, and thorns grow on just their blind sides" (seed: u32) {

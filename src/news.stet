@@ -59,10 +59,10 @@ fn of_sound(sound: Sound, before: Sound) -> (Text, Tone)? {
   match (before, sound) {
     (:alarm(_), :alarm(_)) | (:soft_call(_), :soft_call(_)) => none
     (_, :soft_call(call)) =>
-      ("{call.caller.title} calls softly: {call.species.name}, {call.bearing}.", :bad)
+      ("{call.caller.title} calls softly: {call.species.name}, {call.bearing.title}.", :bad)
     (_, :alarm(bark)) => {
       barks: Text = if bark.caller is :you { "You bark" } else { "{bark.caller.title} barks" }
-      ("{barks}: {bark.species.name}, {bark.bearing}!", :bad)
+      ("{barks}: {bark.species.name}, {bark.bearing.title}!", :bad)
     }
     (:silence, :peep(who) | :ragged_peep(who)) => ("{who.title} is peeping.", :good)
     (:peep(_) | :ragged_peep(_), :silence) => ("The peeping has stopped.", :plain)

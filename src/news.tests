@@ -1,6 +1,6 @@
 import ./hearing { Bark, SoftCall }
 
-const bark = Bark { caller: :kito, species: :eagle, bearing: "north-west" }
+const bark = Bark { caller: :kito, species: :eagle, bearing: :north_west }
 
 fn said(before: Sound, now: Sound) -> Text? { of_sound(now, before)?.0 }
 
@@ -19,7 +19,7 @@ test "an alarm is told as it was barked, and only when it starts" {
 }
 
 test "a soft call is told once, when she begins to hear it, and so is a bark that follows" {
-  call = SoftCall { caller: :kito, species: :eagle, bearing: "west", steps: 14 }
+  call = SoftCall { caller: :kito, species: :eagle, bearing: :west, steps: 14 }
   expect said(each(Sound.silence, Sound.peep(:kito), Sound.alarm(bark)), :soft_call(call))
     == "Kito calls softly: eagle, west."
   expect said(:soft_call(call), :soft_call(SoftCall { ..call, steps: 12 })) is none

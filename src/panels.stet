@@ -39,10 +39,10 @@ fn sound_caption(game: Game, sound: Sound) -> Text {
     :silence => "No peeping. Nobody near is on watch."
     :peep(who) => "peep, peep, peep: {who.title} is on watch."
     :ragged_peep(who) => "peep... peep? {who.title} is getting hungry."
-    :soft_call(call) => "Hush! {call.species.title}, {call.bearing}, {call.steps} steps"
+    :soft_call(call) => "Hush! {call.species.title}, {call.bearing.title}, {call.steps} steps"
     :alarm(bark) => {
       advice = if game.land().holes.has(game.player().at) { "Stay in." } else { "Press b." }
-      "ALARM! {bark.species.title}, {bark.bearing}! {advice}"
+      "ALARM! {bark.species.title}, {bark.bearing.title}! {advice}"
     }
   }
 }

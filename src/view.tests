@@ -199,8 +199,8 @@ fn expect_true_strip(game: Game, frame: Frame) {
     :silence => if game.player().posture is :watching(_) { "_ You peep" } else { "_ No peeping" }
     :peep(who) => "♪ peep, peep, peep: {who.title} "
     :ragged_peep(who) => "~ peep... peep? {who.title} "
-    :soft_call(call) => "? Hush! {call.species.title}, {call.bearing}, {call.steps} steps"
-    :alarm(bark) => "! ALARM! {bark.species.title}, {bark.bearing}!"
+    :soft_call(call) => "? Hush! {call.species.title}, {call.bearing.title}, {call.steps} steps"
+    :alarm(bark) => "! ALARM! {bark.species.title}, {bark.bearing.title}!"
   }
 
   expect frame.text().lines()[land.height + 1].contains(said)

@@ -199,11 +199,11 @@ test "a digger who ignores the alarm is struck, once" {
 test "an alarm names the nearest hunter, and which way it lies from the player" {
   var day = watched_scene(at(12, 5), :jackal, from: at(1, 5))
   day.band[0].posture = :digging
-  expect hearing.listen(day) == :alarm(Bark { caller: :bibi, species: :jackal, bearing: "west" })
+  expect hearing.listen(day) == :alarm(Bark { caller: :bibi, species: :jackal, bearing: :west })
 
   // This one is east of the sentry.
   day.prowlers.push(Predator { species: :eagle, at: at(12, 1), came_from: at(12, 0) })
-  expect hearing.listen(day) == :alarm(Bark { caller: :bibi, species: :eagle, bearing: "north" })
+  expect hearing.listen(day) == :alarm(Bark { caller: :bibi, species: :eagle, bearing: :north })
 }
 
 test "no alarm comes from the blind side, and the peeping goes on" {
@@ -595,7 +595,7 @@ test "a soft call leaves the hunter stalking and the minder up, and the others h
   var day = minded_scene(jackal: at(18, 5))
   day.band[2] = Meerkat { who: :kito, at: at(13, 12) }
   expect hearing.listen(day)
-    == :soft_call(SoftCall { caller: :bibi, species: :jackal, bearing: "east", steps: 6 })
+    == :soft_call(SoftCall { caller: :bibi, species: :jackal, bearing: :east, steps: 6 })
   day.play(:dig)
   expect day.prowlers[0].mood is :stalking and day.sentries() == [:bibi]
   expect day.meerkat(:kito).at == at(13, 10) and day.meerkat(:kito).fright == 4
@@ -629,10 +629,10 @@ test "of several soft calls she hears the nearest, and any bark drowns them" {
   var day = minded_scene(jackal: at(1, 5))
   day.prowlers.push(Predator { species: :eagle, at: at(12, 0), came_from: at(12, 0) })
   expect hearing.listen(day)
-    == :soft_call(SoftCall { caller: :bibi, species: :eagle, bearing: "north", steps: 5 })
+    == :soft_call(SoftCall { caller: :bibi, species: :eagle, bearing: :north, steps: 5 })
 
   day.band[2] = Meerkat { who: :kito, at: at(1, 8) }
-  expect hearing.listen(day) == :alarm(Bark { caller: :kito, species: :jackal, bearing: "west" })
+  expect hearing.listen(day) == :alarm(Bark { caller: :kito, species: :jackal, bearing: :west })
   day.play(:dig)
   expect day.prowlers.map(predator => predator.mood) == [:charging, :stalking]
   expect day.sentries().is_empty()
