@@ -102,10 +102,10 @@ fn World.spread_alarms(edit self) {
   }
 }
 
-fn World.bolt(edit self, who: Who) {
+fn World.bolt(edit self, who: Who, hole: Spot? = none) {
   proved require @meerkat(who).is_alive()
 
-  @walk_toward(who, @land.nearest_hole(@meerkat(who).at), bolt_speed)
+  @walk_toward(who, hole else @land.nearest_hole(@meerkat(who).at), bolt_speed)
 }
 
 spec fn spares_the_sheltered(ground: Land, before: [Meerkat], after: [Meerkat]) -> Bool {

@@ -3,8 +3,9 @@
 import random
 import ./band { Meerkat, Who }
 import ./chart { Chart }
+import ./escape
 import ./hearing { Sound }
-import ./land { Land }
+import ./land { Land, Spot }
 import ./larder { Morsel }
 import ./news { Line }
 import ./season { Day }
@@ -24,6 +25,8 @@ pub type Game {
   // What she has heard today, one for each beat.
   pub readonly sounds: List<Sound> = [],
   pub readonly lines: List<Line>,
+  // The hole that she's running for, if her last beat was a bolt that left her in the open.
+  bolting_to: Spot? = none,
 }
   // The season goes on only while she lives.
   claim if @phase is not :over(_) { @player().is_alive() }
@@ -108,6 +111,13 @@ pub fn Game.last_sound(self) -> Sound {
   @sounds.last() else :silence
 }
 
+// The hole that b would run for. There's none while she's in one, or once the day is over.
+pub fn Game.bolt_hole(self) -> Spot? {
+  from = @player().at
+  if @phase is not :day or @land().holes.has(from) { return none }
+  @bolting_to else escape.choose_hole(@land(), from, @last_sound().bearing())
+}
+
 pub fn Game.play(edit self, action: Action) {
   // **Blind while digging.**
   claim if @player().posture is :digging { @chart == old @chart }
@@ -125,11 +135,13 @@ pub fn Game.play(edit self, action: Action) {
 
   if @phase is not :day { return }
   sound_before = @last_sound()
-  @world.play(action) catch refusal {
+  hole = if action is :bolt { @bolt_hole() } else { none }
+  @world.play(action, hole) catch refusal {
     @lines.push(Line { beat: @beat(), text: refusal.message, tone: :plain })
     return @lines.dedup()
   }
 
+  @bolting_to = if @land().holes.has(@player().at) { none } else { hole }
   @chart.update(@world)
   sound = hearing.listen(@world)
   @lines += news.of_beat(@world, sound, sound_before)

@@ -109,9 +109,11 @@ test "the rain comes after the fifth night, and then nothing moves" {
 // The numbers in the tables are tuned so that this holds.
 test "helping with the watch wins far more seasons than any other way of playing" {
   set_time_limit(120s)
-  neighborly = bots.wins(:neighborly, seasons: 60)
-  expect neighborly >= 24
-  expect bots.wins(each(:reckless, :timid, :freeloader), seasons: 60) * 3 <= neighborly * 2
+  neighborly = bots.wins(:neighborly, seasons: 120)
+  expect neighborly >= 48
+  for manner in [bots.Manner.reckless, :timid, :freeloader] {
+    expect bots.wins(manner, seasons: 120) * 3 <= neighborly * 2
+  }
 }
 
 fn expect_fair_beat(before: Game, after: Game) {
@@ -346,16 +348,69 @@ fn expect_rush_only_at_bark(before: World, after: World) {
   }
 }
 
+// Counts the steps of the walk, one at a time, against the words that name the alarm's direction.
+fn is_toward(from: Spot, hole: Spot, direction: Str) -> Bool {
+  var at = from, balance = 0
+  while at != hole {
+    next = at.toward(hole, 1)
+    for side in land.Side.all.filter(side => direction.contains(side.name)) {
+      if at.neighbor(side) == next { balance += 1 }
+      if next.neighbor(side) == at { balance -= 1 }
+    }
+
+    at = next
+  }
+
+  balance > 0
+}
+
+// Works out a new bolt's hole from the rule's words.
+fn expected_hole(game: Game) -> Spot {
+  from = game.player().at
+  nearest = game.land().holes.sorted_by(hole => from.steps_to(hole))[0]
+  direction = match game.last_sound() {
+    :alarm(bark) => bark.bearing.title
+    :soft_call(call) => call.bearing.title
+    else => return nearest
+  }
+
+  if from.steps_to(nearest) > 2 and is_toward(from, nearest, direction) {
+    for hole in game.land().holes.sorted_by(hole => (from.steps_to(hole), hole.y, hole.x)) {
+      is_near_enough = from.steps_to(hole) - from.steps_to(nearest) <= 2
+      if is_near_enough and not is_toward(from, hole, direction) { return hole }
+    }
+  }
+
+  nearest
+}
+
+// `kept` is the hole of a bolt that was under way. Returns the same for the next beat.
+fn expect_true_bolt(before: Game, action: Action, after: Game, kept: Spot?) -> Spot? {
+  (from, holes) = (before.player().at, before.land().holes)
+  goal = kept else expected_hole(before)
+  expect before.bolt_hole() == if holes.has(from) { none } else { goal }
+  expect holes.all(hole => from.steps_to(goal) <= from.steps_to(hole) + 2)
+  if action is not :bolt { return none }
+
+  expect after.player().at == from.toward(goal, 2)
+  if holes.has(after.player().at) { none } else { goal }
+}
+
 // Every so often the bot's choice is replaced by a whim. Returns how many soft calls she heard.
 fn play_checked_season(seed: u32, manner: bots.Manner, whims: [Action]) -> Int {
   var game = Game.new(seed), turn = 0, soft_calls = 0
+  var kept: Spot? = none
   while game.phase is not :over(_) {
     turn += 1
     is_whim = turn % 7 == 0 and not whims.is_empty()
     before = copy game
     action = if is_whim { whims[turn / 7 % whims.size] } else { bots.next_action(manner, game) }
     game.play(action)
-    if game.phase is :day and game.beat() > before.beat() {
+    if game.beat() > before.beat() { kept = expect_true_bolt(before, action, game, kept) }
+    if game.phase is not :day {
+      expect game.bolt_hole() is none
+      kept = none
+    } else if game.beat() > before.beat() {
       expect_fair_beat(before, game)
       expect_true_peeping(game)
       expect_true_glimpses(game)
@@ -543,7 +598,7 @@ test "one line tells her of each morsel that she's beaten to" {
 }
 
 // Sums up where everyone was, what they did and how full they were, at every beat of ten seasons.
-// A bot that may not bolt walks to the nearest hole instead.
+// The bot makes for the nearest hole, whatever it hears, and walks there if it may not bolt.
 fn fingerprint(manner: bots.Manner, may_bolt: Bool = true) -> Int {
   var print = 0
   for seed in 0..10 {
@@ -551,6 +606,7 @@ fn fingerprint(manner: bots.Manner, may_bolt: Bool = true) -> Int {
     while game.phase is not :over(_) {
       action = bots.next_action(manner, game)
       nearest = game.land().nearest_hole(game.player().at)
+      if action is :bolt and may_bolt { game.bolting_to = nearest }
       game.play(
         if action is :bolt and not may_bolt { bots.step_toward(game, nearest) } else { action }
       )
@@ -569,7 +625,7 @@ fn fingerprint(manner: bots.Manner, may_bolt: Bool = true) -> Int {
 }
 
 // These were recorded before there were favors. None of these bots presses c.
-test "without a call, seasons play out as they always have" {
+test "without a call, and with every bolt for the nearest hole, seasons play out as they always have" {
   set_time_limit(120s)
   expect [bots.Manner.reckless, :timid, :freeloader, :neighborly].map(manner => fingerprint(manner))
     == [766501352, 23549310, 29640145, 70510264]
@@ -600,4 +656,42 @@ test "a minder is no longer shown at dusk, and its favor stays spent" {
   expect game.minding() is none
   game.wake()
   expect game.minding() is none and game.chart.debtors.is_empty()
+}
+
+// A bot plays a season, and a bolt is tried in place of each of its beats.
+test "a bolt keeps its hole whatever she hears, until she spends a beat on something else" {
+  set_time_limit(120s)
+  var changes_of_mind = 0
+  for seed in 0..10 {
+    var game = Game.new(u32(seed))
+    while game.phase is not :over(_) {
+      var trial = copy game
+      trial.play(:bolt)
+      if trial.bolt_hole() is not none {
+        if expected_hole(trial) != game.bolt_hole() { changes_of_mind += 1 }
+        if not trial.has_scorpion() { trial.play(:eat) }
+        expect trial.beat() == game.beat() + 1 and trial.bolt_hole() == game.bolt_hole()
+        trial.play(:look)
+        if trial.phase is :day { expect trial.bolt_hole() == expected_hole(trial) }
+      }
+
+      game.play(bots.next_action(:neighborly, game))
+      game.wake()
+    }
+  }
+
+  expect changes_of_mind > 0
+}
+
+test "a bolt is over once a beat ends in any hole, but not if she only runs across one" {
+  var game = Game.new(1)
+  steps = each(1, 2)
+  for _ in 0..steps { game.play(:walk(:north)) }
+  goal = game.land().nearest_hole(Spot { x: 13, y: 14 })
+  game.bolting_to = goal
+  game.play(:bolt)
+  expect game.player().at == Spot { x: 13, y: 10 - steps }
+  expect game.bolt_hole() == if steps == 1 { goal } else { none }
+  game.play(:bolt)
+  expect (game.player().at == land.middle) == (steps == 2)
 }

@@ -13,6 +13,15 @@ pub data SoftCall { caller: Who, species: Species, bearing: Bearing, steps: Int 
 
 pub type Sound = silence | peep(Who) | ragged_peep(Who) | soft_call(SoftCall) | alarm(Bark)
 
+// The direction that a bark or a soft call names.
+pub fn Sound.bearing(self) -> Bearing? {
+  match self {
+    :alarm(bark) => bark.bearing
+    :soft_call(call) => call.bearing
+    :silence | :peep(_) | :ragged_peep(_) => none
+  }
+}
+
 spec fn is_heard_warning(listener: Meerkat, caller: Meerkat, predator: Predator) -> Bool {
   band.is_in_earshot(listener, caller)
     and predator.mood is not :leaving

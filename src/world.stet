@@ -177,8 +177,9 @@ spec fn World.tells_digger_of_no_loss(self) -> Bool {
   @meerkat(:you).posture is not :digging or every event in @events { event is not :got_first(_, _) }
 }
 
-// Plays one beat, or fails with a Refusal and changes nothing.
-pub fn World.play(edit self, action: Action) {
+// Plays one beat, or fails with a Refusal and changes nothing. A bolt takes the player toward
+// `hole`, or the nearest if she has chosen none.
+pub fn World.play(edit self, action: Action, hole: Spot? = none) {
   proved require @meerkat(:you).is_alive()
 
   claim if fails { identical(self, old self) }
@@ -240,7 +241,7 @@ pub fn World.play(edit self, action: Action) {
   if @beat % beats_per_burn == 0 { @burn_bellies() }
 
   @spread_alarms()
-  @move_player(action, taker)
+  @move_player(action, taker, hole)
 
   // A gift can save a minding that hunger would end, and a call can follow one that has just ended.
   @count_down_minding()
@@ -328,7 +329,7 @@ fn World.burn_bellies(edit self) {
   for who in Who.all { @larder.burn(who, 1) }
 }
 
-fn World.move_player(edit self, action: Action, taker: Who?) {
+fn World.move_player(edit self, action: Action, taker: Who?, hole: Spot?) {
   proved require @meerkat(:you).is_alive()
 
   claim harms_nobody(old @band, @band)
@@ -349,7 +350,7 @@ fn World.move_player(edit self, action: Action, taker: Who?) {
       player.at = player.at.neighbor(side) else panic("walking off the edge is refused")
     }
     :look | :call => {}
-    :bolt => @bolt(:you)
+    :bolt => @bolt(:you, hole)
     :dig => @dig(:you)
     :eat => @eat(:you)
     :give => @give(taker else panic("a gift to nobody is refused"))
