@@ -134,6 +134,13 @@ fn player(game: Game) {
   ui.styled_text(bar(game.belly(), game.need(), 10, color) + [amount], wraps: false)
 }
 
+// The row is left blank when there's no hole to run for, so that those under it don't jump.
+fn way_to_hole(game: Game) {
+  hole = game.bolt_hole() else return ui.label("")
+  from = game.player().at
+  ui.label("Bolt: {from.steps_to(hole).with_noun("step")} {from.bearing_of(hole).title}")
+}
+
 // Says what the player is doing, or could do where she stands.
 fn prospects(game: Game) {
   here = game.player()
@@ -175,7 +182,8 @@ pub fn header(game: Game) {
 
 pub fn roster(game: Game) {
   player(game)
-  ui.column(height: :fixed(4), padding: (0, 1), () => prospects(game))
+  way_to_hole(game)
+  ui.column(height: :fixed(3), () => prospects(game))
   for who in band.companions { companion(game, who) }
   if not game.chart.debtors.is_empty() { ui.label("{favor_mark} owes you a favor", style: faint) }
   if game.minding() is some(minding) {

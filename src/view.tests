@@ -228,6 +228,17 @@ fn expect_true_roster(game: Game, screen: Str) {
   }
 }
 
+fn expect_true_way(game: Game, screen: Str) {
+  said = screen.cut_text("Bolt: ").1?.cut('\n').0
+  expect (said is none) == game.land().holes.has(game.player().at)
+  if game.bolt_hole() is some(hole) {
+    from = game.player().at
+    steps = from.steps_to(hole)
+    expect said?.trim()
+      == "{steps} step{if steps == 1 { "" } else { "s" }} {from.bearing_of(hole).title}"
+  }
+}
+
 fn expect_true_minding(game: Game, screen: Str) {
   if game.minding() is some(minding) {
     expect screen.contains("{minding.who.title} minds you: {minding.beats_left} beat")
@@ -264,6 +275,7 @@ test "through a day's play, the screen shows just what the player knows" {
       expect_true_strip(game, frame)
       expect_true_roster(game, frame.text())
       expect_true_minding(game, frame.text())
+      expect_true_way(game, frame.text())
       if game.minding() is not none { minded_beats += 1 }
       if game.chart.sentry is not none { covered_beats += 1 }
       if earlier.player().posture is :digging and game.player().posture is :digging {
@@ -656,4 +668,92 @@ test "the help's second page teaches favors, fits, and closes as the first does"
   _ = seat.type("\t")
   expect seat.type(each("\r", " ", "?", "\x1b")).contains("Dusk in 180")
   expect seat.type("?") == first
+}
+
+// Closes the help, types these keys, and then waits for that many beats.
+fn seat_after(seed: u32, keys: Str, waits: Size, has_clock: Bool = false) -> Seat {
+  var seat = Seat.new(seed, has_clock)
+  _ = seat.type("\r{keys}" + " ".repeat(waits))
+  seat
+}
+
+// The spot that's so far east and south of the player.
+fn Seat.offset(self, east: Int, south: Int) -> Spot {
+  from = @app.game.player().at
+  Spot { x: from.x + east, y: from.y + south }
+}
+
+test "b still runs toward an alarm if any other hole is too far" {
+  var seat = seat_after(1, "", 0)
+  expect not seat.type("").contains(each("Bolt:", "[]"))
+  var screen = seat.type("hhh")
+  expect_all(screen, ["Dusk in 177", "Bolt: 3 steps east"])
+  screen = seat.type(" ".repeat(54))
+  expect_all(screen, ["Dusk in 123", "ALARM! Eagle, south-east!", "Bolt: 3 steps east"])
+}
+
+test "b turns away from a jackal, with the clock or without" {
+  var seat = seat_after(8, "hhjjjj", 55, has_clock: each(false, true))
+  expect_all(seat.type(""), ["Dusk in 119", "Bolt: 5 steps south-east"])
+  hole = seat.offset(-5, 1)
+  var screen = seat.type(" ")
+  expect_all(screen, ["ALARM! Jackal, east!", "Bolt: 6 steps west"])
+
+  _ = seat.type(if seat.app.has_clock { "b" } else { "bbb" })
+  _ = seat.wait(10)
+  screen = seat.type("")
+  expect_all(screen, ["Dusk in 115", "♥♥♥ You", "Safe in a bolt hole"])
+  expect seat.app.game.player().at == hole and not screen.contains(each("Bolt:", "[]"))
+}
+
+test "a hole that's straight across the alarm's direction isn't toward it" {
+  var seat = seat_after(2, "llll", 48)
+  expect seat.type("").contains("Bolt: 4 steps west")
+  screen = seat.type(" ")
+  expect_all(screen, ["Dusk in 127", "ALARM! Eagle, south-west!", "Bolt: 6 steps south-east"])
+}
+
+test "of two other holes that are as near, b takes the northern" {
+  var seat = seat_after(1, "llkk", 49)
+  screen = seat.type("")
+  expect_all(screen, ["Dusk in 127", "ALARM! Eagle, south-west!", "Bolt: 5 steps north-west"])
+}
+
+test "b runs for a hole that's 2 steps away, even toward the alarm" {
+  var seat = seat_after(3, "jj", 48)
+  expect_all(seat.type(""), ["Dusk in 130", "ALARM! Jackal, north-east!", "Bolt: 2 steps north"])
+  _ = seat.type("b")
+  expect seat.app.game.player().at == land.middle
+}
+
+test "b keeps to its hole when the alarm stops, unless I do something else" {
+  var seat = seat_after(5, "llll", 47)
+  expect_all(seat.type(""), [
+    "Dusk in 129",
+    "ALARM! Jackal, north-west!",
+    "Bolt: 5 steps south-east",
+  ])
+  hole = seat.app.game.bolt_hole()
+  screen = seat.type("b")
+  expect_all(screen, ["Dusk in 128", "Bolt: 3 steps south"])
+  expect not screen.contains(each("ALARM!", "steps south-"))
+  if each(true, false) {
+    expect seat.type("bb").contains("Dusk in 126") and seat.app.game.player().at == hole
+  } else {
+    screen_then = seat.tap(" ")
+    expect screen_then.contains("Bolt: 3 steps north") and not screen_then.contains("steps north-")
+  }
+}
+
+test "a soft call turns b away too" {
+  var seat = seat_after(191, "kddddddg" + " ".repeat(20) + "chh", 25)
+  expect_all(seat.type(""), ["Dusk in 124", "Bolt: 3 steps east"])
+  expect_all(seat.type(" "), ["Hush! Eagle, south-east, 9 steps", "Bolt: 5 steps west"])
+}
+
+test "the way to a hole is shown until the day is over" {
+  var seat = Seat.new()
+  _ = seat.type("\r" + " ".repeat(178))
+  expect seat.type("h").contains("Bolt: 1 step east")
+  expect seat.type("h").contains("Night 1") and not seat.type("").contains(each("Bolt:", "[]"))
 }
