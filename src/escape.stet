@@ -26,3 +26,8 @@ pub fn choose_hole(ground: Land, from: Spot, alarm: Bearing?) -> Spot {
       .min_by(hole => (from.steps_to(hole), hole.y, hole.x))
     else nearest
 }
+
+// Says whether she'd choose the same hole from there whatever she heard.
+pub fn is_foregone(ground: Land, from: Spot) -> Bool {
+  Bearing.all.all(alarm => choose_hole(ground, from, alarm) == ground.nearest_hole(from))
+}

@@ -42,3 +42,9 @@ test "of two nearest holes she takes the one that she always did, unless it lies
   expect choice([(0, 3), (0, -3)], each(Bearing.east, :north)) == (0, 3)
   expect choice([(0, 3), (0, -3)], :south) == (0, -3)
 }
+
+test "the choice is foregone just when no alarm could change it" {
+  (near, far, is_fixed) = each((2, -3, true), (3, -5, false), (3, -6, true), (3, 5, true))
+  ground = Land { mounds: [], holes: [spot((near, 0)), spot((far, 0))] }
+  expect is_foregone(ground, land.middle) == is_fixed
+}

@@ -118,6 +118,14 @@ pub fn Game.bolt_hole(self) -> Spot? {
   @bolting_to else escape.choose_hole(@land(), from, @last_sound().bearing())
 }
 
+// The hole that her map marks as b's. The map can't change during a dig, and the mark mustn't go
+// stale, so a digger gets none where an alarm could move it.
+pub fn Game.marked_hole(self) -> Spot? {
+  player = @player()
+  if player.posture is :digging and not escape.is_foregone(@land(), player.at) { return none }
+  @bolt_hole()
+}
+
 pub fn Game.play(edit self, action: Action) {
   // **Blind while digging.**
   claim if @player().posture is :digging { @chart == old @chart }

@@ -67,6 +67,7 @@ pub fn draw(edit frame: Frame, game: Game) {
   }
 
   for hole in ground.holes { mark(edit frame, game, hole, "()", black) }
+  if game.marked_hole() is some(hole) { mark(edit frame, game, hole, "[]", black) }
   for mound in ground.mounds { mark(edit frame, game, mound.at, `/\`, :numbered(52)) }
   for morsel in game.chart.morsels {
     mark(edit frame, game, morsel.at, morsel_glyph(morsel.kind), :numbered(53))

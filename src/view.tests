@@ -180,6 +180,8 @@ fn marked_posts(screen: Str) -> List<Spot> {
 }
 
 fn expect_true_map(game: Game, cells: [List<Cell>]) {
+  marked = game.marked_hole()
+  expect marked == game.bolt_hole() or (marked is none and game.player().posture is :digging)
   for spot in land.all_spots() {
     cell = cells[spot.y][spot.x]
     expect (cell.char is 'J' | 'E')
@@ -189,7 +191,8 @@ fn expect_true_map(game: Game, cells: [List<Cell>]) {
     expect cover_colors.has(cell.background) == is_covered(game, spot)
     if cell.char is '.' | ' ' { expect (cell.char == '.') == is_covered(game, spot) }
     expect (cell.char == '%') == game.land().has_thorns_at(spot)
-    expect (cell.char == '(') == game.land().holes.has(spot)
+    expect (cell.char == '(') == (game.land().holes.has(spot) and spot != marked)
+    expect (cell.char == '[') == (spot == marked)
     expect (cell.char is '•' | '§' | '∞') == game.chart.morsels.any(morsel => morsel.at == spot)
   }
 }
@@ -683,21 +686,30 @@ fn Seat.offset(self, east: Int, south: Int) -> Spot {
   Spot { x: from.x + east, y: from.y + south }
 }
 
+// The holes that the map marks as b's.
+fn marked_holes(screen: Str) -> List<Spot> {
+  map = map_of(screen)
+  land.all_spots().filter(spot => map[spot.y][spot.x * 2..spot.x * 2 + 2] == ['[', ']'])
+}
+
 test "b still runs toward an alarm if any other hole is too far" {
   var seat = seat_after(1, "", 0)
   expect not seat.type("").contains(each("Bolt:", "[]"))
   var screen = seat.type("hhh")
   expect_all(screen, ["Dusk in 177", "Bolt: 3 steps east"])
+  expect marked_holes(screen) == [land.middle]
   screen = seat.type(" ".repeat(54))
   expect_all(screen, ["Dusk in 123", "ALARM! Eagle, south-east!", "Bolt: 3 steps east"])
+  expect marked_holes(screen) == [land.middle]
 }
 
 test "b turns away from a jackal, with the clock or without" {
   var seat = seat_after(8, "hhjjjj", 55, has_clock: each(false, true))
   expect_all(seat.type(""), ["Dusk in 119", "Bolt: 5 steps south-east"])
-  hole = seat.offset(-5, 1)
+  (first, hole) = (marked_holes(seat.type(""))[0], seat.offset(-5, 1))
   var screen = seat.type(" ")
   expect_all(screen, ["ALARM! Jackal, east!", "Bolt: 6 steps west"])
+  expect marked_holes(screen) == [hole] and map_of(screen)[first.y][first.x * 2] == '('
 
   _ = seat.type(if seat.app.has_clock { "b" } else { "bbb" })
   _ = seat.wait(10)
@@ -711,12 +723,15 @@ test "a hole that's straight across the alarm's direction isn't toward it" {
   expect seat.type("").contains("Bolt: 4 steps west")
   screen = seat.type(" ")
   expect_all(screen, ["Dusk in 127", "ALARM! Eagle, south-west!", "Bolt: 6 steps south-east"])
+  expect marked_holes(screen) == [seat.offset(3, 3)]
 }
 
 test "of two other holes that are as near, b takes the northern" {
   var seat = seat_after(1, "llkk", 49)
   screen = seat.type("")
   expect_all(screen, ["Dusk in 127", "ALARM! Eagle, south-west!", "Bolt: 5 steps north-west"])
+  expect marked_holes(screen) == [seat.offset(-2, -3)]
+  expect seat.app.game.land().holes.has(seat.offset(3, -2))
 }
 
 test "b runs for a hole that's 2 steps away, even toward the alarm" {
@@ -751,9 +766,41 @@ test "a soft call turns b away too" {
   expect_all(seat.type(" "), ["Hush! Eagle, south-east, 9 steps", "Bolt: 5 steps west"])
 }
 
-test "the way to a hole is shown until the day is over" {
-  var seat = Seat.new()
-  _ = seat.type("\r" + " ".repeat(178))
-  expect seat.type("h").contains("Bolt: 1 step east")
-  expect seat.type("h").contains("Night 1") and not seat.type("").contains(each("Bolt:", "[]"))
+test "the mark and the way there are shown until the day is over" {
+  var seat = seat_after(1, "", 173)
+  expect_all(seat.type("kkkkkk"), ["Dusk in 1 ", "Bolt: 1 step south", "[]"])
+  expect seat.type("k").contains("Night 1") and not seat.type("").contains(each("Bolt:", "[]"))
+}
+
+test "whoever is in b's hole hides the mark" {
+  var seat = seat_after(1, "", 178)
+  screen = seat.type("h")
+  expect_all(screen, ["Bolt: 1 step east", "@ B "])
+  expect not screen.contains("[]")
+}
+
+test "an alarm in a dig changes b's hole and the way there, and not the map" {
+  var detours = 0, marked_digs = 0
+  for seed in 1..=8 {
+    var seat = seat_after(u32(seed), "", 0)
+    var screen = seat.type("")
+    while seat.app.game.phase is :day {
+      (earlier, before) = (copy seat.app.game, map_of(screen))
+      screen = seat.tap(key_for(bots.next_action(:reckless, earlier)))
+      game = seat.app.game
+      if earlier.player().posture is not :digging or game.player().posture is not :digging {
+        continue
+      }
+
+      if game.phase is not :day { break }
+
+      expect map_of(screen) == before
+      expect_true_way(game, screen)
+      expect marked_holes(screen).all(hole => hole == game.bolt_hole())
+      if screen.contains("[]") { marked_digs += 1 }
+      if game.bolt_hole() != earlier.bolt_hole() { detours += 1 }
+    }
+  }
+
+  expect detours > 0 and marked_digs > 0
 }
