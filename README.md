@@ -21,7 +21,7 @@ It needs a terminal of at least 80 by 24.
 | Arrows, or h j k l | Walk |
 | d | Dig for a beetle `•`, a scorpion `§` or a grub `∞`, until it comes up |
 | Space | Look up, or wait a beat |
-| b | Bolt for the nearest hole `()` |
+| b | Bolt for a hole `()`: the one that's marked `[]` |
 | w | Keep watch on a mound `/\`, until you do something else |
 | e, g | Eat the scorpion that you carry, or give it away |
 | c | Call a companion that owes you a favor, to mind your dig |
@@ -35,6 +35,20 @@ An alarm also stops the key that you're holding, until you've let go of it for 0
 work at once, and b always does, as does Space in a hole. A terminal can't tell quick taps from a
 held key, so taps that are less than 0.7 s apart are ignored too.
 
+## Bolting
+b runs for the nearest hole, unless you hear a bark or a soft call, and that hole is more than 2
+steps away and lies toward it. Then b runs for the nearest hole that doesn't, if that's at most 2
+steps farther. Ties go to the northernmost, then the westernmost. A hole lies toward an alarm if the
+walk there has more steps in the direction that's named beside the strip than against it.
+
+Once you've bolted, b keeps to that hole whatever you hear, until you end a beat in any hole, or
+spend one on something else.
+
+The map marks b's hole `[]`, unless someone is in it, and the roster gives the way there, as in
+"Bolt: 5 steps north-west". Neither is shown while you're in a hole, or once the day is over. Your
+map can't change during a dig, so there's no mark while you dig on a spot where an alarm could move
+it. The roster's line always follows what you hear.
+
 ## Favors
 A companion owes you a favor once you give it a scorpion, or once it eats a grub while you're on
 watch in its earshot. It owes one at most, and keeps it overnight. The roster puts a `*` after its
@@ -46,7 +60,7 @@ earshot that owe you, the fullest answers that's well fed (60), or on watch and 
 
 Your minder goes to the nearest mound that sees the spot where you called, which the map marks
 `>/\`. It gives way to no sentry, not even you. It minds you for 40 beats, which the roster counts
-down, and is then an ordinary guard. Hunger, death or dusk ends that sooner. Like the rest, the mark
+down, and is then an ordinary guard. Hunger, death or dusk ends that sooner. Like the rest, that mark
 and the count freeze while you dig.
 
 A bark sets off a hunter's rush. So on watch at its post, a minder calls softly about one that's
@@ -113,5 +127,6 @@ The rest is only tested: how animals move, the score, the endings, the clock, th
 that's drawn. Bots play whole seasons to check the rules and the log at every beat, and to check
 that helping with the watch wins more often than reckless, timid or selfish play. They also play
 whole days on the screen, where the map, the cover, the sounds and the roster are compared with what
-the player knows. Forty seasons without a call are compared with how they went before favors.
-Indexes and sums are checked as it runs.
+the player knows. Forty seasons without a call, with each bolt steered to the nearest hole, are
+compared with how they went before favors, and fifty without b with how they went before b heeded
+alarms. Indexes and sums are checked as it runs.

@@ -24,7 +24,6 @@ pub fn help(has_clock: Bool) {
   ui.text("""
     You are a meerkat, five days from the rain. Fill your belly by each dusk.
     A hungry night or a predator's strike costs one of your three hearts.
-
     The best food lies deep, and with your head in a hole you see nothing.
     So listen: steady peeping ♪ means a sentry is up. It covers the green,
     dotted ground, but can't see past the thorns beside its mound.
@@ -36,17 +35,18 @@ pub fn help(has_clock: Bool) {
   ui.label("")
   ui.label("{menu_line(:beetle).pad_end(38)}@ you     B K M Z your companions")
   ui.label("{menu_line(:scorpion).pad_end(38)}/\\ mound  %% thorns  () bolt hole")
-  ui.label("{menu_line(:grub).pad_end(38)}J! jackal  E! eagle")
+  ui.label("{menu_line(:grub).pad_end(38)}J! jackal  E! eagle  [] b's hole")
   ui.text("""
 
     Arrows or hjkl  walk                  w    keep watch, on a mound
-    d      {dig.pad_end(31)}b    bolt for the nearest hole
+    d      {dig.pad_end(31)}b    bolt for the hole marked []
     Space  look up (sand slips back)      e g  eat or give a scorpion
     c      call in a favor: a companion that owes you minds your dig
 
+    b runs for the nearest hole, or up to 2 steps farther so as not to run at
+    an alarm, and keeps to it. "Bolt:" gives the way, even if [] isn't shown.
     {time}
     """)
-  ui.label("")
   ui.label("Press Enter to play. Tab shows page 2, on favors and soft calls.", style: heading)
 }
 

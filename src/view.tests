@@ -804,3 +804,11 @@ test "an alarm in a dig changes b's hole and the way there, and not the map" {
 
   expect detours > 0 and marked_digs > 0
 }
+
+test "the help's first page says which hole b runs for, and all of it fits" {
+  var seat = Seat.new(has_clock: each(true, false))
+  help = seat.type("")
+  expect_all(help, ["Whose Turn to Watch", "[] b's hole", "bolt for the hole marked []"])
+  expect_all(help, ["2 steps farther", "even if [] isn't shown.", "on favors and soft calls."])
+  expect not help.contains("…")
+}
