@@ -119,6 +119,12 @@ hole. Everyone else still barks at what they see, and a bark drowns a soft call.
   companion dares to dig are only tested.
 - **Holes.** Nobody who ends a beat in a bolt hole is hurt during that beat. A hungry night still
   costs you a heart there.
+- **Bolting.** A hole that's given to the map to mark is b's, and only a dig leaves b's unmarked. By
+  day and in the open, b always has a hole, which is at most 2 steps farther than the nearest, even
+  in the middle of a bolt. It takes you 2 steps nearer to that hole, or into it, and doesn't switch
+  to another. For a given alarm, the choice of hole follows the rule above, with its ties. That the
+  choice is given the alarm that you hear, that any other beat ends a bolt, which of two nearest
+  holes is the usual one, and which digs have a mark are only tested.
 - **Hearts.** Hearts never come back within a season, and a meerkat is gone just when it has none.
   A night takes one only from you, and only if you go short. That each strike takes exactly one is
   only tested.

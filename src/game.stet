@@ -38,6 +38,9 @@ pub type Game {
   // With her head up, the cover on her chart is that of a sentry who is there now.
   claim if @phase is :day and @player().posture is not :digging { @chart.has_true_sentry(@world) }
 
+  // **A bolt is never a long way round,** even part of the way through it.
+  claim if @bolting_to is some(hole) { escape.is_near_enough(@world.land, @player().at, hole) }
+
   // **Only morsels fill a belly.** Within a day it gains no more than it has eaten, and a new day
   // finds it as the night left it.
   claim every method {
@@ -113,6 +116,9 @@ pub fn Game.last_sound(self) -> Sound {
 
 // The hole that b would run for. There's none while she's in one, or once the day is over.
 pub fn Game.bolt_hole(self) -> Spot? {
+  claim (result is not none) == (@phase is :day and not @land().holes.has(@player().at))
+  claim if result is some(hole) { escape.is_near_enough(@land(), @player().at, hole) }
+
   from = @player().at
   if @phase is not :day or @land().holes.has(from) { return none }
   @bolting_to else escape.choose_hole(@land(), from, @last_sound().bearing())
@@ -121,6 +127,9 @@ pub fn Game.bolt_hole(self) -> Spot? {
 // The hole that her map marks as b's. The map can't change during a dig, and the mark mustn't go
 // stale, so a digger gets none where an alarm could move it.
 pub fn Game.marked_hole(self) -> Spot? {
+  // **A hole that's marked is the one that b runs for.** Only a dig can leave it unmarked.
+  claim result == @bolt_hole() or (result is none and @player().posture is :digging)
+
   player = @player()
   if player.posture is :digging and not escape.is_foregone(@land(), player.at) { return none }
   @bolt_hole()
@@ -129,6 +138,12 @@ pub fn Game.marked_hole(self) -> Spot? {
 pub fn Game.play(edit self, action: Action) {
   // **Blind while digging.**
   claim if @player().posture is :digging { @chart == old @chart }
+
+  // b runs for its hole, and keeps to it until she's in any hole or the day is over.
+  claim if action is :bolt and (old self).bolt_hole() is some(hole) {
+    world.has_bolted((old self).player().at, @player().at, hole)
+      and (@bolt_hole() is none or @bolt_hole() == hole)
+  }
 
   // Each beat adds one sound to what she has heard, and changes none of the others.
   claim @sounds
@@ -149,7 +164,7 @@ pub fn Game.play(edit self, action: Action) {
     return @lines.dedup()
   }
 
-  @bolting_to = if @land().holes.has(@player().at) { none } else { hole }
+  @bolting_to = if @world.land.holes.has(@world.meerkat(:you).at) { none } else { hole }
   @chart.update(@world)
   sound = hearing.listen(@world)
   @lines += news.of_beat(@world, sound, sound_before)

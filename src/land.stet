@@ -41,8 +41,14 @@ pub fn Spot.steps_to(self, other: Spot) -> Int { (other.x - @x).abs() + (other.y
 
 // Takes up to that many steps, each along whichever way there's farther to go.
 pub fn Spot.toward(self, goal: Spot, steps: Size) -> Spot {
+  claim result.steps_to(goal) == max(@steps_to(goal) - steps, 0)
+  claim @steps_to(result) <= steps
+
   var x: Int = @x, y: Int = @y
-  for _ in 0..steps {
+  for done in 0..steps {
+    invariant (goal.x - x).abs() + (goal.y - y).abs() == max(@steps_to(goal) - done, 0)
+    invariant (x - @x).abs() + (y - @y).abs() <= done
+
     if (goal.x - x).abs() >= (goal.y - y).abs() {
       x += (goal.x - x).sign()
     } else {
@@ -133,6 +139,8 @@ pub fn Land.new(edit rng: Rng) -> Land {
 pub fn Land.mound_at(self, spot: Spot) -> Mound? { @mounds.first_where(mound => mound.at == spot) }
 
 pub fn Land.nearest_hole(self, spot: Spot) -> Spot {
+  claim @holes.has(result) and every hole in @holes { spot.steps_to(result) <= spot.steps_to(hole) }
+
   @holes.min_by(hole => hole.steps_to(spot)) else panic("the burrow is a hole")
 }
 

@@ -177,12 +177,17 @@ spec fn World.tells_digger_of_no_loss(self) -> Bool {
   @meerkat(:you).posture is not :digging or every event in @events { event is not :got_first(_, _) }
 }
 
+// She has gone 2 steps at most, and is 2 steps nearer to the goal, or there.
+pub spec fn has_bolted(from: Spot, to: Spot, goal: Spot) -> Bool {
+  from.steps_to(to) <= 2 and to.steps_to(goal) == max(from.steps_to(goal) - 2, 0)
+}
+
 // Plays one beat, or fails with a Refusal and changes nothing. A bolt takes the player toward
 // `hole`, or the nearest if she has chosen none.
 pub fn World.play(edit self, action: Action, hole: Spot? = none) {
   proved require @meerkat(:you).is_alive()
 
-  claim if fails { identical(self, old self) }
+  claim if fails { identical(self, old self) and action is not :bolt }
   claim @land == old @land
 
   // Hearts never come back.
@@ -198,6 +203,11 @@ pub fn World.play(edit self, action: Action, hole: Spot? = none) {
         == max((old @larder).belly(who) - burned, 0)
           + larder.meals_between(old @larder, @larder, who)
     }
+  }
+
+  // A bolt takes her 2 steps toward her hole.
+  claim if succeeds and action is :bolt and hole is some(goal) {
+    has_bolted((old self).meerkat(:you).at, @meerkat(:you).at, goal)
   }
 
   // A gift feeds the companion that was named before the beat.
@@ -338,6 +348,10 @@ fn World.move_player(edit self, action: Action, taker: Who?, hole: Spot?) {
   claim starts_no_companion_digging(old @band, @band)
   claim larder.digs_up_only_for(old @larder, @larder, :you)
   claim keeps_favors(old @owes, @owes)
+  claim if action is :bolt and hole is some(goal) {
+    has_bolted((old self).meerkat(:you).at, @meerkat(:you).at, goal)
+  }
+
   claim if action is :call { @owes == old @owes and @meerkat(:you).posture is :upright }
   claim if action is :give and (old @larder).carried_by(:you) is not none {
     taker is some(who) and larder.has_fed(old @larder, @larder, :you, who)
