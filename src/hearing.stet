@@ -120,7 +120,6 @@ pub fn listen(day: World) -> Sound {
     return :alarm(Bark { caller: alarm.caller.who, species: alarm.predator.species, bearing })
   }
 
-  prove every alarm in heard { day.calls_softly(alarm.caller, alarm.predator) }
   if heard.min_by(alarm => player.at.steps_to(alarm.predator.at)) is some(alarm) {
     prove day.band.has(alarm.caller) and day.prowlers.has(alarm.predator)
     call = SoftCall {

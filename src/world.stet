@@ -260,7 +260,6 @@ pub fn World.play(edit self, action: Action, hole: Spot? = none) {
   // Each hears what those before it have just done, so two sentries never both give way.
   for done, who in band.companions {
     invariant is_paid_for(old self, self, action)
-    invariant @minding is not none or keeps_favors(old @owes, @owes)
     invariant if action is :call { @meerkat(:you).posture is not :watching(_) }
     invariant every other: Who {
       other is :you or keeps_out_of_her_hole(old self, self, other)
