@@ -73,66 +73,71 @@ The minder barks after all if the hunter is within 4 spots of it or of you, or i
 hole. Everyone else still barks at what they see, and a bark drowns a soft call.
 
 ## What's proved
-- **Digging.** A beat that leaves you digging doesn't change your map's record, and the news that's
-  made of it has no line about a companion's food. The wording of the news, and that nothing else
-  gets into the log, are only tested.
-- **The map.** With your head up, an update records just the food and predators in view, and keeps
-  no food in view that has gone. A companion is newly placed only if it's in earshot or lost. That
-  every such companion is placed, and that food out of sight is remembered, are only tested.
+The proofs are about what happens in the game, and what it lets you know. How that reaches you is
+only tested: all that's drawn, the words in the log, the keys and the clock. So are how animals
+move, the score and the endings. Each rule below is proved, apart from what follows "Only tested".
+
+- **Digging.** While you dig, your map learns nothing new about food, companions or predators, and
+  a beat's news has nothing about a companion's food. *Only tested:* that the mark `[]` stays still
+  too, and that nothing else gets into the log.
+- **The map.** Whenever it's updated with your head up, it gets just the food and predators that you
+  can see, and drops any food that you can see has gone. It learns where a companion is only if that
+  one is in earshot or dead. *Only tested:* that it's updated at every such beat, places every such
+  companion, and remembers food that's out of sight.
 - **Food.** A morsel has one eater at most, and what's eaten stays eaten. A belly gains just the
   morsels that it ate, burns 1 in every 3 beats, pays for the night, and starts the next day with
   what was left.
-- **Your hole.** Unless a companion was already digging on the spot where you stand, no beat leaves
-  it digging there, or gives it what's buried there. That the last scoop wins, that a companion
-  finds something else to do, and that the log tells you when you're beaten are only tested.
+- **Your dig.** No companion digs on the spot where you stand, or gets what's buried there, unless
+  it was already digging there. *Only tested:* that the last scoop wins a shared dig, that you're
+  told when you lose one, and that a companion finds something else to do.
 - **Gifts.** A scorpion that you give feeds the nearest companion within two steps, and of those
-  the fullest, as they were when you pressed g. That a gift isn't wrongly refused is only tested.
+  the fullest, as they were when you pressed g. *Only tested:* that a gift isn't wrongly refused.
 - **Sentries.** Whoever is on watch stands on a mound, and has that mound's blind sides. A meerkat
-  calls a predator, softly or aloud, just when it's hunting and in view: never from down a dig, out
-  of range or on its mound's blind side. That the thorns grow on those sides is only tested.
+  warns of every hunting predator that it can see, softly or aloud, and of no other. It sees nothing
+  while it digs, out of its range or on a blind side. *Only tested:* that the thorns grow on those
+  sides.
 - **Cover.** Ground counts as covered just where the sentry on your map would see a predator. By
-  day, with your head up, that's a real sentry in earshot, and there's none only if none is in
-  earshot. Painting that ground green is only tested.
-- **Sounds.** Digging or not, you're given peeping only from another meerkat who is on watch in
-  earshot, and silence only if there's none. By day, you're given a bark just when someone in
-  earshot barks, with the species of a hunter that the caller sees and its direction from you, and
-  the peeping is ragged just when that sentry's belly is down to 48. Which of several barks you hear
-  is only tested.
-- **Soft calls.** A call is soft just when a minder on watch at its post makes it, about a stalker
-  more than 4 spots from you both, while you're not in a hole. By day, you're given one just when
-  it's in earshot and no bark is, with the true species, direction and steps of the nearest hunter
-  that's being called. As calls spread, only a bark sets off a rush, and a minder takes no fright at
-  its own soft call. That nothing else sets off a rush is only tested.
-- **Favors.** A minding begins only when you call, and uses up its own minder's favor. It keeps its
-  minder and its post, lasts 40 beats at most, and ends at dusk. No beat leaves a hungry minder. A
-  living companion's favor goes only when a call makes it your minder, so an unanswered call spends
-  none, and nor does the night. How favors are earned, and that a minding isn't cut short, are only
-  tested.
-- **The call.** It's answered just when you have no minder, a mound sees you, and a debtor in
-  earshot has the belly for it. The fullest of those answers, and its post is the nearest mound that
-  sees you. That c makes the call after the beat's burn, the ties, the reason that's given for no
-  answer, and that the minder gets to its post are only tested.
-- **Jobs.** At each of its turns, a companion chooses to guard only if it's well fed and hears no
-  peeping, and gives up just when it's hungry or hears another sentry. A minder chooses as if it
-  heard none. No beat, with a call or without, makes a guard of one that isn't well fed, or leaves a
-  hungry one on watch. That a guard then reaches a mound, that it hides at an alarm, and what a
-  companion dares to dig are only tested.
+  day, with your head up, your map has a sentry just when someone else is on watch in earshot, and
+  it's one of those.
+- **Sounds.** Digging or not, you hear peeping only if someone else is on watch in earshot, and
+  silence only if nobody is. By day, the peeping is ragged just when that sentry's belly is down to
+  48, and you hear a bark just when someone in earshot barks. It gives the species of a hunter that
+  the caller sees, and its direction from you. *Only tested:* which of several barks you hear.
+- **Soft calls.** A warning is soft just when your minder is on watch at its post, the hunter is
+  stalking more than 4 spots from you both, and you're not in a hole. By day, you hear it just when
+  it's in earshot and no bark is. It gives the true species, direction and steps of the nearest
+  hunter that's being called. It sets off no rush, and doesn't frighten the minder. *Only tested:*
+  that a bark sets off a rush, and nothing else does.
+- **Favors.** A minding begins only when you call, and uses up that minder's favor. A living
+  companion's favor is spent in no other way, so it outlasts an unanswered call and the night. A
+  minding keeps its minder and its post, lasts 40 beats at most, and ends at dusk or when the minder
+  is hungry. *Only tested:* how favors are earned, and that a minding doesn't end too soon.
+- **The call.** It's answered just when you have no minder, a mound sees you, and a companion in
+  earshot owes you and is fed enough, as under "Favors" above. The fullest of those answers, and its
+  post is the mound nearest to it that sees you. *Only tested:* that c makes the call, after that
+  beat's burn; who or which mound wins a tie; the reason given for no answer; and that the minder
+  gets to its post.
+- **Jobs.** At each of its turns, a companion becomes a guard just when it's well fed and hears no
+  peeping, and gives up just when it's hungry or hears another sentry. A minder pays no heed to
+  peeping. Even after a call, no new guard is less than well fed, and no hungry companion stays on
+  watch. *Only tested:* that a guard reaches a mound and hides at an alarm, and what a companion
+  dares to dig.
 - **Holes.** Nobody who ends a beat in a bolt hole is hurt during that beat. A hungry night still
   costs you a heart there.
-- **Bolting.** A hole that's given to the map to mark is b's, and only a dig leaves b's unmarked. By
-  day and in the open, b always has a hole, which is at most 2 steps farther than the nearest, even
-  in the middle of a bolt. It takes you 2 steps nearer to that hole, or into it, and doesn't switch
-  to another. For a given alarm, the choice of hole follows the rule above, with its ties. That the
-  choice is given the alarm that you hear, that any other beat ends a bolt, which of two nearest
-  holes is the usual one, and which digs have a mark are only tested.
+- **Bolting.** By day and in the open, b always has a hole, at most 2 steps farther than the
+  nearest, even in the middle of a bolt. Each beat of a bolt takes you 2 steps nearer to that hole,
+  or into it, and doesn't change the hole. The hole that's chosen for the mark is b's, and one is
+  always chosen unless you're digging. For any direction of alarm, b turns away just when "Bolting"
+  above says, and to the hole that it says. *Only tested:* that b goes by the alarm that you hear,
+  that a beat spent on something else ends a bolt and a refused key doesn't, which digs have a mark,
+  and which of two nearest holes b takes when it doesn't turn away (not always the northern one).
 - **Hearts.** Hearts never come back within a season, and a meerkat is gone just when it has none.
-  A night takes one only from you, and only if you go short. That each strike takes exactly one is
-  only tested.
+  A night takes one only from you, and only if you go short. *Only tested:* that each strike takes
+  exactly one.
 
-The rest is only tested: how animals move, the score, the endings, the clock, the keys and all
-that's drawn. Bots play whole seasons to check the rules and the log at every beat, and to check
+In the tests, bots play whole seasons to check the rules and the log at every beat, and to check
 that helping with the watch wins more often than reckless, timid or selfish play. They also play
 whole days on the screen, where the map, the cover, the sounds and the roster are compared with what
-the player knows. Forty seasons without a call, with each bolt steered to the nearest hole, are
-compared with how they went before favors, and fifty without b with how they went before b heeded
-alarms. Indexes and sums are checked as it runs.
+the player knows. Recorded seasons check that newer rules have left the rest alone: forty from
+before favors, with no call and each bolt steered to the nearest hole, and fifty without b, from
+before b heeded alarms. Indexes and sums are checked as the game runs.
