@@ -812,3 +812,18 @@ test "the help's first page says which hole b runs for, and all of it fits" {
   expect_all(help, ["2 steps farther", "even if [] isn't shown.", "on favors and soft calls."])
   expect not help.contains("…")
 }
+
+// Closes the help, and presses each of these keys a second after the last, so no alarm stops one.
+fn seat_after_taps(seed: u32, keys: Str) -> Seat {
+  var seat = seat_after(seed, "", 0)
+  for index in 0..keys.size { _ = seat.tap(keys[index..=index]) }
+  seat
+}
+
+test "a guard that's hiding answers, though it's no longer well fed" {
+  var seat = seat_after_taps(231, "lllddddddgbb" + " ".repeat(40))
+  expect_all(seat.type(""), ["Dusk in 128", "Kito* hiding", " 57 peckish"])
+  screen = seat.tap("c")
+  expect_all(screen, ["Dusk in 127", "Kito will mind you.", "Kito minds you: 40 beats"])
+  expect not screen.contains("Kito*")
+}
