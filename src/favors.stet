@@ -75,6 +75,11 @@ fn World.reply(self) -> Reply {
     }
   }
 
+  // **One that's called too hungry to watch wouldn't watch,** even with nobody else on watch.
+  claim if result is :too_hungry(who) {
+    duty.choose_job(@meerkat(who).job, @larder.belly(who), false) is :forage
+  }
+
   if @minding is some(minding) { return :already_minding(minding.who) }
 
   player = @meerkat(:you)
