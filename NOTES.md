@@ -24,6 +24,7 @@
 12. No call puts or keeps a hungry companion on watch.
 13. A hole that's marked is the one that b runs for.
 14. b never runs for a hole that's more than 2 steps farther than the nearest.
+15. A companion that's a guard, and isn't hungry, is never called too hungry to watch.
 
 ## Other rules
 - You must eat enough for each night of a five-day dry season, and you win if you live to see the

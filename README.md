@@ -55,8 +55,9 @@ watch in its earshot. It owes one at most, and keeps it overnight. The roster pu
 name.
 
 Stand where you mean to dig, and press c, which takes a beat and lifts your head. Of those in
-earshot that owe you, the fullest answers that's well fed (60), or on watch and not hungry (above
-45). Its favor is then spent. If nobody answers, the log says why, and you keep your favors.
+earshot that owe you, the fullest answers that's well fed (60), or a guard and not hungry (above
+45). A guard may be on watch, on its way to a mound or hiding. Its favor is then spent. If nobody
+answers, the log says why, and you keep your favors.
 
 Your minder goes to the nearest mound that sees the spot where you called, which the map marks
 `>/\`. It gives way to no sentry, not even you. It minds you for 40 beats, which the roster counts
@@ -114,9 +115,9 @@ move, the score and the endings. Each rule below is proved, apart from what foll
   is hungry. *Only tested:* how favors are earned, and that a minding doesn't end too soon.
 - **The call.** It's answered just when you have no minder, a mound sees you, and a companion in
   earshot owes you and is fed enough, as under "Favors" above. The fullest of those answers, and its
-  post is the mound nearest to it that sees you. *Only tested:* that c makes the call, after that
-  beat's burn; who or which mound wins a tie; the reason given for no answer; and that the minder
-  gets to its post.
+  post is the mound nearest to it that sees you. A guard that isn't hungry is never called too
+  hungry to watch. *Only tested:* that c makes the call, after that beat's burn; who or which mound
+  wins a tie; the other reasons for no answer; and that the minder gets to its post.
 - **Jobs.** At each of its turns, a companion becomes a guard just when it's well fed and hears no
   peeping, and gives up just when it's hungry or hears another sentry. A minder pays no heed to
   peeping. Even after a call, no new guard is less than well fed, and no hungry companion stays on

@@ -32,9 +32,9 @@ pub proof fn choice_is_steady(current: Job, belly: Size, hears_peeping: Bool) {
     == choose_job(current, belly, hears_peeping)
 }
 
-// Says whether a companion has the belly to answer the player's call.
-pub fn can_mind(belly: Size, is_on_watch: Bool) -> Bool {
-  belly >= well_fed or (is_on_watch and belly > hungry)
+// Says whether a companion has the belly to answer the player's call. A minder heeds no peeping.
+pub fn can_mind(current: Job, belly: Size) -> Bool {
+  choose_job(current, belly, hears_peeping: false) is :guard
 }
 
 pub fn is_restless(belly: Size) -> Bool { belly <= restless }

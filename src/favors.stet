@@ -50,7 +50,7 @@ spec fn World.can_answer(self, who: Who) -> Bool {
     and @owes[Int(who)]
     and meerkat.posture is not :lost
     and band.is_in_earshot(@meerkat(:you), meerkat)
-    and (belly >= 60 or (meerkat.posture is :watching(_) and belly > 45))
+    and (belly >= 60 or (meerkat.job is :guard and belly > 45))
 }
 
 fn World.reply(self) -> Reply {
@@ -92,7 +92,7 @@ fn World.reply(self) -> Reply {
   debtors = @debtors().filter(who => player.hears(@meerkat(who).at))
   fullest = debtors.max_by(who => @larder.belly(who)) else return :no_debtor
   minder = debtors
-      .filter(who => duty.can_mind(@larder.belly(who), @meerkat(who).posture is :watching(_)))
+      .filter(who => duty.can_mind(@meerkat(who).job, @larder.belly(who)))
       .max_by(who => @larder.belly(who))
     else return :too_hungry(fullest)
   from = @meerkat(minder).at

@@ -275,7 +275,7 @@ fn expected_reply(day: World) -> Reply {
     .filter(other => day.owes[Int(other.who)] and other.is_alive() and is_near(spot, other.at, 14))
     .sorted_by(other => (-bellies[Int(other.who)], Int(other.who)))
   for other in debtors {
-    if bellies[Int(other.who)] >= if other.posture is :watching(_) { 46 } else { 60 } {
+    if bellies[Int(other.who)] >= if other.job is :guard { 46 } else { 60 } {
       posts = lookouts.sorted_by(mound => (other.at.steps_to(mound.at), mound.at.y, mound.at.x))
       return :will_mind(other.who, post: posts[0])
     }

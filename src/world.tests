@@ -470,6 +470,20 @@ test "a sentry that isn't hungry answers, though a fuller debtor can't" {
   expect day.meerkat(:kito).job is :guard and day.meerkat(:kito).at == at(9, 5)
 }
 
+test "a guard that's hiding or on its way answers above 45, and any other needs 60" {
+  (job, belly, answers) = each<(duty.Job, Size, Bool)>(
+    (:guard, 46, true),
+    (:guard, 45, false),
+    (:forage, 60, true),
+    (:forage, 59, false),
+  )
+  var day = favor_scene([30, 30, belly, 30, 30])
+  (day.band[2].job, day.band[2].fright) = (job, each(0, 3))
+  reply = day.play_call()
+  expect if answers { reply is :will_mind(:kito, _) } else { reply == :too_hungry(:kito) }
+  expect (day.meerkat(:kito).job is :guard) == answers
+}
+
 test "bellies count after the beat's burn, and an unanswered call spends nothing" {
   is_on_watch = each(false, true)
   var day = favor_scene([30, 30, if is_on_watch { 46 } else { 60 }, 30, 30])
