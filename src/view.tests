@@ -827,3 +827,19 @@ test "a guard that's hiding answers, though it's no longer well fed" {
   expect_all(screen, ["Dusk in 127", "Kito will mind you.", "Kito minds you: 40 beats"])
   expect not screen.contains("Kito*")
 }
+
+test "a call that's too near dusk keeps its favor for the next day" {
+  var seat = seat_after_taps(14, "kddddddgb" + " ".repeat(164))
+  expect_all(seat.type(""), ["Dusk in 7 ", "Moss* "])
+  screen = seat.tap("c")
+  expect_all(screen, ["Dusk in 6 ", "It's too near dusk for Moss to mind you.", "Moss* "])
+  expect not screen.contains("minds you")
+  expect_all(seat.type(" ".repeat(6) + "\r"), ["Day 2 of 5", "Moss* "])
+}
+
+test "a call that's a beat earlier is answered, and the minder gets to watch" {
+  var seat = seat_after_taps(14, "kddddddgb" + " ".repeat(163))
+  expect_all(seat.tap("c"), ["Dusk in 7 ", "Moss will mind you."])
+  expect not seat.type(" ".repeat(5)).contains("Moss on watch")
+  expect_all(seat.type(" "), ["Dusk in 1 ", "Moss on watch"])
+}
