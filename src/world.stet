@@ -232,6 +232,12 @@ pub fn World.play(edit self, action: Action, hole: Spot? = none) {
   claim if succeeds { is_paid_for(old self, self, action) }
   claim spends_favors_on_minding(old self, self, action)
 
+  // **No favor is thrown away at dusk.** From where it stood, a new minder has time to walk to its
+  // post, and a beat to watch there.
+  claim if succeeds and @minding is some(minding) and minding.beats_left == 40 {
+    (old self).meerkat(minding.who).at.steps_to(minding.post.at) < 180 - @beat
+  }
+
   // A minder is never hungry.
   claim if succeeds and @minding is some(minding) { @larder.belly(minding.who) > 45 }
 

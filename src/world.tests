@@ -503,6 +503,23 @@ test "a call reaches only debtors in earshot" {
   expect if is_near { reply is :will_mind(:moss, _) } else { reply is :no_debtor }
 }
 
+test "with no hunter about, a favor is spent just if it buys a watch before dusk" (
+  from: Spot,
+  beats: u8,
+) {
+  var day = favor_scene([30, 80, 30, 30, 30])
+  (day.band[1].at, day.beat) = (from, 179 - beats % 30)
+  if not day.meerkat(:you).hears(from) { return }
+
+  // This is the same call, made at dawn.
+  var early = World { ..day, beat: 0 }
+  early.play(:call)
+  early.repeat(:look, beats % 30)
+  day.play(:call)
+  day.repeat(:look, beats % 30)
+  expect day.debtors().has(:bibi) == not early.sentries().has(:bibi)
+}
+
 test "an unanswered call gives the first reason that applies" {
   var day = favor_scene([30, 70, 65, 30, 30])
   _ = day.play_call()
