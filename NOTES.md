@@ -25,6 +25,7 @@
 13. A hole that's marked is the one that b runs for.
 14. b never runs for a hole that's more than 2 steps farther than the nearest.
 15. A companion that's a guard, and isn't hungry, is never called too hungry to watch.
+16. A call that's too near dusk for its minder to walk to its post spends no favor.
 
 ## Other rules
 - You must eat enough for each night of a five-day dry season, and you win if you live to see the
@@ -79,8 +80,9 @@
   and of equally full companions the first in the roster is named. One that's hiding can answer, and
   goes to its post afterward.
 - You have one minder at a time. If nobody answers c, the log gives the first reason that applies:
-  you have a minder already, no mound can see your spot, nobody in earshot owes you, or the fullest
-  that does is too hungry.
+  you have a minder already, no mound can see your spot, nobody in earshot owes you, the fullest
+  that does is too hungry, or it's too near dusk for the one that would answer. No other answers in
+  its place, even one that's nearer to a mound.
 - A minder's post is the mound with the fewest steps from it, of those that see the spot where you
   called. Ties go to the northernmost, then the westernmost. It passes or leaves any other mound,
   and the post doesn't follow you.

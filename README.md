@@ -59,6 +59,10 @@ earshot that owe you, the fullest answers that's well fed (60), or a guard and n
 45). A guard may be on watch, on its way to a mound or hiding. Its favor is then spent. If nobody
 answers, the log says why, and you keep your favors.
 
+Nobody answers if it's too near dusk: that is, if the one that would has at least as many steps to
+its post as there are beats left after the call's own. A minder that's delayed by hiding may still
+come too late, and that favor stays spent.
+
 Your minder goes to the nearest mound that sees the spot where you called, which the map marks
 `>/\`. It gives way to no sentry, not even you. It minds you for 40 beats, which the roster counts
 down, and is then an ordinary guard. Hunger, death or dusk ends that sooner. Like the rest, that mark
@@ -113,11 +117,13 @@ move, the score and the endings. Each rule below is proved, apart from what foll
   companion's favor is spent in no other way, so it outlasts an unanswered call and the night. A
   minding keeps its minder and its post, lasts 40 beats at most, and ends at dusk or when the minder
   is hungry. *Only tested:* how favors are earned, and that a minding doesn't end too soon.
-- **The call.** It's answered just when you have no minder, a mound sees you, and a companion in
-  earshot owes you and is fed enough, as under "Favors" above. The fullest of those answers, and its
-  post is the mound nearest to it that sees you. A guard that isn't hungry is never called too
-  hungry to watch. *Only tested:* that c makes the call, after that beat's burn; who or which mound
-  wins a tie; the other reasons for no answer; and that the minder gets to its post.
+- **The call.** A minder is found just when you have none, a mound sees you, and a companion in
+  earshot owes you and is fed enough, as under "Favors" above. It's the fullest of those, and its
+  post is the mound nearest to it that sees you. It answers just if it has fewer steps to go than
+  the day has beats left, so no minding begins too near dusk for that walk. A guard that isn't
+  hungry is never called too hungry to watch. *Only tested:* that c makes the call, after that
+  beat's burn; who or which mound wins a tie; the order of the other reasons for no answer; and that
+  the minder gets to its post.
 - **Jobs.** At each of its turns, a companion becomes a guard just when it's well fed and hears no
   peeping, and gives up just when it's hungry or hears another sentry. A minder pays no heed to
   peeping. Even after a call, no new guard is less than well fed, and no hungry companion stays on

@@ -14,6 +14,7 @@ pub type Reply =
   | no_mound_sees
   | no_debtor
   | too_hungry(Who)
+  | too_near_dusk(Who)
 
 // The living companions that owe her a favor, in the roster's order.
 pub fn World.debtors(self) -> List<Who> {
@@ -53,25 +54,41 @@ spec fn World.can_answer(self, who: Who) -> Bool {
     and (belly >= 60 or (meerkat.job is :guard and belly > 45))
 }
 
+// No debtor that can come is fuller than this one.
+spec fn World.is_first_to_answer(self, who: Who) -> Bool {
+  @can_answer(who) and every other: Who {
+    if @can_answer(other) { @larder.belly(other) <= @larder.belly(who) }
+  }
+}
+
 fn World.reply(self) -> Reply {
-  // Someone answers just when she has no minder, a mound sees her, and a debtor can come.
-  claim (result is :will_mind(_, _))
+  // A minder is found just when she has none, a mound sees her, and a debtor can come.
+  claim (result is :will_mind(_, _) | :too_near_dusk(_))
     == (@minding is none
       and (any mound in @land.mounds { overlooks(mound, @meerkat(:you).at) })
       and (any who: Who { @can_answer(who) }))
 
   // It's the fullest of those.
-  claim if result is :will_mind(minder, _) {
-    @can_answer(minder) and every who: Who {
-      if @can_answer(who) { @larder.belly(who) <= @larder.belly(minder) }
-    }
-  }
+  claim if result is :will_mind(minder, _) | :too_near_dusk(minder) { @is_first_to_answer(minder) }
 
   // Its post sees her, and no other mound that does is nearer to it.
   claim if result is :will_mind(minder, post) {
     (from, spot) = (@meerkat(minder).at, @meerkat(:you).at)
     @land.mounds.has(post) and overlooks(post, spot) and every mound in @land.mounds {
       if overlooks(mound, spot) { from.steps_to(post.at) <= from.steps_to(mound.at) }
+    }
+  }
+
+  // It answers just if that's fewer steps away than the day has beats left.
+  claim if result is :will_mind(minder, post) {
+    @meerkat(minder).at.steps_to(post.at) < 180 - @beat
+  }
+
+  claim if result is :too_near_dusk(minder) {
+    every mound in @land.mounds {
+      if overlooks(mound, @meerkat(:you).at) {
+        @meerkat(minder).at.steps_to(mound.at) >= 180 - @beat
+      }
     }
   }
 
@@ -97,7 +114,11 @@ fn World.reply(self) -> Reply {
     else return :too_hungry(fullest)
   from = @meerkat(minder).at
   post = lookouts.min_by(mound => (from.steps_to(mound.at), mound.at.y, mound.at.x))
-  :will_mind(minder, post: post else panic("a mound sees her"))
+    else panic("a mound sees her")
+
+  // With just as many steps as beats, its watch would begin as the day ended.
+  if from.steps_to(post.at) >= @beats_left() { return :too_near_dusk(minder) }
+  :will_mind(minder, post)
 }
 
 // Over a beat, a minding either counts down, or is new and has used up its own minder's favor.
@@ -112,6 +133,14 @@ spec fn is_paid_for(before: World, after: World, action: Action) -> Bool {
     and now.post == was.post
     and 1 <= now.beats_left == was.beats_left - 1
   is_new or goes_on
+}
+
+// A minder whose favor is spent on this beat has time to walk to its post from where it stood, and
+// to watch there.
+spec fn is_called_in_time(before: World, after: World) -> Bool {
+  now = after.minding else return true
+  has_paid = before.owes[Int(now.who)] and not after.owes[Int(now.who)]
+  not has_paid or before.meerkat(now.who).at.steps_to(now.post.at) < 180 - after.beat
 }
 
 // Over a beat, a favor goes only in a call that makes that companion her minder, though a predator

@@ -78,7 +78,7 @@ pub fn Game.land(self) -> read Land { @world.land }
 
 pub fn Game.beat(self) -> Size { @world.beat }
 
-pub fn Game.beats_left(self) -> Int { season.day_beats - @beat() }
+pub fn Game.beats_left(self) -> Int { @world.beats_left() }
 
 pub fn Game.player(self) -> Meerkat { @world.meerkat(:you) }
 

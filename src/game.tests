@@ -207,6 +207,7 @@ fn opening_for(event: Event, day: World) -> Text? {
     :called(:no_mound_sees) => "No mound can see this spot."
     :called(:no_debtor) => "Nobody in earshot owes you a favor."
     :called(:too_hungry(who)) => "{who.title} is too hungry to watch."
+    :called(:too_near_dusk(who)) => "It's too near dusk for {who.title} to mind you."
     :wounded(:you, species) | :taken(:you, species) => "The {species.name}"
     :wounded(who, _) => "{who.title} screams: mauled"
     :taken(who, _) => "{who.title} screams, and is gone"
@@ -277,6 +278,7 @@ fn expected_reply(day: World) -> Reply {
   for other in debtors {
     if bellies[Int(other.who)] >= if other.job is :guard { 46 } else { 60 } {
       posts = lookouts.sorted_by(mound => (other.at.steps_to(mound.at), mound.at.y, mound.at.x))
+      if other.at.steps_to(posts[0].at) >= 180 - (day.beat + 1) { return :too_near_dusk(other.who) }
       return :will_mind(other.who, post: posts[0])
     }
   }
@@ -635,7 +637,7 @@ test "without a call, and with every bolt for the nearest hole, seasons play out
 test "without b, seasons play out as they always have" {
   set_time_limit(120s)
   expect bots.Manner.all.map(manner => fingerprint(manner, may_bolt: false))
-    == [726119970, 448370699, 133700445, 724031083, 239705707]
+    == [726119970, 448370699, 133700445, 724031083, 100051705]
 }
 
 test "a favor is kept overnight" {

@@ -26,6 +26,7 @@ fn of_reply(reply: Reply) -> (Text, Tone) {
     :no_mound_sees => ("No mound can see this spot.", :plain)
     :no_debtor => ("Nobody in earshot owes you a favor.", :plain)
     :too_hungry(who) => ("{who.title} is too hungry to watch.", :plain)
+    :too_near_dusk(who) => ("It's too near dusk for {who.title} to mind you.", :plain)
   }
 }
 

@@ -59,7 +59,8 @@ pub fn favors_help() {
 
     Stand where you mean to dig, and press c. That takes a beat, and lifts
     your head. The fullest in earshot that owes you will mind you, if its
-    belly is {duty.well_fed}, or it's a guard and above {duty.hungry}. If not, you keep the favor.
+    belly is {duty.well_fed}, or it's a guard and above {duty.hungry}. If not, or if it's too
+    near dusk for it to walk to its post, you keep the favor.
 
     Your minder goes to the nearest mound that sees that spot, marked >/\\,
     and gives way to no other sentry. It minds you for {world.minding_beats} beats, unless

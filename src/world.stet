@@ -114,6 +114,8 @@ pub fn World.new(
   World { land: ground, larder: food, band: meerkats, owes, lull, next_arrival: lull, rng }
 }
 
+pub fn World.beats_left(self) -> Int { season.day_beats - @beat }
+
 // What a belly will burn between now and that beat.
 pub fn World.burn_until(self, beat: Int) -> Int { beat / beats_per_burn - @beat / beats_per_burn }
 
@@ -232,11 +234,8 @@ pub fn World.play(edit self, action: Action, hole: Spot? = none) {
   claim if succeeds { is_paid_for(old self, self, action) }
   claim spends_favors_on_minding(old self, self, action)
 
-  // **No favor is thrown away at dusk.** From where it stood, a new minder has time to walk to its
-  // post, and a beat to watch there.
-  claim if succeeds and @minding is some(minding) and minding.beats_left == 40 {
-    (old self).meerkat(minding.who).at.steps_to(minding.post.at) < 180 - @beat
-  }
+  // **No favor is thrown away at dusk.**
+  claim if succeeds { is_called_in_time(old self, self) }
 
   // A minder is never hungry.
   claim if succeeds and @minding is some(minding) { @larder.belly(minding.who) > 45 }
@@ -266,6 +265,7 @@ pub fn World.play(edit self, action: Action, hole: Spot? = none) {
   // Each hears what those before it have just done, so two sentries never both give way.
   for done, who in band.companions {
     invariant is_paid_for(old self, self, action)
+    invariant is_called_in_time(old self, self)
     invariant if action is :call { @meerkat(:you).posture is not :watching(_) }
     invariant every other: Who {
       other is :you or keeps_out_of_her_hole(old self, self, other)
@@ -358,6 +358,10 @@ fn World.move_player(edit self, action: Action, taker: Who?, hole: Spot?) {
   }
 
   claim if action is :call { @owes == old @owes and @meerkat(:you).posture is :upright }
+  claim if action is :call {
+    every who: Who { @meerkat(who).at == (old self).meerkat(who).at }
+  }
+
   claim if action is :give and (old @larder).carried_by(:you) is not none {
     taker is some(who) and larder.has_fed(old @larder, @larder, :you, who)
   }

@@ -511,12 +511,13 @@ test "with no hunter about, a favor is spent just if it buys a watch before dusk
   (day.band[1].at, day.beat) = (from, 179 - beats % 30)
   if not day.meerkat(:you).hears(from) { return }
 
-  // This is the same call, made at dawn.
+  // This is the same call, made at dawn. A watch that begins as the day ends is of no use.
   var early = World { ..day, beat: 0 }
-  early.play(:call)
-  early.repeat(:look, beats % 30)
   day.play(:call)
-  day.repeat(:look, beats % 30)
+  for beat in 0..day.beats_left() {
+    early.play(if beat == 0 { :call } else { :look })
+  }
+
   expect day.debtors().has(:bibi) == not early.sentries().has(:bibi)
 }
 
@@ -528,6 +529,26 @@ test "an unanswered call gives the first reason that applies" {
   expect day.play_call() == :already_minding(:bibi) and day.debtors().size == 3
   day.minding = none
   expect day.play_call() == :no_mound_sees
+}
+
+test "dusk is the last reason given, and no other debtor answers in the fullest's place" {
+  var day = favor_scene([30, 70, 65, 30, 30])
+  (day.band[2].at, day.beat) = (at(9, 3), 174)
+  expect day.play_call() == :too_near_dusk(:bibi) and day.debtors().size == 4 and day.beat == 175
+  day.owes = [false, false, false, true, false]
+  expect day.play_call() == :too_hungry(:moss)
+  day.owes[3] = false
+  expect day.play_call() == :no_debtor
+  day.band[0].at = at(26, 16)
+  expect day.play_call() == :no_mound_sees
+}
+
+test "a minder that hides may come too late, and its favor stays spent" {
+  var day = favor_scene([30, 70, 30, 30, 30])
+  (day.band[1].fright, day.beat) = (5, 173)
+  expect day.play_call() is :will_mind(:bibi, _)
+  day.repeat(:look, 6)
+  expect day.beats_left() == 0 and day.sentries().is_empty() and not day.debtors().has(:bibi)
 }
 
 test "a call takes a beat and lifts the player's head" {
