@@ -53,7 +53,7 @@ test "a refused action is explained once, and takes no time" {
 }
 
 // Starts that day with this much in the player's belly, with no predators, and without Kito.
-fn quiet_day(today: Day, belly: Size, strength: Size = 3) -> Game {
+pub fn quiet_day(today: Day, belly: Size, strength: Size = 3) -> Game {
   dawn(1, today, World.new(random.new(1), [belly, 0, 0, 0, 0], 1000, [strength, 3, 0, 3, 3]))
 }
 

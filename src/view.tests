@@ -3,6 +3,7 @@ import extra/tui { Color, Frame }
 import ./bots
 import ./game { Game }
 import ./land { Side, Spot }
+import ./season { Day }
 
 type Seat { app: App, session: ui.Session }
 
@@ -842,4 +843,21 @@ test "a call that's a beat earlier is answered, and the minder gets to watch" {
   expect_all(seat.tap("c"), ["Dusk in 7 ", "Moss will mind you."])
   expect not seat.type(" ".repeat(5)).contains("Moss on watch")
   expect_all(seat.type(" "), ["Dusk in 1 ", "Moss on watch"])
+}
+
+// Waits out a day that ends with so much in her belly, and returns the words in the night's box.
+fn night_box(today: Day, belly: Size, hearts: Size) -> Text {
+  var evening = game.quiet_day(today, belly + 60, hearts)
+  while evening.beats_left() > 1 { evening.play(:look) }
+  var seat = Seat { app: app.resume(evening), session: ui.Session.new((80, 24)) }
+  rows = seat.type(" ").lines().filter_map(line => line.split_text("│").get(1)?.trim())
+  rows.join(" ")
+}
+
+test "the rain's box begins by saying that the last night took a heart" {
+  expect night_box(:fifth, belly: 70, hearts: 2)
+    .starts_with("Your supper was 20 short. The cold night costs you a heart. You wake to thunder")
+  expect night_box(:fifth, belly: 70, hearts: 2).contains("Score: 200")
+  expect night_box(:fifth, belly: 90, hearts: 2).starts_with("You wake to thunder")
+  expect night_box(:fifth, belly: 70, hearts: 1).starts_with("On night 5, there was too little")
 }
