@@ -861,3 +861,17 @@ test "the rain's box begins by saying that the last night took a heart" {
   expect night_box(:fifth, belly: 90, hearts: 2).starts_with("You wake to thunder")
   expect night_box(:fifth, belly: 70, hearts: 1).starts_with("On night 5, there was too little")
 }
+
+test "any night's box says that it took a heart, and why, just when it did" (belly: u8) {
+  (today, hearts) = (each(Day.all), each(1..=3))
+  shortfall = today.supper - belly
+  box = night_box(today, belly, hearts)
+  is_fatal = shortfall > 0 and hearts == 1
+  expect box.contains("too little in your belly") == is_fatal
+  expect box.contains("heart") == (shortfall > 0 and not is_fatal)
+  if box.contains("heart") {
+    expect box.starts_with("Your supper was {shortfall} short. The cold night costs you a heart.")
+  }
+
+  expect not box.contains("…")
+}
