@@ -35,6 +35,7 @@
 - A day has 180 beats, on fresh ground. A belly burns 1 in every 3 beats, and has no upper limit.
 - A night costs you 50 on the first day, rising by 10 to 90, and costs a companion 35. What's left
   is kept. Only you lose a heart by going short.
+- A night that takes a heart says so in its box, even when the rain follows.
 - The number beside your belly is what it needs now to last the rest of the day and the night.
 - Lifting your head lets 4 scoops of sand slip back. Anyone may finish a hole that's been left.
 - A companion never begins to dig on the spot where you stand, whether your head is up or down. One

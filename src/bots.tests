@@ -133,7 +133,7 @@ pub fn play_season(manner: Manner, seed: u32) -> Game {
 pub fn wins(manner: Manner, seasons: u32) -> Int {
   var count = 0
   for seed in 0..seasons {
-    if play_season(manner, seed).phase == :over(:rain) { count += 1 }
+    if play_season(manner, seed).phase is :over(:rain(_)) { count += 1 }
   }
 
   count

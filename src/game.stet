@@ -11,9 +11,8 @@ import ./news { Line }
 import ./season { Day }
 import ./world { Action, Minding, World }
 
-pub type Outcome = rain | caught | starved
-
 // `shortfall` is how much the player's supper lacked.
+pub type Outcome = rain(shortfall: Size) | caught | starved
 pub type Phase = day | dusk(shortfall: Size) | over(Outcome)
 
 pub type Game {
@@ -195,7 +194,7 @@ fn Game.end_day(edit self) {
   @phase = if not @world.meerkat(:you).is_alive() {
     :over(:starved)
   } else if @today.next() is none {
-    :over(:rain)
+    :over(:rain(shortfall))
   } else {
     :dusk(shortfall)
   }

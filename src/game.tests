@@ -103,7 +103,7 @@ test "the rain comes after the fifth night, and then nothing moves" {
   game.wait_for_dusk()
   game.wake()
   game.play(:walk(:east))
-  expect game.phase == :over(:rain) and game.beat() == 180 and game.survivors() == 3
+  expect game.phase == :over(:rain(shortfall: 0)) and game.beat() == 180 and game.survivors() == 3
 }
 
 // The numbers in the tables are tuned so that this holds.
@@ -511,7 +511,7 @@ test "the need falls as the belly burns, so what she has to spare stays the same
 test "the score is 20 for each heart in the band, and the belly that's left" {
   var game = quiet_day(:fifth, 157, strength: 2)
   game.wait_for_dusk()
-  expect game.phase == :over(:rain) and game.score() == 11 * 20 + 7
+  expect game.phase == :over(:rain(shortfall: 0)) and game.score() == 11 * 20 + 7
 }
 
 test "losing the last heart to a predator ends the season at once" {

@@ -81,16 +81,20 @@ pub fn favors_help() {
   ui.label("Press Enter to play. Tab goes back to page 1.", style: heading)
 }
 
+fn cold_night(shortfall: Size) {
+  ui.text("Your supper was {shortfall} short. The cold night costs you a heart.")
+}
+
 pub fn dusk(game: Game, shortfall: Size) {
   if shortfall == 0 {
     ui.text("You sleep warm and full, with {game.belly()} to spare for tomorrow.")
   } else {
-    ui.text("Your supper was {shortfall} short. The cold night costs you a heart.")
+    cold_night(shortfall)
   }
 }
 
 pub table ending_title(outcome: Outcome) -> Str {
-  :rain    => "Rain!"
+  :rain(_) => "Rain!"
   :caught  => "Taken"
   :starved => "Starved"
 }
@@ -106,7 +110,8 @@ table band_report(survivors: Int) -> Str {
 pub fn ending(game: Game, outcome: Outcome) {
   day = game.today.number()
   match outcome {
-    :rain => {
+    :rain(shortfall) => {
+      if shortfall > 0 { cold_night(shortfall) }
       ui.text("You wake to thunder, and the sand boils with termites.")
       ui.text(band_report(game.survivors()))
       ui.text("Score: {game.score()}")
