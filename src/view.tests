@@ -875,3 +875,43 @@ test "any night's box says that it took a heart, and why, just when it did" (bel
 
   expect not box.contains("…")
 }
+
+// The eight colors of a 16-color terminal, each of which has a bright twin.
+const hues: [Color; 8] = [:black, :red, :green, :yellow, :blue, :magenta, :cyan, :white]
+
+fn hue_of(color: Color) -> Color {
+  match color {
+    :numbered(number) if number < 16 => hues[number % 8]
+    :usual | :numbered(_) | :rgb(_, _, _) => panic("that isn't one of the 16 colors")
+    else => color
+  }
+}
+
+// Draws the frame on a 16-color terminal, and reads each cell of the map back from that.
+fn expect_legible_map(game: Game, frame: Frame) {
+  var display = tui.Display.new(tui.Modes { palette: :ansi16 }), pane = tui.Pane.new(80, 24, 0)
+  _ = pane.push(display.draw(frame))
+  for y, runs in pane.frame(0).runs()[1..=land.height] {
+    cells = runs.flat_map(run => run.text.char_list().map(char => (char, run.style)))
+    for column, (char, style) in cells[..map_view.columns] {
+      ground = hue_of(style.background)
+      expect hue_of(style.color) != ground
+
+      // Animals and the post's mark bring their own background.
+      spot = Spot { x: column / 2, y }
+      if char is '>' or cells[spot.x * 2].0 is '@' | 'B' | 'K' | 'M' | 'Z' | 'J' | 'E' { continue }
+      if game.player().posture is :digging {
+        expect style.background is :white | :numbered(7 | 8)
+      } else {
+        expect ground == if is_covered(game, spot) { :green } else { :yellow }
+      }
+    }
+  }
+}
+
+test "on a 16-color terminal, nothing vanishes from the sand, the cover or a dig" {
+  (seed, keys) = each<(u32, Text)>((90, " ".repeat(30)), (1, "lldddddd"))
+  var seat = seat_after_taps(seed, keys)
+  frame = seat.frame_after("")
+  expect_legible_map(seat.app.game, frame)
+}
