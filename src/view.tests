@@ -888,7 +888,9 @@ fn hue_of(color: Color) -> Color {
 }
 
 // Draws the frame on a 16-color terminal, and reads each cell of the map back from that.
-fn expect_legible_map(game: Game, frame: Frame) {
+// Returns each character that it found, with its background.
+fn expect_legible_map(game: Game, frame: Frame) -> Set<(Char, Color)> {
+  var found = Set<(Char, Color)>()
   var display = tui.Display.new(tui.Modes { palette: :ansi16 }), pane = tui.Pane.new(80, 24, 0)
   _ = pane.push(display.draw(frame))
   for y, runs in pane.frame(0).runs()[1..=land.height] {
@@ -896,6 +898,7 @@ fn expect_legible_map(game: Game, frame: Frame) {
     for column, (char, style) in cells[..map_view.columns] {
       ground = hue_of(style.background)
       expect hue_of(style.color) != ground
+      found.add((char, ground))
 
       // Animals and the post's mark bring their own background.
       spot = Spot { x: column / 2, y }
@@ -907,11 +910,34 @@ fn expect_legible_map(game: Game, frame: Frame) {
       }
     }
   }
+
+  found
 }
 
 test "on a 16-color terminal, nothing vanishes from the sand, the cover or a dig" {
   (seed, keys) = each<(u32, Text)>((90, " ".repeat(30)), (1, "lldddddd"))
   var seat = seat_after_taps(seed, keys)
   frame = seat.frame_after("")
-  expect_legible_map(seat.app.game, frame)
+  _ = expect_legible_map(seat.app.game, frame)
+}
+
+test "nor does anything else that's drawn on the map, on any ground" {
+  set_time_limit(120s)
+  var found = Set<(Char, Color)>()
+  for seed in bots.early_call_seeds {
+    var seat = seat_after(seed, "", 0)
+    loop {
+      seat.let_go()
+      frame = seat.frame_after(key_for(bots.next_action(:calling, seat.app.game)))
+      if seat.app.game.phase is not :day { break }
+      found.add_all(expect_legible_map(seat.app.game, frame))
+    }
+  }
+
+  // Those days have to show everything. A dig's two grays are the twins of black and white.
+  for ground in [Color.yellow, :green, :black, :white] {
+    for char in `%/([•§∞`.chars { expect found.has((char, ground)) }
+  }
+
+  for char in ".@BKMZJE>".chars { expect found.any(cell => cell.0 == char) }
 }
