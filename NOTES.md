@@ -116,6 +116,8 @@
 - q asks first, in a terminal of any size, unless no beat has been played or the season is over.
   If the terminal is too small, n or Escape goes back to the pause, and leaves the help open if it
   was.
+- On a 16-color terminal, nothing on the map has its background's color, or that color's bright or
+  dark twin. Sand is yellow there, cover green and a dig gray.
 - The help opens at its first page, and the same keys close either page.
 - The score is 20 for each heart left in the band, plus what's left in your belly.
 - Nothing is saved. A new season after an ending has the next number.

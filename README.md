@@ -9,7 +9,7 @@ long dig, give a scorpion to a companion who is nearly full, or take a shift so 
 dare to dig deep and fill up. Either can earn you a favor.
 
 ## Running it
-It needs a terminal of at least 80 by 24.
+It needs a terminal of at least 80 by 24. Sixteen colors will do, or none.
 
     stet build
     tmp/main              # a new season

@@ -7,7 +7,10 @@ import ./larder { Kind }
 
 pub const columns = land.width * 2
 
-const black: Color = :numbered(16)
+// A 16-color terminal shows the nearest color that it has, and may show bold as bright. So each
+// color here is chosen to have another hue there than any ground that it's drawn on. A dig's darker
+// gray counts as black, which is why holes are navy.
+const hole_color: Color = :numbered(17)
 
 pub table morsel_glyph(kind: Kind) -> Str {
   :beetle   => "•"
@@ -36,8 +39,15 @@ table sand_color(is_digging: Bool, is_guarded: Bool, is_in_sight: Bool) -> Color
   true  | false | _     => :numbered(244)
   false | true  | true  => :numbered(193)
   false | true  | false => :numbered(150)
-  false | false | true  => :numbered(223)
-  false | false | false => :numbered(180)
+  false | false | true  => :numbered(222)
+  false | false | false => :numbered(179)
+}
+
+// Thorns and the cover's dots are dark green. By day it's dark enough to count as black, since the
+// cover is green too.
+table scrub_color(is_digging: Bool) -> Color {
+  true  => :numbered(22)
+  false => :rgb(35, 52, 35)
 }
 
 fn mark(edit frame: Frame, game: Game, spot: Spot, glyph: Str, color: Color) {
@@ -62,12 +72,12 @@ pub fn draw(edit frame: Frame, game: Game) {
       game,
       spot,
       if ground.has_thorns_at(spot) { "%%" } else { sand },
-      :numbered(22),
+      scrub_color(game.player().posture is :digging),
     )
   }
 
-  for hole in ground.holes { mark(edit frame, game, hole, "()", black) }
-  if game.marked_hole() is some(hole) { mark(edit frame, game, hole, "[]", black) }
+  for hole in ground.holes { mark(edit frame, game, hole, "()", hole_color) }
+  if game.marked_hole() is some(hole) { mark(edit frame, game, hole, "[]", hole_color) }
   for mound in ground.mounds { mark(edit frame, game, mound.at, `/\`, :numbered(52)) }
   for morsel in game.chart.morsels {
     mark(edit frame, game, morsel.at, morsel_glyph(morsel.kind), :numbered(53))
@@ -90,7 +100,7 @@ pub fn draw(edit frame: Frame, game: Game) {
     frame.put(predator.at.x * 2, predator.at.y, glyph, style)
   }
 
-  draw_meerkat(edit frame, game.player(), black)
+  draw_meerkat(edit frame, game.player(), :numbered(16))
 
   // This points at the post from beside it, so that it shows even when someone is standing there.
   if game.minding()?.post.at is some(post) {
