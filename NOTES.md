@@ -1,11 +1,5 @@
 # Notes
 
-## Open questions
-- May the mark `[]` move during a dig? An alarm can change b's hole while you dig. Rule 1 keeps the
-  map from changing then, and rule 13 forbids a stale mark. So for now a dig has no mark on any spot
-  where an alarm could move it, and the roster's line gives the way. The mark gives away nothing
-  that you haven't heard, so rule 1 could make an exception for it, if the owner wants that.
-
 ## Rules that must always hold
 1. While I dig, my map shows me nothing new, and I'm told of nothing that I'd have to see.
 2. Each morsel feeds exactly one animal, and nothing else fills a belly.
