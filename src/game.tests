@@ -1,6 +1,7 @@
 import ./bots
 import ./land { Spot }
 import ./larder { Kind }
+import ./trails { Trails }
 import ./world { Event, Reply }
 
 test "the chart starts with just the food that's in sight" (seed: u32) {
@@ -696,4 +697,39 @@ test "a bolt is over once a beat ends in any hole, but not if she only runs acro
   expect game.bolt_hole() == if steps == 1 { goal } else { none }
   game.play(:bolt)
   expect (game.player().at == land.middle) == (steps == 2)
+}
+
+// Repeats an action for so many beats, in which nobody may pace. Returns the "Dusk in" of each beat
+// that this companion spent digging.
+fn Game.digs_of(edit self, who: Who, action: Action, beats: Int) -> List<Int> {
+  var trails = Trails.new(), digs = List<Int>()
+  for _ in 0..beats {
+    @play(action)
+    trails.expect_no_pacing(@world)
+    if @world.meerkat(who).posture is :digging { digs.push(@beats_left()) }
+  }
+
+  digs
+}
+
+test "a hungry companion at the edge of a sentry's earshot finds a dig" {
+  var game = Game.new(90)
+  expect game.digs_of(:zuri, :look, 56).any(time => 150 <= time <= 166)
+}
+
+test "so does a well-fed one at the edge of my own" {
+  var game = Game.new(100)
+  game.play(:walk(:east))
+  for _ in 0..4 {
+    game.play(:walk(:east))
+    game.play(:walk(:north))
+  }
+
+  expect game.digs_of(:moss, :watch, 171).any(time => 130 <= time <= 146)
+}
+
+test "nobody paces while I wait in the burrow" {
+  var game = Game.new(164)
+  _ = game.digs_of(:moss, :look, 170)
+  expect game.beats_left() == 10
 }

@@ -1,6 +1,7 @@
 import random
 import ./hearing { Bark, SoftCall }
 import ./news
+import ./trails { Trails }
 
 fn at(x: Int, y: Int) -> Spot { Spot { x, y } }
 
@@ -695,4 +696,47 @@ test "a soft call on a minding's last beat sets off no rush, and then the sentry
   day.minding = Minding { who: :bibi, post: day.land.mounds[0], beats_left: 1 }
   day.play(:dig)
   expect day.prowlers[0].mood is :stalking and hearing.listen(day) is :alarm(_)
+}
+
+// Repeats an action for so many beats, in which nobody may pace. Returns who dug meanwhile.
+fn World.diggers_in(edit self, action: Action, beats: Int) -> Set<Who> {
+  var trails = Trails.new(), diggers = Set<Who>()
+  for _ in 0..beats {
+    @play(action)
+    trails.expect_no_pacing(self)
+    diggers.extend(@band.filter(meerkat => meerkat.posture is :digging).map(meerkat => meerkat.who))
+  }
+
+  diggers
+}
+
+// This is season 78, as it once stood at "Dusk in 87". The grubs are out of her earshot.
+test "a companion that's well inside earshot doesn't pace in step with one at its edge" {
+  food: List<(Kind, Spot)> = [(:beetle, at(16, 12)), (:grub, at(21, 11)), (:grub, at(23, 11))]
+  var day = scene(food, [111, 44, 95, 21, 63])
+  day.land.mounds = [at(8, 4), at(20, 11)].map(spot => Mound { at: spot, blind_sides: [] })
+  for index, spot in [at(8, 4), at(8, 4), at(12, 8), at(18, 11), at(20, 11)] {
+    day.band[index].at = spot
+  }
+
+  day.band[4].job = :guard
+  expect day.diggers_in(:watch, 20).has(:moss)
+}
+
+// This is season 164, as it once stood at "Dusk in 66". The food is out of Kito's earshot.
+test "a well-fed companion doesn't set out for a mound and for food by turns" {
+  var day = scene([(:beetle, at(23, 10)), (:grub, at(22, 13))], [0, 30, 76, 78, 30])
+  day.land.mounds = [at(8, 11), at(19, 11)].map(spot => Mound { at: spot, blind_sides: [] })
+  (day.band[0].at, day.band[3].at) = (land.middle, at(21, 11))
+  _ = day.post(:kito)
+  _ = day.diggers_in(:look, 40)
+  expect day.meerkat(:moss).job is :forage and day.meerkat(:moss).at.steps_to(land.middle) == 3
+}
+
+test "two companions don't keep turning back as each crosses the other's morsel" {
+  var day = scene([(:beetle, at(16, 8)), (:grub, at(14, 8))], [30, 5, 30, 30, 30])
+  (day.band[1].at, day.band[2].at) = (at(16, 8), at(13, 8))
+  day.band[0].at = at(5, 8)
+  diggers = day.diggers_in(:look, 12)
+  expect diggers.has(:bibi) and diggers.has(:kito)
 }
