@@ -402,7 +402,7 @@ fn expect_true_bolt(before: Game, action: Action, after: Game, kept: Spot?) -> S
 // Every so often the bot's choice is replaced by a whim. Returns how many soft calls she heard.
 fn play_checked_season(seed: u32, manner: bots.Manner, whims: [Action]) -> Int {
   var game = Game.new(seed), turn = 0, soft_calls = 0
-  var kept: Spot? = none
+  var kept: Spot? = none, trails = Trails.new()
   while game.phase is not :over(_) {
     turn += 1
     is_whim = turn % 7 == 0 and not whims.is_empty()
@@ -412,7 +412,7 @@ fn play_checked_season(seed: u32, manner: bots.Manner, whims: [Action]) -> Int {
     if game.beat() > before.beat() { kept = expect_true_bolt(before, action, game, kept) }
     if game.phase is not :day {
       expect game.bolt_hole() is none
-      kept = none
+      (kept, trails) = (none, Trails.new())
     } else if game.beat() > before.beat() {
       expect_fair_beat(before, game)
       expect_true_peeping(game)
@@ -422,6 +422,7 @@ fn play_checked_season(seed: u32, manner: bots.Manner, whims: [Action]) -> Int {
       expect_alarms_heeded(before.world, game.world)
       expect_fair_favors(before.world, action, game.world)
       expect_rush_only_at_bark(before.world, game.world)
+      trails.expect_no_pacing(game.world)
       if game.last_sound() is :soft_call(_) { soft_calls += 1 }
     }
 
@@ -728,8 +729,11 @@ test "so does a well-fed one at the edge of my own" {
   expect game.digs_of(:moss, :watch, 171).any(time => 130 <= time <= 146)
 }
 
-test "nobody paces while I wait in the burrow" {
-  var game = Game.new(164)
-  _ = game.digs_of(:moss, :look, 170)
-  expect game.beats_left() == 10
+// Season 164 is among these.
+test "nobody paces while I wait out a first day in the burrow" {
+  set_time_limit(120s)
+  for seed in 0..500 {
+    var game = Game.new(u32(seed))
+    _ = game.digs_of(:moss, :look, 180)
+  }
 }

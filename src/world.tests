@@ -740,3 +740,87 @@ test "two companions don't keep turning back as each crosses the other's morsel"
   diggers = day.diggers_in(:look, 12)
   expect diggers.has(:bibi) and diggers.has(:kito)
 }
+
+// A day's own ground and food, with everyone anywhere, and anything from starving to stuffed.
+fn scattered_scene(edit rng: Rng, lull: Size) -> World {
+  var bellies: [Size; band.size] = [0; band.size]
+  for edit belly in bellies { belly = rng.below(95) }
+  var day = World.new(random.new(rng.below(1 << 32)), bellies, lull)
+  for edit meerkat in day.band {
+    meerkat.at = at(rng.below(land.width), rng.below(land.height))
+  }
+
+  day
+}
+
+test "wherever the band is, nobody paces while the player waits or keeps watch" (seed: u32) {
+  set_time_limit(120s)
+  var rng = random.new(seed), day = scattered_scene(edit rng, lull: each(30, 1000))
+  var trails = Trails.new()
+  action = each(Action.look, Action.watch)
+  if action is :watch { day.band[0].at = day.land.mounds[rng.below(4)].at }
+  while day.beats_left() > 0 and day.meerkat(:you).is_alive() {
+    day.play(action)
+    trails.expect_no_pacing(day)
+  }
+}
+
+// Two companions and two morsels are on one row, with nobody on watch.
+test "however two companions get in each other's way, neither paces" {
+  set_time_limit(120s)
+  (west, east, gap) = (each(Kind.all), each(Kind.all), each(1..=3))
+  bellies: [Size; band.size] = [30, each(5, 30), each(5, 30), 30, 30]
+  row = scene([(west, at(14, 8)), (east, at(14 + gap, 8))], bellies)
+  for bibi in 12..20 {
+    for kito in 12..20 {
+      var day = copy row
+      (day.band[1].at, day.band[2].at) = (at(bibi, 8), at(kito, 8))
+      _ = day.diggers_in(:look, 14)
+    }
+  }
+}
+
+// Finds out by putting Bibi there. A sentry that she can't hear from where she is doesn't count.
+fn World.would_bibi_dig(self, morsel: larder.Morsel) -> Bool {
+  var trial = copy self
+  for edit other in trial.band {
+    if other.posture is :watching(_) and not @meerkat(:bibi).hears(other.at) {
+      other.posture = :upright
+    }
+  }
+
+  trial.larder = Larder.new([(morsel.kind, morsel.at)], [@larder.belly(:bibi); band.size])
+  trial.band[1].at = morsel.at
+  trial.move_companion(:bibi)
+  trial.meerkat(:bibi).posture is :digging
+}
+
+// Only Bibi takes her turns, among up to two sentries, and nobody's belly burns.
+test "left to itself, a companion never comes back to a spot, or idles near food that it would dig" (
+  seed: u32,
+) {
+  set_time_limit(120s)
+  var rng = random.new(seed)
+  for _ in 0..20 {
+    var day = scattered_scene(edit rng, lull: 1000)
+    for who in rng.sample([Who.you, :kito], rng.below(3)) {
+      day.land.mounds.swap(0, rng.below(4))
+      _ = day.post(who)
+    }
+
+    var trail = List<Spot>()
+    while trail.last() != day.meerkat(:bibi).at {
+      expect not trail.has(day.meerkat(:bibi).at)
+      trail.push(day.meerkat(:bibi).at)
+      day.move_companion(:bibi)
+    }
+
+    bibi = day.meerkat(:bibi)
+    if bibi.posture is not :upright { continue }
+
+    for morsel in day.larder.morsels.filter(morsel => bibi.at.is_within(8, morsel.at)) {
+      is_taken = day.band.any(other => other.who is not :bibi and other.at == morsel.at)
+      expect is_taken or not day.would_bibi_dig(morsel)
+    }
+  }
+}
