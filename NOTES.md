@@ -20,6 +20,8 @@
 14. b never runs for a hole that's more than 2 steps farther than the nearest.
 15. A companion that's a guard, and isn't hungry, is never called too hungry to watch.
 16. A call that's too near dusk for its minder to walk to its post spends no favor.
+17. While I stay on one spot, and neither begin nor end a shift, no companion paces between two
+    spots for 10 beats. Nor does it walk a longer loop, or stand idle beside food that it would dig.
 
 ## Other rules
 - You must eat enough for each night of a five-day dry season, and you win if you live to see the
@@ -42,6 +44,11 @@
 - A companion guards from a belly of 60 until 45, peeps raggedly from 48, and stops digging at 80.
   Unless it's minding you, it gives way to any other sentry that it hears, including you.
 - Without peeping, a companion digs only what's within 6 scoops, unless its belly is down to 12.
+- A companion sets out only for food that it would still dig when it got there. It counts on peeping
+  there just if that's in earshot of a sentry that it hears now, and it stays in earshot on the way.
+- A well-fed companion that hears peeping doesn't walk out of earshot, for food or to follow you.
+  With nothing to dig, it waits at the edge.
+- A companion doesn't make for a morsel where you stand, or where another stands that would dig it.
 - Calls carry 14 spots, and a scream carries everywhere. With your head up, you know where each
   companion in earshot is, and how full. Food and predators have to be seen.
 - A meerkat on the ground with its head up barks too, but it sees only 4 spots, where a sentry

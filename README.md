@@ -6,7 +6,8 @@ predator's strike costs one of your three hearts. The best grubs lie deep, and y
 while you dig, so listen for the peeping that means someone is on watch. Companions stand guard
 only when they're well fed, and thorns blind each mound on a side or two. To buy the safety for a
 long dig, give a scorpion to a companion who is nearly full, or take a shift so that the others
-dare to dig deep and fill up. Either can earn you a favor.
+dare to dig deep and fill up. Either can earn you a favor. The others count on a sentry only as far
+as its peeping carries, so they leave alone a grub that's beyond that.
 
 ## Running it
 It needs a terminal of at least 80 by 24. Sixteen colors will do, or none.
@@ -127,8 +128,8 @@ move, the score and the endings. Each rule below is proved, apart from what foll
 - **Jobs.** At each of its turns, a companion becomes a guard just when it's well fed and hears no
   peeping, and gives up just when it's hungry or hears another sentry. A minder pays no heed to
   peeping. Even after a call, no new guard is less than well fed, and no hungry companion stays on
-  watch. *Only tested:* that a guard reaches a mound and hides at an alarm, and what a companion
-  dares to dig.
+  watch. *Only tested:* that a guard reaches a mound and hides at an alarm, what a companion dares
+  to dig, and that it never paces, walks a loop or idles beside food that it would dig.
 - **Holes.** Nobody who ends a beat in a bolt hole is hurt during that beat. A hungry night still
   costs you a heart there.
 - **Bolting.** By day and in the open, b always has a hole, at most 2 steps farther than the
@@ -145,6 +146,6 @@ move, the score and the endings. Each rule below is proved, apart from what foll
 In the tests, bots play whole seasons to check the rules and the log at every beat, and to check
 that helping with the watch wins more often than reckless, timid or selfish play. They also play
 whole days on the screen, where the map, the cover, the sounds and the roster are compared with what
-the player knows. Recorded seasons check that newer rules have left the rest alone: forty from
-before favors, with no call and each bolt steered to the nearest hole, and fifty without b, from
-before b heeded alarms. Indexes and sums are checked as the game runs.
+the player knows. Three of those days are also read back from a 16-color terminal. Recorded seasons
+check that a change leaves the rest alone: forty with no call and each bolt steered to the nearest
+hole, and fifty without b. Indexes and sums are checked as the game runs.

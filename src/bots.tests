@@ -16,7 +16,7 @@ pub type Manner =
   | calling     // the same again, and calls in its favors
 
 // In these seasons, the calling bot hears a soft call on the first day.
-pub const early_call_seeds: [u32; 3] = [37, 66, 123]
+pub const early_call_seeds: [u32; 3] = [123, 229, 448]
 
 pub fn step_toward(game: Game, goal: Spot) -> Action {
   from = game.player().at

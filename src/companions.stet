@@ -59,8 +59,7 @@ fn World.move_companion(edit self, who: Who) {
   claim keeps_favors(old @owes, @owes)
   claim (old self).meerkat(:you).posture is :watching(_) or @owes == old @owes
 
-  hears_peeping = band.peeper(@band, @meerkat(who)) is not none
-  gives_way = hears_peeping and @minding?.who != who
+  gives_way = band.peeper(@band, @meerkat(who)) is not none and @minding?.who != who
   job = duty.choose_job(@meerkat(who).job, @larder.belly(who), gives_way)
   @band[Int(who)].job = job
   if @meerkat(who).fright > 0 {
@@ -70,7 +69,7 @@ fn World.move_companion(edit self, who: Who) {
 
   match job {
     :guard => @go_on_watch(who)
-    :forage => @forage(who, hears_peeping)
+    :forage => @forage(who)
   }
 }
 
@@ -102,40 +101,78 @@ fn World.best_mound(self, from: Spot) -> Mound {
     else panic("the land has mounds")
 }
 
-fn World.forage(edit self, who: Who, hears_peeping: Bool) {
+// What a companion does depends on what it hears, and that changes as it walks. So it goes only
+// where it will still be of the same mind, or it would pace at the edge of a sentry's earshot.
+fn World.forage(edit self, who: Who) {
   proved require @meerkat(who).is_alive()
 
   if @larder.carried_by(who) is not none { return @eat(who) }
 
   from = @meerkat(who).at
   player = @meerkat(:you).at
-  match @best_dig(who, hears_peeping) {
+  match @best_dig(who) {
     some(spot) if spot == from => @dig(who)
-    some(spot) => @walk_toward(who, spot, 1)
-    none => @walk_toward(who, player, if from.steps_to(player) > huddle_steps { 1 } else { 0 })
+    some(spot) => @walk_toward(who, @next_step(who, spot), 1)
+    none => {
+      next = @next_step(who, player)
+      drifts = from.steps_to(player) > huddle_steps and @would_forage_at(who, next)
+      @walk_toward(who, next, if drifts { 1 } else { 0 })
+    }
   }
 }
 
-// A companion doesn't make for a spot where another is standing. Once it's there it will share the
-// hole, but with the player only if it was digging before she came.
-fn World.is_free_for(self, who: Who, spot: Spot) -> Bool {
+// Returns a sentry that this companion hears now, and would still hear at that spot.
+fn World.peeper_at(self, who: Who, spot: Spot) -> Meerkat? {
+  @band.first_where(other => {
+    other.who != who
+      and other.posture is :watching(_)
+      and @meerkat(who).hears(other.at)
+      and other.hears(spot)
+  })
+}
+
+fn World.would_forage_at(self, who: Who, spot: Spot) -> Bool {
+  duty.choose_job(:forage, @larder.belly(who), @peeper_at(who, spot) is not none) is :forage
+}
+
+fn World.would_dig(self, who: Who, morsel: Morsel) -> Bool {
+  hears_peeping = @peeper_at(who, morsel.at) is not none
+  @would_forage_at(who, morsel.at)
+    and duty.will_dig(morsel.scoops_left(), @larder.belly(who), hears_peeping)
+}
+
+// On the way to a spot that's in a sentry's earshot, a forager stays in it.
+fn World.next_step(self, who: Who, goal: Spot) -> Spot {
+  from = @meerkat(who).at
+  sentry = @peeper_at(who, goal) else return from.toward(goal, 1)
+  from.step_within(band.earshot, sentry.at, goal)
+}
+
+// A companion doesn't make for a morsel where the player stands, or another that would dig it. One
+// that's only crossing it doesn't count, or two could keep turning each other back. Once it's there
+// it will share the hole, but with the player only if it was digging before she came.
+fn World.is_free_for(self, who: Who, morsel: Morsel) -> Bool {
   meerkat = @meerkat(who)
-  if spot != meerkat.at {
-    return not @band.any(other => other.is_alive() and other.at == spot)
+  if morsel.at != meerkat.at {
+    return not @band.any(other => {
+      other.is_alive()
+        and other.at == morsel.at
+        and (other.who is :you or @would_dig(other.who, morsel))
+    })
   }
 
-  spot != @meerkat(:you).at or meerkat.posture is :digging
+  morsel.at != @meerkat(:you).at or meerkat.posture is :digging
 }
 
 // Picks the most food for the least work.
-fn World.best_dig(self, who: Who, hears_peeping: Bool) -> Spot? {
+fn World.best_dig(self, who: Who) -> Spot? {
   from = @meerkat(who).at
   player = @meerkat(:you).at
   choices = @larder.morsels.filter(morsel => {
     morsel.fate is :buried
       and from.is_within(scent_range, morsel.at)
-      and duty.will_dig(morsel.scoops_left(), @larder.belly(who), hears_peeping)
-      and @is_free_for(who, morsel.at)
+      and @would_dig(who, morsel)
+      and @is_free_for(who, morsel)
   })
 
   choices.min_by(morsel => {

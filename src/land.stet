@@ -66,6 +66,14 @@ pub fn Spot.is_within(self, range: u8, other: Spot) -> Bool {
   dx * dx + dy * dy <= Int(range) * Int(range)
 }
 
+// Takes a step as `toward` does, but along the other way if that one would be out of range of
+// `center`.
+pub fn Spot.step_within(self, range: u8, center: Spot, goal: Spot) -> Spot {
+  next = @toward(goal, 1)
+  if center.is_within(range, next) { return next }
+  @toward(if next.x == @x { Spot { x: goal.x, y: @y } } else { Spot { x: @x, y: goal.y } }, 1)
+}
+
 // Says whether `other` is in the quarter of the land on that side, counting both its diagonals.
 pub fn Spot.has_on_side(self, side: Side, other: Spot) -> Bool {
   dx = other.x - @x

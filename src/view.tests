@@ -439,9 +439,9 @@ test "with no clock, an alarm stops a held d until it has been let go" {
 test "an alarm stops a held Space, and b then plays at once" {
   var seat = Seat.new()
   _ = seat.type("\rll")
-  expect_all(seat.hold(" ", 3s), ["Dusk in 125", "ALARM!", "♥♥♥ You", "let go"])
+  expect_all(seat.hold(" ", 3s), ["Dusk in 123", "ALARM!", "♥♥♥ You", "let go"])
   screen = seat.type("b")
-  expect screen.contains("Dusk in 124") and not screen.contains("let go")
+  expect screen.contains("Dusk in 122") and not screen.contains("let go")
 }
 
 test "an alarm stops a held walking key" {
@@ -705,17 +705,17 @@ test "b still runs toward an alarm if any other hole is too far" {
 }
 
 test "b turns away from a jackal, with the clock or without" {
-  var seat = seat_after(8, "hhjjjj", 55, has_clock: each(false, true))
-  expect_all(seat.type(""), ["Dusk in 119", "Bolt: 5 steps south-east"])
-  (first, hole) = (marked_holes(seat.type(""))[0], seat.offset(-5, 1))
+  var seat = seat_after(3, "hhjjjj", 54, has_clock: each(false, true))
+  expect_all(seat.type(""), ["Dusk in 120", "Bolt: 4 steps east"])
+  (first, hole) = (marked_holes(seat.type(""))[0], seat.offset(-4, -1))
   var screen = seat.type(" ")
-  expect_all(screen, ["ALARM! Jackal, east!", "Bolt: 6 steps west"])
+  expect_all(screen, ["ALARM! Jackal, east!", "Bolt: 5 steps west"])
   expect marked_holes(screen) == [hole] and map_of(screen)[first.y][first.x * 2] == '('
 
   _ = seat.type(if seat.app.has_clock { "b" } else { "bbb" })
   _ = seat.wait(10)
   screen = seat.type("")
-  expect_all(screen, ["Dusk in 115", "♥♥♥ You", "Safe in a bolt hole"])
+  expect_all(screen, ["Dusk in 116", "♥♥♥ You", "Safe in a bolt hole"])
   expect seat.app.game.player().at == hole and not screen.contains(each("Bolt:", "[]"))
 }
 
@@ -728,9 +728,9 @@ test "a hole that's straight across the alarm's direction isn't toward it" {
 }
 
 test "of two other holes that are as near, b takes the northern" {
-  var seat = seat_after(1, "llkk", 49)
+  var seat = seat_after(1, "llkk", 55)
   screen = seat.type("")
-  expect_all(screen, ["Dusk in 127", "ALARM! Eagle, south-west!", "Bolt: 5 steps north-west"])
+  expect_all(screen, ["Dusk in 121", "ALARM! Eagle, south-west!", "Bolt: 5 steps north-west"])
   expect marked_holes(screen) == [seat.offset(-2, -3)]
   expect seat.app.game.land().holes.has(seat.offset(3, -2))
 }
@@ -762,9 +762,9 @@ test "b keeps to its hole when the alarm stops, unless I do something else" {
 }
 
 test "a soft call turns b away too" {
-  var seat = seat_after(191, "kddddddg" + " ".repeat(20) + "chh", 25)
-  expect_all(seat.type(""), ["Dusk in 124", "Bolt: 3 steps east"])
-  expect_all(seat.type(" "), ["Hush! Eagle, south-east, 9 steps", "Bolt: 5 steps west"])
+  var seat = seat_after(191, "kddddddg" + " ".repeat(20) + "chh", 26)
+  expect_all(seat.type(""), ["Dusk in 123", "Bolt: 3 steps east"])
+  expect_all(seat.type(" "), ["Hush! Eagle, east, 7 steps", "Bolt: 5 steps west"])
 }
 
 test "the mark and the way there are shown until the day is over" {
@@ -774,9 +774,9 @@ test "the mark and the way there are shown until the day is over" {
 }
 
 test "whoever is in b's hole hides the mark" {
-  var seat = seat_after(1, "", 178)
+  var seat = seat_after(7, "", 178)
   screen = seat.type("h")
-  expect_all(screen, ["Bolt: 1 step east", "@ B "])
+  expect_all(screen, ["Bolt: 1 step east", "@ Z "])
   expect not screen.contains("[]")
 }
 
@@ -822,10 +822,10 @@ fn seat_after_taps(seed: u32, keys: Str) -> Seat {
 }
 
 test "a guard that's hiding answers, though it's no longer well fed" {
-  var seat = seat_after_taps(231, "lllddddddgbb" + " ".repeat(40))
-  expect_all(seat.type(""), ["Dusk in 128", "Kito* hiding", " 57 peckish"])
+  var seat = seat_after_taps(315, "jddddddgb" + " ".repeat(149))
+  expect_all(seat.type(""), ["Dusk in 22 ", "Kito* hiding", " 58 peckish"])
   screen = seat.tap("c")
-  expect_all(screen, ["Dusk in 127", "Kito will mind you.", "Kito minds you: 40 beats"])
+  expect_all(screen, ["Dusk in 21 ", "Kito will mind you.", "Kito minds you: 40 beats"])
   expect not screen.contains("Kito*")
 }
 

@@ -5,7 +5,7 @@ import random { Rng }
 import ./band { Meerkat, Posture, Who }
 import ./duty
 import ./land { Land, Mound, Side, Spot }
-import ./larder { Kind, Larder }
+import ./larder { Kind, Larder, Morsel }
 import ./predators { Alarm, Predator, Species }
 import ./season { Day }
 

@@ -741,6 +741,15 @@ test "two companions don't keep turning back as each crosses the other's morsel"
   expect diggers.has(:bibi) and diggers.has(:kito)
 }
 
+test "on its way to a grub in earshot, a companion doesn't cut a corner that's out of it" {
+  var day = scene([(:grub, at(20, 1))])
+  day.land.mounds[0] = Mound { at: at(7, 6), blind_sides: [] }
+  (day.band[0].at, day.band[1].at) = (at(7, 6), at(19, 0))
+  day.play(:watch)
+  expect day.meerkat(:bibi).at == at(19, 1)
+  expect day.diggers_in(:watch, 2).has(:bibi)
+}
+
 // A day's own ground and food, with everyone anywhere, and anything from starving to stuffed.
 fn scattered_scene(edit rng: Rng, lull: Size) -> World {
   var bellies: [Size; band.size] = [0; band.size]
@@ -781,7 +790,7 @@ test "however two companions get in each other's way, neither paces" {
 }
 
 // Finds out by putting Bibi there. A sentry that she can't hear from where she is doesn't count.
-fn World.would_bibi_dig(self, morsel: larder.Morsel) -> Bool {
+fn World.would_bibi_dig(self, morsel: Morsel) -> Bool {
   var trial = copy self
   for edit other in trial.band {
     if other.posture is :watching(_) and not @meerkat(:bibi).hears(other.at) {
