@@ -128,8 +128,9 @@ move, the score and the endings. Each rule below is proved, apart from what foll
 - **Jobs.** At each of its turns, a companion becomes a guard just when it's well fed and hears no
   peeping, and gives up just when it's hungry or hears another sentry. A minder pays no heed to
   peeping. Even after a call, no new guard is less than well fed, and no hungry companion stays on
-  watch. *Only tested:* that a guard reaches a mound and hides at an alarm, what a companion dares
-  to dig, and that it never paces, walks a loop or idles beside food that it would dig.
+  watch. While it forages, a well-fed companion takes no step out of earshot of the peeping.
+  *Only tested:* that a guard reaches a mound and hides at an alarm, what a companion dares to dig,
+  and that it never paces, walks a loop or idles beside food that it would dig.
 - **Holes.** Nobody who ends a beat in a bolt hole is hurt during that beat. A hungry night still
   costs you a heart there.
 - **Bolting.** By day and in the open, b always has a hole, at most 2 steps farther than the

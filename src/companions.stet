@@ -106,6 +106,12 @@ fn World.best_mound(self, from: Spot) -> Mound {
 fn World.forage(edit self, who: Who) {
   proved require @meerkat(who).is_alive()
 
+  // A well-fed forager never walks out of earshot of the peeping that keeps it from the watch.
+  claim if (old @larder).belly(who) >= 60 {
+    (was, now) = ((old self).meerkat(who), @meerkat(who))
+    now.at == was.at or any sentry in old @band { band.is_heard_on_watch(sentry, now) }
+  }
+
   if @larder.carried_by(who) is not none { return @eat(who) }
 
   from = @meerkat(who).at

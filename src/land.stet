@@ -69,9 +69,39 @@ pub fn Spot.is_within(self, range: u8, other: Spot) -> Bool {
 // Takes a step as `toward` does, but along the other way if that one would be out of range of
 // `center`.
 pub fn Spot.step_within(self, range: u8, center: Spot, goal: Spot) -> Spot {
+  proved require center.is_within(range, self) and center.is_within(range, goal)
+
+  claim result.steps_to(goal) == max(@steps_to(goal) - 1, 0) and @steps_to(result) <= 1
+
+  // Between two spots that are in range, one way or the other always is.
+  claim center.is_within(range, result)
+
   next = @toward(goal, 1)
   if center.is_within(range, next) { return next }
-  @toward(if next.x == @x { Spot { x: goal.x, y: @y } } else { Spot { x: @x, y: goal.y } }, 1)
+
+  // That step leads outward, so the other has to lead inward, or the goal would be out of range
+  // too.
+  other =
+    @toward(if next.x == @x { Spot { x: goal.x, y: @y } } else { Spot { x: @x, y: goal.y } }, 1)
+  proof nearer_is_within(range, center, next, self)
+  proof nearer_is_within(range, center, next, goal)
+  proof nearer_is_within(range, center, other, self)
+  other
+}
+
+proof fn nearer_is_within(range: u8, center: Spot, inner: Spot, outer: Spot) {
+  claim if center.is_within(range, outer)
+      and (inner.x - center.x).abs() <= (outer.x - center.x).abs()
+      and (inner.y - center.y).abs() <= (outer.y - center.y).abs() {
+    center.is_within(range, inner)
+  }
+
+  squares_keep_order(inner.x - center.x, outer.x - center.x)
+  squares_keep_order(inner.y - center.y, outer.y - center.y)
+}
+
+proof fn squares_keep_order(a: Int, b: Int) {
+  claim if a.abs() <= b.abs() { a * a <= b * b }
 }
 
 // Says whether `other` is in the quarter of the land on that side, counting both its diagonals.
