@@ -7,7 +7,7 @@ while you dig, so listen for the peeping that means someone is on watch. Compani
 only when they're well fed, and thorns blind each mound on a side or two. To buy the safety for a
 long dig, give a scorpion to a companion who is nearly full, or take a shift so that the others
 dare to dig deep and fill up. Either can earn you a favor. The others count on a sentry only as far
-as its peeping carries, so they leave alone a grub that's beyond that.
+as its peeping carries, so beyond that only a starving one digs deep.
 
 ## Running it
 It needs a terminal of at least 80 by 24. Sixteen colors will do, or none.
@@ -123,8 +123,8 @@ move, the score and the endings. Each rule below is proved, apart from what foll
   post is the mound nearest to it that sees you. It answers just if it has fewer steps to go than
   the day has beats left, so no minding begins too near dusk for that walk. A guard that isn't
   hungry is never called too hungry to watch. *Only tested:* that c makes the call, after that
-  beat's burn; who or which mound wins a tie; the order of the other reasons for no answer; and that
-  the minder gets to its post.
+  beat's burn; who or which mound wins a tie; the other reasons for no answer; and that the minder
+  gets to its post.
 - **Jobs.** At each of its turns, a companion becomes a guard just when it's well fed and hears no
   peeping, and gives up just when it's hungry or hears another sentry. A minder pays no heed to
   peeping. Even after a call, no new guard is less than well fed, and no hungry companion stays on

@@ -106,6 +106,9 @@ fn World.best_mound(self, from: Spot) -> Mound {
 fn World.forage(edit self, who: Who) {
   proved require @meerkat(who).is_alive()
 
+  claim larder.only_meals(old @larder, @larder)
+  claim @meerkat(who).posture is not :watching(_)
+
   // A well-fed forager never walks out of earshot of the peeping that keeps it from the watch.
   claim if (old @larder).belly(who) >= 60 {
     (was, now) = ((old self).meerkat(who), @meerkat(who))

@@ -112,6 +112,10 @@ fn World.reply(self) -> Reply {
       .filter(who => duty.can_mind(@meerkat(who).job, @larder.belly(who)))
       .max_by(who => @larder.belly(who))
     else return :too_hungry(fullest)
+  prove every who: Who {
+    if @can_answer(who) { debtors.has(who) }
+  }
+
   from = @meerkat(minder).at
   post = lookouts.min_by(mound => (from.steps_to(mound.at), mound.at.y, mound.at.x))
     else panic("a mound sees her")

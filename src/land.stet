@@ -96,6 +96,7 @@ proof fn nearer_is_within(range: u8, center: Spot, inner: Spot, outer: Spot) {
     center.is_within(range, inner)
   }
 
+  // Neither half of the distance can be the greater.
   squares_keep_order(inner.x - center.x, outer.x - center.x)
   squares_keep_order(inner.y - center.y, outer.y - center.y)
 }

@@ -265,7 +265,6 @@ pub fn World.play(edit self, action: Action, hole: Spot? = none) {
   // Each hears what those before it have just done, so two sentries never both give way.
   for done, who in band.companions {
     invariant is_paid_for(old self, self, action)
-    invariant is_called_in_time(old self, self)
     invariant if action is :call { @meerkat(:you).posture is not :watching(_) }
     invariant every other: Who {
       other is :you or keeps_out_of_her_hole(old self, self, other)
