@@ -1,13 +1,16 @@
 # Whose Turn to Watch
 A terminal game about a meerkat who can't see the sky while she digs.
 
-The rain is five days off. Fill your belly by each dusk, and don't get caught: a hungry night or a
-predator's strike costs one of your three hearts. The best grubs lie deep, and your map freezes
-while you dig, so listen for the peeping that means someone is on watch. Companions stand guard
-only when they're well fed, and thorns blind each mound on a side or two. To buy the safety for a
-long dig, give a scorpion to a companion who is nearly full, or take a shift so that the others
-dare to dig deep and fill up. Either can earn you a favor. The others count on a sentry only as far
-as its peeping carries, so beyond that only a starving one digs deep.
+The rain is five days off, and you win if you live to see it. Fill your belly by each dusk, and
+don't get caught: a hungry night or a predator's strike costs one of your three hearts. The number
+beside your belly is what it needs now to last the rest of the day and the night.
+
+The best grubs lie deep, and your map freezes while you dig, so listen for the peeping that means
+someone is on watch. Companions stand guard only when they're well fed, and thorns blind each mound
+on a side or two. To buy the safety for a long dig, give a scorpion to a companion who is nearly
+full, or take a shift so that the others dare to dig deep and fill up. Either can earn you a favor.
+The others count on a sentry only as far as its peeping carries, so beyond that only a starving one
+digs deep.
 
 ## Running it
 It needs a terminal of at least 80 by 24. Sixteen colors will do, or none.
@@ -27,6 +30,8 @@ It needs a terminal of at least 80 by 24. Sixteen colors will do, or none.
 | e, g | Eat the scorpion that you carry, or give it away |
 | c | Call a companion that owes you a favor, to mind your dig |
 | ?, q | Help, quit. Tab turns the help's page |
+
+Time waits for a key. The clock runs only in a dig, a shift or a bolt.
 
 Green, dotted ground is what the sentry can see. The strip under the map is what you've heard: `♪`
 for peeping, `~` when the sentry is about to quit, `_` for silence, `?` for a soft call and `!` for
