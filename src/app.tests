@@ -8,11 +8,7 @@ pub fn resume(take game: Game) -> App { App { game, has_clock: false, cover: non
 fn App.tap(edit self, action: Action) { @press(action, (@held_keys.last()?.at else 0s) + 1s) }
 
 fn App.walk_to(edit self, goal: Spot) {
-  while @game.player().at != goal {
-    from = @game.player().at
-    side = Side.all.first_where(side => from.neighbor(side) == from.toward(goal, 1))
-    @tap(:walk(side else panic("a step goes to a neighbor")))
-  }
+  while @game.player().at != goal { @tap(bots.step_toward(@game, goal)) }
 }
 
 // Starts to dig the first grub that can be seen from the burrow, once a sentry is up. An unguarded

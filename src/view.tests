@@ -1,58 +1,25 @@
-// A Session runs the view with no terminal.
 import extra/tui { Color, Frame }
 import ./bots
 import ./game { Game }
 import ./land { Side, Spot }
 import ./season { Day }
-
-type Seat { app: App, session: ui.Session }
-
-fn Seat.new(seed: u32 = 1, has_clock: Bool = true) -> Seat {
-  Seat { app: App.new(seed, has_clock), session: ui.Session.new((80, 24)) }
-}
-
-fn Seat.frame_after(edit self, keys: Str) -> Frame {
-  @session.send_keys(keys)
-  @session.render((edit provider) => with ui.View = edit provider { show(edit @app) })
-}
-
-// Returns the text on the screen after these keys are typed.
-fn Seat.type(edit self, keys: Str) -> Text { @frame_after(keys).text() }
-
-// Returns the number of beats that the game plays by itself in that many of the clock's.
-fn Seat.wait(edit self, beats: Int) -> Int {
-  start = @app.game.beat()
-  for _ in 0..beats {
-    @session.advance(beat_time)
-    _ = @type("")
-  }
-
-  @app.game.beat() - start
-}
-
-// Lets go of every key, unless the clock would play on meanwhile.
-fn Seat.let_go(edit self) {
-  if @app.routine is none { @session.advance(1s) }
-}
-
-// Closes the help, and then types these keys.
-fn screen_after(keys: Str) -> Text {
-  var seat = Seat.new()
-  seat.type("\r{keys}")
-}
+import ./seat { Cell, Seat, expect_all, key_for, map_cells, map_of, marked_holes, marked_posts }
 
 test "the map shows mounds, thorns and holes" {
-  expect screen_after("").contains(each(`/\`, "%%", "()"))
+  expect Seat.new().type("\r").contains(each(`/\`, "%%", "()"))
 }
 
 test "arrows and letters both walk" {
-  expect screen_after("\x1b[C\x1b[A") == screen_after("lk")
-  expect screen_after("lk").lines()[8].char_list().find('@') == 28
+  expect Seat.new().type("\r\x1b[C\x1b[A") == Seat.new().type("\rlk")
+  expect Seat.new().type("\rlk").lines()[8].char_list().find('@') == 28
 }
 
 test "the screen says who is peeping, and dots the ground that's covered" {
-  expect screen_after("").contains("No peeping") and not screen_after("").contains(". . .")
-  expect screen_after(" ".repeat(14)).contains(each("♪ peep, peep, peep: Bibi", "B^", ". . ."))
+  expect Seat.new().type("\r").contains("No peeping")
+    and not Seat.new().type("\r").contains(". . .")
+  expect Seat.new()
+    .type("\r" + " ".repeat(14))
+    .contains(each("♪ peep, peep, peep: Bibi", "B^", ". . ."))
 }
 
 test "the help comes first, and all of it fits" {
@@ -101,28 +68,8 @@ test "a screen of any size can be drawn" (columns: u8, rows: u8) {
   _ = seat.type("\r ")
 }
 
-// The part of the screen that the map takes up.
-fn map_of(screen: Str) -> List<List<Char>> {
-  screen.lines()[1..=land.height].map(line => copy line.pad_end(80).char_list()[..map_view.columns])
-}
-
-table key_for(action: Action) -> Str {
-  :walk(:north) => "k"
-  :walk(:east)  => "l"
-  :walk(:south) => "j"
-  :walk(:west)  => "h"
-  :look         => " "
-  :dig          => "d"
-  :eat          => "e"
-  :give         => "g"
-  :watch        => "w"
-  :bolt         => "b"
-  :call         => "c"
-}
-
 test "through a season's play, the drawn map never changes in the middle of a dig" {
-  var seat = Seat.new(), blind_beats = 0
-  seat.app = App.new(u32(each(1..4)), has_clock: false)
+  var seat = Seat.new(u32(each(1..4)), has_clock: false), blind_beats = 0
   var screen = seat.type("\r")
   while seat.app.game.phase is not :over(_) {
     was_digging = seat.app.game.player().posture is :digging
@@ -145,17 +92,6 @@ test "through a season's play, the drawn map never changes in the middle of a di
   expect blind_beats > 20
 }
 
-data Cell { char: Char, background: Color }
-
-// The left cell of each spot on the map, by row and then by column.
-fn map_cells(frame: Frame) -> List<List<Cell>> {
-  frame.runs()[1..=land.height].map(runs => {
-    cells = runs.flat_map(run => run.text.char_list()
-      .map(char => Cell { char, background: run.style.background }))
-    List.filled_by(land.width, x => cells[x * 2])
-  })
-}
-
 // Works out the cover from the mound and the compass, and not from what the sentry says it sees.
 fn is_covered(game: Game, spot: Spot) -> Bool {
   sentry = game.chart.sentry else return false
@@ -173,12 +109,6 @@ fn is_covered(game: Game, spot: Spot) -> Bool {
 
 // The backgrounds of covered ground: two greens, and the lighter gray of a dig.
 const cover_colors: List<Color> = [:numbered(150), :numbered(193), :numbered(248)]
-
-// The spots that the map marks as a post.
-fn marked_posts(screen: Str) -> List<Spot> {
-  map = map_of(screen)
-  land.all_spots().filter(spot => spot.x > 0 and map[spot.y][spot.x * 2 - 1] == '>')
-}
 
 fn expect_true_map(game: Game, cells: [List<Cell>]) {
   marked = game.marked_hole()
@@ -265,8 +195,7 @@ test "through a day's play, the screen shows just what the player knows" {
   var blind_beats = 0, covered_beats = 0, minded_beats = 0
   seeds: [u32; 3] = if manner is :calling { bots.early_call_seeds } else { [1, 2, 3] }
   for seed in seeds {
-    var seat = Seat.new()
-    seat.app = App.new(seed, has_clock: false)
+    var seat = Seat.new(seed, has_clock: false)
     var frame = seat.frame_after("\r")
     loop {
       (earlier, earlier_frame) = (copy seat.app.game, copy frame)
@@ -327,19 +256,6 @@ test "at an alarm, the screen says to bolt, or to stay in a hole" {
   expect seat.type("b").contains("hiding")
 }
 
-// A terminal repeats a key that's held, about this often.
-const repeat_time = 30ms
-
-// Repeats that key for so long, and returns the text on the screen.
-fn Seat.hold(edit self, key: Str, time: Duration) -> Text {
-  for _ in 0..time.ms() / repeat_time.ms() {
-    @session.advance(repeat_time)
-    _ = @type(key)
-  }
-
-  @type("")
-}
-
 test "an alarm stops a dig even if d is held down" {
   var seat = Seat.new()
   _ = seat.type("\rll")
@@ -374,8 +290,7 @@ test "an alarm stops any dig or shift until the player chooses what to do" {
   choice = each(held, Action.bolt)
   var alarms = 0
   for seed in 1..=4 {
-    var seat = Seat.new()
-    seat.app = App.new(u32(seed), has_clock: true)
+    var seat = Seat.new(u32(seed), has_clock: true)
     _ = seat.type("\r")
     while seat.app.game.phase is :day {
       seat.let_go()
@@ -404,25 +319,19 @@ test "an alarm stops any dig or shift until the player chooses what to do" {
 }
 
 test "with no clock, the help doesn't say that a dig runs by itself" {
-  var seat = Seat.new()
-  seat.app = App.new(1, has_clock: false)
+  var seat = Seat.new(1, has_clock: false)
   expect not seat.type("").contains(each("until it's done", "unless you're digging"))
 }
 
 test "the help says that time runs by itself just when it does" {
   (keys, word) = each(("lld", "digging"), ("hhhhhkkkw", "watching"), ("hhhhhhhhhb", "bolting"))
-  var seat = Seat.new()
-  seat.app = App.new(1, has_clock: each(true, false))
+  var seat = Seat.new(1, has_clock: each(true, false))
   help = seat.type("")
   expect help.contains("Press Enter to play.") and not help.contains("…")
 
   _ = seat.type("\r{keys}")
   expect seat.app.game.beat() == keys.size
   expect (help.cut_text("Time waits").1 else "").contains(word) == (seat.wait(1) == 1)
-}
-
-fn expect_all(screen: Str, phrases: [Str]) {
-  for phrase in phrases { expect screen.contains(phrase) }
 }
 
 test "with no clock, an alarm stops a held d until it has been let go" {
@@ -445,7 +354,7 @@ test "an alarm stops a held Space, and b then plays at once" {
 }
 
 test "an alarm stops a held walking key" {
-  var seat = Seat.new(seed: 2)
+  var seat = Seat.new(2)
   _ = seat.type("\r" + " ".repeat(45))
   screen = seat.hold(each("h", "\x1b[D"), 1s)
   expect_all(screen, ["Dusk in 130", "ALARM! Eagle, south-west!", "♥♥♥ You", "let go"])
@@ -465,14 +374,14 @@ test "a key that's held right through a pause hasn't been let go" {
 }
 
 test "a passing companion leaves me the scorpion that I'm digging for" {
-  var seat = Seat.new(seed: 6)
+  var seat = Seat.new(6)
   _ = seat.type("\rlklkd")
   _ = seat.wait(20)
   expect_all(seat.type(""), ["Dusk in 170", "§ in your mouth"])
 }
 
 test "a passing companion leaves me the grub that I'm digging for" {
-  var seat = Seat.new(seed: 5)
+  var seat = Seat.new(5)
   _ = seat.type("\rhhhhd")
   _ = seat.wait(20)
   expect_all(seat.type(""), ["Dusk in 162", "ALARM! Jackal", " 1 to go"])
@@ -480,7 +389,7 @@ test "a passing companion leaves me the grub that I'm digging for" {
 }
 
 test "a companion that was digging first may win, and the log says so" {
-  var seat = Seat.new(seed: 2, has_clock: false)
+  var seat = Seat.new(2, has_clock: false)
   screen = seat.type("\r  hhhhjdd")
   expect_all(screen, ["Dusk in 171", "Kito gets the scorpion first."])
   expect not seat.app.game.has_scorpion()
@@ -530,8 +439,7 @@ test "on any screen, q and y do just the same in a terminal of any size" {
   keys = keys_to_each_screen()[each(0..8)]
   _ = full.type(keys)
   for size in [(40, 10), (79, 24), (80, 23), (1, 1)] {
-    var small = Seat.new(), large = Seat.new()
-    (small.app, large.app) = (copy full.app, copy full.app)
+    var small = Seat.of(full.app), large = Seat.of(full.app)
     small.session.resize(size)
     for key in ["y", "q", "q", "y"] {
       is_asked = large.type(key).contains("Leave the band?")
@@ -555,13 +463,13 @@ test "turning the question down leaves the pause just as it was" {
 }
 
 test "a scorpion earns a favor, which the log and the roster show" {
-  var seat = Seat.new(seed: 191, has_clock: false)
+  var seat = Seat.new(191, has_clock: false)
   expect not seat.type("\rkdddddd").contains(each("owes", "*"))
   expect_all(seat.type("g"), ["Dusk in 172", "Kito owes you a favor.", "Kito* ", "* owes you"])
 }
 
 test "a grub that's eaten on my watch earns a favor" {
-  var seat = Seat.new(seed: 4, has_clock: false)
+  var seat = Seat.new(4, has_clock: false)
   screen = seat.type("\rllllllkk" + "w".repeat(12))
   expect screen.contains("Dusk in 160") and not screen.contains("owes")
   expect_all(seat.type("w"), ["Dusk in 159", "Kito owes you a favor.", "Kito* "])
@@ -571,19 +479,19 @@ test "a grub that's eaten on my watch earns a favor" {
 test "a call that nobody answers takes a beat, and the log says why" {
   (seed, reason) =
     each((1, "Nobody in earshot owes you a favor."), (39, "No mound can see this spot."))
-  var seat = Seat.new(seed: u32(seed), has_clock: false)
+  var seat = Seat.new(u32(seed), has_clock: false)
   expect_all(seat.type("\rc"), ["Dusk in 179", reason])
 }
 
 test "a companion that's too hungry to watch still owes me" {
-  var seat = Seat.new(seed: 14, has_clock: false)
+  var seat = Seat.new(14, has_clock: false)
   screen = seat.type("\rkddddddgc")
   expect_all(screen, ["Dusk in 171", "Moss is too hungry to watch.", "Moss* "])
   expect seat.app.game.chart.glimpse_of(:moss)?.belly == 57
 }
 
 test "a minder takes over a mound that sees my dig, and minds me for 40 beats" {
-  var seat = Seat.new(seed: 191, has_clock: false)
+  var seat = Seat.new(191, has_clock: false)
   var screen = seat.type("\rkddddddghc")
   expect_all(screen, ["Dusk in 170", "Kito will mind you.", "Kito minds you: 40 beats"])
   north_west = seat.app.game.land().mounds[0].at
@@ -614,15 +522,8 @@ fn minded_seat(seed: u32, has_clock: Bool = false) -> Seat {
   seat
 }
 
-// Presses a key a second after the last one.
-fn Seat.tap(edit self, key: Str) -> Text {
-  @let_go()
-  @type(key)
-}
-
 test "a soft call lets me finish my dig, and then run" {
-  var seat = minded_seat(230), screen = seat.type("")
-  for _ in 0..14 { screen = seat.tap("d") }
+  var seat = minded_seat(230), screen = seat.tap("d".repeat(14))
   expect_all(screen, ["Dusk in 126", "? Hush! Eagle, north-west, 8 steps", " 1 to go"])
   expect not screen.contains("E!") and seat.app.game.chart.prowlers.is_empty()
   expect_all(seat.tap("d"), [" 48 of ", "Hush! Eagle, north-west, 6 steps"])
@@ -674,28 +575,9 @@ test "the help's second page teaches favors, fits, and closes as the first does"
   expect seat.type("?") == first
 }
 
-// Closes the help, types these keys, and then waits for that many beats.
-fn seat_after(seed: u32, keys: Str, waits: Size, has_clock: Bool = false) -> Seat {
-  var seat = Seat.new(seed, has_clock)
-  _ = seat.type("\r{keys}" + " ".repeat(waits))
-  seat
-}
-
-// The spot that's so far east and south of the player.
-fn Seat.offset(self, east: Int, south: Int) -> Spot {
-  from = @app.game.player().at
-  Spot { x: from.x + east, y: from.y + south }
-}
-
-// The holes that the map marks as b's.
-fn marked_holes(screen: Str) -> List<Spot> {
-  map = map_of(screen)
-  land.all_spots().filter(spot => map[spot.y][spot.x * 2..spot.x * 2 + 2] == ['[', ']'])
-}
-
 test "b still runs toward an alarm if any other hole is too far" {
-  var seat = seat_after(1, "", 0)
-  expect not seat.type("").contains(each("Bolt:", "[]"))
+  var seat = Seat.new(1, has_clock: false)
+  expect not seat.type("\r").contains(each("Bolt:", "[]"))
   var screen = seat.type("hhh")
   expect_all(screen, ["Dusk in 177", "Bolt: 3 steps east"])
   expect marked_holes(screen) == [land.middle]
@@ -705,8 +587,8 @@ test "b still runs toward an alarm if any other hole is too far" {
 }
 
 test "b turns away from a jackal, with the clock or without" {
-  var seat = seat_after(3, "hhjjjj", 54, has_clock: each(false, true))
-  expect_all(seat.type(""), ["Dusk in 120", "Bolt: 4 steps east"])
+  var seat = Seat.new(3, has_clock: each(false, true))
+  expect_all(seat.type("\rhhjjjj" + " ".repeat(54)), ["Dusk in 120", "Bolt: 4 steps east"])
   (first, hole) = (marked_holes(seat.type(""))[0], seat.offset(-4, -1))
   var screen = seat.type(" ")
   expect_all(screen, ["ALARM! Jackal, east!", "Bolt: 5 steps west"])
@@ -720,31 +602,35 @@ test "b turns away from a jackal, with the clock or without" {
 }
 
 test "a hole that's straight across the alarm's direction isn't toward it" {
-  var seat = seat_after(2, "llll", 48)
-  expect seat.type("").contains("Bolt: 4 steps west")
+  var seat = Seat.new(2, has_clock: false)
+  expect seat.type("\rllll" + " ".repeat(48)).contains("Bolt: 4 steps west")
   screen = seat.type(" ")
   expect_all(screen, ["Dusk in 127", "ALARM! Eagle, south-west!", "Bolt: 6 steps south-east"])
   expect marked_holes(screen) == [seat.offset(3, 3)]
 }
 
 test "of two other holes that are as near, b takes the northern" {
-  var seat = seat_after(1, "llkk", 55)
-  screen = seat.type("")
+  var seat = Seat.new(1, has_clock: false)
+  screen = seat.type("\rllkk" + " ".repeat(55))
   expect_all(screen, ["Dusk in 121", "ALARM! Eagle, south-west!", "Bolt: 5 steps north-west"])
   expect marked_holes(screen) == [seat.offset(-2, -3)]
   expect seat.app.game.land().holes.has(seat.offset(3, -2))
 }
 
 test "b runs for a hole that's 2 steps away, even toward the alarm" {
-  var seat = seat_after(3, "jj", 48)
-  expect_all(seat.type(""), ["Dusk in 130", "ALARM! Jackal, north-east!", "Bolt: 2 steps north"])
+  var seat = Seat.new(3, has_clock: false)
+  expect_all(seat.type("\rjj" + " ".repeat(48)), [
+    "Dusk in 130",
+    "ALARM! Jackal, north-east!",
+    "Bolt: 2 steps north",
+  ])
   _ = seat.type("b")
   expect seat.app.game.player().at == land.middle
 }
 
 test "b keeps to its hole when the alarm stops, unless I do something else" {
-  var seat = seat_after(5, "llll", 47)
-  expect_all(seat.type(""), [
+  var seat = Seat.new(5, has_clock: false)
+  expect_all(seat.type("\rllll" + " ".repeat(47)), [
     "Dusk in 129",
     "ALARM! Jackal, north-west!",
     "Bolt: 5 steps south-east",
@@ -762,19 +648,23 @@ test "b keeps to its hole when the alarm stops, unless I do something else" {
 }
 
 test "a soft call turns b away too" {
-  var seat = seat_after(191, "kddddddg" + " ".repeat(20) + "chh", 26)
-  expect_all(seat.type(""), ["Dusk in 123", "Bolt: 3 steps east"])
+  var seat = Seat.new(191, has_clock: false)
+  expect_all(seat.type("\rkddddddg" + " ".repeat(20) + "chh" + " ".repeat(26)), [
+    "Dusk in 123", "Bolt: 3 steps east",
+  ])
   expect_all(seat.type(" "), ["Hush! Eagle, east, 7 steps", "Bolt: 5 steps west"])
 }
 
 test "the mark and the way there are shown until the day is over" {
-  var seat = seat_after(1, "", 173)
+  var seat = Seat.new(1, has_clock: false)
+  _ = seat.type("\r" + " ".repeat(173))
   expect_all(seat.type("kkkkkk"), ["Dusk in 1 ", "Bolt: 1 step south", "[]"])
   expect seat.type("k").contains("Night 1") and not seat.type("").contains(each("Bolt:", "[]"))
 }
 
 test "whoever is in b's hole hides the mark" {
-  var seat = seat_after(7, "", 178)
+  var seat = Seat.new(7, has_clock: false)
+  _ = seat.type("\r" + " ".repeat(178))
   screen = seat.type("h")
   expect_all(screen, ["Bolt: 1 step east", "@ Z "])
   expect not screen.contains("[]")
@@ -783,8 +673,8 @@ test "whoever is in b's hole hides the mark" {
 test "an alarm in a dig changes b's hole and the way there, and not the map" {
   var detours = 0, marked_digs = 0
   for seed in 1..=8 {
-    var seat = seat_after(u32(seed), "", 0)
-    var screen = seat.type("")
+    var seat = Seat.new(u32(seed), has_clock: false)
+    var screen = seat.type("\r")
     while seat.app.game.phase is :day {
       (earlier, before) = (copy seat.app.game, map_of(screen))
       screen = seat.tap(key_for(bots.next_action(:reckless, earlier)))
@@ -814,24 +704,19 @@ test "the help's first page says which hole b runs for, and all of it fits" {
   expect not help.contains("…")
 }
 
-// Closes the help, and presses each of these keys a second after the last, so no alarm stops one.
-fn seat_after_taps(seed: u32, keys: Str) -> Seat {
-  var seat = seat_after(seed, "", 0)
-  for index in 0..keys.size { _ = seat.tap(keys[index..=index]) }
-  seat
-}
-
 test "a guard that's hiding answers, though it's no longer well fed" {
-  var seat = seat_after_taps(315, "jddddddgb" + " ".repeat(149))
-  expect_all(seat.type(""), ["Dusk in 22 ", "Kito* hiding", " 58 peckish"])
+  var seat = Seat.new(315, has_clock: false)
+  expect_all(seat.tap("\rjddddddgb" + " ".repeat(149)), [
+    "Dusk in 22 ", "Kito* hiding", " 58 peckish",
+  ])
   screen = seat.tap("c")
   expect_all(screen, ["Dusk in 21 ", "Kito will mind you.", "Kito minds you: 40 beats"])
   expect not screen.contains("Kito*")
 }
 
 test "a call that's too near dusk keeps its favor for the next day" {
-  var seat = seat_after_taps(14, "kddddddgb" + " ".repeat(164))
-  expect_all(seat.type(""), ["Dusk in 7 ", "Moss* "])
+  var seat = Seat.new(14, has_clock: false)
+  expect_all(seat.tap("\rkddddddgb" + " ".repeat(164)), ["Dusk in 7 ", "Moss* "])
   screen = seat.tap("c")
   expect_all(screen, ["Dusk in 6 ", "It's too near dusk for Moss to mind you.", "Moss* "])
   expect not screen.contains("minds you")
@@ -839,7 +724,8 @@ test "a call that's too near dusk keeps its favor for the next day" {
 }
 
 test "a call that's a beat earlier is answered, and the minder gets to watch" {
-  var seat = seat_after_taps(14, "kddddddgb" + " ".repeat(163))
+  var seat = Seat.new(14, has_clock: false)
+  _ = seat.tap("\rkddddddgb" + " ".repeat(163))
   expect_all(seat.tap("c"), ["Dusk in 7 ", "Moss will mind you."])
   expect not seat.type(" ".repeat(5)).contains("Moss on watch")
   expect_all(seat.type(" "), ["Dusk in 1 ", "Moss on watch"])
@@ -849,7 +735,7 @@ test "a call that's a beat earlier is answered, and the minder gets to watch" {
 fn night_box(today: Day, belly: Size, hearts: Size) -> Text {
   var evening = game.quiet_day(today, belly + 60, hearts)
   while evening.beats_left() > 1 { evening.play(:look) }
-  var seat = Seat { app: app.resume(evening), session: ui.Session.new((80, 24)) }
+  var seat = Seat.of(app.resume(evening))
   rows = seat.type(" ").lines().filter_map(line => line.split_text("│").get(1)?.trim())
   rows.join(" ")
 }
@@ -916,7 +802,8 @@ fn expect_legible_map(game: Game, frame: Frame) -> Set<(Char, Color)> {
 
 test "on a 16-color terminal, nothing vanishes from the sand, the cover or a dig" {
   (seed, keys) = each<(u32, Text)>((90, " ".repeat(30)), (1, "lldddddd"))
-  var seat = seat_after_taps(seed, keys)
+  var seat = Seat.new(seed, has_clock: false)
+  _ = seat.tap("\r{keys}")
   frame = seat.frame_after("")
   _ = expect_legible_map(seat.app.game, frame)
 }
@@ -925,7 +812,8 @@ test "nor does anything else that's drawn on the map, on any ground" {
   set_time_limit(120s)
   var found = Set<(Char, Color)>()
   for seed in bots.early_call_seeds {
-    var seat = seat_after(seed, "", 0)
+    var seat = Seat.new(seed, has_clock: false)
+    _ = seat.type("\r")
     loop {
       seat.let_go()
       frame = seat.frame_after(key_for(bots.next_action(:calling, seat.app.game)))
