@@ -36,3 +36,8 @@ test "it says so if there's no terminal" {
   Terminal.attached = false
   expect main() == 1 and Log.lines.any(line => line.contains("can't use the terminal"))
 }
+
+test "a seed that isn't a season's number is refused" {
+  Env.arguments = ["--seed", each("x", "-1", "4294967296")]
+  expect main() == 2 and Stdout.out.is_empty() and Log.lines.any(line => line.contains("--seed"))
+}

@@ -118,3 +118,14 @@ pub fn marked_holes(screen: Str) -> List<Spot> {
   map = map_of(screen)
   land.all_spots().filter(spot => map[spot.y][spot.x * 2..spot.x * 2 + 2] == ['[', ']'])
 }
+
+// The lines of the log, which is the four rows under the strip of sounds.
+pub fn log_of(screen: Str) -> List<Text> {
+  rows = screen.lines()[land.height + 2..land.height + 6]
+  rows.filter(row => not row.is_blank()).map(row => copy row.trim())
+}
+
+// The words in the box that's over the board.
+pub fn box_of(screen: Str) -> Text {
+  screen.lines().filter_map(line => line.split_text("│").get(1)?.trim()).join(" ")
+}

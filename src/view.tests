@@ -2,7 +2,6 @@ import extra/tui { Color, Frame }
 import ./bots
 import ./game { Game }
 import ./land { Side, Spot }
-import ./season { Day }
 import ./seat { Cell, Seat, expect_all, key_for, map_cells, map_of, marked_holes, marked_posts }
 
 test "the map shows mounds, thorns and holes" {
@@ -66,6 +65,16 @@ test "a screen of any size can be drawn" (columns: u8, rows: u8) {
   seat.session.resize((Int(columns), Int(rows)))
   _ = seat.type("")
   _ = seat.type("\r ")
+}
+
+test "a larger terminal shows the same screen, in its middle" {
+  var small = Seat.new(1, has_clock: false), large = Seat.new(1, has_clock: false)
+  large.session.resize((100, 30))
+  for keys in ["", "\r", "lld"] {
+    var expected = Frame.new((100, 30))
+    expected.put_frame(10, 3, small.frame_after(keys))
+    expect large.frame_after(keys).runs() == expected.runs()
+  }
 }
 
 test "through a season's play, the drawn map never changes in the middle of a dig" {
@@ -729,37 +738,6 @@ test "a call that's a beat earlier is answered, and the minder gets to watch" {
   expect_all(seat.tap("c"), ["Dusk in 7 ", "Moss will mind you."])
   expect not seat.type(" ".repeat(5)).contains("Moss on watch")
   expect_all(seat.type(" "), ["Dusk in 1 ", "Moss on watch"])
-}
-
-// Waits out a day that ends with so much in her belly, and returns the words in the night's box.
-fn night_box(today: Day, belly: Size, hearts: Size) -> Text {
-  var evening = game.quiet_day(today, belly + 60, hearts)
-  while evening.beats_left() > 1 { evening.play(:look) }
-  var seat = Seat.of(app.resume(evening))
-  rows = seat.type(" ").lines().filter_map(line => line.split_text("│").get(1)?.trim())
-  rows.join(" ")
-}
-
-test "the rain's box begins by saying that the last night took a heart" {
-  expect night_box(:fifth, belly: 70, hearts: 2)
-    .starts_with("Your supper was 20 short. The cold night costs you a heart. You wake to thunder")
-  expect night_box(:fifth, belly: 70, hearts: 2).contains("Score: 200")
-  expect night_box(:fifth, belly: 90, hearts: 2).starts_with("You wake to thunder")
-  expect night_box(:fifth, belly: 70, hearts: 1).starts_with("On night 5, there was too little")
-}
-
-test "any night's box says that it took a heart, and why, just when it did" (belly: u8) {
-  (today, hearts) = (each(Day.all), each(1..=3))
-  shortfall = today.supper - belly
-  box = night_box(today, belly, hearts)
-  is_fatal = shortfall > 0 and hearts == 1
-  expect box.contains("too little in your belly") == is_fatal
-  expect box.contains("heart") == (shortfall > 0 and not is_fatal)
-  if box.contains("heart") {
-    expect box.starts_with("Your supper was {shortfall} short. The cold night costs you a heart.")
-  }
-
-  expect not box.contains("…")
 }
 
 // The eight colors of a 16-color terminal, each of which has a bright twin.
