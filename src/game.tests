@@ -54,6 +54,9 @@ test "a refused action is explained once, and takes no time" {
   expect game.lines.count(line => line.text.starts_with("Nothing is buried")) == 1
 }
 
+// The day as it really is, which only a test may see.
+pub fn world_of(game: Game) -> read World { game.world }
+
 // Starts that day with this much in the player's belly, with no predators, and without Kito.
 pub fn quiet_day(today: Day, belly: Size, strength: Size = 3) -> Game {
   dawn(1, today, World.new(random.new(1), [belly, 0, 0, 0, 0], 1000, [strength, 3, 0, 3, 3]))
@@ -413,6 +416,7 @@ fn play_checked_season(seed: u32, manner: bots.Manner, whims: [Action]) -> Int {
     if game.beat() > before.beat() { kept = expect_true_bolt(before, action, game, kept) }
     if game.phase is not :day {
       expect game.bolt_hole() is none
+      trails.expect_no_pacing()
       (kept, trails) = (none, Trails.new())
     } else if game.beat() > before.beat() {
       expect_fair_beat(before, game)
@@ -423,7 +427,7 @@ fn play_checked_season(seed: u32, manner: bots.Manner, whims: [Action]) -> Int {
       expect_alarms_heeded(before.world, game.world)
       expect_fair_favors(before.world, action, game.world)
       expect_rush_only_at_bark(before.world, game.world)
-      trails.expect_no_pacing(game.world)
+      trails.record(game.world)
       if game.last_sound() is :soft_call(_) { soft_calls += 1 }
     }
 
@@ -698,42 +702,4 @@ test "a bolt is over once a beat ends in any hole, but not if she only runs acro
   expect game.bolt_hole() == if steps == 1 { goal } else { none }
   game.play(:bolt)
   expect (game.player().at == land.middle) == (steps == 2)
-}
-
-// Repeats an action for so many beats, in which nobody may pace. Returns the "Dusk in" of each beat
-// that this companion spent digging.
-fn Game.digs_of(edit self, who: Who, action: Action, beats: Int) -> List<Int> {
-  var trails = Trails.new(), digs = List<Int>()
-  for _ in 0..beats {
-    @play(action)
-    trails.expect_no_pacing(@world)
-    if @world.meerkat(who).posture is :digging { digs.push(@beats_left()) }
-  }
-
-  digs
-}
-
-test "a hungry companion at the edge of a sentry's earshot finds a dig" {
-  var game = Game.new(90)
-  expect game.digs_of(:zuri, :look, 56).any(time => 150 <= time <= 166)
-}
-
-test "so does a well-fed one at the edge of my own" {
-  var game = Game.new(100)
-  game.play(:walk(:east))
-  for _ in 0..4 {
-    game.play(:walk(:east))
-    game.play(:walk(:north))
-  }
-
-  expect game.digs_of(:moss, :watch, 171).any(time => 130 <= time <= 146)
-}
-
-// Season 164 is among these.
-test "nobody paces while I wait out a first day in the burrow" {
-  set_time_limit(120s)
-  for seed in 0..500 {
-    var game = Game.new(u32(seed))
-    _ = game.digs_of(:moss, :look, 180)
-  }
 }

@@ -1,7 +1,8 @@
 import random
 import ./hearing { Bark, SoftCall }
 import ./news
-import ./trails { Trails }
+import ./game { Game }
+import ./trails { follow }
 
 fn at(x: Int, y: Int) -> Spot { Spot { x, y } }
 
@@ -698,18 +699,6 @@ test "a soft call on a minding's last beat sets off no rush, and then the sentry
   expect day.prowlers[0].mood is :stalking and hearing.listen(day) is :alarm(_)
 }
 
-// Repeats an action for so many beats, in which nobody may pace. Returns who dug meanwhile.
-fn World.diggers_in(edit self, action: Action, beats: Int) -> Set<Who> {
-  var trails = Trails.new(), diggers = Set<Who>()
-  for _ in 0..beats {
-    @play(action)
-    trails.expect_no_pacing(self)
-    diggers.extend(@band.filter(meerkat => meerkat.posture is :digging).map(meerkat => meerkat.who))
-  }
-
-  diggers
-}
-
 // This is season 78, as it once stood at "Dusk in 87". The grubs are out of her earshot.
 test "a companion that's well inside earshot doesn't pace in step with one at its edge" {
   food: List<(Kind, Spot)> = [(:beetle, at(16, 12)), (:grub, at(21, 11)), (:grub, at(23, 11))]
@@ -720,7 +709,9 @@ test "a companion that's well inside earshot doesn't pace in step with one at it
   }
 
   day.band[4].job = :guard
-  expect day.diggers_in(:watch, 20).has(:moss)
+  trails = follow(edit day, :watch, 20)
+  trails.expect_no_pacing()
+  expect not trails.digs_of(:moss).is_empty()
 }
 
 // This is season 164, as it once stood at "Dusk in 66". The food is out of Kito's earshot.
@@ -729,7 +720,7 @@ test "a well-fed companion doesn't set out for a mound and for food by turns" {
   day.land.mounds = [at(8, 11), at(19, 11)].map(spot => Mound { at: spot, blind_sides: [] })
   (day.band[0].at, day.band[3].at) = (land.middle, at(21, 11))
   _ = day.post(:kito)
-  _ = day.diggers_in(:look, 40)
+  follow(edit day, :look, 40).expect_no_pacing()
   expect day.meerkat(:moss).job is :forage and day.meerkat(:moss).at.steps_to(land.middle) == 3
 }
 
@@ -737,8 +728,9 @@ test "two companions don't keep turning back as each crosses the other's morsel"
   var day = scene([(:beetle, at(16, 8)), (:grub, at(14, 8))], [30, 5, 30, 30, 30])
   (day.band[1].at, day.band[2].at) = (at(16, 8), at(13, 8))
   day.band[0].at = at(5, 8)
-  diggers = day.diggers_in(:look, 12)
-  expect diggers.has(:bibi) and diggers.has(:kito)
+  trails = follow(edit day, :look, 12)
+  trails.expect_no_pacing()
+  expect not trails.digs_of(each(Who.bibi, Who.kito)).is_empty()
 }
 
 test "on its way to a grub in earshot, a companion doesn't cut a corner that's out of it" {
@@ -747,7 +739,7 @@ test "on its way to a grub in earshot, a companion doesn't cut a corner that's o
   (day.band[0].at, day.band[1].at) = (at(7, 6), at(19, 0))
   day.play(:watch)
   expect day.meerkat(:bibi).at == at(19, 1)
-  expect day.diggers_in(:watch, 2).has(:bibi)
+  expect not follow(edit day, :watch, 2).digs_of(:bibi).is_empty()
 }
 
 // A day's own ground and food, with everyone anywhere, and anything from starving to stuffed.
@@ -765,13 +757,9 @@ fn scattered_scene(edit rng: Rng, lull: Size) -> World {
 test "wherever the band is, nobody paces while the player waits or keeps watch" (seed: u32) {
   set_time_limit(120s)
   var rng = random.new(seed), day = scattered_scene(edit rng, lull: each(30, 1000))
-  var trails = Trails.new()
   action = each(Action.look, Action.watch)
   if action is :watch { day.band[0].at = day.land.mounds[rng.below(4)].at }
-  while day.beats_left() > 0 and day.meerkat(:you).is_alive() {
-    day.play(action)
-    trails.expect_no_pacing(day)
-  }
+  follow(edit day, action, season.day_beats).expect_no_pacing()
 }
 
 // Two companions and two morsels are on one row, with nobody on watch.
@@ -784,7 +772,7 @@ test "however two companions get in each other's way, neither paces" {
     for kito in 12..20 {
       var day = copy row
       (day.band[1].at, day.band[2].at) = (at(bibi, 8), at(kito, 8))
-      _ = day.diggers_in(:look, 14)
+      follow(edit day, :look, 14).expect_no_pacing()
     }
   }
 }
@@ -831,5 +819,35 @@ test "left to itself, a companion never comes back to a spot, or idles near food
       is_taken = day.band.any(other => other.who is not :bibi and other.at == morsel.at)
       expect is_taken or not day.would_bibi_dig(morsel)
     }
+  }
+}
+
+fn first_day(seed: u32) -> World { game.world_of(Game.new(seed)) }
+
+test "a hungry companion at the edge of a sentry's earshot finds a dig, and doesn't pace" {
+  var day = first_day(90)
+  trails = follow(edit day, :look, 56)
+  trails.expect_no_pacing()
+  expect trails.digs_of(:zuri).any(time => 150 <= time <= 166)
+}
+
+test "a well-fed companion at the edge of the player's earshot finds a dig, and doesn't pace" {
+  var day = first_day(100)
+  day.play(:walk(:east))
+  for _ in 0..4 {
+    day.play(:walk(:east))
+    day.play(:walk(:north))
+  }
+
+  trails = follow(edit day, :watch, 171)
+  trails.expect_no_pacing()
+  expect trails.digs_of(:moss).any(time => 130 <= time <= 146)
+}
+
+test "nobody paces while the player waits out a first day in the burrow" {
+  set_time_limit(120s)
+  for seed in 0..500 {
+    var day = first_day(u32(seed))
+    follow(edit day, :look, season.day_beats).expect_no_pacing()
   }
 }
