@@ -18,6 +18,11 @@ pub type Manner =
 // In these seasons, the calling bot hears a soft call on the first day.
 pub const early_call_seeds: [u32; 3] = [123, 229, 448]
 
+// Three seasons whose first days show what that bot does.
+pub fn sample_seeds(manner: Manner) -> [u32; 3] {
+  if manner is :calling { early_call_seeds } else { [1, 2, 3] }
+}
+
 pub fn step_toward(game: Game, goal: Spot) -> Action {
   from = game.player().at
   side = Side.all.first_where(side => from.neighbor(side) == from.toward(goal, 1))

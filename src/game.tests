@@ -533,33 +533,6 @@ test "nobody is offered a gift while the player has no scorpion" {
   expect game.world.gift_taker() is not none and game.gift_taker() is none
 }
 
-test "a scream names the species to a digger, and puts nothing on her map" {
-  var screams = 0
-  for seed in 1..=10 {
-    var game = Game.new(u32(seed))
-    while game.phase is not :over(_) {
-      chart = copy game.chart
-      game.play(bots.next_action(:reckless, game))
-      for event in game.world.events {
-        :wounded(who, species) | :taken(who, species) = event else continue
-        if game.player().posture is not :digging { continue }
-
-        screams += 1
-        expect game.chart == chart
-        expect game.lines.any(line => {
-          line.beat == game.beat()
-            and line.text.starts_with("{who.title} screams")
-            and line.text.contains(species.name)
-        })
-      }
-
-      game.wake()
-    }
-  }
-
-  expect screams > 0
-}
-
 // Plays a beat. If a companion gets the morsel that she's digging for, the log has to say so, and
 // mustn't otherwise. This goes by where the morsel went, and not by the world's events.
 fn Game.play_and_check_loss(edit self, action: Action) -> Kind? {

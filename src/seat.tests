@@ -2,6 +2,8 @@
 import extra/term_ui as ui
 import extra/tui { Color, Frame }
 import ./app { App }
+import ./bots
+import ./game { Game }
 import ./land { Spot }
 import ./map_view
 import ./view
@@ -65,6 +67,23 @@ pub fn Seat.wait(edit self, beats: Int) -> Int {
   }
 
   @app.game.beat() - start
+}
+
+// The game after a beat, and what the screen showed of it.
+pub data Snapshot { game: Game, frame: Frame }
+
+// Presses Enter, to close the help or to wake up, and has a bot play the day. Returns a snapshot of
+// each beat. In the last of them, the day is over.
+pub fn Seat.play_day(edit self, manner: bots.Manner) -> List<Snapshot> {
+  var day = List<Snapshot>()
+  _ = @type("\r")
+  while @app.game.phase is :day {
+    @let_go()
+    frame = @frame_after(key_for(bots.next_action(manner, @app.game)))
+    day.push(Snapshot { game: @app.game, frame })
+  }
+
+  day
 }
 
 // The spot that's so far east and south of the player.

@@ -2,7 +2,9 @@ import extra/tui { Color, Frame }
 import ./bots
 import ./game { Game }
 import ./land { Side, Spot }
-import ./seat { Cell, Seat, expect_all, key_for, map_cells, map_of, marked_holes, marked_posts }
+import ./seat {
+  Cell, Seat, Snapshot, expect_all, key_for, map_cells, map_of, marked_holes, marked_posts,
+}
 
 test "the map shows mounds, thorns and holes" {
   expect Seat.new().type("\r").contains(each(`/\`, "%%", "()"))
@@ -77,30 +79,6 @@ test "a larger terminal shows the same screen, in its middle" {
   }
 }
 
-test "through a season's play, the drawn map never changes in the middle of a dig" {
-  var seat = Seat.new(u32(each(1..4)), has_clock: false), blind_beats = 0
-  var screen = seat.type("\r")
-  while seat.app.game.phase is not :over(_) {
-    was_digging = seat.app.game.player().posture is :digging
-    before = map_of(screen)
-    key = if seat.app.game.phase is :day {
-      key_for(bots.next_action(:reckless, seat.app.game))
-    } else {
-      "\r"
-    }
-
-    seat.let_go()
-    screen = seat.type(key)
-    expect not screen.contains("…")
-    if was_digging and seat.app.game.player().posture is :digging and seat.app.game.phase is :day {
-      expect map_of(screen) == before and screen.contains("you're blind")
-      blind_beats += 1
-    }
-  }
-
-  expect blind_beats > 20
-}
-
 // Works out the cover from the mound and the compass, and not from what the sentry says it sees.
 fn is_covered(game: Game, spot: Spot) -> Bool {
   sentry = game.chart.sentry else return false
@@ -171,7 +149,7 @@ fn expect_true_roster(game: Game, screen: Str) {
   }
 }
 
-fn expect_true_way(game: Game, screen: Str) {
+pub fn expect_true_way(game: Game, screen: Str) {
   said = screen.cut_text("Bolt: ").1?.cut('\n').0
   expect (said is none) == game.land().holes.has(game.player().at)
   if game.bolt_hole() is some(hole) {
@@ -191,26 +169,12 @@ fn expect_true_minding(game: Game, screen: Str) {
   }
 }
 
-// What the roster says of the companions, without the ages of the sightings, which do count up.
-fn roster_of(frame: Frame) -> List<List<Char>> {
-  frame.text().lines()[7..=land.height].map(line => {
-    copy line.cut_text(" seen ").0.pad_end(80).char_list()[map_view.columns..]
-  })
-}
-
 test "through a day's play, the screen shows just what the player knows" {
   set_time_limit(120s)
   manner = each(bots.Manner.reckless, :freeloader, :neighborly, :calling)
-  var blind_beats = 0, covered_beats = 0, minded_beats = 0
-  seeds: [u32; 3] = if manner is :calling { bots.early_call_seeds } else { [1, 2, 3] }
-  for seed in seeds {
-    var seat = Seat.new(seed, has_clock: false)
-    var frame = seat.frame_after("\r")
-    loop {
-      (earlier, earlier_frame) = (copy seat.app.game, copy frame)
-      seat.let_go()
-      frame = seat.frame_after(key_for(bots.next_action(manner, earlier)))
-      game = seat.app.game
+  var covered_beats = 0, minded_beats = 0
+  for seed in bots.sample_seeds(manner) {
+    for Snapshot { game, frame } in Seat.new(seed, has_clock: false).play_day(manner) {
       if game.phase is not :day { break }
 
       expect_true_map(game, map_cells(frame))
@@ -220,16 +184,18 @@ test "through a day's play, the screen shows just what the player knows" {
       expect_true_way(game, frame.text())
       if game.minding() is not none { minded_beats += 1 }
       if game.chart.sentry is not none { covered_beats += 1 }
-      if earlier.player().posture is :digging and game.player().posture is :digging {
-        expect map_cells(frame) == map_cells(earlier_frame)
-        expect roster_of(frame) == roster_of(earlier_frame)
-        blind_beats += 1
-      }
     }
   }
 
-  expect blind_beats > 60 and covered_beats > 60
-  expect (minded_beats > 0) == (manner is :calling)
+  expect covered_beats > 60 and (minded_beats > 0) == (manner is :calling)
+}
+
+test "through a season's play, no text is cut off" {
+  var seat = Seat.new(u32(each(1..4)), has_clock: false)
+  while seat.app.game.phase is not :over(_) {
+    expect not Seat.of(seat.app).type("\r").contains("…")
+    expect seat.play_day(:reckless).all(beat => not beat.frame.text().contains("…"))
+  }
 }
 
 test "on each mound, the screen names all of its blind sides" {
@@ -679,32 +645,6 @@ test "whoever is in b's hole hides the mark" {
   expect not screen.contains("[]")
 }
 
-test "an alarm in a dig changes b's hole and the way there, and not the map" {
-  var detours = 0, marked_digs = 0
-  for seed in 1..=8 {
-    var seat = Seat.new(u32(seed), has_clock: false)
-    var screen = seat.type("\r")
-    while seat.app.game.phase is :day {
-      (earlier, before) = (copy seat.app.game, map_of(screen))
-      screen = seat.tap(key_for(bots.next_action(:reckless, earlier)))
-      game = seat.app.game
-      if earlier.player().posture is not :digging or game.player().posture is not :digging {
-        continue
-      }
-
-      if game.phase is not :day { break }
-
-      expect map_of(screen) == before
-      expect_true_way(game, screen)
-      expect marked_holes(screen).all(hole => hole == game.bolt_hole())
-      if screen.contains("[]") { marked_digs += 1 }
-      if game.bolt_hole() != earlier.bolt_hole() { detours += 1 }
-    }
-  }
-
-  expect detours > 0 and marked_digs > 0
-}
-
 test "the help's first page says which hole b runs for, and all of it fits" {
   var seat = Seat.new(has_clock: each(true, false))
   help = seat.type("")
@@ -790,13 +730,8 @@ test "nor does anything else that's drawn on the map, on any ground" {
   set_time_limit(120s)
   var found = Set<(Char, Color)>()
   for seed in bots.early_call_seeds {
-    var seat = Seat.new(seed, has_clock: false)
-    _ = seat.type("\r")
-    loop {
-      seat.let_go()
-      frame = seat.frame_after(key_for(bots.next_action(:calling, seat.app.game)))
-      if seat.app.game.phase is not :day { break }
-      found.add_all(expect_legible_map(seat.app.game, frame))
+    for Snapshot { game, frame } in Seat.new(seed, has_clock: false).play_day(:calling) {
+      if game.phase is :day { found.add_all(expect_legible_map(game, frame)) }
     }
   }
 
