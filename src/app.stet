@@ -1,6 +1,5 @@
 // The state of the interface: the game, and whatever the player has left running.
 import ./game { Game }
-import ./hearing { Sound }
 import ./world { Action }
 
 // While anything covers the board, the clock stands still.
@@ -30,23 +29,13 @@ pub type App {
 
 pub fn App.new(seed: u32, has_clock: Bool) -> App { App { game: Game.new(seed), has_clock } }
 
-fn is_calm(game: Game) -> Bool { game.last_sound() is not :soft_call(_) | :alarm(_) }
-
-// A soft call counts as an alarm, and a bark that follows one is a new alarm.
-table starts_alarm(before: Sound, now: Sound) -> Bool {
-  :alarm(_)     | _                          => false
-  :soft_call(_) | :soft_call(_)              => false
-  _             | :soft_call(_) or :alarm(_) => true
-  _             | _                          => false
-}
-
 // An alarm stops the clock, so that escaping doesn't take quick fingers. Silence doesn't, since
 // noticing it is the game.
 fn carries_on(game: Game, action: Action) -> Bool {
   player = game.player()
   game.phase is :day and match action {
-    :dig => player.posture is :digging and is_calm(game)
-    :watch => player.posture is :watching(_) and is_calm(game)
+    :dig => player.posture is :digging and not game.last_sound().is_alarm()
+    :watch => player.posture is :watching(_) and not game.last_sound().is_alarm()
     :bolt => not game.land().holes.has(player.at)
     :walk(_) | :look | :eat | :give | :call => false
   }
@@ -69,7 +58,7 @@ fn App.play(edit self, action: Action) {
   was_refused = @game.beat() == beat_before
   if was_refused { return }
   @routine = if @has_clock and carries_on(@game, action) { action } else { none }
-  if starts_alarm(sound_before, @game.last_sound()) and @game.phase is :day { @stop_keys(action) }
+  if @game.last_sound().starts_alarm(sound_before) and @game.phase is :day { @stop_keys(action) }
 }
 
 // An alarm stops the key whose beat began it. If the clock played that beat, she may be holding

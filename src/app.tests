@@ -51,7 +51,7 @@ test "a shift stops at an alarm, and a bolt at the hole" {
   app.walk_to(app.game.land().mounds[0].at)
   app.tap(:watch)
   while app.routine is not none { app.tick() }
-  expect app.game.last_sound() is :alarm(_)
+  expect app.game.last_sound() is :bark(_)
 
   app.tap(:bolt)
   while app.routine is not none { app.tick() }
@@ -64,9 +64,9 @@ test "an alarm stops a dig, and silence doesn't" {
     action = bots.next_action(:reckless, app.game)
     if action is :dig and app.routine == :dig { app.tick() } else { app.tap(action) }
     if app.game.phase is :day and app.game.player().posture is :digging {
-      is_alarm = app.game.last_sound() is :alarm(_)
-      expect app.routine == if is_alarm { none } else { :dig }
-      if is_alarm { stops += 1 }
+      hears_bark = app.game.last_sound() is :bark(_)
+      expect app.routine == if hears_bark { none } else { :dig }
+      if hears_bark { stops += 1 }
       if app.game.last_sound() is :silence { silent_beats += 1 }
     }
 
@@ -127,9 +127,9 @@ fn try_held_keys(seed: u32, manner: bots.Manner, has_clock: Bool) -> Int {
         // An alarm doesn't outlast its day.
         trial.wake()
         trial.expect_works(key, now)
-      } else if is_calm(app.game) and not is_calm(trial.game) {
+      } else if not app.game.last_sound().is_alarm() and trial.game.last_sound().is_alarm() {
         expect_alarm_stands(trial, key, now)
-      } else if app.game.last_sound() is :soft_call(_) and trial.game.last_sound() is :alarm(_) {
+      } else if app.game.last_sound() is :soft_call(_) and trial.game.last_sound() is :bark(_) {
         expect_alarm_stands(trial, key, now)
         second_alarms += 1
       }

@@ -82,7 +82,7 @@ fn take_shift(game: Game) -> Action {
 
 pub fn next_action(manner: Manner, game: Game) -> Action {
   from = game.player().at
-  if game.sounds.last_items(5).any(sound => sound is :alarm(_)) { return :bolt }
+  if game.sounds.last_items(5).any(sound => sound is :bark(_)) { return :bolt }
   if game.last_sound() is :soft_call(call) {
     return if has_time_to_finish(game, call) { :dig } else { :bolt }
   }

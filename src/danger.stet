@@ -15,7 +15,7 @@ const arrival_steps = 9
 // How many extra beats of the lull pass in each beat of an unguarded deep dig.
 const temptation = 8
 
-// The alarms that are being called right now, softly or aloud.
+// The alarms that are being called right now.
 pub fn World.alarms(self) -> List<Alarm> {
   // No sentry warns of what's behind the thorns of the mound under its feet.
   claim every alarm in result {
@@ -72,13 +72,13 @@ fn World.spread_alarms(edit self) {
   // up through its own soft call.
   claim every i in 0..band.size {
     was = old @band[i]
-    is_warned = (old self).alarms().any(alarm => {
+    hears_alarm = (old self).alarms().any(alarm => {
       band.is_in_earshot(was, alarm.caller)
         and not (alarm.caller.who == was.who
           and (old self).calls_softly(alarm.caller, alarm.predator))
     })
 
-    @band[i] == Meerkat { ..was, fright: if is_warned { 5 } else { was.fright } }
+    @band[i] == Meerkat { ..was, fright: if hears_alarm { 5 } else { was.fright } }
   }
 
   // **A soft call sets off no rush.** A predator that nobody barks at is left as it was.

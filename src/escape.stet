@@ -37,7 +37,7 @@ fn lies_toward(from: Spot, hole: Spot, alarm: Bearing) -> Bool {
   (hole.x - from.x) * alarm.dx + (hole.y - from.y) * alarm.dy > 0
 }
 
-// `alarm` is the direction of the bark or the soft call that she hears, if any.
+// `alarm` is the direction of the alarm that she hears, if any.
 pub fn choose_hole(ground: Land, from: Spot, alarm: Bearing?) -> Spot {
   claim is_near_enough(ground, from, result)
 

@@ -37,12 +37,12 @@ test "the chart shows a predator only where the player can see it" (seed: u32) {
   }
 }
 
-test "an alarm is reported once, however long the barking lasts" {
+test "a bark is reported once, however long it lasts" {
   var game = Game.new(3)
-  while game.last_sound() is not :alarm(_) { game.play(:look) }
+  while game.last_sound() is not :bark(_) { game.play(:look) }
   game.play(:look)
   game.play(:look)
-  expect game.sounds.last_items(3).all(sound => sound is :alarm(_))
+  expect game.sounds.last_items(3).all(sound => sound is :bark(_))
   expect game.lines.count(line => line.text.contains("bark")) == 1
 }
 
@@ -223,9 +223,9 @@ fn opening_for(event: Event, day: World) -> Text? {
 fn expect_true_log(before: Game, after: Game) {
   var openings = after.world.events.filter_map(event => opening_for(event, after.world))
   match (before.last_sound(), after.last_sound()) {
-    (:alarm(_), :alarm(_)) | (:soft_call(_), :soft_call(_)) => {}
+    (:bark(_), :bark(_)) | (:soft_call(_), :soft_call(_)) => {}
     (_, :soft_call(call)) => openings.push("{call.caller.title} calls softly")
-    (_, :alarm(bark)) => openings.push("{bark.caller.title} bark")
+    (_, :bark(bark)) => openings.push("{bark.caller.title} bark")
     (:silence, :peep(who) | :ragged_peep(who)) => openings.push("{who.title} is peeping")
     (:peep(_) | :ragged_peep(_), :silence) => openings.push("The peeping has stopped")
     else => {}
@@ -243,7 +243,7 @@ fn expect_true_peeping(game: Game) {
   match game.last_sound() {
     :silence => expect sentries.is_empty()
     :peep(who) | :ragged_peep(who) => expect sentries.any(sentry => sentry.who == who)
-    :soft_call(_) | :alarm(_) => expect not game.world.alarms().is_empty()
+    :soft_call(_) | :bark(_) => expect not game.world.alarms().is_empty()
   }
 }
 
@@ -376,7 +376,7 @@ fn expected_hole(game: Game) -> Spot {
   from = game.player().at
   nearest = game.land().holes.sorted_by(hole => from.steps_to(hole))[0]
   direction = match game.last_sound() {
-    :alarm(bark) => bark.bearing.title
+    :bark(bark) => bark.bearing.title
     :soft_call(call) => call.bearing.title
     else => return nearest
   }

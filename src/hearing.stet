@@ -11,18 +11,26 @@ pub data Bark { caller: Who, species: Species, bearing: Bearing }
 // A minder's soft call also says how many steps it is from her.
 pub data SoftCall { caller: Who, species: Species, bearing: Bearing, steps: Int }
 
-pub type Sound = silence | peep(Who) | ragged_peep(Who) | soft_call(SoftCall) | alarm(Bark)
+pub type Sound = silence | peep(Who) | ragged_peep(Who) | soft_call(SoftCall) | bark(Bark)
 
-// The direction that a bark or a soft call names.
+// An alarm is a bark or a soft call.
+pub fn Sound.is_alarm(self) -> Bool { self is :soft_call(_) | :bark(_) }
+
+// Says whether an alarm starts with this sound. A bark that follows a soft call is a new one.
+pub fn Sound.starts_alarm(self, before: Sound) -> Bool {
+  @is_alarm() and (not before.is_alarm() or (before is :soft_call(_) and self is :bark(_)))
+}
+
+// The direction that an alarm names.
 pub fn Sound.bearing(self) -> Bearing? {
   match self {
-    :alarm(bark) => bark.bearing
+    :bark(bark) => bark.bearing
     :soft_call(call) => call.bearing
     :silence | :peep(_) | :ragged_peep(_) => none
   }
 }
 
-spec fn is_heard_warning(listener: Meerkat, caller: Meerkat, predator: Predator) -> Bool {
+spec fn is_heard_alarm(listener: Meerkat, caller: Meerkat, predator: Predator) -> Bool {
   band.is_in_earshot(listener, caller)
     and predator.mood is not :leaving
     and band.is_in_view(caller, predator.at)
@@ -34,7 +42,7 @@ spec fn is_true_bark(day: World, bark: Bark) -> Bool {
   player = day.meerkat(:you)
   any caller in day.band {
     caller.who == bark.caller and any predator in day.prowlers {
-      is_heard_warning(player, caller, predator)
+      is_heard_alarm(player, caller, predator)
         and not day.calls_softly(caller, predator)
         and bark.species == predator.species
         and land.is_bearing(bark.bearing.title, player.at, predator.at)
@@ -48,7 +56,7 @@ spec fn is_true_soft_call(day: World, call: SoftCall) -> Bool {
   player = day.meerkat(:you)
   is_real = any caller in day.band {
     caller.who == call.caller and any predator in day.prowlers {
-      is_heard_warning(player, caller, predator)
+      is_heard_alarm(player, caller, predator)
         and day.calls_softly(caller, predator)
         and call.species == predator.species
         and land.is_bearing(call.bearing.title, player.at, predator.at)
@@ -58,9 +66,7 @@ spec fn is_true_soft_call(day: World, call: SoftCall) -> Bool {
 
   is_real and every caller in day.band {
     every predator in day.prowlers {
-      if is_heard_warning(player, caller, predator) {
-        call.steps <= player.at.steps_to(predator.at)
-      }
+      if is_heard_alarm(player, caller, predator) { call.steps <= player.at.steps_to(predator.at) }
     }
   }
 }
@@ -73,31 +79,30 @@ pub spec fn is_true_peeping(day: World, sound: Sound) -> Bool {
       other.who == who and band.is_heard_on_watch(other, player)
     }
     :silence => every other in day.band { not band.is_heard_on_watch(other, player) }
-    :soft_call(_) | :alarm(_) => true
+    :soft_call(_) | :bark(_) => true
   }
 }
 
-// Besides that, she hears a bark or a soft call just when someone in earshot has a hunter in view,
+// Besides that, she hears an alarm just when someone in earshot has a hunter in view,
 // and a bark unless every such call is soft. The peeping is ragged just when that sentry's belly is
 // down to 48.
 pub spec fn is_true_sound(day: World, sound: Sound) -> Bool {
-  is_warned = any caller in day.band {
-    any predator in day.prowlers { is_heard_warning(day.meerkat(:you), caller, predator) }
+  hears_alarm = any caller in day.band {
+    any predator in day.prowlers { is_heard_alarm(day.meerkat(:you), caller, predator) }
   }
 
-  is_barked = any caller in day.band {
+  hears_bark = any caller in day.band {
     any predator in day.prowlers {
-      is_heard_warning(day.meerkat(:you), caller, predator)
-        and not day.calls_softly(caller, predator)
+      is_heard_alarm(day.meerkat(:you), caller, predator) and not day.calls_softly(caller, predator)
     }
   }
 
   is_true_peeping(day, sound) and match sound {
-    :silence => not is_warned
-    :peep(who) => not is_warned and day.larder.belly(who) > 48
-    :ragged_peep(who) => not is_warned and day.larder.belly(who) <= 48
-    :soft_call(call) => not is_barked and is_true_soft_call(day, call)
-    :alarm(bark) => is_true_bark(day, bark)
+    :silence => not hears_alarm
+    :peep(who) => not hears_alarm and day.larder.belly(who) > 48
+    :ragged_peep(who) => not hears_alarm and day.larder.belly(who) <= 48
+    :soft_call(call) => not hears_bark and is_true_soft_call(day, call)
+    :bark(bark) => is_true_bark(day, bark)
   }
 }
 
@@ -110,14 +115,14 @@ pub fn listen(day: World) -> Sound {
   heard = day.alarms().filter(alarm => player.hears(alarm.caller.at))
   prove every caller in day.band {
     every predator in day.prowlers {
-      if is_heard_warning(player, caller, predator) { heard.has(Alarm { caller, predator }) }
+      if is_heard_alarm(player, caller, predator) { heard.has(Alarm { caller, predator }) }
     }
   }
 
   barks = heard.filter(alarm => not day.is_soft(alarm))
   if barks.min_by(alarm => player.at.steps_to(alarm.predator.at)) is some(alarm) {
     bearing = player.at.bearing_of(alarm.predator.at)
-    return :alarm(Bark { caller: alarm.caller.who, species: alarm.predator.species, bearing })
+    return :bark(Bark { caller: alarm.caller.who, species: alarm.predator.species, bearing })
   }
 
   if heard.min_by(alarm => player.at.steps_to(alarm.predator.at)) is some(alarm) {

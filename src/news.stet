@@ -58,10 +58,10 @@ fn of_event(day: World, event: Event) -> (Text, Tone)? {
 
 fn of_sound(sound: Sound, before: Sound) -> (Text, Tone)? {
   match (before, sound) {
-    (:alarm(_), :alarm(_)) | (:soft_call(_), :soft_call(_)) => none
+    (:bark(_), :bark(_)) | (:soft_call(_), :soft_call(_)) => none
     (_, :soft_call(call)) =>
       ("{call.caller.title} calls softly: {call.species.name}, {call.bearing.title}.", :bad)
-    (_, :alarm(bark)) => {
+    (_, :bark(bark)) => {
       barks: Text = if bark.caller is :you { "You bark" } else { "{bark.caller.title} barks" }
       ("{barks}: {bark.species.name}, {bark.bearing.title}!", :bad)
     }

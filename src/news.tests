@@ -11,18 +11,18 @@ test "the start and the end of peeping are told, but not its going on" {
   expect said(:peep(:bibi), peeping) is none and said(:silence, :silence) is none
 }
 
-test "an alarm is told as it was barked, and only when it starts" {
-  expect said(each(Sound.silence, Sound.peep(:bibi)), :alarm(bark))
+test "a bark is told with its caller and direction, and only when it starts" {
+  expect said(each(Sound.silence, Sound.peep(:bibi)), :bark(bark))
     == "Kito barks: eagle, north-west!"
-  expect said(:silence, :alarm(Bark { ..bark, caller: :you })) == "You bark: eagle, north-west!"
-  expect said(:alarm(bark), :alarm(bark)) is none
+  expect said(:silence, :bark(Bark { ..bark, caller: :you })) == "You bark: eagle, north-west!"
+  expect said(:bark(bark), :bark(bark)) is none
 }
 
 test "a soft call is told once, when she begins to hear it, and so is a bark that follows" {
   call = SoftCall { caller: :kito, species: :eagle, bearing: :west, steps: 14 }
-  expect said(each(Sound.silence, Sound.peep(:kito), Sound.alarm(bark)), :soft_call(call))
+  expect said(each(Sound.silence, Sound.peep(:kito), Sound.bark(bark)), :soft_call(call))
     == "Kito calls softly: eagle, west."
   expect said(:soft_call(call), :soft_call(SoftCall { ..call, steps: 12 })) is none
   expect said(:soft_call(call), :peep(:kito)) is none
-  expect said(:soft_call(call), :alarm(bark)) == "Kito barks: eagle, north-west!"
+  expect said(:soft_call(call), :bark(bark)) == "Kito barks: eagle, north-west!"
 }

@@ -30,7 +30,7 @@ table sound_mark(sound: Sound) -> (Str, Color) {
   :peep(_)        => ("♪", :green)
   :ragged_peep(_) => ("~", :yellow)
   :soft_call(_)   => ("?", :magenta)
-  :alarm(_)       => ("!", :red)
+  :bark(_)        => ("!", :red)
 }
 
 fn sound_caption(game: Game, sound: Sound) -> Text {
@@ -40,7 +40,7 @@ fn sound_caption(game: Game, sound: Sound) -> Text {
     :peep(who) => "peep, peep, peep: {who.title} is on watch."
     :ragged_peep(who) => "peep... peep? {who.title} is getting hungry."
     :soft_call(call) => "Hush! {call.species.title}, {call.bearing.title}, {call.steps} steps"
-    :alarm(bark) => {
+    :bark(bark) => {
       advice = if game.land().holes.has(game.player().at) { "Stay in." } else { "Press b." }
       "ALARM! {bark.species.title}, {bark.bearing.title}! {advice}"
     }
@@ -57,7 +57,7 @@ pub fn sound_strip(game: Game) {
   }
 
   now = game.last_sound()
-  style = Style { color: sound_mark(now).1, bold: true, reverse: now is :soft_call(_) | :alarm(_) }
+  style = Style { color: sound_mark(now).1, bold: true, reverse: now.is_alarm() }
   runs += [Run { text: " " }, Run { text: sound_caption(game, now), style }]
   ui.styled_text(runs, wraps: false)
 }

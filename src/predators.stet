@@ -67,6 +67,7 @@ pub fn Predator.hunt(edit self, ground: Land, meerkats: [Meerkat]) -> Who? {
   prey.who
 }
 
+// A meerkat's call about a hunter. It's a bark, unless `World.is_soft` makes it a soft call.
 pub data Alarm { caller: Meerkat, predator: Predator }
 
 // Whoever sees a hunter calls it. From the ground that's often too late.

@@ -121,7 +121,7 @@ fn expect_true_strip(game: Game, frame: Frame) {
     :peep(who) => "♪ peep, peep, peep: {who.title} "
     :ragged_peep(who) => "~ peep... peep? {who.title} "
     :soft_call(call) => "? Hush! {call.species.title}, {call.bearing.title}, {call.steps} steps"
-    :alarm(bark) => "! ALARM! {bark.species.title}, {bark.bearing.title}!"
+    :bark(bark) => "! ALARM! {bark.species.title}, {bark.bearing.title}!"
   }
 
   expect frame.text().lines()[land.height + 1].contains(said)
@@ -223,7 +223,7 @@ test "no keys can break the screen" (choices: List<u8>) {
   }
 }
 
-test "at an alarm, the screen says to bolt, or to stay in a hole" {
+test "at a bark, the screen says to bolt, or to stay in a hole" {
   (first_step, advice) = each((" ", "Stay in."), ("l", "Press b."))
   var seat = Seat.new(), screen = seat.type("\r{first_step}")
   while not screen.contains("ALARM!") { screen = seat.type(" ") }
@@ -238,8 +238,8 @@ test "an alarm stops a dig even if d is held down" {
   expect seat.app.game.beat() == 13 and seat.app.game.player().strength == 3
 }
 
-fn Seat.is_alarmed(self) -> Bool {
-  @app.game.phase is :day and @app.game.last_sound() is :alarm(_)
+fn Seat.hears_bark(self) -> Bool {
+  @app.game.phase is :day and @app.game.last_sound() is :bark(_)
 }
 
 // Presses that key, and holds it for as long as the clock runs. It first repeats after `delay`.
@@ -249,21 +249,21 @@ fn Seat.hold_while_running(edit self, key: Str, delay: Duration) {
   while @app.routine is not none {
     @session.advance(pause)
     _ = @type("")
-    was_alarmed = @is_alarmed()
+    had_heard_bark = @hears_bark()
     beat = @app.game.beat()
     _ = @type(key)
-    expect not was_alarmed or @app.game.beat() == beat
+    expect not had_heard_bark or @app.game.beat() == beat
     pause = 90ms
   }
 }
 
 // Keyboards wait from about 250 to 660 ms before they repeat.
-test "an alarm stops any dig or shift until the player chooses what to do" {
+test "a bark stops any dig or shift until the player chooses what to do" {
   set_time_limit(120s)
   (manner, held) = each((bots.Manner.reckless, Action.dig), (:neighborly, :watch))
   delay = each(250ms, 660ms)
   choice = each(held, Action.bolt)
-  var alarms = 0
+  var barks = 0
   for seed in 1..=4 {
     var seat = Seat.new(u32(seed), has_clock: true)
     _ = seat.type("\r")
@@ -276,9 +276,9 @@ test "an alarm stops any dig or shift until the player chooses what to do" {
       }
 
       seat.hold_while_running(key_for(held), delay)
-      if not seat.is_alarmed() or seat.app.game.player().posture is :upright { continue }
+      if not seat.hears_bark() or seat.app.game.player().posture is :upright { continue }
 
-      alarms += 1
+      barks += 1
       beat = seat.app.game.beat()
       _ = seat.hold(key_for(held), 2s)
       expect seat.app.game.beat() == beat
@@ -290,7 +290,7 @@ test "an alarm stops any dig or shift until the player chooses what to do" {
     }
   }
 
-  expect alarms >= 3
+  expect barks >= 3
 }
 
 test "with no clock, the help doesn't say that a dig runs by itself" {
@@ -534,7 +534,7 @@ test "an alarm stops a held c, even in a hole" {
   var seat = Seat.new()
   _ = seat.type(each("\r", "\rll"))
   expect_all(seat.hold("c", 5s), ["ALARM!", "♥♥♥ You", "let go"])
-  expect seat.app.game.sounds.count(sound => sound is :alarm(_)) == 1
+  expect seat.app.game.sounds.count(sound => sound is :bark(_)) == 1
 }
 
 test "the help's second page teaches favors, fits, and closes as the first does" {

@@ -198,14 +198,14 @@ test "a digger who ignores the alarm is struck, once" {
   expect day.meerkat(:you).strength == 2
 }
 
-test "an alarm names the nearest hunter, and which way it lies from the player" {
+test "a bark names the nearest hunter, and which way it lies from the player" {
   var day = watched_scene(at(12, 5), :jackal, from: at(1, 5))
   day.band[0].posture = :digging
-  expect hearing.listen(day) == :alarm(Bark { caller: :bibi, species: :jackal, bearing: :west })
+  expect hearing.listen(day) == :bark(Bark { caller: :bibi, species: :jackal, bearing: :west })
 
   // This one is east of the sentry.
   day.prowlers.push(Predator { species: :eagle, at: at(12, 1), came_from: at(12, 0) })
-  expect hearing.listen(day) == :alarm(Bark { caller: :bibi, species: :eagle, bearing: :north })
+  expect hearing.listen(day) == :bark(Bark { caller: :bibi, species: :eagle, bearing: :north })
 }
 
 test "no alarm comes from the blind side, and the peeping goes on" {
@@ -656,13 +656,13 @@ test "a soft call leaves the hunter stalking and the minder up, and the others h
   expect hearing.listen(day) is :soft_call(SoftCall { steps: 5, .. })
 
   day.play(:dig)
-  expect hearing.listen(day) is :alarm(Bark { caller: :bibi, .. })
+  expect hearing.listen(day) is :bark(Bark { caller: :bibi, .. })
   day.play(:dig)
   expect day.prowlers[0].mood is :charging and day.sentries().is_empty()
 }
 
 test "a minder barks at a hunter within 4 spots of either of us, as sight is measured" {
-  expect hearing.listen(minded_scene(each(at(3, 5), at(5, 2), at(16, 5), at(15, 3)))) is :alarm(_)
+  expect hearing.listen(minded_scene(each(at(3, 5), at(5, 2), at(16, 5), at(15, 3)))) is :bark(_)
   expect hearing.listen(minded_scene(each(at(2, 5), at(4, 2), at(17, 5), at(16, 4))))
     is :soft_call(_)
 }
@@ -670,7 +670,7 @@ test "a minder barks at a hunter within 4 spots of either of us, as sight is mea
 test "a minder barks at a charging hunter, or if the player is in a hole" {
   var day = minded_scene(jackal: at(1, 5))
   if each(true, false) { day.prowlers[0].call_out() } else { day.band[0].at = land.middle }
-  expect hearing.listen(day) is :alarm(Bark { caller: :bibi, .. })
+  expect hearing.listen(day) is :bark(Bark { caller: :bibi, .. })
 }
 
 test "a minder says nothing of a hunter that it can't see, or that's leaving" {
@@ -686,7 +686,7 @@ test "of several soft calls she hears the nearest, and any bark drowns them" {
     == :soft_call(SoftCall { caller: :bibi, species: :eagle, bearing: :north, steps: 5 })
 
   day.band[2] = Meerkat { who: :kito, at: at(1, 8) }
-  expect hearing.listen(day) == :alarm(Bark { caller: :kito, species: :jackal, bearing: :west })
+  expect hearing.listen(day) == :bark(Bark { caller: :kito, species: :jackal, bearing: :west })
   day.play(:dig)
   expect day.prowlers.map(predator => predator.mood) == [:charging, :stalking]
   expect day.sentries().is_empty()
@@ -696,7 +696,7 @@ test "a soft call on a minding's last beat sets off no rush, and then the sentry
   var day = minded_scene(jackal: at(18, 5))
   day.minding = Minding { who: :bibi, post: day.land.mounds[0], beats_left: 1 }
   day.play(:dig)
-  expect day.prowlers[0].mood is :stalking and hearing.listen(day) is :alarm(_)
+  expect day.prowlers[0].mood is :stalking and hearing.listen(day) is :bark(_)
 }
 
 // This is season 78, as it once stood at "Dusk in 87". The grubs are out of her earshot.
