@@ -2,8 +2,8 @@
 import ./game { Game }
 import ./world { Action }
 
-// While anything covers the board, the clock stands still.
-pub type Cover = help | quit_question(is_over_help: Bool)
+// While one of these is open, the clock stands still.
+pub type Overlay = help | quit_question(is_over_help: Bool)
 
 pub type HelpPage = basics | favors
 
@@ -17,7 +17,7 @@ pub type App {
   pub readonly game: Game,
   // An action that repeats on the clock until it's done, or another key is pressed.
   pub readonly routine: Action? = none,
-  pub cover: Cover? = :help,
+  pub overlay: Overlay? = :help,
   pub help_page: HelpPage = :basics,
   // If this is false, every beat waits for a key.
   pub readonly has_clock: Bool,

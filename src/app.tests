@@ -2,7 +2,7 @@ import ./bots
 import ./land { Side, Spot }
 
 // Takes up that game, with no clock and the help closed.
-pub fn resume(take game: Game) -> App { App { game, has_clock: false, cover: none } }
+pub fn resume(take game: Game) -> App { App { game, has_clock: false, overlay: none } }
 
 // Presses a key a second after the last one.
 fn App.tap(edit self, action: Action) { @press(action, (@held_keys.last()?.at else 0s) + 1s) }

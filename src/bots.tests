@@ -29,7 +29,8 @@ pub fn step_toward(game: Game, goal: Spot) -> Action {
   :walk(side else return :look)
 }
 
-fn is_covered(game: Game, spot: Spot) -> Bool {
+// The cover on the map may be stale, so a bot counts on it only until it hears silence.
+fn trusts_cover(game: Game, spot: Spot) -> Bool {
   game.last_sound() is not :silence and game.chart.sentry is some(sentry) and sentry.sees(spot)
 }
 
@@ -37,9 +38,9 @@ fn dares(manner: Manner, game: Game, morsel: Morsel) -> Bool {
   morsel.scoops_left() <= 6 or match manner {
     :reckless => true
     :timid => false
-    :freeloader | :neighborly => is_covered(game, morsel.at)
+    :freeloader | :neighborly => trusts_cover(game, morsel.at)
     :calling =>
-      is_covered(game, morsel.at) or is_minded(game, morsel.at) or can_call(game, morsel.at)
+      trusts_cover(game, morsel.at) or is_minded(game, morsel.at) or can_call(game, morsel.at)
   }
 }
 

@@ -25,7 +25,8 @@ table posture_glyph(posture: Posture) -> Str {
   :lost        => "x"
 }
 
-fn is_guarded(game: Game, spot: Spot) -> Bool {
+// Cover is the ground that the sentry can see, which is drawn green and dotted.
+fn is_covered(game: Game, spot: Spot) -> Bool {
   // Cover is promised just where the sentry on her chart would see a predator.
   claim result == (game.chart.sentry is some(sentry) and band.is_in_view(sentry, spot))
 
@@ -34,7 +35,7 @@ fn is_guarded(game: Game, spot: Spot) -> Bool {
 
 // Ground that the sentry covers is green. It's bright where the player can see it now, and the
 // whole map is gray while she digs.
-table sand_color(is_digging: Bool, is_guarded: Bool, is_in_sight: Bool) -> Color {
+table sand_color(is_digging: Bool, is_covered: Bool, is_in_sight: Bool) -> Color {
   true  | true  | _     => :numbered(248)
   true  | false | _     => :numbered(244)
   false | true  | true  => :numbered(193)
@@ -52,7 +53,7 @@ table scrub_color(is_digging: Bool) -> Color {
 
 fn mark(edit frame: Frame, game: Game, spot: Spot, glyph: Str, color: Color) {
   player = game.player()
-  background = sand_color(player.posture is :digging, is_guarded(game, spot), player.sees(spot))
+  background = sand_color(player.posture is :digging, is_covered(game, spot), player.sees(spot))
   frame.put(spot.x * 2, spot.y, glyph.pad_end(2), Style { color, background, bold: true })
 }
 
@@ -66,7 +67,7 @@ pub fn draw(edit frame: Frame, game: Game) {
   ground = game.land()
   for spot in land.all_spots() {
     // The dots show the sentry's cover on a terminal that has no color.
-    sand = if is_guarded(game, spot) { "." } else { "" }
+    sand = if is_covered(game, spot) { "." } else { "" }
     mark(
       edit frame,
       game,

@@ -1,7 +1,7 @@
 // What the screen shows, and what each key does.
 import extra/term_ui as ui
 import extra/tui { Key, Style }
-import ./app { App, Cover }
+import ./app { App, Overlay }
 import ./game { Outcome }
 import ./land
 import ./map_view
@@ -63,7 +63,7 @@ fn note_keys(edit app: App) {
 
 fn pause(edit app: App) {
   ui.text("Paused. Make the terminal at least {screen_columns} by {screen_rows}, or press q.")
-  if app.cover is :quit_question(is_over_help) {
+  if app.overlay is :quit_question(is_over_help) {
     quit_dialog(edit app, "go back", back_to: if is_over_help { :help } else { none })
   } else if ui.is_pressed(:char('q')) {
     ask_to_quit(edit app)
@@ -71,7 +71,7 @@ fn pause(edit app: App) {
 }
 
 fn screen(edit app: App) {
-  if app.cover == :help {
+  if app.overlay == :help {
     ui.column(padding: (2, 0), () => match app.help_page {
       :basics => pages.help(app.has_clock)
       :favors => pages.favors_help()
@@ -82,7 +82,7 @@ fn screen(edit app: App) {
     }
 
     for key in closing_keys {
-      if ui.is_pressed(key) { app.cover = none }
+      if ui.is_pressed(key) { app.overlay = none }
     }
 
     if ui.is_pressed(:char('q')) { ask_to_quit(edit app) }
@@ -91,7 +91,7 @@ fn screen(edit app: App) {
 
   board(app)
   ui.label(key_line, style: Style { dim: true })
-  if app.cover is :quit_question(_) { return quit_dialog(edit app, "play on") }
+  if app.overlay is :quit_question(_) { return quit_dialog(edit app, "play on") }
 
   match app.game.phase {
     :day => play_keys(edit app)
@@ -104,14 +104,14 @@ fn screen(edit app: App) {
 fn ask_to_quit(edit app: App) {
   is_unplayed = app.game.today is :first and app.game.beat() == 0
   if is_unplayed or app.game.phase is :over(_) { return ui.quit() }
-  app.cover = :quit_question(is_over_help: app.cover == :help)
+  app.overlay = :quit_question(is_over_help: app.overlay == :help)
 }
 
-fn quit_dialog(edit app: App, no_label: Str, back_to: Cover? = none) {
+fn quit_dialog(edit app: App, no_label: Str, back_to: Overlay? = none) {
   ui.dialog("quit", "Leave the band?", () => {
     ui.text("This season won't be saved.")
     if ui.is_pressed(:char('y'), help: "quit") { ui.quit() }
-    if ui.is_pressed(:char('n'), help: no_label) or ui.is_pressed(:escape) { app.cover = back_to }
+    if ui.is_pressed(:char('n'), help: no_label) or ui.is_pressed(:escape) { app.overlay = back_to }
     ui.key_help()
   })
 }
@@ -164,7 +164,7 @@ fn play_keys(edit app: App) {
     if ui.is_pressed(key) { app.press(action, ui.elapsed()) }
   }
 
-  if ui.is_pressed(:char('?')) { (app.cover, app.help_page) = (:help, :basics) }
+  if ui.is_pressed(:char('?')) { (app.overlay, app.help_page) = (:help, :basics) }
   if ui.is_pressed(:char('q')) { ask_to_quit(edit app) }
   if app.routine is not none and ui.every("beat", beat_time) { app.tick() }
 }

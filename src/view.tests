@@ -80,7 +80,7 @@ test "a larger terminal shows the same screen, in its middle" {
 }
 
 // Works out the cover from the mound and the compass, and not from what the sentry says it sees.
-fn is_covered(game: Game, spot: Spot) -> Bool {
+fn expected_cover(game: Game, spot: Spot) -> Bool {
   sentry = game.chart.sentry else return false
   mound = game.land().mound_at(sentry.at) else panic("a sentry stands on a mound")
   (east, north) = (spot.x - mound.at.x, mound.at.y - spot.y)
@@ -106,8 +106,8 @@ fn expect_true_map(game: Game, cells: [List<Cell>]) {
       == (spot != game.player().at and game.chart.prowlers.any(predator => predator.at == spot))
     if cell.char is '@' | 'B' | 'K' | 'M' | 'Z' | 'J' | 'E' { continue }
 
-    expect cover_colors.has(cell.background) == is_covered(game, spot)
-    if cell.char is '.' | ' ' { expect (cell.char == '.') == is_covered(game, spot) }
+    expect cover_colors.has(cell.background) == expected_cover(game, spot)
+    if cell.char is '.' | ' ' { expect (cell.char == '.') == expected_cover(game, spot) }
     expect (cell.char == '%') == game.land().has_thorns_at(spot)
     expect (cell.char == '(') == (game.land().holes.has(spot) and spot != marked)
     expect (cell.char == '[') == (spot == marked)
@@ -710,7 +710,7 @@ fn expect_legible_map(game: Game, frame: Frame) -> Set<(Char, Color)> {
       if game.player().posture is :digging {
         expect style.background is :white | :numbered(7 | 8)
       } else {
-        expect ground == if is_covered(game, spot) { :green } else { :yellow }
+        expect ground == if expected_cover(game, spot) { :green } else { :yellow }
       }
     }
   }

@@ -287,12 +287,12 @@ test "a gift goes to the nearest, then to the fullest, and never to the dead" {
 }
 
 test "a deep dig draws a predator early, unless a sentry is peeping" {
-  is_guarded = each(false, true)
-  var day = scene([(:grub, at(10, 8))], [30, if is_guarded { 75 } else { 30 }, 30, 30, 30])
+  has_sentry = each(false, true)
+  var day = scene([(:grub, at(10, 8))], [30, if has_sentry { 75 } else { 30 }, 30, 30, 30])
   day.next_arrival = 45
-  if is_guarded { _ = day.post(:bibi) }
+  if has_sentry { _ = day.post(:bibi) }
   day.repeat(:dig, 5)
-  expect day.prowlers.size == if is_guarded { 0 } else { 1 }
+  expect day.prowlers.size == if has_sentry { 0 } else { 1 }
   for predator in day.prowlers {
     expect day.band.all(meerkat => meerkat.at.steps_to(predator.at) >= 9)
   }
