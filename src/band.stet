@@ -18,7 +18,7 @@ pub const ground_sight = 4
 pub const mound_sight = 11
 pub const earshot = 14
 
-pub const full_strength = 3
+pub const full_hearts = 3
 
 pub type Posture = upright | digging | watching(blind_sides: List<Side>) | lost
 
@@ -29,14 +29,14 @@ pub data Meerkat {
   job: Job = :forage,
   // The beats for which a companion will still hide, whatever its job.
   fright: Size = 0,
-  strength: Size = full_strength,
+  hearts: Size = full_hearts,
 }
 
 pub fn Meerkat.is_alive(self) -> Bool { @posture is not :lost }
 
-pub fn Meerkat.weaken(edit self) {
-  if @strength > 0 { @strength -= 1 }
-  if @strength == 0 { @posture = :lost }
+pub fn Meerkat.lose_heart(edit self) {
+  if @hearts > 0 { @hearts -= 1 }
+  if @hearts == 0 { @posture = :lost }
 }
 
 // This is worded from the compass, apart from the geometry that the game runs.

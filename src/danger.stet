@@ -111,7 +111,7 @@ fn World.bolt(edit self, who: Who, hole: Spot? = none) {
 spec fn spares_the_sheltered(ground: Land, before: [Meerkat], after: [Meerkat]) -> Bool {
   after.size == before.size and every i in 0..before.size {
     after[i].at == before[i].at
-      and after[i].strength <= before[i].strength
+      and after[i].hearts <= before[i].hearts
       and (after[i] == before[i] or not ground.holes.has(before[i].at))
   }
 }
@@ -172,7 +172,7 @@ fn World.strike(edit self, who: Who, species: Species) {
   @stand_up(who)
   edit victim = @band[Int(who)]
   victim.fright = fright_beats
-  victim.weaken()
+  victim.lose_heart()
   if victim.is_alive() { return @events.push(:wounded(who, species)) }
 
   @events.push(:taken(who, species))

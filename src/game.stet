@@ -56,7 +56,7 @@ pub type Game {
   // **Hearts never come back,** by day or by night.
   claim every method {
     every who: Who {
-      @world.meerkat(who).strength <= (old self).world.meerkat(who).strength
+      @world.meerkat(who).hearts <= (old self).world.meerkat(who).hearts
     }
   }
 
@@ -89,7 +89,7 @@ pub fn Game.need(self) -> Int { @today.supper + @world.burn_until(season.day_bea
 pub fn Game.survivors(self) -> Int { band.companions.count(who => @world.meerkat(who).is_alive()) }
 
 // Each heart that's left in the band is worth 20, and her spare food is added.
-pub fn Game.score(self) -> Int { 20 * @world.band.sum(meerkat => meerkat.strength) + @belly() }
+pub fn Game.score(self) -> Int { 20 * @world.band.sum(meerkat => meerkat.hearts) + @belly() }
 
 // Who would get her scorpion, if she has one.
 pub fn Game.gift_taker(self) -> Who? {
@@ -151,7 +151,7 @@ pub fn Game.play(edit self, action: Action) {
   // **Holes are safe.** All that can hurt in one is the player's own hungry night.
   claim every who: Who {
     if @land().holes.has(@world.meerkat(who).at) and (who is not :you or @beats_left() != 0) {
-      @world.meerkat(who).strength == (old self).world.meerkat(who).strength
+      @world.meerkat(who).hearts == (old self).world.meerkat(who).hearts
     }
   }
 
@@ -187,7 +187,7 @@ fn Game.end_day(edit self) {
     cost = if who is :you { (old @today).supper } else { 35 }
     lost = if who is :you and had < cost { 1 } else { 0 }
     after.belly(who) == max(had - cost, 0)
-      and @world.meerkat(who).strength == max((old @world).meerkat(who).strength - lost, 0)
+      and @world.meerkat(who).hearts == max((old @world).meerkat(who).hearts - lost, 0)
   }
 
   shortfall = @world.sleep(@today)
@@ -203,7 +203,7 @@ fn Game.end_day(edit self) {
 // After dusk, starts the next day on fresh ground.
 pub fn Game.wake(edit self) {
   claim every who: Who {
-    @world.meerkat(who).strength == (old self).world.meerkat(who).strength
+    @world.meerkat(who).hearts == (old self).world.meerkat(who).hearts
   }
 
   // Favors are kept overnight.
@@ -211,12 +211,12 @@ pub fn Game.wake(edit self) {
 
   if @phase is not :dusk(_) { return }
   tomorrow = @today.next() else panic("the last day ends the game")
-  var bellies: [Size; band.size] = [0; band.size], strengths: [Size; band.size] = [0; band.size]
+  var bellies: [Size; band.size] = [0; band.size], hearts: [Size; band.size] = [0; band.size]
   for index, who in Who.all {
     bellies[index] = @world.larder.belly(who)
-    strengths[index] = @world.meerkat(who).strength
+    hearts[index] = @world.meerkat(who).hearts
   }
 
   rng = random.stream(@seed, Int(tomorrow))
-  self = dawn(@seed, tomorrow, World.new(rng, bellies, tomorrow.lull, strengths, @world.owes))
+  self = dawn(@seed, tomorrow, World.new(rng, bellies, tomorrow.lull, hearts, @world.owes))
 }

@@ -58,8 +58,8 @@ test "a refused action is explained once, and takes no time" {
 pub fn world_of(game: Game) -> read World { game.world }
 
 // Starts that day with this much in the player's belly, with no predators, and without Kito.
-pub fn quiet_day(today: Day, belly: Size, strength: Size = 3) -> Game {
-  dawn(1, today, World.new(random.new(1), [belly, 0, 0, 0, 0], 1000, [strength, 3, 0, 3, 3]))
+pub fn quiet_day(today: Day, belly: Size, hearts: Size = 3) -> Game {
+  dawn(1, today, World.new(random.new(1), [belly, 0, 0, 0, 0], 1000, [hearts, 3, 0, 3, 3]))
 }
 
 fn Game.wait_for_dusk(edit self) {
@@ -74,13 +74,13 @@ test "a belly that meets the need lasts the night, and the rest is kept" {
   expect game.beat() == 180 and game.phase == :dusk(shortfall: 0)
   game.wake()
   expect game.today is :second and game.beat() == 0 and game.belly() == spare
-  expect game.player().strength == 3 and not game.world.meerkat(:kito).is_alive()
+  expect game.player().hearts == 3 and not game.world.meerkat(:kito).is_alive()
 }
 
-test "a hungry night costs strength, and can be the last" {
-  var game = quiet_day(:first, 109, strength: 2)
+test "a hungry night costs a heart, and can be the last" {
+  var game = quiet_day(:first, 109, hearts: 2)
   game.wait_for_dusk()
-  expect game.phase == :dusk(shortfall: 1) and game.player().strength == 1
+  expect game.phase == :dusk(shortfall: 1) and game.player().hearts == 1
   game.wake()
   game.wait_for_dusk()
   expect game.phase == :over(:starved)
@@ -91,7 +91,7 @@ test "each meerkat wakes with the hearts that it had, and the lost stay lost" {
   game.wait_for_dusk()
   game.wake()
   expect game.today is :second
-  expect game.world.band.map(meerkat => meerkat.strength) == [2, 1, 0, 2, 3]
+  expect game.world.band.map(meerkat => meerkat.hearts) == [2, 1, 0, 2, 3]
   expect game.world.band.map(meerkat => meerkat.is_alive()) == [true, true, false, true, true]
 }
 
@@ -100,7 +100,7 @@ test "a night costs a companion 35, and it wakes with the rest" {
   game.wait_for_dusk()
   game.wake()
   expect Who.all.map(who => game.world.larder.belly(who)) == [90, 105, 55, 95, 65]
-  expect game.world.band.all(meerkat => meerkat.strength == 3)
+  expect game.world.band.all(meerkat => meerkat.hearts == 3)
 }
 
 test "the rain comes after the fifth night, and then nothing moves" {
@@ -146,7 +146,7 @@ fn expect_fair_beat(before: Game, after: Game) {
     strikes = after.world.events.count(
       event => event is :wounded(victim, _) | :taken(victim, _) and victim == who
     )
-    expect now.strength == was.strength - strikes
+    expect now.hearts == was.hearts - strikes
     if was.job is :forage and now.job is :guard { expect belly >= 60 }
   }
 
@@ -516,7 +516,7 @@ test "the need falls as the belly burns, so what she has to spare stays the same
 }
 
 test "the score is 20 for each heart in the band, and the belly that's left" {
-  var game = quiet_day(:fifth, 157, strength: 2)
+  var game = quiet_day(:fifth, 157, hearts: 2)
   game.wait_for_dusk()
   expect game.phase == :over(:rain(shortfall: 0)) and game.score() == 11 * 20 + 7
 }
@@ -594,7 +594,7 @@ fn fingerprint(manner: bots.Manner, may_bolt: Bool = true) -> Int {
       )
       var facts = game.world.prowlers.flat_map(predator => [predator.at.x, predator.at.y])
       for meerkat in game.world.band {
-        facts += [meerkat.at.x, meerkat.at.y, Int(meerkat.job), meerkat.fright, meerkat.strength]
+        facts += [meerkat.at.x, meerkat.at.y, Int(meerkat.job), meerkat.fright, meerkat.hearts]
         facts.push(game.world.larder.belly(meerkat.who))
       }
 

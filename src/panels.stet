@@ -109,7 +109,7 @@ fn companion(game: Game, who: Who) {
   style = Style { dim: age > 0, bold: age == 0 }
   mark = if game.chart.debtors.has(who) { favor_mark } else { "" }
   ui.styled_text(
-    [hearts(meerkat), Run { text: " {who.title}{mark} {status}", style }],
+    [heart_marks(meerkat), Run { text: " {who.title}{mark} {status}", style }],
     wraps: false,
   )
   (word, color) = appetite(glimpse.belly)
@@ -119,14 +119,14 @@ fn companion(game: Game, who: Who) {
   )
 }
 
-fn hearts(meerkat: Meerkat) -> Run {
-  text = "♥".repeat(meerkat.strength).pad_end(band.full_strength, '-')
+fn heart_marks(meerkat: Meerkat) -> Run {
+  text = "♥".repeat(meerkat.hearts).pad_end(band.full_hearts, '-')
   Run { text, style: Style { color: :red } }
 }
 
 fn player(game: Game) {
   name = Run { text: " You", style: bold }
-  ui.styled_text([hearts(game.player()), name], wraps: false)
+  ui.styled_text([heart_marks(game.player()), name], wraps: false)
   if game.phase is not :day { return ui.label("{game.belly()} left in your belly") }
 
   color: Color = if game.belly() >= game.need() { :green } else { :cyan }

@@ -127,16 +127,16 @@ fn expect_true_strip(game: Game, frame: Frame) {
   expect frame.text().lines()[land.height + 1].contains(said)
 }
 
-fn hearts_of(strength: Size) -> Text { "♥".repeat(strength) + "-".repeat(3 - strength) }
+fn expected_heart_marks(hearts: Size) -> Text { "♥".repeat(hearts) + "-".repeat(3 - hearts) }
 
 fn expect_true_roster(game: Game, screen: Str) {
   player = game.player()
-  expect screen.contains("{hearts_of(player.strength)} You")
+  expect screen.contains("{expected_heart_marks(player.hearts)} You")
   expect screen.contains(" {game.belly()} of {game.need()}")
   for glimpse in game.chart.companions {
-    (name, strength) = (glimpse.meerkat.who.title, glimpse.meerkat.strength)
+    (name, hearts) = (glimpse.meerkat.who.title, glimpse.meerkat.hearts)
     expect screen.contains(
-      if strength == 0 { "{name} is gone." } else { "{hearts_of(strength)} {name}" }
+      if hearts == 0 { "{name} is gone." } else { "{expected_heart_marks(hearts)} {name}" }
     )
     expect screen.contains("{name}*") == game.chart.debtors.has(glimpse.meerkat.who)
   }
@@ -235,7 +235,7 @@ test "an alarm stops a dig even if d is held down" {
   var seat = Seat.new()
   _ = seat.type("\rll")
   expect seat.hold("d", 9s).contains("ALARM!")
-  expect seat.app.game.beat() == 13 and seat.app.game.player().strength == 3
+  expect seat.app.game.beat() == 13 and seat.app.game.player().hearts == 3
 }
 
 fn Seat.hears_bark(self) -> Bool {

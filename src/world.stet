@@ -62,7 +62,7 @@ pub type World {
   claim every i in 0..band.size { Int(@band[i].who) == i }
 
   // A meerkat is gone just when it has no hearts.
-  claim every meerkat in @band { (meerkat.posture is :lost) == (meerkat.strength == 0) }
+  claim every meerkat in @band { (meerkat.posture is :lost) == (meerkat.hearts == 0) }
 
   // **A sentry stands on a mound,** and has just that mound's blind sides.
   claim every meerkat in @band {
@@ -90,15 +90,15 @@ pub spec fn World.is_still(self) -> Bool {
   @prowlers.is_empty() and every meerkat in @band { meerkat.posture is not :watching(_) }
 }
 
-// Everyone starts at the burrow. Those with no strength were lost on an earlier day.
+// Everyone starts at the burrow. Those with no hearts were lost on an earlier day.
 pub fn World.new(
   take rng: Rng,
   bellies: [Size; band.size],
   lull: Size,
-  strengths: [Size; band.size] = [band.full_strength; band.size],
+  hearts: [Size; band.size] = [band.full_hearts; band.size],
   owes: [Bool; band.size] = [false; band.size],
 ) -> World {
-  claim every who: Who { result.meerkat(who).strength == strengths[Int(who)] }
+  claim every who: Who { result.meerkat(who).hearts == hearts[Int(who)] }
   claim every who: Who { result.larder.belly(who) == bellies[Int(who)] }
   claim result.is_still()
 
@@ -106,9 +106,13 @@ pub fn World.new(
   food = Larder.new(bury_food(ground, edit rng), bellies)
   var meerkats = [Meerkat { who: :you, at: land.middle }; band.size]
   for index in 0..band.size {
-    strength = strengths[index]
-    posture: Posture = if strength == 0 { :lost } else { :upright }
-    meerkats[index] = Meerkat { who: Who.all[index], at: land.middle, posture, strength }
+    posture: Posture = if hearts[index] == 0 { :lost } else { :upright }
+    meerkats[index] = Meerkat {
+      who: Who.all[index],
+      at: land.middle,
+      posture,
+      hearts: hearts[index],
+    }
   }
 
   World { land: ground, larder: food, band: meerkats, owes, lull, next_arrival: lull, rng }
@@ -193,7 +197,7 @@ pub fn World.play(edit self, action: Action, hole: Spot? = none) {
   claim @land == old @land
 
   // Hearts never come back.
-  claim every who: Who { @meerkat(who).strength <= (old self).meerkat(who).strength }
+  claim every who: Who { @meerkat(who).hearts <= (old self).meerkat(who).hearts }
 
   // A belly burns 1 in every 3 beats, and gains just the morsels that it ate.
   claim larder.keeps_meals(old @larder.morsels, @larder.morsels)
@@ -242,9 +246,7 @@ pub fn World.play(edit self, action: Action, hole: Spot? = none) {
 
   // Whoever ends the beat in a hole has come to no harm.
   claim every who: Who {
-    if @land.holes.has(@meerkat(who).at) {
-      @meerkat(who).strength == (old self).meerkat(who).strength
-    }
+    if @land.holes.has(@meerkat(who).at) { @meerkat(who).hearts == (old self).meerkat(who).hearts }
   }
 
   if @refusal(action) is some(reason) { fail reason }
@@ -284,13 +286,13 @@ pub fn World.play(edit self, action: Action, hole: Spot? = none) {
   @move_predators()
 }
 
-// The night burns what it costs. If the player's belly can't pay for it, her strength does.
+// The night burns what it costs. If the player's belly can't pay for it, she loses a heart.
 // Returns how much she lacked.
 pub fn World.sleep(edit self, today: Day) -> Size {
   // Only the player loses a heart in the night, and just one, if she goes short.
   claim every who: Who {
     lost = if who is :you and result > 0 { 1 } else { 0 }
-    @meerkat(who).strength == max((old self).meerkat(who).strength - lost, 0)
+    @meerkat(who).hearts == max((old self).meerkat(who).hearts - lost, 0)
   }
 
   // Each belly pays for the night out of what it had, and what it ate at bedtime.
@@ -320,14 +322,13 @@ pub fn World.sleep(edit self, today: Day) -> Size {
   }
 
   shortfall = max(today.supper - @larder.belly(:you), 0)
-  if shortfall > 0 { @band[Int(Who.you)].weaken() }
+  if shortfall > 0 { @band[Int(Who.you)].lose_heart() }
   for who in Who.all { @larder.burn(who, today.night_cost(who)) }
   shortfall
 }
 
 spec fn harms_nobody(before: [Meerkat], after: [Meerkat]) -> Bool {
-  after.size == before.size
-    and every i in 0..before.size { after[i].strength == before[i].strength }
+  after.size == before.size and every i in 0..before.size { after[i].hearts == before[i].hearts }
 }
 
 spec fn starts_no_companion_digging(before: [Meerkat], after: [Meerkat]) -> Bool {

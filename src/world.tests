@@ -177,7 +177,7 @@ fn watched_scene(grub: Spot, species: Species, from: Spot) -> World {
 
   _ = day.post(:bibi)
   for index in 2..band.size {
-    (day.band[index].posture, day.band[index].strength) = (:lost, 0)
+    (day.band[index].posture, day.band[index].hearts) = (:lost, 0)
   }
 
   day.prowlers.push(Predator { species, at: from, came_from: from })
@@ -189,13 +189,13 @@ test "a digger who heeds the sentry's alarm escapes" {
   while day.alarms().is_empty() { day.play(:dig) }
   expect day.alarms().map(alarm => alarm.caller.who) == [:bibi]
   day.repeat(:bolt, 25)
-  expect day.band.map(meerkat => meerkat.strength) == [3, 3, 0, 0, 0] and day.prowlers.is_empty()
+  expect day.band.map(meerkat => meerkat.hearts) == [3, 3, 0, 0, 0] and day.prowlers.is_empty()
 }
 
 test "a digger who ignores the alarm is struck, once" {
   var day = watched_scene(at(12, 5), each(Species.all), from: at(22, 5))
   day.repeat(:dig, 14)
-  expect day.meerkat(:you).strength == 2
+  expect day.meerkat(:you).hearts == 2
 }
 
 test "a bark names the nearest hunter, and which way it lies from the player" {
@@ -246,9 +246,9 @@ test "a companion hides for 5 beats after the last alarm that it hears" {
   expect day.meerkat(:bibi).at == at(7, 5)
 }
 
-test "the last of a meerkat's strength is its life" {
+test "a meerkat that loses its last heart is gone" {
   var day = watched_scene(at(7, 9), :eagle, from: at(7, 10))
-  day.band[0].strength = 1
+  day.band[0].hearts = 1
   day.band[0].posture = :digging
   day.play(:dig)
   expect day.events == [:taken(:you, :eagle)] and not day.meerkat(:you).is_alive()
@@ -282,7 +282,7 @@ test "a scorpion buys nothing from a companion that's still not well fed" {
 test "a gift goes to the nearest, then to the fullest, and never to the dead" {
   var day = scorpion_scene([30, 20, 40, 50, 55])
   (day.band[1].at, day.band[2].at, day.band[3].at) = (at(9, 8), at(11, 8), at(12, 8))
-  day.band[4] = Meerkat { who: :zuri, at: at(10, 8), posture: :lost, strength: 0 }
+  day.band[4] = Meerkat { who: :zuri, at: at(10, 8), posture: :lost, hearts: 0 }
   expect day.gift_taker() == :kito
 }
 
@@ -301,15 +301,15 @@ test "a deep dig draws a predator early, unless a sentry is peeping" {
 test "a scorpion that's carried at dusk counts toward supper" {
   var day = scorpion_scene([40, 30, 30, 30, 30])
   expect day.sleep(:first) == 0
-  expect day.larder.belly(:you) == 8 and day.meerkat(:you).strength == 3
+  expect day.larder.belly(:you) == 8 and day.meerkat(:you).hearts == 3
 }
 
 test "a companion eats its scorpion at dusk too, unless it's gone" {
-  (strength, belly) = each((1, 25), (0, 5))
+  (hearts, belly) = each((1, 25), (0, 5))
   var day = scene([(:scorpion, at(26, 0))], [90, 40, 0, 0, 0])
   for _ in 0..6 { _ = day.larder.dig(:bibi, at(26, 0)) }
-  day.band[1].strength = strength + 1
-  day.band[1].weaken()
+  day.band[1].hearts = hearts + 1
+  day.band[1].lose_heart()
   _ = day.sleep(:first)
   expect day.larder.belly(:bibi) == belly
 }
@@ -430,7 +430,7 @@ test "only a grub that's eaten in earshot of the player's watch earns a favor" {
 test "a companion that's gone owes nothing" {
   var day = scene([])
   day.owes = [false, true, true, false, false]
-  (day.band[1].posture, day.band[1].strength) = (:lost, 0)
+  (day.band[1].posture, day.band[1].hearts) = (:lost, 0)
   expect day.debtors() == [:kito]
 }
 
