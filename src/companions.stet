@@ -73,13 +73,6 @@ fn World.move_companion(edit self, who: Who) {
   }
 }
 
-fn World.walk_toward(edit self, who: Who, goal: Spot, steps: Size) {
-  proved require @meerkat(who).is_alive()
-
-  @stand_up(who)
-  @band[Int(who)].at = @meerkat(who).at.toward(goal, steps)
-}
-
 fn World.go_on_watch(edit self, who: Who) {
   proved require @meerkat(who).is_alive()
 

@@ -4,8 +4,6 @@ part of world
 // How long a companion stays frightened after the last alarm that it heard.
 const fright_beats = 5
 
-const bolt_speed = 2
-
 // A hunter that's this near to a minder or to the player gets a bark, and not a soft call.
 const bark_range = 4
 
@@ -100,12 +98,6 @@ fn World.spread_alarms(edit self) {
   for edit predator in @prowlers {
     if barks.any(alarm => alarm.predator == predator) { predator.call_out() }
   }
-}
-
-fn World.bolt(edit self, who: Who, hole: Spot? = none) {
-  proved require @meerkat(who).is_alive()
-
-  @walk_toward(who, hole else @land.nearest_hole(@meerkat(who).at), bolt_speed)
 }
 
 spec fn spares_the_sheltered(ground: Land, before: [Meerkat], after: [Meerkat]) -> Bool {

@@ -1,6 +1,5 @@
 import ./app
 import ./game
-import ./season { Day }
 import ./seat { Seat, box_of, expect_all }
 
 // Waits out a day that ends with so much in her belly, and returns the screen.

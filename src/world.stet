@@ -1,5 +1,5 @@
 // One day on the land, as it really is. It moves on a beat at a time.
-part companions, danger, favors
+part companions, danger, digging, favors, gifts, moves, night, setup
 
 import random { Rng }
 import ./band { Meerkat, Posture, Who }
@@ -8,19 +8,6 @@ import ./land { Land, Mound, Side, Spot }
 import ./larder { Kind, Larder, Morsel }
 import ./predators { Alarm, Predator, Species }
 import ./season { Day }
-
-// What the player does with one beat.
-pub type Action = walk(Side) | look | dig | eat | give | watch | bolt | call
-
-// Why the player can't do something. A refused action takes no time.
-pub table Refusal | message: Str {
-  edge            | "That's the end of the band's range."
-  nothing_buried  | "Nothing is buried here. Stand on • § or ∞ to dig."
-  mouth_full      | "There's a scorpion in your mouth. Eat it or give it away first."
-  not_on_mound    | `Stand on a mound /\ to keep watch.`
-  no_scorpion     | "You aren't carrying a scorpion."
-  nobody_near     | "Get within two steps of a companion to give it your scorpion."
-}
 
 pub type Event =
   | ate(Who, Kind)
@@ -34,13 +21,7 @@ pub type Event =
   | taken(Who, Species)
 
 const beats_per_burn = 3
-const gift_steps = 2
-
-table daily_count(kind: Kind) -> Size {
-  :beetle   => 22
-  :scorpion => 6
-  :grub     => 14
-}
+const bolt_speed = 2
 
 pub type World {
   pub readonly land: Land,
@@ -74,119 +55,12 @@ pub type World {
   // A minder's post is a real mound.
   claim if @minding is some(minding) { @land.mounds.has(minding.post) }
 
-fn bury_food(ground: Land, edit rng: Rng) -> List<(Kind, Spot)> {
-  var spots = land.all_spots().filter(spot => ground.is_open_sand(spot))
-  rng.shuffle(edit spots)
-  var buried = List<(Kind, Spot)>()
-  for kind in Kind.all {
-    for _ in 0..daily_count(kind) { buried.push((kind, spots[buried.size])) }
-  }
-
-  buried
-}
-
-// Nobody is on watch, and nothing hunts.
-pub spec fn World.is_still(self) -> Bool {
-  @prowlers.is_empty() and every meerkat in @band { meerkat.posture is not :watching(_) }
-}
-
-// Everyone starts at the burrow. Those with no hearts were lost on an earlier day.
-pub fn World.new(
-  take rng: Rng,
-  bellies: [Size; band.size],
-  lull: Size,
-  hearts: [Size; band.size] = [band.full_hearts; band.size],
-  owes: [Bool; band.size] = [false; band.size],
-) -> World {
-  claim every who: Who { result.meerkat(who).hearts == hearts[Int(who)] }
-  claim every who: Who { result.larder.belly(who) == bellies[Int(who)] }
-  claim result.is_still()
-
-  ground = Land.new(edit rng)
-  food = Larder.new(bury_food(ground, edit rng), bellies)
-  var meerkats = [Meerkat { who: :you, at: land.middle }; band.size]
-  for index in 0..band.size {
-    posture: Posture = if hearts[index] == 0 { :lost } else { :upright }
-    meerkats[index] = Meerkat {
-      who: Who.all[index],
-      at: land.middle,
-      posture,
-      hearts: hearts[index],
-    }
-  }
-
-  World { land: ground, larder: food, band: meerkats, owes, lull, next_arrival: lull, rng }
-}
-
 pub fn World.beats_left(self) -> Int { season.day_beats - @beat }
 
 // What a belly will burn between now and that beat.
 pub fn World.burn_until(self, beat: Int) -> Int { beat / beats_per_burn - @beat / beats_per_burn }
 
 pub fn World.meerkat(self, who: Who) -> Meerkat { @band[Int(who)] }
-
-spec fn is_in_reach(player: Meerkat, other: Meerkat) -> Bool {
-  other.who is not :you and other.posture is not :lost and player.at.steps_to(other.at) <= 2
-}
-
-// Who would get the player's scorpion: the nearest companion in reach, and of those the fullest,
-// since it's the nearest to standing guard.
-pub fn World.gift_taker(self) -> Who? {
-  claim if result is some(who) { is_in_reach(@meerkat(:you), @meerkat(who)) }
-
-  // Nobody in reach is passed over, except for one that's nearer, or as near and at least as full.
-  claim every other in @band {
-    from = @meerkat(:you).at
-    if is_in_reach(@meerkat(:you), other) {
-      result is some(who)
-        and (from.steps_to(@meerkat(who).at), -@larder.belly(who))
-          <= (from.steps_to(other.at), -@larder.belly(other.who))
-    }
-  }
-
-  player = @meerkat(:you)
-  @band
-    .filter(other => other.who is not :you and other.is_alive())
-    .filter(other => player.at.steps_to(other.at) <= gift_steps)
-    .min_by(other => (player.at.steps_to(other.at), -@larder.belly(other.who)))?.who
-}
-
-pub fn World.refusal(self, action: Action) -> Refusal? {
-  player = @meerkat(:you)
-  has_scorpion = @larder.carried_by(:you) is not none
-  match action {
-    :walk(side) if player.at.neighbor(side) is none => :edge
-    :dig if has_scorpion => :mouth_full
-    :dig if @larder.buried_at(player.at) is none => :nothing_buried
-    :eat | :give if not has_scorpion => :no_scorpion
-    :give if @gift_taker() is none => :nobody_near
-    :watch if @land.mound_at(player.at) is none => :not_on_mound
-    else => none
-  }
-}
-
-spec fn is_digging_at(meerkat: Meerkat, spot: Spot) -> Bool {
-  meerkat.posture is :digging and meerkat.at == spot
-}
-
-// Unless this companion was already digging where the player now stands, it isn't digging there
-// now, and hasn't got what was buried there.
-spec fn keeps_out_of_her_hole(before: World, after: World, who: Who) -> Bool {
-  spot = after.meerkat(:you).at
-  is_digging_at(before.meerkat(who), spot)
-    or (not is_digging_at(after.meerkat(who), spot)
-      and larder.leaves_alone(before.larder, after.larder, who, spot))
-}
-
-// Losing a morsel ends her dig, so a digger is never told of one.
-spec fn World.tells_digger_of_no_loss(self) -> Bool {
-  @meerkat(:you).posture is not :digging or every event in @events { event is not :got_first(_, _) }
-}
-
-// She has gone 2 steps at most, and is 2 steps nearer to the goal, or there.
-pub spec fn has_bolted(from: Spot, to: Spot, goal: Spot) -> Bool {
-  from.steps_to(to) <= 2 and to.steps_to(goal) == max(from.steps_to(goal) - 2, 0)
-}
 
 // Plays one beat, or fails with a Refusal and changes nothing. A bolt takes the player toward
 // `hole`, or the nearest if she has chosen none.
@@ -286,57 +160,6 @@ pub fn World.play(edit self, action: Action, hole: Spot? = none) {
   @move_predators()
 }
 
-// The night burns what it costs. If the player's belly can't pay for it, she loses a heart.
-// Returns how much she lacked.
-pub fn World.sleep(edit self, today: Day) -> Size {
-  // Only the player loses a heart in the night, and just one, if she goes short.
-  claim every who: Who {
-    lost = if who is :you and result > 0 { 1 } else { 0 }
-    @meerkat(who).hearts == max((old self).meerkat(who).hearts - lost, 0)
-  }
-
-  // Each belly pays for the night out of what it had, and what it ate at bedtime.
-  claim larder.keeps_meals(old @larder.morsels, @larder.morsels)
-  claim every who: Who {
-    had = (old @larder).belly(who) + larder.meals_between(old @larder, @larder, who)
-    cost = if who is :you { today.supper } else { 35 }
-    @larder.belly(who) == max(had - cost, 0) and (who is not :you or result == max(cost - had, 0))
-  }
-
-  // The night ends any minding, and keeps every favor.
-  claim @minding is none and @owes == old @owes
-
-  // Nobody moves in the night, and no time passes.
-  claim @beat == old @beat
-  claim every who: Who {
-    was = (old self).meerkat(who)
-    now = @meerkat(who)
-    now.at == was.at and (now.posture == was.posture or (who is :you and now.posture is :lost))
-  }
-
-  @minding = none
-
-  // A scorpion that's still being carried is eaten at bedtime.
-  for meerkat in @band {
-    if meerkat.is_alive() { _ = @larder.feed(meerkat.who, meerkat.who) }
-  }
-
-  shortfall = max(today.supper - @larder.belly(:you), 0)
-  if shortfall > 0 { @band[Int(Who.you)].lose_heart() }
-  for who in Who.all { @larder.burn(who, today.night_cost(who)) }
-  shortfall
-}
-
-spec fn harms_nobody(before: [Meerkat], after: [Meerkat]) -> Bool {
-  after.size == before.size and every i in 0..before.size { after[i].hearts == before[i].hearts }
-}
-
-spec fn starts_no_companion_digging(before: [Meerkat], after: [Meerkat]) -> Bool {
-  after.size == before.size and every i in 1..before.size {
-    if after[i].posture is :digging { is_digging_at(before[i], after[i].at) }
-  }
-}
-
 fn World.burn_bellies(edit self) {
   claim @larder.morsels == old @larder.morsels
   claim every who: Who { @larder.belly(who) == max((old @larder).belly(who) - 1, 0) }
@@ -344,44 +167,7 @@ fn World.burn_bellies(edit self) {
   for who in Who.all { @larder.burn(who, 1) }
 }
 
-fn World.move_player(edit self, action: Action, taker: Who?, hole: Spot?) {
-  proved require @meerkat(:you).is_alive()
-
-  claim harms_nobody(old @band, @band)
-  claim larder.only_meals(old @larder, @larder)
-  claim if (old @events).is_empty() { @tells_digger_of_no_loss() }
-  claim starts_no_companion_digging(old @band, @band)
-  claim larder.digs_up_only_for(old @larder, @larder, :you)
-  claim keeps_favors(old @owes, @owes)
-  claim if action is :bolt and hole is some(goal) {
-    has_bolted((old self).meerkat(:you).at, @meerkat(:you).at, goal)
-  }
-
-  claim if action is :call { @owes == old @owes and @meerkat(:you).posture is :upright }
-  claim if action is :call {
-    every who: Who { @meerkat(who).at == (old self).meerkat(who).at }
-  }
-
-  claim if action is :give and (old @larder).carried_by(:you) is not none {
-    taker is some(who) and larder.has_fed(old @larder, @larder, :you, who)
-  }
-
-  if action is not :dig { @stand_up(:you) }
-  match action {
-    :walk(side) => {
-      edit player = @band[Int(Who.you)]
-      player.at = player.at.neighbor(side) else panic("walking off the edge is refused")
-    }
-    :look | :call => {}
-    :bolt => @bolt(:you, hole)
-    :dig => @dig(:you)
-    :eat => @eat(:you)
-    :give => @give(taker else panic("a gift to nobody is refused"))
-    :watch =>
-      @keep_watch(:you, @land.mound_at(@meerkat(:you).at) else panic("a watch needs a mound"))
-  }
-}
-
+// This and the three below are how any meerkat moves, whether it's the player or a companion.
 fn World.stand_up(edit self, who: Who) {
   proved require @meerkat(who).is_alive()
 
@@ -397,48 +183,21 @@ fn World.keep_watch(edit self, who: Who, mound: Mound) {
   @band[Int(who)].posture = :watching(mound.blind_sides)
 }
 
-// A beetle or a grub is swallowed at once. A scorpion has to be killed first, so it's carried.
-fn World.dig(edit self, who: Who) {
-  proved require @meerkat(who).is_alive()
-
-  // It takes nothing from any other spot.
-  claim every other: Spot {
-    other == (old self).meerkat(who).at or larder.leaves_alone(old @larder, @larder, who, other)
-  }
-
-  spot = @meerkat(who).at
-  @band[Int(who)].posture = :digging
-  kind = @larder.dig(who, spot) else return
-  player = @meerkat(:you)
-  has_beaten_player = who is not :you and player.at == spot and player.posture is :digging
-
-  for edit meerkat in @band {
-    if meerkat.at == spot and meerkat.posture is :digging { meerkat.posture = :upright }
-  }
-
-  if kind is not :scorpion { _ = @larder.feed(who, who) }
-  @events.push(
-    if has_beaten_player {
-      :got_first(who, kind)
-    } else if kind is :scorpion {
-      :caught_scorpion(who)
-    } else {
-      :ate(who, kind)
-    }
-  )
-
-  if kind is :grub and player.posture is :watching(_) and player.hears(spot) { @owe_favor(who) }
-}
-
-fn World.eat(edit self, who: Who) {
+fn World.walk_toward(edit self, who: Who, goal: Spot, steps: Size) {
   proved require @meerkat(who).is_alive()
 
   @stand_up(who)
-  if @larder.feed(who, who) is some(kind) { @events.push(:ate(who, kind)) }
+  @band[Int(who)].at = @meerkat(who).at.toward(goal, steps)
 }
 
-fn World.give(edit self, taker: Who) {
-  if @larder.feed(:you, taker) is none { return }
-  @events.push(:gave_scorpion(taker))
-  @owe_favor(taker)
+fn World.bolt(edit self, who: Who, hole: Spot? = none) {
+  proved require @meerkat(who).is_alive()
+
+  @walk_toward(who, hole else @land.nearest_hole(@meerkat(who).at), bolt_speed)
+}
+
+// The rest of this file defines the terms that the claims use.
+
+spec fn harms_nobody(before: [Meerkat], after: [Meerkat]) -> Bool {
+  after.size == before.size and every i in 0..before.size { after[i].hearts == before[i].hearts }
 }
