@@ -7,14 +7,6 @@ const scent_range = 8
 // A companion with nothing to dig drifts back until it's this near to the player.
 const huddle_steps = 3
 
-// `belly` is what the companion has at the end of the beat.
-spec fn follows_hunger(was: Meerkat, now: Meerkat, belly: Size) -> Bool {
-  now.posture is :lost or match now.job {
-    :guard => belly > 45 and (was.job is :guard or belly >= 60)
-    :forage => now.posture is not :watching(_)
-  }
-}
-
 fn World.move_companion(edit self, who: Who) {
   proved require @meerkat(who).is_alive()
 
@@ -181,4 +173,14 @@ fn World.best_dig(self, who: Who) -> Spot? {
     work = from.steps_to(morsel.at) + morsel.scoops_left() + player.steps_to(morsel.at) / 2
     work - morsel.kind.food / 2
   })?.at
+}
+
+// The rest of this file defines the terms that the claims use.
+
+// `belly` is what the companion has at the end of the beat.
+spec fn follows_hunger(was: Meerkat, now: Meerkat, belly: Size) -> Bool {
+  now.posture is :lost or match now.job {
+    :guard => belly > 45 and (was.job is :guard or belly >= 60)
+    :forage => now.posture is not :watching(_)
+  }
 }

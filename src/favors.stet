@@ -21,10 +21,6 @@ pub fn World.debtors(self) -> List<Who> {
   band.companions.filter(who => @owes[Int(who)] and @meerkat(who).is_alive())
 }
 
-spec fn keeps_favors(before: [Bool; band.size], after: [Bool; band.size]) -> Bool {
-  every i in 0..band.size { after[i] or not before[i] }
-}
-
 // A companion owes one favor at most.
 fn World.owe_favor(edit self, who: Who) {
   if @owes[Int(who)] { return }
@@ -35,30 +31,6 @@ fn World.owe_favor(edit self, who: Who) {
 // Returns the post of a companion that's minding her, and none for any other.
 fn World.minder_post(self, who: Who) -> Mound? {
   if @minding is some(minding) and minding.who == who { minding.post } else { none }
-}
-
-// This is worded from the compass, apart from the geometry that the game runs.
-spec fn overlooks(mound: Mound, spot: Spot) -> Bool {
-  right = spot.x - mound.at.x
-  down = spot.y - mound.at.y
-  right * right + down * down <= 11 * 11 and is_clear(mound, spot)
-}
-
-spec fn World.can_answer(self, who: Who) -> Bool {
-  meerkat = @meerkat(who)
-  belly = @larder.belly(who)
-  who is not :you
-    and @owes[Int(who)]
-    and meerkat.posture is not :lost
-    and band.is_in_earshot(@meerkat(:you), meerkat)
-    and (belly >= 60 or (meerkat.job is :guard and belly > 45))
-}
-
-// No debtor that can come is fuller than this one.
-spec fn World.is_first_to_answer(self, who: Who) -> Bool {
-  @can_answer(who) and every other: Who {
-    if @can_answer(other) { @larder.belly(other) <= @larder.belly(who) }
-  }
 }
 
 fn World.reply(self) -> Reply {
@@ -125,6 +97,62 @@ fn World.reply(self) -> Reply {
   :will_mind(minder, post)
 }
 
+// The minder becomes a guard at its own turn, later in this beat.
+fn World.call(edit self) {
+  claim if (old self).reply() is :will_mind(who, post) {
+    @minding == Minding { who, post, beats_left: 40 } and every other: Who {
+      @owes[Int(other)] == (other != who and (old @owes)[Int(other)])
+    }
+  } else {
+    @minding == old @minding and @owes == old @owes
+  }
+
+  reply = @reply()
+  if reply is :will_mind(who, post) {
+    @owes[Int(who)] = false
+    @minding = Minding { who, post, beats_left: minding_beats }
+  }
+
+  @events.push(:called(reply))
+}
+
+// Counts a beat off the minding, and ends it if its time is up or the minder is hungry.
+fn World.count_down_minding(edit self) {
+  minding = @minding else return
+  goes_on = minding.beats_left > 1 and @larder.belly(minding.who) > duty.hungry
+  @minding = if goes_on { Minding { ..minding, beats_left: minding.beats_left - 1 } } else { none }
+}
+
+// The rest of this file defines the terms that the claims use.
+
+spec fn keeps_favors(before: [Bool; band.size], after: [Bool; band.size]) -> Bool {
+  every i in 0..band.size { after[i] or not before[i] }
+}
+
+// This is worded from the compass, apart from the geometry that the game runs.
+spec fn overlooks(mound: Mound, spot: Spot) -> Bool {
+  right = spot.x - mound.at.x
+  down = spot.y - mound.at.y
+  right * right + down * down <= 11 * 11 and is_clear(mound, spot)
+}
+
+spec fn World.can_answer(self, who: Who) -> Bool {
+  meerkat = @meerkat(who)
+  belly = @larder.belly(who)
+  who is not :you
+    and @owes[Int(who)]
+    and meerkat.posture is not :lost
+    and band.is_in_earshot(@meerkat(:you), meerkat)
+    and (belly >= 60 or (meerkat.job is :guard and belly > 45))
+}
+
+// No debtor that can come is fuller than this one.
+spec fn World.is_first_to_answer(self, who: Who) -> Bool {
+  @can_answer(who) and every other: Who {
+    if @can_answer(other) { @larder.belly(other) <= @larder.belly(who) }
+  }
+}
+
 // Over a beat, a minding either counts down, or is new and has used up its own minder's favor.
 spec fn is_paid_for(before: World, after: World, action: Action) -> Bool {
   now = after.minding else return true
@@ -158,30 +186,4 @@ spec fn spends_favors_on_minding(before: World, after: World, action: Action) ->
       }
     }
   }
-}
-
-// The minder becomes a guard at its own turn, later in this beat.
-fn World.call(edit self) {
-  claim if (old self).reply() is :will_mind(who, post) {
-    @minding == Minding { who, post, beats_left: 40 } and every other: Who {
-      @owes[Int(other)] == (other != who and (old @owes)[Int(other)])
-    }
-  } else {
-    @minding == old @minding and @owes == old @owes
-  }
-
-  reply = @reply()
-  if reply is :will_mind(who, post) {
-    @owes[Int(who)] = false
-    @minding = Minding { who, post, beats_left: minding_beats }
-  }
-
-  @events.push(:called(reply))
-}
-
-// Counts a beat off the minding, and ends it if its time is up or the minder is hungry.
-fn World.count_down_minding(edit self) {
-  minding = @minding else return
-  goes_on = minding.beats_left > 1 and @larder.belly(minding.who) > duty.hungry
-  @minding = if goes_on { Minding { ..minding, beats_left: minding.beats_left - 1 } } else { none }
 }
