@@ -2,7 +2,7 @@ import ./bots
 import ./land { Spot }
 import ./larder { Kind }
 import ./trails { Trails }
-import ./world { Event, Reply }
+import ./world { Event, Reply, bellies, debts, hearts }
 
 test "the chart starts with just the food that's in sight" (seed: u32) {
   game = Game.new(seed)
@@ -20,8 +20,7 @@ test "food that has gone out of sight is remembered, even once it's eaten" {
 }
 
 test "a shift is heard as steady peeping, which turns ragged before it ends" {
-  var game = Game.new(1)
-  game.world = World.new(random.new(1), season.first_bellies, lull: 1000)
+  var game = staged_day(season.first_bellies)
   for _ in 0..92 { game.play(:look) }
   game.sounds.dedup()
   expect game.sounds.first_items(3) == [:silence, :peep(:bibi), :ragged_peep(:bibi)]
@@ -57,9 +56,21 @@ test "a refused action is explained once, and takes no time" {
 // The day as it really is, which only a test may see.
 pub fn world_of(game: Game) -> read World { game.world }
 
+// Starts a day with the band like this. Unless `lull` is short, no predator comes.
+pub fn staged_day(
+  bellies: [Size; band.size],
+  hearts: [Size; band.size] = [3; band.size],
+  debtors: [Who] = [],
+  today: Day = :first,
+  lull: Size = 1000,
+) -> Game {
+  dawn(1, today, World.new(random.new(1), bellies, lull, hearts, debts(debtors)))
+}
+
 // Starts that day with this much in the player's belly, with no predators, and without Kito.
 pub fn quiet_day(today: Day, belly: Size, hearts: Size = 3) -> Game {
-  dawn(1, today, World.new(random.new(1), [belly, 0, 0, 0, 0], 1000, [hearts, 3, 0, 3, 3]))
+  fed = bellies(you: belly, bibi: 0, kito: 0, moss: 0, zuri: 0)
+  staged_day(fed, world.hearts(you: hearts, kito: 0), today: today)
 }
 
 fn Game.wait_for_dusk(edit self) {
@@ -87,19 +98,21 @@ test "a hungry night costs a heart, and can be the last" {
 }
 
 test "each meerkat wakes with the hearts that it had, and the lost stay lost" {
-  var game = dawn(1, :first, World.new(random.new(1), [200, 0, 0, 90, 0], 1000, [2, 1, 0, 2, 3]))
+  at_dusk = hearts(you: 2, bibi: 1, kito: 0, moss: 2)
+  var game = staged_day(bellies(you: 200, bibi: 0, kito: 0, moss: 90, zuri: 0), at_dusk)
   game.wait_for_dusk()
   game.wake()
   expect game.today is :second
-  expect game.world.band.map(meerkat => meerkat.hearts) == [2, 1, 0, 2, 3]
-  expect game.world.band.map(meerkat => meerkat.is_alive()) == [true, true, false, true, true]
+  expect game.world.band.map(meerkat => meerkat.hearts) == at_dusk
+  expect Who.all.filter(who => not game.world.meerkat(who).is_alive()) == [:kito]
 }
 
 test "a night costs a companion 35, and it wakes with the rest" {
-  var game = dawn(1, :first, World.new(random.new(1), [200, 200, 150, 190, 160], 1000))
+  var game = staged_day(bellies(you: 200, bibi: 200, kito: 150, moss: 190, zuri: 160))
   game.wait_for_dusk()
   game.wake()
-  expect Who.all.map(who => game.world.larder.belly(who)) == [90, 105, 55, 95, 65]
+  expect Who.all.map(who => game.world.larder.belly(who))
+    == bellies(you: 90, bibi: 105, kito: 55, moss: 95, zuri: 65)
   expect game.world.band.all(meerkat => meerkat.hearts == 3)
 }
 
@@ -479,7 +492,8 @@ test "with her head up, the player can place every companion in earshot" {
 }
 
 test "a digger hears silence on the very beat that the sentry quits" {
-  var game = dawn(1, :first, World.new(random.new(1), [30, 60, 0, 0, 0], 1000, [3, 3, 0, 0, 0]))
+  var game =
+    staged_day(bellies(bibi: 60, kito: 0, moss: 0, zuri: 0), hearts(kito: 0, moss: 0, zuri: 0))
   grub = game.chart.morsels.first_where(morsel => morsel.kind is :grub) else panic("no grub")
   while game.player().at != grub.at { game.play(bots.step_toward(game, grub.at)) }
   while game.beat() < 40 { game.play(:look) }
@@ -491,7 +505,7 @@ test "a digger hears silence on the very beat that the sentry quits" {
 
 test "each day has fresh ground, a dearer night and a shorter wait for its first predator" {
   // Nobody this full digs, so no predator is drawn early.
-  var game = dawn(1, :first, World.new(random.new(1), [2000; band.size], Day.first.lull))
+  var game = staged_day([2000; band.size], lull: Day.first.lull)
   var grounds = List<Land>(), suppers = List<Int>(), arrivals = List<Int>()
   for _ in Day.all {
     expect not grounds.has(game.land())
@@ -522,7 +536,8 @@ test "the score is 20 for each heart in the band, and the belly that's left" {
 }
 
 test "losing the last heart to a predator ends the season at once" {
-  var game = dawn(1, :first, World.new(random.new(1), [200; band.size], 10, [1, 0, 0, 0, 0]))
+  alone = hearts(you: 1, bibi: 0, kito: 0, moss: 0, zuri: 0)
+  var game = staged_day([200; band.size], alone, lull: 10)
   game.play(:walk(:east))
   while game.player().is_alive() and game.phase is :day { game.play(:look) }
   expect game.phase == :over(:caught) and game.beat() < 180
@@ -620,16 +635,14 @@ test "without b, seasons play out as recorded" {
 }
 
 test "a favor is kept overnight" {
-  owes = [false, false, true, false, true]
-  var game = dawn(1, :first, World.new(random.new(1), [200; band.size], 1000, owes: owes))
+  var game = staged_day([200; band.size], debtors: [:kito, :zuri])
   game.wait_for_dusk()
   game.wake()
   expect game.today is :second and game.chart.debtors == [:kito, :zuri]
 }
 
 test "a minder is no longer shown at dusk, and its favor stays spent" {
-  owes = [false, false, true, false, false]
-  var game = dawn(1, :first, World.new(random.new(1), [200; band.size], 1000, owes: owes))
+  var game = staged_day([200; band.size], debtors: [:kito])
   while game.beats_left() > 10 { game.play(:look) }
   game.play(:call)
   expect game.minding()?.who == :kito

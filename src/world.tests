@@ -1,3 +1,4 @@
+import arrays
 import random
 import ./hearing { Bark, SoftCall }
 import ./news
@@ -6,12 +7,42 @@ import ./trails { follow }
 
 fn at(x: Int, y: Int) -> Spot { Spot { x, y } }
 
+// These three list something for each meerkat, in the order of `Who`.
+pub fn bellies(
+  you: Size = 30,
+  bibi: Size = 30,
+  kito: Size = 30,
+  moss: Size = 30,
+  zuri: Size = 30,
+) -> [Size; band.size] {
+  [you, bibi, kito, moss, zuri]
+}
+
+pub fn hearts(
+  you: Size = 3,
+  bibi: Size = 3,
+  kito: Size = 3,
+  moss: Size = 3,
+  zuri: Size = 3,
+) -> [Size; band.size] {
+  [you, bibi, kito, moss, zuri]
+}
+
+pub fn debts(debtors: [Who]) -> [Bool; band.size] { arrays.map(Who.all, who => debtors.has(who)) }
+
+// A meerkat that a test can change.
+fn World.member(self, who: Who) -> edit Meerkat { @band[Int(who)] }
+
+fn World.kill(edit self, who: Who) {
+  while @meerkat(who).is_alive() { @member(who).lose_heart() }
+}
+
 // A day with only this food, and the player at (10, 8). The others are too far off to smell it.
 fn scene(food: [(Kind, Spot)], bellies: [Size; band.size] = [30; band.size]) -> World {
   var day = World.new(random.new(1), bellies, lull: 1000)
   day.larder = Larder.new(food, bellies)
   for edit meerkat in day.band { meerkat.at = at(26, 0) }
-  day.band[0].at = at(10, 8)
+  day.member(:you).at = at(10, 8)
   day
 }
 
@@ -56,7 +87,7 @@ test "you can keep watch only on a mound, and get its blind sides" {
   var day = scene([])
   expect day.play(:watch) fails :not_on_mound
   mound = day.land.mounds[0]
-  day.band[0].at = mound.at
+  day.member(:you).at = mound.at
   day.play(:watch)
   expect day.meerkat(:you).posture == :watching(mound.blind_sides)
   day.play(:look)
@@ -70,18 +101,13 @@ fn World.sentries(self) -> List<Who> {
 // Puts a meerkat on watch on the first mound, and returns where that is.
 fn World.post(edit self, who: Who) -> Spot {
   mound = @land.mounds[0]
-  @band[Int(who)] = Meerkat {
-    who,
-    at: mound.at,
-    posture: :watching(mound.blind_sides),
-    job: :guard,
-  }
+  @member(who) = Meerkat { who, at: mound.at, posture: :watching(mound.blind_sides), job: :guard }
 
   mound.at
 }
 
 test "a well-fed companion takes the watch, and leaves it as soon as it's hungry" {
-  var day = scene([], [30, 30, 65, 59, 30])
+  var day = scene([], bellies(kito: 65, moss: 59))
   day.repeat(:look, 20)
   expect day.sentries() == [:kito]
   day.repeat(:look, 39)
@@ -91,23 +117,25 @@ test "a well-fed companion takes the watch, and leaves it as soon as it's hungry
 }
 
 test "when all four volunteer at once, one ends up on watch" {
-  var day = scene([], [30, 75, 75, 75, 75])
+  var day = scene([], bellies(bibi: 75, kito: 75, moss: 75, zuri: 75))
   day.repeat(:look, 20)
   expect day.sentries().size == 1
   expect day.band.count(meerkat => meerkat.job is :guard) == 1
 }
 
 test "taking a shift relieves the sentry" {
-  var day = scene([], [30, 75, 30, 30, 30])
-  day.band[0].at = day.post(:bibi)
+  var day = scene([], bellies(bibi: 75))
+  post = day.post(:bibi)
+  day.member(:you).at = post
   day.play(:watch)
   expect day.sentries() == [:you]
 }
 
 test "your shift lets a companion dig deep, and then it takes the next" {
-  var day = scene([(:grub, at(9, 8))], [30, 40, 30, 30, 30])
+  var day = scene([(:grub, at(9, 8))], bellies(bibi: 40))
   mound = day.land.mounds[0].at
-  (day.band[0].at, day.band[1].at) = (mound, at(9, 9))
+  day.member(:you).at = mound
+  day.member(:bibi).at = at(9, 9)
   day.repeat(:look, 3)
   expect day.larder.buried_at(at(9, 8))?.dug == 0
 
@@ -122,22 +150,23 @@ test "when the whole band digs one hole, one of them eats" {
   for edit meerkat in day.band { (meerkat.at, meerkat.posture) = (at(10, 8), :digging) }
   day.repeat(:dig, 2)
   day.play(:eat)
-  expect Who.all.map(who => day.larder.belly(who)) == [49, 29, 29, 29, 29]
+  expect Who.all.map(who => day.larder.belly(who))
+    == bellies(you: 49, bibi: 29, kito: 29, moss: 29, zuri: 29)
   expect day.band.all(meerkat => meerkat.posture is :upright)
 }
 
 test "a companion on the player's spot goes off to other food, whether her head is up or down" {
   var day = scene([(:scorpion, at(10, 8)), (:beetle, at(13, 8))])
-  day.band[1].at = at(10, 8)
+  day.member(:bibi).at = at(10, 8)
   day.repeat(each(:look, :dig), 5)
   expect day.larder.morsels.map(morsel => morsel.fate) == [:buried, :eaten(:bibi)]
 }
 
 test "the last scoop wins a morsel of any kind, and the player is told once that she lost" {
   kind = each(Kind.all)
-  var day = scene([(kind, at(10, 8))], [30, 5, 30, 30, 30])
+  var day = scene([(kind, at(10, 8))], bellies(bibi: 5))
   for _ in 2..kind.depth { _ = day.larder.dig(:bibi, at(10, 8)) }
-  day.band[1] = Meerkat { who: :bibi, at: at(10, 8), posture: :digging }
+  day.member(:bibi) = Meerkat { who: :bibi, at: at(10, 8), posture: :digging }
   day.play(:dig)
   expect news.of_beat(day, :silence, :silence).map(line => copy line.text)
     == ["Bibi gets the {kind.name} first."]
@@ -149,7 +178,8 @@ test "the last scoop wins a morsel of any kind, and the player is told once that
 test "a hole that the player has walked away from is anyone's, and companions share it" {
   var day = scene([(:scorpion, at(10, 8))])
   day.repeat(:dig, 5)
-  (day.band[1].at, day.band[2].at) = (at(10, 8), at(10, 8))
+  day.member(:bibi).at = at(10, 8)
+  day.member(:kito).at = at(10, 8)
   day.play(:walk(:east))
   expect day.larder.morsels[0].dug == 3
   day.repeat(:look, 2)
@@ -158,7 +188,7 @@ test "a hole that the player has walked away from is anyone's, and companions sh
 
 test "a companion that has lifted its head can't start again where the player stands" {
   var day = scene([(:scorpion, at(10, 8))])
-  day.band[1] = Meerkat { who: :bibi, at: at(10, 8), posture: :digging }
+  day.member(:bibi) = Meerkat { who: :bibi, at: at(10, 8), posture: :digging }
   day.play(:look)
   expect day.larder.morsels[0].dug == 1
   day.stand_up(:bibi)
@@ -168,17 +198,15 @@ test "a companion that has lifted its head can't start again where the player st
 
 // Bibi watches from (7, 5), blind to the south. The others are gone.
 fn watched_scene(grub: Spot, species: Species, from: Spot) -> World {
-  var day = scene([(:grub, grub)], [30, 75, 30, 30, 30])
-  day.band[0].at = grub
+  var day = scene([(:grub, grub)], bellies(bibi: 75))
+  day.member(:you).at = grub
   day.land = Land {
     mounds: [Mound { at: at(7, 5), blind_sides: [:south] }],
     holes: [land.middle, at(7, 4)],
   }
 
   _ = day.post(:bibi)
-  for index in 2..band.size {
-    (day.band[index].posture, day.band[index].hearts) = (:lost, 0)
-  }
+  for who in [Who.kito, :moss, :zuri] { day.kill(who) }
 
   day.prowlers.push(Predator { species, at: from, came_from: from })
   day
@@ -189,7 +217,8 @@ test "a digger who heeds the sentry's alarm escapes" {
   while day.alarms().is_empty() { day.play(:dig) }
   expect day.alarms().map(alarm => alarm.caller.who) == [:bibi]
   day.repeat(:bolt, 25)
-  expect day.band.map(meerkat => meerkat.hearts) == [3, 3, 0, 0, 0] and day.prowlers.is_empty()
+  expect day.band.map(meerkat => meerkat.hearts) == hearts(kito: 0, moss: 0, zuri: 0)
+    and day.prowlers.is_empty()
 }
 
 test "a digger who ignores the alarm is struck, once" {
@@ -200,7 +229,7 @@ test "a digger who ignores the alarm is struck, once" {
 
 test "a bark names the nearest hunter, and which way it lies from the player" {
   var day = watched_scene(at(12, 5), :jackal, from: at(1, 5))
-  day.band[0].posture = :digging
+  day.member(:you).posture = :digging
   expect hearing.listen(day) == :bark(Bark { caller: :bibi, species: :jackal, bearing: :west })
 
   // This one is east of the sentry.
@@ -227,8 +256,8 @@ test "a sentry hides after its alarm, and then goes back to its post" {
 
 test "a companion out of earshot of the alarm takes no fright" {
   var day = watched_scene(at(12, 5), :eagle, from: at(7, 0))
-  day.band[2] = Meerkat { who: :kito, at: at(21, 5) }
-  day.band[3] = Meerkat { who: :moss, at: at(22, 5) }
+  day.member(:kito) = Meerkat { who: :kito, at: at(21, 5) }
+  day.member(:moss) = Meerkat { who: :moss, at: at(22, 5) }
   day.play(:dig)
   expect day.meerkat(:kito).fright > 0 and day.meerkat(:moss).fright == 0
 }
@@ -248,8 +277,8 @@ test "a companion hides for 5 beats after the last alarm that it hears" {
 
 test "a meerkat that loses its last heart is gone" {
   var day = watched_scene(at(7, 9), :eagle, from: at(7, 10))
-  day.band[0].hearts = 1
-  day.band[0].posture = :digging
+  day.member(:you).hearts = 1
+  day.member(:you).posture = :digging
   day.play(:dig)
   expect day.events == [:taken(:you, :eagle)] and not day.meerkat(:you).is_alive()
 }
@@ -262,33 +291,37 @@ fn scorpion_scene(bellies: [Size; band.size]) -> World {
 }
 
 test "a scorpion buys a shift from a companion that it fills, and feeds only that one" {
-  var day = scorpion_scene([30, 50, 30, 30, 30])
+  var day = scorpion_scene(bellies(bibi: 50))
   expect day.play(:give) fails :nobody_near
-  day.band[1].at = at(10, 6)
+  day.member(:bibi).at = at(10, 6)
   day.play(:give)
-  expect Who.all.map(who => day.larder.belly(who)) == [28, 68, 28, 28, 28]
+  expect Who.all.map(who => day.larder.belly(who))
+    == bellies(you: 28, bibi: 68, kito: 28, moss: 28, zuri: 28)
   expect day.play(each(:give, :eat)) fails :no_scorpion
   day.repeat(:look, 8)
   expect day.sentries() == [:bibi]
 }
 
 test "a scorpion buys nothing from a companion that's still not well fed" {
-  var day = scorpion_scene([30, 40, 30, 30, 30])
-  day.band[1].at = at(10, 6)
+  var day = scorpion_scene(bellies(bibi: 40))
+  day.member(:bibi).at = at(10, 6)
   day.play(:give)
   expect day.meerkat(:bibi).job is :forage
 }
 
 test "a gift goes to the nearest, then to the fullest, and never to the dead" {
-  var day = scorpion_scene([30, 20, 40, 50, 55])
-  (day.band[1].at, day.band[2].at, day.band[3].at) = (at(9, 8), at(11, 8), at(12, 8))
-  day.band[4] = Meerkat { who: :zuri, at: at(10, 8), posture: :lost, hearts: 0 }
+  var day = scorpion_scene(bellies(bibi: 20, kito: 40, moss: 50, zuri: 55))
+  day.member(:bibi).at = at(9, 8)
+  day.member(:kito).at = at(11, 8)
+  day.member(:moss).at = at(12, 8)
+  day.member(:zuri).at = at(10, 8)
+  day.kill(:zuri)
   expect day.gift_taker() == :kito
 }
 
 test "a deep dig draws a predator early, unless a sentry is peeping" {
   has_sentry = each(false, true)
-  var day = scene([(:grub, at(10, 8))], [30, if has_sentry { 75 } else { 30 }, 30, 30, 30])
+  var day = scene([(:grub, at(10, 8))], bellies(bibi: if has_sentry { 75 } else { 30 }))
   day.next_arrival = 45
   if has_sentry { _ = day.post(:bibi) }
   day.repeat(:dig, 5)
@@ -299,17 +332,17 @@ test "a deep dig draws a predator early, unless a sentry is peeping" {
 }
 
 test "a scorpion that's carried at dusk counts toward supper" {
-  var day = scorpion_scene([40, 30, 30, 30, 30])
+  var day = scorpion_scene(bellies(you: 40))
   expect day.sleep(:first) == 0
   expect day.larder.belly(:you) == 8 and day.meerkat(:you).hearts == 3
 }
 
 test "a companion eats its scorpion at dusk too, unless it's gone" {
   (hearts, belly) = each((1, 25), (0, 5))
-  var day = scene([(:scorpion, at(26, 0))], [90, 40, 0, 0, 0])
+  var day = scene([(:scorpion, at(26, 0))], bellies(you: 90, bibi: 40, kito: 0, moss: 0, zuri: 0))
   for _ in 0..6 { _ = day.larder.dig(:bibi, at(26, 0)) }
-  day.band[1].hearts = hearts + 1
-  day.band[1].lose_heart()
+  day.member(:bibi).hearts = hearts + 1
+  day.member(:bibi).lose_heart()
   _ = day.sleep(:first)
   expect day.larder.belly(:bibi) == belly
 }
@@ -318,15 +351,15 @@ test "only a sentry in earshot makes a companion dare to dig deep" {
   (grub, scoops) = each((at(21, 5), 1), (at(22, 5), 0))
   var day = watched_scene(grub, :eagle, from: at(0, 16))
   day.prowlers.clear()
-  day.band[0].at = at(7, 4)
-  day.band[2] = Meerkat { who: :kito, at: grub }
+  day.member(:you).at = at(7, 4)
+  day.member(:kito) = Meerkat { who: :kito, at: grub }
   day.play(:look)
   expect day.sentries() == [:bibi] and day.larder.buried_at(grub)?.dug == scoops
 }
 
 test "a gift doesn't reach three steps" {
-  var day = scorpion_scene([30, 50, 30, 30, 30])
-  day.band[1].at = at(11, 6)
+  var day = scorpion_scene(bellies(bibi: 50))
+  day.member(:bibi).at = at(11, 6)
   expect day.play(:give) fails :nobody_near
 }
 
@@ -340,7 +373,7 @@ test "a shallow dig draws no predator" {
 test "a predator passes a nearer meerkat for a digger, and its strike lets the sand slip" {
   var day = scene([(:grub, at(10, 8))])
   day.repeat(:dig, 6)
-  day.band[1].at = at(10, 11)
+  day.member(:bibi).at = at(10, 11)
   day.prowlers.push(Predator { species: :eagle, at: at(10, 10), came_from: at(10, 16) })
   day.move_predators()
   expect day.events == [:wounded(:you, :eagle)] and day.larder.buried_at(at(10, 8))?.dug == 2
@@ -358,18 +391,19 @@ test "a predator that's called out rushes for 4 beats, and then leaves" {
 }
 
 test "a sentry's gift reaches a companion on her blind side" {
-  var day = scorpion_scene([30, 50, 30, 30, 30])
+  var day = scorpion_scene(bellies(bibi: 50))
   day.land.mounds[0] = Mound { at: at(10, 8), blind_sides: [:south] }
   day.play(:watch)
-  day.band[1].at = at(10, 9)
+  day.member(:bibi).at = at(10, 9)
   day.play(:give)
   expect day.events.has(:gave_scorpion(:bibi))
 }
 
 test "a gift goes to the companion that was named, though the beat empties both bellies" {
-  var day = scorpion_scene([30, 2, 3, 30, 30])
+  var day = scorpion_scene(bellies(bibi: 2, kito: 3))
   day.repeat(:look, 2)
-  (day.band[1].at, day.band[2].at) = (at(9, 8), at(11, 8))
+  day.member(:bibi).at = at(9, 8)
+  day.member(:kito).at = at(11, 8)
   expect day.gift_taker() == :kito
   day.play(:give)
   expect day.larder.morsels[0].fate == :eaten(:kito)
@@ -389,9 +423,10 @@ test "wherever the player is, a sentry is back on its own mound as soon as it ha
   seed: u32,
   player: Spot,
 ) {
-  var day = World.new(random.new(seed), [30, 75, 0, 0, 0], 1000, [3, 3, 0, 0, 0])
+  var day = World.new(random.new(seed), bellies(bibi: 75), lull: 1000)
+  for who in [Who.kito, :moss, :zuri] { day.kill(who) }
   day.land.mounds.swap(0, each(0..4))
-  day.band[0].at = player
+  day.member(:you).at = player
   post = day.post(:bibi)
   day.prowlers.push(Predator { species: :jackal, at: post, came_from: post })
   day.spread_alarms()
@@ -405,40 +440,38 @@ test "wherever the player is, a sentry is back on its own mound as soon as it ha
 }
 
 test "a gift earns one favor at most, however hungry its taker is" {
-  var day = scene([(:scorpion, at(10, 8)), (:scorpion, at(10, 8))], [30, 5, 30, 30, 30])
+  var day = scene([(:scorpion, at(10, 8)), (:scorpion, at(10, 8))], bellies(bibi: 5))
   for is_first in [true, false] {
     day.repeat(:dig, 6)
-    day.band[1].at = at(10, 6)
+    day.member(:bibi).at = at(10, 6)
     day.play(:give)
     expect day.debtors() == [:bibi] and day.events.has(:owes_favor(:bibi)) == is_first
-    day.band[1].at = at(26, 0)
+    day.member(:bibi).at = at(26, 0)
   }
 }
 
 test "only a grub that's eaten in earshot of the player's watch earns a favor" {
   (kind, action, x) = (each(Kind.all), each(Action.watch, Action.look), each(24, 25))
-  var day = scene([(kind, at(x, 8))], [30, 5, 30, 30, 30])
+  var day = scene([(kind, at(x, 8))], bellies(bibi: 5))
   day.land.mounds[0] = Mound { at: at(10, 8), blind_sides: [:east] }
-  for index in 1..band.size {
-    day.band[index].at = if index == 1 { at(x, 8) } else { at(0, 0) }
-  }
-
+  for who in band.companions { day.member(who).at = at(0, 0) }
+  day.member(:bibi).at = at(x, 8)
   while day.larder.morsels[0].fate != :eaten(:bibi) { day.play(action) }
   expect day.debtors() == if kind is :grub and action is :watch and x == 24 { [:bibi] } else { [] }
 }
 
 test "a companion that's gone owes nothing" {
   var day = scene([])
-  day.owes = [false, true, true, false, false]
-  (day.band[1].posture, day.band[1].hearts) = (:lost, 0)
+  day.owes = debts([:bibi, :kito])
+  day.kill(:bibi)
   expect day.debtors() == [:kito]
 }
 
 // Everyone owes the player, and is beside her. Of two mounds, only the second sees her.
 fn favor_scene(bellies: [Size; band.size]) -> World {
   var day = scene([], bellies)
-  day.owes = [false, true, true, true, true]
-  for edit meerkat in day.band[1..] { meerkat.at = at(9, 8) }
+  day.owes = debts([:bibi, :kito, :moss, :zuri])
+  for who in band.companions { day.member(who).at = at(9, 8) }
   day.land = Land {
     mounds: [
       Mound { at: at(9, 6), blind_sides: [:south] },
@@ -459,14 +492,14 @@ fn World.play_call(edit self) -> Reply {
 
 test "a call goes to the fullest debtor that can watch, and a tie to the first in the roster" {
   (bibi, tied, minder) = each((60, 70, Who.kito), (59, 59, :zuri))
-  var day = favor_scene([30, bibi, tied, tied, 60])
+  var day = favor_scene(bellies(bibi: bibi, kito: tied, moss: tied, zuri: 60))
   expect day.play_call() == :will_mind(minder, post: day.land.mounds[1])
   expect day.debtors() == band.companions.filter(who => who != minder)
   expect day.meerkat(minder).job is :guard
 }
 
 test "a sentry that isn't hungry answers, though a fuller debtor can't" {
-  var day = favor_scene([30, 59, 46, 30, 30])
+  var day = favor_scene(bellies(bibi: 59, kito: 46))
   _ = day.post(:kito)
   expect day.play_call() is :will_mind(:kito, _)
   expect day.meerkat(:kito).job is :guard and day.meerkat(:kito).at == at(9, 5)
@@ -479,8 +512,9 @@ test "a guard that's hiding or on its way answers above 45, and any other needs 
     (:forage, 60, true),
     (:forage, 59, false),
   )
-  var day = favor_scene([30, 30, belly, 30, 30])
-  (day.band[2].job, day.band[2].fright) = (job, each(0, 3))
+  var day = favor_scene(bellies(kito: belly))
+  day.member(:kito).job = job
+  day.member(:kito).fright = each(0, 3)
   reply = day.play_call()
   expect if answers { reply is :will_mind(:kito, _) } else { reply == :too_hungry(:kito) }
   expect (day.meerkat(:kito).job is :guard) == answers
@@ -488,7 +522,7 @@ test "a guard that's hiding or on its way answers above 45, and any other needs 
 
 test "bellies count after the beat's burn, and an unanswered call spends nothing" {
   is_on_watch = each(false, true)
-  var day = favor_scene([30, 30, if is_on_watch { 46 } else { 60 }, 30, 30])
+  var day = favor_scene(bellies(kito: if is_on_watch { 46 } else { 60 }))
   if is_on_watch { _ = day.post(:kito) }
   day.beat = 2
   expect day.play_call() == :too_hungry(:kito)
@@ -496,11 +530,11 @@ test "bellies count after the beat's burn, and an unanswered call spends nothing
 }
 
 test "a call reaches only debtors in earshot" {
-  var day = favor_scene([30, 70, 70, 70, 30])
-  day.owes = [false, false, true, true, false]
-  day.band[2].at = at(25, 8)
+  var day = favor_scene(bellies(bibi: 70, kito: 70, moss: 70))
+  day.owes = debts([:kito, :moss])
+  day.member(:kito).at = at(25, 8)
   is_near = each(true, false)
-  day.band[3].at = at(if is_near { 24 } else { 25 }, 8)
+  day.member(:moss).at = at(if is_near { 24 } else { 25 }, 8)
   reply = day.play_call()
   expect if is_near { reply is :will_mind(:moss, _) } else { reply is :no_debtor }
 }
@@ -509,8 +543,9 @@ test "with no hunter about, a favor is spent just if it buys a watch before dusk
   from: Spot,
   beats: u8,
 ) {
-  var day = favor_scene([30, 80, 30, 30, 30])
-  (day.band[1].at, day.beat) = (from, 179 - beats % 30)
+  var day = favor_scene(bellies(bibi: 80))
+  day.member(:bibi).at = from
+  day.beat = 179 - beats % 30
   if not day.meerkat(:you).hears(from) { return }
 
   // This is the same call, made at dawn. A watch that begins as the day ends is of no use.
@@ -524,30 +559,32 @@ test "with no hunter about, a favor is spent just if it buys a watch before dusk
 }
 
 test "an unanswered call gives the first reason that applies" {
-  var day = favor_scene([30, 70, 65, 30, 30])
+  var day = favor_scene(bellies(bibi: 70, kito: 65))
   _ = day.play_call()
   expect day.play_call() == :already_minding(:bibi)
-  day.band[0].at = at(26, 16)
+  day.member(:you).at = at(26, 16)
   expect day.play_call() == :already_minding(:bibi) and day.debtors().size == 3
   day.minding = none
   expect day.play_call() == :no_mound_sees
 }
 
 test "dusk is the last reason given, and no other debtor answers in the fullest's place" {
-  var day = favor_scene([30, 70, 65, 30, 30])
-  (day.band[2].at, day.beat) = (at(9, 3), 174)
+  var day = favor_scene(bellies(bibi: 70, kito: 65))
+  day.member(:kito).at = at(9, 3)
+  day.beat = 174
   expect day.play_call() == :too_near_dusk(:bibi) and day.debtors().size == 4 and day.beat == 175
-  day.owes = [false, false, false, true, false]
+  day.owes = debts([:moss])
   expect day.play_call() == :too_hungry(:moss)
-  day.owes[3] = false
+  day.owes[Int(Who.moss)] = false
   expect day.play_call() == :no_debtor
-  day.band[0].at = at(26, 16)
+  day.member(:you).at = at(26, 16)
   expect day.play_call() == :no_mound_sees
 }
 
 test "a minder that hides may come too late, and its favor stays spent" {
-  var day = favor_scene([30, 70, 30, 30, 30])
-  (day.band[1].fright, day.beat) = (5, 173)
+  var day = favor_scene(bellies(bibi: 70))
+  day.member(:bibi).fright = 5
+  day.beat = 173
   expect day.play_call() is :will_mind(:bibi, _)
   day.repeat(:look, 6)
   expect day.beats_left() == 0 and day.sentries().is_empty() and not day.debtors().has(:bibi)
@@ -562,7 +599,7 @@ test "a call takes a beat and lifts the player's head" {
 }
 
 test "of the mounds nearest to the minder, its post is the northernmost, then the westernmost" {
-  var day = favor_scene([30, 70, 30, 30, 30])
+  var day = favor_scene(bellies(bibi: 70))
   spots = [at(10, 4), at(5, 8), at(11, 6), at(7, 6), at(9, 12)]
   day.land.mounds = spots.map(spot => Mound { at: spot, blind_sides: [] })
   day.land.mounds.swap(0, each(0..5))
@@ -570,23 +607,23 @@ test "of the mounds nearest to the minder, its post is the northernmost, then th
 }
 
 test "a minder passes another mound, and goes back to its post after hiding" {
-  var day = favor_scene([30, 80, 30, 30, 30])
+  var day = favor_scene(bellies(bibi: 80))
   day.play(:call)
   for _ in 0..2 {
     while day.sentries().is_empty() { day.play(:look) }
     expect day.meerkat(:bibi).at == at(9, 3) and day.minding?.who == :bibi
 
     // The nearest hole is at the foot of the other mound.
-    day.band[1].fright = 5
+    day.member(:bibi).fright = 5
     day.repeat(:look, 5)
     expect day.meerkat(:bibi).at == at(8, 6)
   }
 }
 
 test "a minder doesn't give way to the player until its 40 beats are up" {
-  var day = favor_scene([30, 80, 30, 30, 30])
+  var day = favor_scene(bellies(bibi: 80))
   day.play(:call)
-  day.band[0].at = at(9, 6)
+  day.member(:you).at = at(9, 6)
   day.repeat(:watch, 39)
   expect day.sentries() == [:you, :bibi]
   day.play(:watch)
@@ -594,11 +631,12 @@ test "a minder doesn't give way to the player until its 40 beats are up" {
 }
 
 test "hunger ends a minding, unless a gift comes on that beat" {
-  var day = favor_scene([30, 46, 30, 30, 30])
-  day.larder = Larder.new([(:scorpion, at(9, 7))], [30, 46, 30, 30, 30])
+  var day = favor_scene(bellies(bibi: 46))
+  day.larder = Larder.new([(:scorpion, at(9, 7))], bellies(bibi: 46))
   for _ in 0..6 { _ = day.larder.dig(:you, at(9, 7)) }
   day.land.mounds.swap(0, 1)
-  day.band[0].at = day.post(:bibi)
+  post = day.post(:bibi)
+  day.member(:you).at = post
   day.play(:call)
   day.play(:look)
   action = each(Action.look, Action.give)
@@ -610,17 +648,17 @@ test "hunger ends a minding, unless a gift comes on that beat" {
 
 test "on the beat that a minding runs out or its minder turns hungry, the next can be called" {
   (belly, beats) = each((90, 40), (46, 2))
-  var day = favor_scene([30, belly, 80, 30, 30])
+  var day = favor_scene(bellies(bibi: belly, kito: 80))
   _ = day.post(:bibi)
-  day.owes[2] = false
+  day.owes[Int(Who.kito)] = false
   expect day.play_call() is :will_mind(:bibi, _)
-  day.owes[2] = true
+  day.owes[Int(Who.kito)] = true
   for _ in 1..beats { expect day.play_call() == :already_minding(:bibi) }
   expect day.play_call() is :will_mind(:kito, _)
 }
 
 test "death ends a minding, and a wound doesn't" {
-  var day = favor_scene([30, 80, 30, 30, 30])
+  var day = favor_scene(bellies(bibi: 80))
   day.play(:call)
   for hearts in [2, 1, 0] {
     day.strike(:kito, :eagle)
@@ -631,7 +669,7 @@ test "death ends a minding, and a wound doesn't" {
 }
 
 test "dusk ends a minding" {
-  var day = favor_scene([90, 80, 30, 30, 30])
+  var day = favor_scene(bellies(you: 90, bibi: 80))
   day.play(:call)
   _ = day.sleep(:first)
   expect day.minding is none and day.debtors() == [:kito, :moss, :zuri]
@@ -641,13 +679,13 @@ test "dusk ends a minding" {
 fn minded_scene(jackal: Spot) -> World {
   var day = watched_scene(at(12, 5), :jackal, from: jackal)
   day.minding = Minding { who: :bibi, post: day.land.mounds[0], beats_left: 30 }
-  day.band[0].posture = :digging
+  day.member(:you).posture = :digging
   day
 }
 
 test "a soft call leaves the hunter stalking and the minder up, and the others hide" {
   var day = minded_scene(jackal: at(18, 5))
-  day.band[2] = Meerkat { who: :kito, at: at(13, 12) }
+  day.member(:kito) = Meerkat { who: :kito, at: at(13, 12) }
   expect hearing.listen(day)
     == :soft_call(SoftCall { caller: :bibi, species: :jackal, bearing: :east, steps: 6 })
   day.play(:dig)
@@ -669,7 +707,7 @@ test "a minder barks at a hunter within 4 spots of either of us, as sight is mea
 
 test "a minder barks at a charging hunter, or if the player is in a hole" {
   var day = minded_scene(jackal: at(1, 5))
-  if each(true, false) { day.prowlers[0].call_out() } else { day.band[0].at = land.middle }
+  if each(true, false) { day.prowlers[0].call_out() } else { day.member(:you).at = land.middle }
   expect hearing.listen(day) is :bark(Bark { caller: :bibi, .. })
 }
 
@@ -685,7 +723,7 @@ test "of several soft calls she hears the nearest, and any bark drowns them" {
   expect hearing.listen(day)
     == :soft_call(SoftCall { caller: :bibi, species: :eagle, bearing: :north, steps: 5 })
 
-  day.band[2] = Meerkat { who: :kito, at: at(1, 8) }
+  day.member(:kito) = Meerkat { who: :kito, at: at(1, 8) }
   expect hearing.listen(day) == :bark(Bark { caller: :kito, species: :jackal, bearing: :west })
   day.play(:dig)
   expect day.prowlers.map(predator => predator.mood) == [:charging, :stalking]
@@ -702,13 +740,14 @@ test "a soft call on a minding's last beat sets off no rush, and then the sentry
 // This is season 78, as it once stood at "Dusk in 87". The grubs are out of her earshot.
 test "a companion that's well inside earshot doesn't pace in step with one at its edge" {
   food: List<(Kind, Spot)> = [(:beetle, at(16, 12)), (:grub, at(21, 11)), (:grub, at(23, 11))]
-  var day = scene(food, [111, 44, 95, 21, 63])
+  var day = scene(food, bellies(you: 111, bibi: 44, kito: 95, moss: 21, zuri: 63))
   day.land.mounds = [at(8, 4), at(20, 11)].map(spot => Mound { at: spot, blind_sides: [] })
-  for index, spot in [at(8, 4), at(8, 4), at(12, 8), at(18, 11), at(20, 11)] {
-    day.band[index].at = spot
-  }
-
-  day.band[4].job = :guard
+  day.member(:you).at = at(8, 4)
+  day.member(:bibi).at = at(8, 4)
+  day.member(:kito).at = at(12, 8)
+  day.member(:moss).at = at(18, 11)
+  day.member(:zuri).at = at(20, 11)
+  day.member(:zuri).job = :guard
   trails = follow(edit day, :watch, 20)
   trails.expect_no_pacing()
   expect not trails.digs_of(:moss).is_empty()
@@ -716,18 +755,20 @@ test "a companion that's well inside earshot doesn't pace in step with one at it
 
 // This is season 164, as it once stood at "Dusk in 66". The food is out of Kito's earshot.
 test "a well-fed companion doesn't set out for a mound and for food by turns" {
-  var day = scene([(:beetle, at(23, 10)), (:grub, at(22, 13))], [0, 30, 76, 78, 30])
+  var day = scene([(:beetle, at(23, 10)), (:grub, at(22, 13))], bellies(you: 0, kito: 76, moss: 78))
   day.land.mounds = [at(8, 11), at(19, 11)].map(spot => Mound { at: spot, blind_sides: [] })
-  (day.band[0].at, day.band[3].at) = (land.middle, at(21, 11))
+  day.member(:you).at = land.middle
+  day.member(:moss).at = at(21, 11)
   _ = day.post(:kito)
   follow(edit day, :look, 40).expect_no_pacing()
   expect day.meerkat(:moss).job is :forage and day.meerkat(:moss).at.steps_to(land.middle) == 3
 }
 
 test "two companions don't keep turning back as each crosses the other's morsel" {
-  var day = scene([(:beetle, at(16, 8)), (:grub, at(14, 8))], [30, 5, 30, 30, 30])
-  (day.band[1].at, day.band[2].at) = (at(16, 8), at(13, 8))
-  day.band[0].at = at(5, 8)
+  var day = scene([(:beetle, at(16, 8)), (:grub, at(14, 8))], bellies(bibi: 5))
+  day.member(:bibi).at = at(16, 8)
+  day.member(:kito).at = at(13, 8)
+  day.member(:you).at = at(5, 8)
   trails = follow(edit day, :look, 12)
   trails.expect_no_pacing()
   expect not trails.digs_of(each(Who.bibi, Who.kito)).is_empty()
@@ -736,7 +777,8 @@ test "two companions don't keep turning back as each crosses the other's morsel"
 test "on its way to a grub in earshot, a companion doesn't cut a corner that's out of it" {
   var day = scene([(:grub, at(20, 1))])
   day.land.mounds[0] = Mound { at: at(7, 6), blind_sides: [] }
-  (day.band[0].at, day.band[1].at) = (at(7, 6), at(19, 0))
+  day.member(:you).at = at(7, 6)
+  day.member(:bibi).at = at(19, 0)
   day.play(:watch)
   expect day.meerkat(:bibi).at == at(19, 1)
   expect not follow(edit day, :watch, 2).digs_of(:bibi).is_empty()
@@ -758,7 +800,7 @@ test "wherever the band is, nobody paces while the player waits or keeps watch" 
   set_time_limit(120s)
   var rng = random.new(seed), day = scattered_scene(edit rng, lull: each(30, 1000))
   action = each(Action.look, Action.watch)
-  if action is :watch { day.band[0].at = day.land.mounds[rng.below(4)].at }
+  if action is :watch { day.member(:you).at = day.land.mounds[rng.below(4)].at }
   follow(edit day, action, season.day_beats).expect_no_pacing()
 }
 
@@ -766,12 +808,13 @@ test "wherever the band is, nobody paces while the player waits or keeps watch" 
 test "however two companions get in each other's way, neither paces" {
   set_time_limit(120s)
   (west, east, gap) = (each(Kind.all), each(Kind.all), each(1..=3))
-  bellies: [Size; band.size] = [30, each(5, 30), each(5, 30), 30, 30]
-  row = scene([(west, at(14, 8)), (east, at(14 + gap, 8))], bellies)
+  food = [(west, at(14, 8)), (east, at(14 + gap, 8))]
+  row = scene(food, bellies(bibi: each(5, 30), kito: each(5, 30)))
   for bibi in 12..20 {
     for kito in 12..20 {
       var day = copy row
-      (day.band[1].at, day.band[2].at) = (at(bibi, 8), at(kito, 8))
+      day.member(:bibi).at = at(bibi, 8)
+      day.member(:kito).at = at(kito, 8)
       follow(edit day, :look, 14).expect_no_pacing()
     }
   }
@@ -787,7 +830,7 @@ fn World.would_bibi_dig(self, morsel: Morsel) -> Bool {
   }
 
   trial.larder = Larder.new([(morsel.kind, morsel.at)], [@larder.belly(:bibi); band.size])
-  trial.band[1].at = morsel.at
+  trial.member(:bibi).at = morsel.at
   trial.move_companion(:bibi)
   trial.meerkat(:bibi).posture is :digging
 }
