@@ -74,6 +74,10 @@ pub fn Meerkat.sees(self, spot: Spot) -> Bool {
 // Ears work in any posture.
 pub fn Meerkat.hears(self, spot: Spot) -> Bool { @at.is_within(earshot, spot) }
 
+pub fn Meerkat.hears_peeping_of(self, other: Meerkat) -> Bool {
+  other.who != @who and other.posture is :watching(_) and @hears(other.at)
+}
+
 // Returns the nearest sentry whose peeping the listener can hear.
 pub fn peeper(meerkats: [Meerkat], listener: Meerkat) -> Meerkat? {
   // **The peeping never lies.**
@@ -88,8 +92,7 @@ pub fn peeper(meerkats: [Meerkat], listener: Meerkat) -> Meerkat? {
   }
 
   meerkats
-    .filter(other => other.who != listener.who and other.posture is :watching(_))
-    .filter(sentry => listener.hears(sentry.at))
+    .filter(other => listener.hears_peeping_of(other))
     .min_by(sentry => listener.at.steps_to(sentry.at))
 }
 

@@ -1,11 +1,5 @@
-// What a companion does with its beat.
+// What a companion does with its beat: choosing its job, hiding and standing guard.
 part of world
-
-// How far off a companion can smell buried food.
-const scent_range = 8
-
-// A companion with nothing to dig drifts back until it's this near to the player.
-const huddle_steps = 3
 
 fn World.move_companion(edit self, who: Who) {
   proved require @meerkat(who).is_alive()
@@ -84,95 +78,6 @@ fn World.best_mound(self, from: Spot) -> Mound {
   player = @meerkat(:you).at
   @land.mounds.min_by(mound => from.steps_to(mound.at) + player.steps_to(mound.at))
     else panic("the land has mounds")
-}
-
-// What a companion does depends on what it hears, and that changes as it walks. So it goes only
-// where it will still be of the same mind, or it would pace at the edge of a sentry's earshot.
-fn World.forage(edit self, who: Who) {
-  proved require @meerkat(who).is_alive()
-
-  claim larder.only_meals(old @larder, @larder)
-  claim @meerkat(who).posture is not :watching(_)
-
-  // A well-fed forager never walks out of earshot of the peeping that keeps it from the watch.
-  claim if (old @larder).belly(who) >= 60 {
-    (was, now) = ((old self).meerkat(who), @meerkat(who))
-    now.at == was.at or any sentry in old @band { band.is_heard_on_watch(sentry, now) }
-  }
-
-  if @larder.carried_by(who) is not none { return @eat(who) }
-
-  from = @meerkat(who).at
-  player = @meerkat(:you).at
-  match @best_dig(who) {
-    some(spot) if spot == from => @dig(who)
-    some(spot) => @walk_toward(who, @next_step(who, spot), 1)
-    none => {
-      next = @next_step(who, player)
-      drifts = from.steps_to(player) > huddle_steps and @would_forage_at(who, next)
-      @walk_toward(who, next, if drifts { 1 } else { 0 })
-    }
-  }
-}
-
-// Returns a sentry that this companion hears now, and would still hear at that spot.
-fn World.peeper_at(self, who: Who, spot: Spot) -> Meerkat? {
-  @band.first_where(other => {
-    other.who != who
-      and other.posture is :watching(_)
-      and @meerkat(who).hears(other.at)
-      and other.hears(spot)
-  })
-}
-
-fn World.would_forage_at(self, who: Who, spot: Spot) -> Bool {
-  duty.choose_job(:forage, @larder.belly(who), @peeper_at(who, spot) is not none) is :forage
-}
-
-fn World.would_dig(self, who: Who, morsel: Morsel) -> Bool {
-  hears_peeping = @peeper_at(who, morsel.at) is not none
-  @would_forage_at(who, morsel.at)
-    and duty.will_dig(morsel.scoops_left(), @larder.belly(who), hears_peeping)
-}
-
-// On the way to a spot that's in a sentry's earshot, a forager stays in it.
-fn World.next_step(self, who: Who, goal: Spot) -> Spot {
-  from = @meerkat(who).at
-  sentry = @peeper_at(who, goal) else return from.toward(goal, 1)
-  from.step_within(band.earshot, sentry.at, goal)
-}
-
-// A companion doesn't make for a morsel where the player stands, or another that would dig it. One
-// that's only crossing it doesn't count, or two could keep turning each other back. Once it's there
-// it will share the hole, but with the player only if it was digging before she came.
-fn World.is_free_for(self, who: Who, morsel: Morsel) -> Bool {
-  meerkat = @meerkat(who)
-  if morsel.at != meerkat.at {
-    return not @band.any(other => {
-      other.is_alive()
-        and other.at == morsel.at
-        and (other.who is :you or @would_dig(other.who, morsel))
-    })
-  }
-
-  morsel.at != @meerkat(:you).at or meerkat.posture is :digging
-}
-
-// Picks the most food for the least work.
-fn World.best_dig(self, who: Who) -> Spot? {
-  from = @meerkat(who).at
-  player = @meerkat(:you).at
-  choices = @larder.morsels.filter(morsel => {
-    morsel.fate is :buried
-      and from.is_within(scent_range, morsel.at)
-      and @would_dig(who, morsel)
-      and @is_free_for(who, morsel)
-  })
-
-  choices.min_by(morsel => {
-    work = from.steps_to(morsel.at) + morsel.scoops_left() + player.steps_to(morsel.at) / 2
-    work - morsel.kind.food / 2
-  })?.at
 }
 
 // The rest of this file defines the terms that the claims use.

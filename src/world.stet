@@ -1,5 +1,5 @@
 // One day on the land, as it really is. It moves on a beat at a time.
-part alarms, companions, danger, digging, favors, gifts, moves, night, setup
+part alarms, companions, danger, digging, favors, foraging, gifts, moves, night, setup
 
 import random { Rng }
 import ./band { Meerkat, Posture, Who }
