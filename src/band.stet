@@ -66,9 +66,13 @@ pub fn Meerkat.sees(self, spot: Spot) -> Bool {
   match @posture {
     :digging | :lost => false
     :upright => @at.is_within(ground_sight, spot)
-    :watching(blind_sides) =>
-      @at.is_within(mound_sight, spot) and not blind_sides.any(side => @at.has_on_side(side, spot))
+    :watching(blind_sides) => sentry_sees(@at, blind_sides, spot)
   }
+}
+
+// Says whether anyone on watch at `post`, a mound with those blind sides, would see that spot.
+pub fn sentry_sees(post: Spot, blind_sides: [Side], spot: Spot) -> Bool {
+  post.is_within(mound_sight, spot) and not blind_sides.any(side => post.has_on_side(side, spot))
 }
 
 // Ears work in any posture.

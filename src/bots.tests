@@ -44,6 +44,7 @@ fn dares(manner: Manner, game: Game, morsel: Morsel) -> Bool {
   }
 }
 
+// Finds out by imagining the player on watch there.
 pub fn overlooks(mound: Mound, spot: Spot) -> Bool {
   Meerkat { who: :you, at: mound.at, posture: :watching(mound.blind_sides) }.sees(spot)
 }

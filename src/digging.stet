@@ -13,25 +13,24 @@ fn World.dig(edit self, who: Who) {
   spot = @meerkat(who).at
   @band[Int(who)].posture = :digging
   kind = @larder.dig(who, spot) else return
-  player = @meerkat(:you)
-  has_beaten_player = who is not :you and player.at == spot and player.posture is :digging
-
+  event = @event_for_find(who, kind)
   for edit meerkat in @band {
     if meerkat.at == spot and meerkat.posture is :digging { meerkat.posture = :upright }
   }
 
   if kind is not :scorpion { _ = @larder.feed(who, who) }
-  @events.push(
-    if has_beaten_player {
-      :got_first(who, kind)
-    } else if kind is :scorpion {
-      :caught_scorpion(who)
-    } else {
-      :ate(who, kind)
-    }
-  )
+  @events.push(event)
+  @earn_favor(event)
+}
 
-  if kind is :grub and player.posture is :watching(_) and player.hears(spot) { @owe_favor(who) }
+// Says what it means that this meerkat has reached its morsel. Ask before the diggers lift their
+// heads, since the player has lost a race only if hers is down in the same hole.
+fn World.event_for_find(self, who: Who, kind: Kind) -> Event {
+  player = @meerkat(:you)
+  has_beaten_player =
+    who is not :you and player.at == @meerkat(who).at and player.posture is :digging
+  if has_beaten_player { return :got_first(who, kind) }
+  if kind is :scorpion { :caught_scorpion(who) } else { :ate(who, kind) }
 }
 
 fn World.eat(edit self, who: Who) {

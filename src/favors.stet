@@ -1,4 +1,4 @@
-// What the companions owe the player, and the minding that she can call for in return.
+// How the player earns a favor, and the minding that she can call for in return.
 part of world
 
 // This counts the beat of the call.
@@ -21,8 +21,20 @@ pub fn World.debtors(self) -> List<Who> {
   band.companions.filter(who => @owes[Int(who)] and @meerkat(who).is_alive())
 }
 
+// The player earns a favor from a companion that she gives a scorpion, or that eats a grub in
+// earshot of her watch. Returns the companion that this event puts in her debt, if any.
+fn World.debtor_for(self, event: Event) -> Who? {
+  player = @meerkat(:you)
+  match event {
+    :gave_scorpion(who) => who
+    :ate(who, :grub) if player.posture is :watching(_) and player.hears(@meerkat(who).at) => who
+    else => none
+  }
+}
+
 // A companion owes one favor at most.
-fn World.owe_favor(edit self, who: Who) {
+fn World.earn_favor(edit self, event: Event) {
+  who = @debtor_for(event) else return
   if @owes[Int(who)] { return }
   @owes[Int(who)] = true
   @events.push(:owes_favor(who))
@@ -72,10 +84,7 @@ fn World.reply(self) -> Reply {
   if @minding is some(minding) { return :already_minding(minding.who) }
 
   player = @meerkat(:you)
-  lookouts = @land.mounds.filter(mound => {
-    Meerkat { ..player, at: mound.at, posture: :watching(mound.blind_sides) }.sees(player.at)
-  })
-
+  lookouts = @land.mounds.filter(mound => band.sentry_sees(mound.at, mound.blind_sides, player.at))
   if lookouts.is_empty() { return :no_mound_sees }
 
   debtors = @debtors().filter(who => player.hears(@meerkat(who).at))

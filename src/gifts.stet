@@ -27,8 +27,9 @@ pub fn World.gift_taker(self) -> Who? {
 
 fn World.give(edit self, taker: Who) {
   if @larder.feed(:you, taker) is none { return }
-  @events.push(:gave_scorpion(taker))
-  @owe_favor(taker)
+  event: Event = :gave_scorpion(taker)
+  @events.push(event)
+  @earn_favor(event)
 }
 
 // The rest of this file defines the terms that the claims use.
