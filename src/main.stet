@@ -1,4 +1,4 @@
-// whose-turn [--seed N]
+// whose-turn [--seed N] [--turns]
 //
 // Runs the game on the terminal until the player quits.
 import cli

@@ -71,23 +71,7 @@ fn pause(edit app: App) {
 }
 
 fn screen(edit app: App) {
-  if app.overlay == :help {
-    ui.column(padding: (2, 0), () => match app.help_page {
-      :basics => pages.help(app.has_clock)
-      :favors => pages.favors_help()
-    })
-
-    if ui.is_pressed(:tab) {
-      app.help_page = if app.help_page is :basics { :favors } else { :basics }
-    }
-
-    for key in closing_keys {
-      if ui.is_pressed(key) { app.overlay = none }
-    }
-
-    if ui.is_pressed(:char('q')) { ask_to_quit(edit app) }
-    return
-  }
+  if app.overlay == :help { return help_screen(edit app) }
 
   board(app)
   ui.label(key_line, style: Style { dim: true })
@@ -98,6 +82,23 @@ fn screen(edit app: App) {
     :dusk(shortfall) => dusk_dialog(edit app, shortfall)
     :over(outcome) => ending_dialog(edit app, outcome)
   }
+}
+
+fn help_screen(edit app: App) {
+  ui.column(padding: (2, 0), () => match app.help_page {
+    :basics => pages.help(app.has_clock)
+    :favors => pages.favors_help()
+  })
+
+  if ui.is_pressed(:tab) {
+    app.help_page = if app.help_page is :basics { :favors } else { :basics }
+  }
+
+  for key in closing_keys {
+    if ui.is_pressed(key) { app.overlay = none }
+  }
+
+  if ui.is_pressed(:char('q')) { ask_to_quit(edit app) }
 }
 
 // Nothing is saved, and q is next to keys that are pressed in a hurry.
