@@ -94,16 +94,11 @@ fn draw_predator(edit frame: Frame, predator: Predator) {
 
 pub fn draw(edit frame: Frame, game: Game) {
   ground = game.land()
+  scrub = scrub_color(game.player().posture is :digging)
   for spot in land.all_spots() {
     // The dots show the sentry's cover on a terminal that has no color.
     sand = if is_covered(game, spot) { "." } else { "" }
-    mark(
-      edit frame,
-      game,
-      spot,
-      if ground.has_thorns_at(spot) { "%%" } else { sand },
-      scrub_color(game.player().posture is :digging),
-    )
+    mark(edit frame, game, spot, if ground.has_thorns_at(spot) { "%%" } else { sand }, scrub)
   }
 
   for hole in ground.holes { mark(edit frame, game, hole, "()", hole_color) }
