@@ -49,14 +49,18 @@ pub spec fn is_behind_thorns(side: Side, right: Int, down: Int) -> Bool {
   }
 }
 
+spec fn is_in_sentry_view(blind_sides: [Side], right: Int, down: Int) -> Bool {
+  right * right + down * down <= 11 * 11
+    and every side in blind_sides { not is_behind_thorns(side, right, down) }
+}
+
 pub spec fn is_in_view(meerkat: Meerkat, spot: Spot) -> Bool {
   right = spot.x - meerkat.at.x
   down = spot.y - meerkat.at.y
   match meerkat.posture {
     :digging | :lost => false
     :upright => right * right + down * down <= 4 * 4
-    :watching(blind_sides) => right * right + down * down <= 11 * 11
-      and every side in blind_sides { not is_behind_thorns(side, right, down) }
+    :watching(blind_sides) => is_in_sentry_view(blind_sides, right, down)
   }
 }
 
@@ -72,6 +76,8 @@ pub fn Meerkat.sees(self, spot: Spot) -> Bool {
 
 // Says whether anyone on watch at `post`, a mound with those blind sides, would see that spot.
 pub fn sentry_sees(post: Spot, blind_sides: [Side], spot: Spot) -> Bool {
+  claim result == is_in_sentry_view(blind_sides, spot.x - post.x, spot.y - post.y)
+
   post.is_within(mound_sight, spot) and not blind_sides.any(side => post.has_on_side(side, spot))
 }
 
