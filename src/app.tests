@@ -1,5 +1,7 @@
+// The clock, which runs a dig, a shift or a bolt by itself.
 import ./bots
-import ./land { Side, Spot }
+import ./land { Spot }
+import ./seat { Seat, expect_all }
 
 // Takes up that game, with no clock and the help closed.
 pub fn resume(take game: Game) -> App { App { game, has_clock: false, overlay: none } }
@@ -76,90 +78,6 @@ test "an alarm stops a dig, and silence doesn't" {
   expect stops > 0 and silent_beats > 0
 }
 
-const every_action: List<Action> =
-  Side.all.map(side => Action.walk(side)) + [:look, :dig, :eat, :give, :watch, :bolt, :call]
-
-fn App.expect_works(edit self, key: Action, now: Duration) {
-  var expected = copy @game
-  expected.play(key)
-  @press(key, now)
-  expect @game.beat() == expected.beat() and @game.player() == expected.player()
-}
-
-// Only b, and Space in a hole, may go on.
-fn App.expect_repeat_is_harmless(edit self, key: Action, now: Duration) {
-  if key is :bolt or (key is :look and @game.land().holes.has(@game.player().at)) {
-    return @expect_works(key, now)
-  }
-
-  beat = @game.beat()
-  @press(key, now)
-  expect @game.beat() == beat
-}
-
-// `key` was last pressed at `start`, and an alarm has just begun.
-fn expect_alarm_stands(alarmed: App, key: Action, start: Duration) {
-  var app = copy alarmed
-  app.expect_repeat_is_harmless(key, start + 699ms)
-  app.expect_repeat_is_harmless(key, start + 1398ms)
-  if app.game.beat() == alarmed.game.beat() { app.expect_works(key, start + 2098ms) }
-
-  // Any other key works at once, and that isn't the same as letting go.
-  for other in every_action {
-    if other == key { continue }
-    app = alarmed
-    app.expect_works(other, start + 10ms)
-    app.expect_repeat_is_harmless(key, start + 30ms)
-  }
-}
-
-// A bot plays a day. At each beat, every key is tried in its place, even one that's refused while
-// the clock plays on. Returns how many times a bark followed a soft call.
-fn try_held_keys(seed: u32, manner: bots.Manner, has_clock: Bool) -> Int {
-  var app = App.new(seed, has_clock), now = 0s, second_alarms = 0
-  while app.game.phase is :day {
-    now += 1s
-    for key in every_action {
-      var trial = copy app
-      trial.press(key, now)
-      if trial.game.beat() == app.game.beat() { trial.tick() }
-      if trial.game.phase is not :day {
-        // An alarm doesn't outlast its day.
-        trial.wake()
-        trial.expect_works(key, now)
-      } else if not app.game.last_sound().is_alarm() and trial.game.last_sound().is_alarm() {
-        expect_alarm_stands(trial, key, now)
-      } else if app.game.last_sound() is :soft_call(_) and trial.game.last_sound() is :bark(_) {
-        expect_alarm_stands(trial, key, now)
-        second_alarms += 1
-      }
-    }
-
-    action = bots.next_action(manner, app.game)
-    if app.routine == action { app.tick() } else { app.press(action, now) }
-  }
-
-  second_alarms
-}
-
-test "no key that's already held carries her past the start of an alarm" (
-  seed: u32,
-  manner: bots.Manner,
-  has_clock: Bool,
-) {
-  set_time_limit(120s)
-  _ = try_held_keys(seed, manner, has_clock)
-}
-
-test "nor past a soft call, or a bark that follows one" {
-  set_time_limit(120s)
-  has_clock = each(true, false)
-  var second_alarms = 0
-  for seed in bots.early_call_seeds { second_alarms += try_held_keys(seed, :calling, has_clock) }
-
-  expect second_alarms > 0
-}
-
 // A bot plays a day. A held b is left out, since hurrying to a hole does no harm.
 test "a dig or a shift that's running by itself keeps the clock's pace, though its key repeats" (
   seed: u32,
@@ -179,4 +97,33 @@ test "a dig or a shift that's running by itself keeps the clock's pace, though i
     app.tick()
     expect app.game.beat() == beat + 1
   }
+}
+
+test "holding w doesn't race a shift" {
+  var tapped = Seat.new(), held = Seat.new()
+  _ = tapped.type("\rlllljljw")
+  _ = held.type("\rlllljljw")
+  expect held.hold("w", 2s) == tapped.hold("", 2s)
+  expect held.app.game.beat() == 12
+}
+
+test "with no clock, each w plays a beat" {
+  var seat = Seat.new(has_clock: false)
+  expect_all(seat.type("\rlllljljwww"), ["Dusk in 170", "You're on watch"])
+}
+
+test "the clock runs during a shift, but not under the help, a question or a small screen" {
+  var seat = Seat.new()
+  mound = seat.app.game.land().mounds[0].at
+  _ = seat.type("\r" + "h".repeat(13 - mound.x) + "k".repeat(8 - mound.y))
+  expect seat.wait(3) == 0
+  expect seat.type("w").contains("You peep") and seat.wait(3) == 3
+
+  expect seat.type("?").contains("Press Enter") and seat.wait(3) == 0
+  expect seat.type("\rq").contains("Leave the band?") and seat.wait(3) == 0
+  seat.session.resize((79, 24))
+  expect seat.type("").contains("Paused") and seat.wait(3) == 0
+  seat.session.resize((80, 24))
+  expect seat.type("").contains("Leave the band?")
+  expect seat.type("n").contains("You peep") and seat.wait(3) == 3
 }

@@ -148,3 +148,12 @@ pub fn log_of(screen: Str) -> List<Text> {
 pub fn box_of(screen: Str) -> Text {
   screen.lines().filter_map(line => line.split_text("│").get(1)?.trim()).join(" ")
 }
+
+// Gives Kito a scorpion, walks to a grub, waits and calls him. This suits seasons 230 and 315.
+pub fn minded_seat(seed: u32, has_clock: Bool = false) -> Seat {
+  var seat = Seat.new(seed, has_clock)
+  _ = seat.type(if has_clock { "\rjd" } else { "\rjdddddd" })
+  _ = seat.wait(5)
+  expect seat.type("gkk" + " ".repeat(29) + "c").contains("Dusk in 140")
+  seat
+}

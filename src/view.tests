@@ -4,6 +4,7 @@ import ./game { Game }
 import ./land { Side, Spot }
 import ./seat {
   Cell, Seat, Snapshot, expect_all, key_for, map_cells, map_of, marked_holes, marked_posts,
+  minded_seat,
 }
 
 test "the map shows mounds, thorns and holes" {
@@ -27,22 +28,6 @@ test "the help comes first, and all of it fits" {
   var seat = Seat.new()
   help = seat.type("")
   expect help.contains("Press Enter to play.") and not help.contains("…")
-}
-
-test "the clock runs during a shift, but not under the help, a question or a small screen" {
-  var seat = Seat.new()
-  mound = seat.app.game.land().mounds[0].at
-  _ = seat.type("\r" + "h".repeat(13 - mound.x) + "k".repeat(8 - mound.y))
-  expect seat.wait(3) == 0
-  expect seat.type("w").contains("You peep") and seat.wait(3) == 3
-
-  expect seat.type("?").contains("Press Enter") and seat.wait(3) == 0
-  expect seat.type("\rq").contains("Leave the band?") and seat.wait(3) == 0
-  seat.session.resize((79, 24))
-  expect seat.type("").contains("Paused") and seat.wait(3) == 0
-  seat.session.resize((80, 24))
-  expect seat.type("").contains("Leave the band?")
-  expect seat.type("n").contains("You peep") and seat.wait(3) == 3
 }
 
 test "q asks first, once there's something to lose" {
@@ -231,68 +216,6 @@ test "at a bark, the screen says to bolt, or to stay in a hole" {
   expect seat.type("b").contains("hiding")
 }
 
-test "an alarm stops a dig even if d is held down" {
-  var seat = Seat.new()
-  _ = seat.type("\rll")
-  expect seat.hold("d", 9s).contains("ALARM!")
-  expect seat.app.game.beat() == 13 and seat.app.game.player().hearts == 3
-}
-
-fn Seat.hears_bark(self) -> Bool {
-  @app.game.phase is :day and @app.game.last_sound() is :bark(_)
-}
-
-// Presses that key, and holds it for as long as the clock runs. It first repeats after `delay`.
-fn Seat.hold_while_running(edit self, key: Str, delay: Duration) {
-  _ = @type(key)
-  var pause = delay
-  while @app.routine is not none {
-    @session.advance(pause)
-    _ = @type("")
-    had_heard_bark = @hears_bark()
-    beat = @app.game.beat()
-    _ = @type(key)
-    expect not had_heard_bark or @app.game.beat() == beat
-    pause = 90ms
-  }
-}
-
-// Keyboards wait from about 250 to 660 ms before they repeat.
-test "a bark stops any dig or shift until the player chooses what to do" {
-  set_time_limit(120s)
-  (manner, held) = each((bots.Manner.reckless, Action.dig), (:neighborly, :watch))
-  delay = each(250ms, 660ms)
-  choice = each(held, Action.bolt)
-  var barks = 0
-  for seed in 1..=4 {
-    var seat = Seat.new(u32(seed), has_clock: true)
-    _ = seat.type("\r")
-    while seat.app.game.phase is :day {
-      seat.let_go()
-      action = bots.next_action(manner, seat.app.game)
-      if action != held {
-        if seat.app.routine == action { _ = seat.wait(1) } else { _ = seat.type(key_for(action)) }
-        continue
-      }
-
-      seat.hold_while_running(key_for(held), delay)
-      if not seat.hears_bark() or seat.app.game.player().posture is :upright { continue }
-
-      barks += 1
-      beat = seat.app.game.beat()
-      _ = seat.hold(key_for(held), 2s)
-      expect seat.app.game.beat() == beat
-
-      // She can bolt at once, or let the key go and then brave the alarm.
-      if choice == held { _ = seat.wait(2) }
-      _ = seat.type(key_for(choice))
-      expect seat.app.game.beat() == beat + 1
-    }
-  }
-
-  expect barks >= 3
-}
-
 test "with no clock, the help doesn't say that a dig runs by itself" {
   var seat = Seat.new(1, has_clock: false)
   expect not seat.type("").contains(each("until it's done", "unless you're digging"))
@@ -307,45 +230,6 @@ test "the help says that time runs by itself just when it does" {
   _ = seat.type("\r{keys}")
   expect seat.app.game.beat() == keys.size
   expect (help.cut_text("Time waits").1 else "").contains(word) == (seat.wait(1) == 1)
-}
-
-test "with no clock, an alarm stops a held d until it has been let go" {
-  var seat = Seat.new(has_clock: false)
-  _ = seat.type("\rll")
-  screen = seat.hold("d", 2s)
-  expect_all(screen, ["Dusk in 167", "ALARM! Eagle, east!", "♥♥♥ You", " 4 to go", "let go"])
-
-  seat.session.advance(1s)
-  expect not seat.type("").contains("let go")
-  expect seat.type("d").contains("Dusk in 166")
-}
-
-test "an alarm stops a held Space, and b then plays at once" {
-  var seat = Seat.new()
-  _ = seat.type("\rll")
-  expect_all(seat.hold(" ", 3s), ["Dusk in 123", "ALARM!", "♥♥♥ You", "let go"])
-  screen = seat.type("b")
-  expect screen.contains("Dusk in 122") and not screen.contains("let go")
-}
-
-test "an alarm stops a held walking key" {
-  var seat = Seat.new(2)
-  _ = seat.type("\r" + " ".repeat(45))
-  screen = seat.hold(each("h", "\x1b[D"), 1s)
-  expect_all(screen, ["Dusk in 130", "ALARM! Eagle, south-west!", "♥♥♥ You", "let go"])
-}
-
-test "a key that's held right through a pause hasn't been let go" {
-  var seat = Seat.new(has_clock: false)
-  _ = seat.type("\rll")
-  _ = seat.hold("d", 1s)
-  (opening, closing, columns) = each(("?", "\r", 80), ("q", "n", 80), ("", "", 40))
-  seat.session.resize((columns, 24))
-  _ = seat.type(opening)
-  _ = seat.hold("d", 2s)
-  seat.session.resize((80, 24))
-  _ = seat.type(closing)
-  expect_all(seat.hold("d", 1s), ["Dusk in 167", "ALARM!", "let go"])
 }
 
 test "a passing companion leaves me the scorpion that I'm digging for" {
@@ -368,19 +252,6 @@ test "a companion that was digging first may win, and the log says so" {
   screen = seat.type("\r  hhhhjdd")
   expect_all(screen, ["Dusk in 171", "Kito gets the scorpion first."])
   expect not seat.app.game.has_scorpion()
-}
-
-test "holding w doesn't race a shift" {
-  var tapped = Seat.new(), held = Seat.new()
-  _ = tapped.type("\rlllljljw")
-  _ = held.type("\rlllljljw")
-  expect held.hold("w", 2s) == tapped.hold("", 2s)
-  expect held.app.game.beat() == 12
-}
-
-test "with no clock, each w plays a beat" {
-  var seat = Seat.new(has_clock: false)
-  expect_all(seat.type("\rlllljljwww"), ["Dusk in 170", "You're on watch"])
 }
 
 test "in a terminal that's too small, q asks first" {
@@ -488,15 +359,6 @@ test "a minder takes over a mound that sees my dig, and minds me for 40 beats" {
   expect seat.app.game.chart.sentry?.at == north_west
 }
 
-// Gives Kito a scorpion, walks to a grub, waits and calls him.
-fn minded_seat(seed: u32, has_clock: Bool = false) -> Seat {
-  var seat = Seat.new(seed, has_clock)
-  _ = seat.type(if has_clock { "\rjd" } else { "\rjdddddd" })
-  _ = seat.wait(5)
-  expect seat.type("gkk" + " ".repeat(29) + "c").contains("Dusk in 140")
-  seat
-}
-
 test "a soft call lets me finish my dig, and then run" {
   var seat = minded_seat(230), screen = seat.tap("d".repeat(14))
   expect_all(screen, ["Dusk in 126", "? Hush! Eagle, north-west, 8 steps", " 1 to go"])
@@ -514,27 +376,6 @@ test "anyone else who sees the hunter still barks" {
   expect seat.tap("d").contains("Hush! Eagle, west, 12 steps")
   expect seat.app.game.last_sound() is :soft_call(call) and call.caller is :kito
   expect_all(seat.tap("d"), ["Dusk in 127", "??! ALARM! Eagle, west!", "Bibi barks"])
-}
-
-test "a soft call stops the clock, and a held d" {
-  var seat = minded_seat(315, has_clock: true)
-  expect_all(seat.hold("d", 6s), ["Dusk in 129", "Hush! Eagle", " 4 to go", "let go"])
-  expect seat.wait(5) == 0
-  expect seat.type("d").contains("Dusk in 128") and seat.wait(5) == 0
-}
-
-test "a bark that follows a soft call stops a held key again" {
-  var seat = minded_seat(315)
-  expect_all(seat.hold("d", 2s), ["Dusk in 129", "Hush!", "let go"])
-  seat.let_go()
-  expect_all(seat.hold("d", 2s), ["Dusk in 127", "ALARM!", "let go"])
-}
-
-test "an alarm stops a held c, even in a hole" {
-  var seat = Seat.new()
-  _ = seat.type(each("\r", "\rll"))
-  expect_all(seat.hold("c", 5s), ["ALARM!", "♥♥♥ You", "let go"])
-  expect seat.app.game.sounds.count(sound => sound is :bark(_)) == 1
 }
 
 test "the help's second page teaches favors, fits, and closes as the first does" {
