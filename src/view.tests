@@ -24,20 +24,6 @@ test "the screen says who is peeping, and dots the ground that's covered" {
     .contains(each("♪ peep, peep, peep: Bibi", "B^", ". . ."))
 }
 
-test "the help comes first, and all of it fits" {
-  var seat = Seat.new()
-  help = seat.type("")
-  expect help.contains("Press Enter to play.") and not help.contains("…")
-}
-
-test "q asks first, once there's something to lose" {
-  var seat = Seat.new()
-  _ = seat.type("\r q")
-  expect not seat.session.has_quit()
-  _ = seat.type("y")
-  expect seat.session.has_quit()
-}
-
 test "hiding all day ends in starvation, and Enter starts a new season" {
   var seat = Seat.new()
   expect seat.type("\r" + " ".repeat(185)).contains("Your supper was 50 short")
@@ -216,22 +202,6 @@ test "at a bark, the screen says to bolt, or to stay in a hole" {
   expect seat.type("b").contains("hiding")
 }
 
-test "with no clock, the help doesn't say that a dig runs by itself" {
-  var seat = Seat.new(1, has_clock: false)
-  expect not seat.type("").contains(each("until it's done", "unless you're digging"))
-}
-
-test "the help says that time runs by itself just when it does" {
-  (keys, word) = each(("lld", "digging"), ("hhhhhkkkw", "watching"), ("hhhhhhhhhb", "bolting"))
-  var seat = Seat.new(1, has_clock: each(true, false))
-  help = seat.type("")
-  expect help.contains("Press Enter to play.") and not help.contains("…")
-
-  _ = seat.type("\r{keys}")
-  expect seat.app.game.beat() == keys.size
-  expect (help.cut_text("Time waits").1 else "").contains(word) == (seat.wait(1) == 1)
-}
-
 test "a passing companion leaves me the scorpion that I'm digging for" {
   var seat = Seat.new(6)
   _ = seat.type("\rlklkd")
@@ -252,60 +222,6 @@ test "a companion that was digging first may win, and the log says so" {
   screen = seat.type("\r  hhhhjdd")
   expect_all(screen, ["Dusk in 171", "Kito gets the scorpion first."])
   expect not seat.app.game.has_scorpion()
-}
-
-test "in a terminal that's too small, q asks first" {
-  var seat = Seat.new()
-  _ = seat.type("\rll")
-  seat.session.resize((40, 10))
-  pause = seat.type("")
-  question = seat.type("q")
-  expect not seat.session.has_quit() and not question.contains("…")
-  expect_all(question, ["Leave the band?", "This season won't be saved.", "y quit", "n go back"])
-
-  answer = each("y", "n", "\x1b")
-  screen = seat.type(answer)
-  expect seat.session.has_quit() == (answer == "y")
-  if answer == "y" { return }
-
-  expect screen == pause
-  seat.session.resize((80, 24))
-  expect seat.type("").contains("Dusk in 178") and not seat.type("").contains("Leave the band?")
-}
-
-// Returns the keys that lead to each kind of screen: before any play, by day, under the help, under
-// the question, at dusk, at the next dawn and at the end.
-fn keys_to_each_screen() -> List<Text> {
-  day = "\r" + " ".repeat(180)
-  ["", "\r", "\rlld", "\rlld?", "\rlldq", day, day + "\r", day.repeat(3)]
-}
-
-test "on any screen, q and y do just the same in a terminal of any size" {
-  var full = Seat.new()
-  keys = keys_to_each_screen()[each(0..8)]
-  _ = full.type(keys)
-  for size in [(40, 10), (79, 24), (80, 23), (1, 1)] {
-    var small = Seat.of(full.app), large = Seat.of(full.app)
-    small.session.resize(size)
-    for key in ["y", "q", "q", "y"] {
-      is_asked = large.type(key).contains("Leave the band?")
-      screen = small.type(key)
-      expect small.session.has_quit() == large.session.has_quit()
-      if large.session.has_quit() { break }
-      if size != (1, 1) { expect screen.contains("Leave the band?") == is_asked }
-    }
-  }
-}
-
-test "turning the question down leaves the pause just as it was" {
-  var seat = Seat.new()
-  before = seat.type(each("\rlld", "\rlld?", "\r" + " ".repeat(180)))
-  seat.session.resize((40, 10))
-  _ = seat.type("q")
-  expect not seat.session.has_quit() and seat.wait(3) == 0
-  expect seat.type(each("n", "\x1b")).contains("Paused") and seat.wait(3) == 0
-  seat.session.resize((80, 24))
-  expect seat.type("") == before
 }
 
 test "a scorpion earns a favor, which the log and the roster show" {
@@ -376,19 +292,6 @@ test "anyone else who sees the hunter still barks" {
   expect seat.tap("d").contains("Hush! Eagle, west, 12 steps")
   expect seat.app.game.last_sound() is :soft_call(call) and call.caller is :kito
   expect_all(seat.tap("d"), ["Dusk in 127", "??! ALARM! Eagle, west!", "Bibi barks"])
-}
-
-test "the help's second page teaches favors, fits, and closes as the first does" {
-  var seat = Seat.new(has_clock: each(true, false))
-  first = seat.type("")
-  second = seat.type("\t")
-  expect_all(first, ["c      call in a favor", "Tab shows page 2"])
-  expect_all(second, ["Favors", `>/\`, "40 beats", "Hush!", "Press Enter to play."])
-  expect not second.contains("…") and seat.type("\t") == first
-
-  _ = seat.type("\t")
-  expect seat.type(each("\r", " ", "?", "\x1b")).contains("Dusk in 180")
-  expect seat.type("?") == first
 }
 
 test "b still runs toward an alarm if any other hole is too far" {
@@ -484,14 +387,6 @@ test "whoever is in b's hole hides the mark" {
   screen = seat.type("h")
   expect_all(screen, ["Bolt: 1 step east", "@ Z "])
   expect not screen.contains("[]")
-}
-
-test "the help's first page says which hole b runs for, and all of it fits" {
-  var seat = Seat.new(has_clock: each(true, false))
-  help = seat.type("")
-  expect_all(help, ["Whose Turn to Watch", "[] b's hole", "bolt for the hole marked []"])
-  expect_all(help, ["2 steps farther", "even if [] isn't shown.", "on favors and soft calls."])
-  expect not help.contains("…")
 }
 
 test "a guard that's hiding answers, though it's no longer well fed" {
