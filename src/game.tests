@@ -1,4 +1,5 @@
 import ./bots
+import ./escape { expected_hole }
 import ./land { Spot }
 import ./larder { Kind }
 import ./trails { Trails }
@@ -55,6 +56,9 @@ test "a refused action is explained once, and takes no time" {
 
 // The day as it really is, which only a test may see.
 pub fn world_of(game: Game) -> read World { game.world }
+
+// Makes b run for that hole, as if a bolt were under way.
+pub fn aim_bolt(edit game: Game, hole: Spot) { game.bolting_to = hole }
 
 // Starts a day with the band like this. Unless `lull` is short, no predator comes.
 pub fn staged_day(
@@ -368,42 +372,6 @@ fn expect_rush_only_at_bark(before: World, after: World) {
   }
 }
 
-// Counts the steps of the walk, one at a time, against the words that name the alarm's direction.
-fn is_toward(from: Spot, hole: Spot, direction: Str) -> Bool {
-  var at = from, balance = 0
-  while at != hole {
-    next = at.toward(hole, 1)
-    for side in land.Side.all.filter(side => direction.contains(side.name)) {
-      if at.neighbor(side) == next { balance += 1 }
-      if next.neighbor(side) == at { balance -= 1 }
-    }
-
-    at = next
-  }
-
-  balance > 0
-}
-
-// Works out a new bolt's hole from the rule's words.
-fn expected_hole(game: Game) -> Spot {
-  from = game.player().at
-  nearest = game.land().holes.sorted_by(hole => from.steps_to(hole))[0]
-  direction = match game.last_sound() {
-    :bark(bark) => bark.bearing.title
-    :soft_call(call) => call.bearing.title
-    else => return nearest
-  }
-
-  if from.steps_to(nearest) > 2 and is_toward(from, nearest, direction) {
-    for hole in game.land().holes.sorted_by(hole => (from.steps_to(hole), hole.y, hole.x)) {
-      is_near_enough = from.steps_to(hole) - from.steps_to(nearest) <= 2
-      if is_near_enough and not is_toward(from, hole, direction) { return hole }
-    }
-  }
-
-  nearest
-}
-
 // `kept` is the hole of a bolt that was under way. Returns the same for the next beat.
 fn expect_true_bolt(before: Game, action: Action, after: Game, kept: Spot?) -> Spot? {
   (from, holes) = (before.player().at, before.land().holes)
@@ -650,42 +618,4 @@ test "a minder is no longer shown at dusk, and its favor stays spent" {
   expect game.minding() is none
   game.wake()
   expect game.minding() is none and game.chart.debtors.is_empty()
-}
-
-// A bot plays a season, and a bolt is tried in place of each of its beats.
-test "a bolt keeps its hole whatever she hears, until she spends a beat on something else" {
-  set_time_limit(120s)
-  var changes_of_mind = 0
-  for seed in 0..10 {
-    var game = Game.new(u32(seed))
-    while game.phase is not :over(_) {
-      var trial = copy game
-      trial.play(:bolt)
-      if trial.bolt_hole() is not none {
-        if expected_hole(trial) != game.bolt_hole() { changes_of_mind += 1 }
-        if not trial.has_scorpion() { trial.play(:eat) }
-        expect trial.beat() == game.beat() + 1 and trial.bolt_hole() == game.bolt_hole()
-        trial.play(:look)
-        if trial.phase is :day { expect trial.bolt_hole() == expected_hole(trial) }
-      }
-
-      game.play(bots.next_action(:neighborly, game))
-      game.wake()
-    }
-  }
-
-  expect changes_of_mind > 0
-}
-
-test "a bolt is over once a beat ends in any hole, but not if she only runs across one" {
-  var game = Game.new(1)
-  steps = each(1, 2)
-  for _ in 0..steps { game.play(:walk(:north)) }
-  goal = game.land().nearest_hole(Spot { x: 13, y: 14 })
-  game.bolting_to = goal
-  game.play(:bolt)
-  expect game.player().at == Spot { x: 13, y: 10 - steps }
-  expect game.bolt_hole() == if steps == 1 { goal } else { none }
-  game.play(:bolt)
-  expect (game.player().at == land.middle) == (steps == 2)
 }

@@ -294,101 +294,6 @@ test "anyone else who sees the hunter still barks" {
   expect_all(seat.tap("d"), ["Dusk in 127", "??! ALARM! Eagle, west!", "Bibi barks"])
 }
 
-test "b still runs toward an alarm if any other hole is too far" {
-  var seat = Seat.new(1, has_clock: false)
-  expect not seat.type("\r").contains(each("Bolt:", "[]"))
-  var screen = seat.type("hhh")
-  expect_all(screen, ["Dusk in 177", "Bolt: 3 steps east"])
-  expect marked_holes(screen) == [land.middle]
-  screen = seat.type(" ".repeat(54))
-  expect_all(screen, ["Dusk in 123", "ALARM! Eagle, south-east!", "Bolt: 3 steps east"])
-  expect marked_holes(screen) == [land.middle]
-}
-
-test "b turns away from a jackal, with the clock or without" {
-  var seat = Seat.new(3, has_clock: each(false, true))
-  expect_all(seat.type("\rhhjjjj" + " ".repeat(54)), ["Dusk in 120", "Bolt: 4 steps east"])
-  (first, hole) = (marked_holes(seat.type(""))[0], seat.offset(-4, -1))
-  var screen = seat.type(" ")
-  expect_all(screen, ["ALARM! Jackal, east!", "Bolt: 5 steps west"])
-  expect marked_holes(screen) == [hole] and map_of(screen)[first.y][first.x * 2] == '('
-
-  _ = seat.type(if seat.app.has_clock { "b" } else { "bbb" })
-  _ = seat.wait(10)
-  screen = seat.type("")
-  expect_all(screen, ["Dusk in 116", "♥♥♥ You", "Safe in a bolt hole"])
-  expect seat.app.game.player().at == hole and not screen.contains(each("Bolt:", "[]"))
-}
-
-test "a hole that's straight across the alarm's direction isn't toward it" {
-  var seat = Seat.new(2, has_clock: false)
-  expect seat.type("\rllll" + " ".repeat(48)).contains("Bolt: 4 steps west")
-  screen = seat.type(" ")
-  expect_all(screen, ["Dusk in 127", "ALARM! Eagle, south-west!", "Bolt: 6 steps south-east"])
-  expect marked_holes(screen) == [seat.offset(3, 3)]
-}
-
-test "of two other holes that are as near, b takes the northern" {
-  var seat = Seat.new(1, has_clock: false)
-  screen = seat.type("\rllkk" + " ".repeat(55))
-  expect_all(screen, ["Dusk in 121", "ALARM! Eagle, south-west!", "Bolt: 5 steps north-west"])
-  expect marked_holes(screen) == [seat.offset(-2, -3)]
-  expect seat.app.game.land().holes.has(seat.offset(3, -2))
-}
-
-test "b runs for a hole that's 2 steps away, even toward the alarm" {
-  var seat = Seat.new(3, has_clock: false)
-  expect_all(seat.type("\rjj" + " ".repeat(48)), [
-    "Dusk in 130",
-    "ALARM! Jackal, north-east!",
-    "Bolt: 2 steps north",
-  ])
-  _ = seat.type("b")
-  expect seat.app.game.player().at == land.middle
-}
-
-test "b keeps to its hole when the alarm stops, unless I do something else" {
-  var seat = Seat.new(5, has_clock: false)
-  expect_all(seat.type("\rllll" + " ".repeat(47)), [
-    "Dusk in 129",
-    "ALARM! Jackal, north-west!",
-    "Bolt: 5 steps south-east",
-  ])
-  hole = seat.app.game.bolt_hole()
-  screen = seat.type("b")
-  expect_all(screen, ["Dusk in 128", "Bolt: 3 steps south"])
-  expect not screen.contains(each("ALARM!", "steps south-"))
-  if each(true, false) {
-    expect seat.type("bb").contains("Dusk in 126") and seat.app.game.player().at == hole
-  } else {
-    screen_then = seat.tap(" ")
-    expect screen_then.contains("Bolt: 3 steps north") and not screen_then.contains("steps north-")
-  }
-}
-
-test "a soft call turns b away too" {
-  var seat = Seat.new(191, has_clock: false)
-  expect_all(seat.type("\rkddddddg" + " ".repeat(20) + "chh" + " ".repeat(26)), [
-    "Dusk in 123", "Bolt: 3 steps east",
-  ])
-  expect_all(seat.type(" "), ["Hush! Eagle, east, 7 steps", "Bolt: 5 steps west"])
-}
-
-test "the mark and the way there are shown until the day is over" {
-  var seat = Seat.new(1, has_clock: false)
-  _ = seat.type("\r" + " ".repeat(173))
-  expect_all(seat.type("kkkkkk"), ["Dusk in 1 ", "Bolt: 1 step south", "[]"])
-  expect seat.type("k").contains("Night 1") and not seat.type("").contains(each("Bolt:", "[]"))
-}
-
-test "whoever is in b's hole hides the mark" {
-  var seat = Seat.new(7, has_clock: false)
-  _ = seat.type("\r" + " ".repeat(178))
-  screen = seat.type("h")
-  expect_all(screen, ["Bolt: 1 step east", "@ Z "])
-  expect not screen.contains("[]")
-}
-
 test "a guard that's hiding answers, though it's no longer well fed" {
   var seat = Seat.new(315, has_clock: false)
   expect_all(seat.tap("\rjddddddgb" + " ".repeat(149)), [
