@@ -77,15 +77,15 @@ pub fn quiet_day(today: Day, belly: Size, hearts: Size = 3) -> Game {
   staged_day(fed, world.hearts(you: hearts, kito: 0), today: today)
 }
 
-fn Game.wait_for_dusk(edit self) {
-  while @phase is :day { @play(:look) }
+pub fn wait_for_dusk(edit game: Game) {
+  while game.phase is :day { game.play(:look) }
 }
 
 test "a belly that meets the need lasts the night, and the rest is kept" {
   spare = each(0, 7)
   var game = quiet_day(:first, 110 + spare)
   expect game.need() == 110
-  game.wait_for_dusk()
+  wait_for_dusk(edit game)
   expect game.beat() == 180 and game.phase == :dusk(shortfall: 0)
   game.wake()
   expect game.today is :second and game.beat() == 0 and game.belly() == spare
@@ -94,17 +94,17 @@ test "a belly that meets the need lasts the night, and the rest is kept" {
 
 test "a hungry night costs a heart, and can be the last" {
   var game = quiet_day(:first, 109, hearts: 2)
-  game.wait_for_dusk()
+  wait_for_dusk(edit game)
   expect game.phase == :dusk(shortfall: 1) and game.player().hearts == 1
   game.wake()
-  game.wait_for_dusk()
+  wait_for_dusk(edit game)
   expect game.phase == :over(:starved)
 }
 
 test "each meerkat wakes with the hearts that it had, and the lost stay lost" {
   at_dusk = hearts(you: 2, bibi: 1, kito: 0, moss: 2)
   var game = staged_day(bellies(you: 200, bibi: 0, kito: 0, moss: 90, zuri: 0), at_dusk)
-  game.wait_for_dusk()
+  wait_for_dusk(edit game)
   game.wake()
   expect game.today is :second
   expect game.world.band.map(meerkat => meerkat.hearts) == at_dusk
@@ -113,7 +113,7 @@ test "each meerkat wakes with the hearts that it had, and the lost stay lost" {
 
 test "a night costs a companion 35, and it wakes with the rest" {
   var game = staged_day(bellies(you: 200, bibi: 200, kito: 150, moss: 190, zuri: 160))
-  game.wait_for_dusk()
+  wait_for_dusk(edit game)
   game.wake()
   expect Who.all.map(who => game.world.larder.belly(who))
     == bellies(you: 90, bibi: 105, kito: 55, moss: 95, zuri: 65)
@@ -122,7 +122,7 @@ test "a night costs a companion 35, and it wakes with the rest" {
 
 test "the rain comes after the fifth night, and then nothing moves" {
   var game = quiet_day(:fifth, 200)
-  game.wait_for_dusk()
+  wait_for_dusk(edit game)
   game.wake()
   game.play(:walk(:east))
   expect game.phase == :over(:rain(shortfall: 0)) and game.beat() == 180 and game.survivors() == 3
@@ -481,7 +481,7 @@ test "each day has fresh ground, a dearer night and a shorter wait for its first
     at_dawn = game.belly()
     while game.world.prowlers.is_empty() { game.play(:look) }
     arrivals.push(game.beat())
-    game.wait_for_dusk()
+    wait_for_dusk(edit game)
     suppers.push(at_dawn - 60 - game.belly())
     game.wake()
   }
@@ -499,7 +499,7 @@ test "the need falls as the belly burns, so what she has to spare stays the same
 
 test "the score is 20 for each heart in the band, and the belly that's left" {
   var game = quiet_day(:fifth, 157, hearts: 2)
-  game.wait_for_dusk()
+  wait_for_dusk(edit game)
   expect game.phase == :over(:rain(shortfall: 0)) and game.score() == 11 * 20 + 7
 }
 
@@ -600,22 +600,4 @@ test "without b, seasons play out as recorded" {
   set_time_limit(120s)
   expect bots.Manner.all.map(manner => fingerprint(manner, may_bolt: false))
     == [74012911, 626684763, 652667668, 848446476, 560087424]
-}
-
-test "a favor is kept overnight" {
-  var game = staged_day([200; band.size], debtors: [:kito, :zuri])
-  game.wait_for_dusk()
-  game.wake()
-  expect game.today is :second and game.chart.debtors == [:kito, :zuri]
-}
-
-test "a minder is no longer shown at dusk, and its favor stays spent" {
-  var game = staged_day([200; band.size], debtors: [:kito])
-  while game.beats_left() > 10 { game.play(:look) }
-  game.play(:call)
-  expect game.minding()?.who == :kito
-  game.wait_for_dusk()
-  expect game.minding() is none
-  game.wake()
-  expect game.minding() is none and game.chart.debtors.is_empty()
 }

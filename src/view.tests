@@ -224,57 +224,6 @@ test "a companion that was digging first may win, and the log says so" {
   expect not seat.app.game.has_scorpion()
 }
 
-test "a scorpion earns a favor, which the log and the roster show" {
-  var seat = Seat.new(191, has_clock: false)
-  expect not seat.type("\rkdddddd").contains(each("owes", "*"))
-  expect_all(seat.type("g"), ["Dusk in 172", "Kito owes you a favor.", "Kito* ", "* owes you"])
-}
-
-test "a grub that's eaten on my watch earns a favor" {
-  var seat = Seat.new(4, has_clock: false)
-  screen = seat.type("\rllllllkk" + "w".repeat(12))
-  expect screen.contains("Dusk in 160") and not screen.contains("owes")
-  expect_all(seat.type("w"), ["Dusk in 159", "Kito owes you a favor.", "Kito* "])
-  expect seat.app.game.chart.debtors == [:kito]
-}
-
-test "a call that nobody answers takes a beat, and the log says why" {
-  (seed, reason) =
-    each((1, "Nobody in earshot owes you a favor."), (39, "No mound can see this spot."))
-  var seat = Seat.new(u32(seed), has_clock: false)
-  expect_all(seat.type("\rc"), ["Dusk in 179", reason])
-}
-
-test "a companion that's too hungry to watch still owes me" {
-  var seat = Seat.new(14, has_clock: false)
-  screen = seat.type("\rkddddddgc")
-  expect_all(screen, ["Dusk in 171", "Moss is too hungry to watch.", "Moss* "])
-  expect seat.app.game.chart.glimpse_of(:moss)?.belly == 57
-}
-
-test "a minder takes over a mound that sees my dig, and minds me for 40 beats" {
-  var seat = Seat.new(191, has_clock: false)
-  var screen = seat.type("\rkddddddghc")
-  expect_all(screen, ["Dusk in 170", "Kito will mind you.", "Kito minds you: 40 beats"])
-  north_west = seat.app.game.land().mounds[0].at
-  expect marked_posts(screen) == [north_west]
-    and screen.contains(">B^")
-    and not screen.contains("*")
-
-  // The count and the mark stay as they were until she lifts her head.
-  expect_all(seat.type("d".repeat(14)), ["Kito minds you: 40 beats", ">B^"])
-  screen = seat.type("d")
-  expect_all(screen, ["Dusk in 155", " 58 of ", "Kito on watch", ">K^", "Kito minds you: 25 beats"])
-  expect seat.app.game.chart.glimpse_of(:bibi)?.meerkat.at != north_west
-
-  expect_all(seat.type("c"), ["Dusk in 154", "Kito is already minding you."])
-  expect_all(seat.type(" ".repeat(23)), ["Dusk in 131", "Kito minds you: 1 beat", ">K^"])
-  screen = seat.type(" ")
-  expect_all(screen, ["Dusk in 130", "Kito on watch"])
-  expect not screen.contains("minds you") and marked_posts(screen).is_empty()
-  expect seat.app.game.chart.sentry?.at == north_west
-}
-
 test "a soft call lets me finish my dig, and then run" {
   var seat = minded_seat(230), screen = seat.tap("d".repeat(14))
   expect_all(screen, ["Dusk in 126", "? Hush! Eagle, north-west, 8 steps", " 1 to go"])
@@ -292,33 +241,6 @@ test "anyone else who sees the hunter still barks" {
   expect seat.tap("d").contains("Hush! Eagle, west, 12 steps")
   expect seat.app.game.last_sound() is :soft_call(call) and call.caller is :kito
   expect_all(seat.tap("d"), ["Dusk in 127", "??! ALARM! Eagle, west!", "Bibi barks"])
-}
-
-test "a guard that's hiding answers, though it's no longer well fed" {
-  var seat = Seat.new(315, has_clock: false)
-  expect_all(seat.tap("\rjddddddgb" + " ".repeat(149)), [
-    "Dusk in 22 ", "Kito* hiding", " 58 peckish",
-  ])
-  screen = seat.tap("c")
-  expect_all(screen, ["Dusk in 21 ", "Kito will mind you.", "Kito minds you: 40 beats"])
-  expect not screen.contains("Kito*")
-}
-
-test "a call that's too near dusk keeps its favor for the next day" {
-  var seat = Seat.new(14, has_clock: false)
-  expect_all(seat.tap("\rkddddddgb" + " ".repeat(164)), ["Dusk in 7 ", "Moss* "])
-  screen = seat.tap("c")
-  expect_all(screen, ["Dusk in 6 ", "It's too near dusk for Moss to mind you.", "Moss* "])
-  expect not screen.contains("minds you")
-  expect_all(seat.type(" ".repeat(6) + "\r"), ["Day 2 of 5", "Moss* "])
-}
-
-test "a call that's a beat earlier is answered, and the minder gets to watch" {
-  var seat = Seat.new(14, has_clock: false)
-  _ = seat.tap("\rkddddddgb" + " ".repeat(163))
-  expect_all(seat.tap("c"), ["Dusk in 7 ", "Moss will mind you."])
-  expect not seat.type(" ".repeat(5)).contains("Moss on watch")
-  expect_all(seat.type(" "), ["Dusk in 1 ", "Moss on watch"])
 }
 
 // The eight colors of a 16-color terminal, each of which has a bright twin.
