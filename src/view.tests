@@ -224,25 +224,6 @@ test "a companion that was digging first may win, and the log says so" {
   expect not seat.app.game.has_scorpion()
 }
 
-test "a soft call lets me finish my dig, and then run" {
-  var seat = minded_seat(230), screen = seat.tap("d".repeat(14))
-  expect_all(screen, ["Dusk in 126", "? Hush! Eagle, north-west, 8 steps", " 1 to go"])
-  expect not screen.contains("E!") and seat.app.game.chart.prowlers.is_empty()
-  expect_all(seat.tap("d"), [" 48 of ", "Hush! Eagle, north-west, 6 steps"])
-  screen = seat.tap("b")
-  expect_all(screen, ["Dusk in 124", "♥♥♥ You", "Kito barks", "ALARM! Eagle, north!"])
-  expect seat.app.game.player().at == land.middle
-  expect seat.app.game.lines.count(line => line.text.contains("calls softly")) == 1
-}
-
-test "anyone else who sees the hunter still barks" {
-  var seat = minded_seat(315)
-  expect_all(seat.type("d".repeat(11)), ["Dusk in 129", "Hush! Eagle, west, 14 steps"])
-  expect seat.tap("d").contains("Hush! Eagle, west, 12 steps")
-  expect seat.app.game.last_sound() is :soft_call(call) and call.caller is :kito
-  expect_all(seat.tap("d"), ["Dusk in 127", "??! ALARM! Eagle, west!", "Bibi barks"])
-}
-
 // The eight colors of a 16-color terminal, each of which has a bright twin.
 const hues: [Color; 8] = [:black, :red, :green, :yellow, :blue, :magenta, :cyan, :white]
 

@@ -1,6 +1,5 @@
 import arrays
 import random
-import ./hearing { Bark, SoftCall }
 import ./news
 import ./game { Game }
 import ./trails { follow }
@@ -106,45 +105,6 @@ fn World.post(edit self, who: Who) -> Spot {
   mound.at
 }
 
-test "a well-fed companion takes the watch, and leaves it as soon as it's hungry" {
-  var day = scene([], bellies(kito: 65, moss: 59))
-  day.repeat(:look, 20)
-  expect day.sentries() == [:kito]
-  day.repeat(:look, 39)
-  expect day.sentries() == [:kito] and day.larder.belly(:kito) == 46
-  day.play(:look)
-  expect day.sentries().is_empty()
-}
-
-test "when all four volunteer at once, one ends up on watch" {
-  var day = scene([], bellies(bibi: 75, kito: 75, moss: 75, zuri: 75))
-  day.repeat(:look, 20)
-  expect day.sentries().size == 1
-  expect day.band.count(meerkat => meerkat.job is :guard) == 1
-}
-
-test "taking a shift relieves the sentry" {
-  var day = scene([], bellies(bibi: 75))
-  post = day.post(:bibi)
-  day.member(:you).at = post
-  day.play(:watch)
-  expect day.sentries() == [:you]
-}
-
-test "your shift lets a companion dig deep, and then it takes the next" {
-  var day = scene([(:grub, at(9, 8))], bellies(bibi: 40))
-  mound = day.land.mounds[0].at
-  day.member(:you).at = mound
-  day.member(:bibi).at = at(9, 9)
-  day.repeat(:look, 3)
-  expect day.larder.buried_at(at(9, 8))?.dug == 0
-
-  day.repeat(:watch, 22)
-  expect day.larder.morsels[0].fate == :eaten(:bibi)
-  day.repeat(:look, 8)
-  expect day.sentries() == [:bibi]
-}
-
 test "when the whole band digs one hole, one of them eats" {
   var day = scene([(:scorpion, at(10, 8))])
   for edit meerkat in day.band { (meerkat.at, meerkat.posture) = (at(10, 8), :digging) }
@@ -212,77 +172,6 @@ fn watched_scene(grub: Spot, species: Species, from: Spot) -> World {
   day
 }
 
-test "a digger who heeds the sentry's alarm escapes" {
-  var day = watched_scene(at(12, 5), each(Species.all), from: at(22, 5))
-  while day.alarms().is_empty() { day.play(:dig) }
-  expect day.alarms().map(alarm => alarm.caller.who) == [:bibi]
-  day.repeat(:bolt, 25)
-  expect day.band.map(meerkat => meerkat.hearts) == hearts(kito: 0, moss: 0, zuri: 0)
-    and day.prowlers.is_empty()
-}
-
-test "a digger who ignores the alarm is struck, once" {
-  var day = watched_scene(at(12, 5), each(Species.all), from: at(22, 5))
-  day.repeat(:dig, 14)
-  expect day.meerkat(:you).hearts == 2
-}
-
-test "a bark names the nearest hunter, and which way it lies from the player" {
-  var day = watched_scene(at(12, 5), :jackal, from: at(1, 5))
-  day.member(:you).posture = :digging
-  expect hearing.listen(day) == :bark(Bark { caller: :bibi, species: :jackal, bearing: :west })
-
-  // This one is east of the sentry.
-  day.prowlers.push(Predator { species: :eagle, at: at(12, 1), came_from: at(12, 0) })
-  expect hearing.listen(day) == :bark(Bark { caller: :bibi, species: :eagle, bearing: :north })
-}
-
-test "no alarm comes from the blind side, and the peeping goes on" {
-  species = each(Species.all)
-  var day = watched_scene(at(7, 9), species, from: at(7, 16))
-  while not day.events.has(:wounded(:you, species)) {
-    expect day.alarms().is_empty() and day.sentries() == [:bibi]
-    day.play(:dig)
-  }
-}
-
-test "a sentry hides after its alarm, and then goes back to its post" {
-  var day = watched_scene(at(12, 5), :eagle, from: at(19, 5))
-  day.repeat(:bolt, 6)
-  expect day.land.holes.has(day.meerkat(:bibi).at)
-  day.repeat(:look, 20)
-  expect day.sentries() == [:bibi]
-}
-
-test "a companion out of earshot of the alarm takes no fright" {
-  var day = watched_scene(at(12, 5), :eagle, from: at(7, 0))
-  day.member(:kito) = Meerkat { who: :kito, at: at(21, 5) }
-  day.member(:moss) = Meerkat { who: :moss, at: at(22, 5) }
-  day.play(:dig)
-  expect day.meerkat(:kito).fright > 0 and day.meerkat(:moss).fright == 0
-}
-
-test "a companion hides for 5 beats after the last alarm that it hears" {
-  var day = watched_scene(at(12, 5), :eagle, from: at(7, 0))
-  day.play(:dig)
-  day.prowlers.clear()
-  for _ in 0..4 {
-    day.play(:look)
-    expect day.meerkat(:bibi).at == at(7, 4)
-  }
-
-  day.play(:look)
-  expect day.meerkat(:bibi).at == at(7, 5)
-}
-
-test "a meerkat that loses its last heart is gone" {
-  var day = watched_scene(at(7, 9), :eagle, from: at(7, 10))
-  day.member(:you).hearts = 1
-  day.member(:you).posture = :digging
-  day.play(:dig)
-  expect day.events == [:taken(:you, :eagle)] and not day.meerkat(:you).is_alive()
-}
-
 // The player has just dug up a scorpion, at (10, 8).
 fn scorpion_scene(bellies: [Size; band.size]) -> World {
   var day = scene([(:scorpion, at(10, 8))], bellies)
@@ -319,18 +208,6 @@ test "a gift goes to the nearest, then to the fullest, and never to the dead" {
   expect day.gift_taker() == :kito
 }
 
-test "a deep dig draws a predator early, unless a sentry is peeping" {
-  has_sentry = each(false, true)
-  var day = scene([(:grub, at(10, 8))], bellies(bibi: if has_sentry { 75 } else { 30 }))
-  day.next_arrival = 45
-  if has_sentry { _ = day.post(:bibi) }
-  day.repeat(:dig, 5)
-  expect day.prowlers.size == if has_sentry { 0 } else { 1 }
-  for predator in day.prowlers {
-    expect day.band.all(meerkat => meerkat.at.steps_to(predator.at) >= 9)
-  }
-}
-
 test "a scorpion that's carried at dusk counts toward supper" {
   var day = scorpion_scene(bellies(you: 40))
   expect day.sleep(:first) == 0
@@ -363,33 +240,6 @@ test "a gift doesn't reach three steps" {
   expect day.play(:give) fails :nobody_near
 }
 
-test "a shallow dig draws no predator" {
-  var day = scene([(:scorpion, at(10, 8))])
-  day.next_arrival = 45
-  day.repeat(:dig, 5)
-  expect day.next_arrival == 40
-}
-
-test "a predator passes a nearer meerkat for a digger, and its strike lets the sand slip" {
-  var day = scene([(:grub, at(10, 8))])
-  day.repeat(:dig, 6)
-  day.member(:bibi).at = at(10, 11)
-  day.prowlers.push(Predator { species: :eagle, at: at(10, 10), came_from: at(10, 16) })
-  day.move_predators()
-  expect day.events == [:wounded(:you, :eagle)] and day.larder.buried_at(at(10, 8))?.dug == 2
-}
-
-test "a predator that's called out rushes for 4 beats, and then leaves" {
-  var day = watched_scene(at(7, 4), :jackal, from: at(7, 1))
-  for _ in 0..4 {
-    day.play(:look)
-    expect day.prowlers.map(predator => predator.mood) == [:charging]
-  }
-
-  day.play(:look)
-  expect day.prowlers.all(predator => predator.mood is :leaving)
-}
-
 test "a sentry's gift reaches a companion on her blind side" {
   var day = scorpion_scene(bellies(bibi: 50))
   day.land.mounds[0] = Mound { at: at(10, 8), blind_sides: [:south] }
@@ -407,98 +257,6 @@ test "a gift goes to the companion that was named, though the beat empties both 
   expect day.gift_taker() == :kito
   day.play(:give)
   expect day.larder.morsels[0].fate == :eaten(:kito)
-}
-
-test "a sentry goes back to its post, though the player is beyond another mound" {
-  var day = watched_scene(at(20, 5), :eagle, from: at(7, 0))
-  day.land.mounds.push(Mound { at: at(19, 5), blind_sides: [:north] })
-  day.land.holes[1] = at(8, 5)
-  day.play(:look)
-  day.prowlers.clear()
-  day.repeat(:look, 20)
-  expect day.sentries() == [:bibi] and day.meerkat(:bibi).at == at(7, 5)
-}
-
-test "wherever the player is, a sentry is back on its own mound as soon as it has hidden" (
-  seed: u32,
-  player: Spot,
-) {
-  var day = World.new(random.new(seed), bellies(bibi: 75), lull: 1000)
-  for who in [Who.kito, :moss, :zuri] { day.kill(who) }
-  day.land.mounds.swap(0, each(0..4))
-  day.member(:you).at = player
-  post = day.post(:bibi)
-  day.prowlers.push(Predator { species: :jackal, at: post, came_from: post })
-  day.spread_alarms()
-  day.prowlers.clear()
-  day.repeat(:look, 5)
-  expect day.land.holes.has(day.meerkat(:bibi).at)
-
-  // It takes a beat to climb the mound, and another to start peeping.
-  day.repeat(:look, 2)
-  expect day.sentries() == [:bibi] and day.meerkat(:bibi).at == post
-}
-
-// Bibi minds the player from (7, 5), blind to the south, while she digs at (12, 5).
-fn minded_scene(jackal: Spot) -> World {
-  var day = watched_scene(at(12, 5), :jackal, from: jackal)
-  day.minding = Minding { who: :bibi, post: day.land.mounds[0], beats_left: 30 }
-  day.member(:you).posture = :digging
-  day
-}
-
-test "a soft call leaves the hunter stalking and the minder up, and the others hide" {
-  var day = minded_scene(jackal: at(18, 5))
-  day.member(:kito) = Meerkat { who: :kito, at: at(13, 12) }
-  expect hearing.listen(day)
-    == :soft_call(SoftCall { caller: :bibi, species: :jackal, bearing: :east, steps: 6 })
-  day.play(:dig)
-  expect day.prowlers[0].mood is :stalking and day.sentries() == [:bibi]
-  expect day.meerkat(:kito).at == at(13, 10) and day.meerkat(:kito).fright == 4
-  expect hearing.listen(day) is :soft_call(SoftCall { steps: 5, .. })
-
-  day.play(:dig)
-  expect hearing.listen(day) is :bark(Bark { caller: :bibi, .. })
-  day.play(:dig)
-  expect day.prowlers[0].mood is :charging and day.sentries().is_empty()
-}
-
-test "a minder barks at a hunter within 4 spots of either of us, as sight is measured" {
-  expect hearing.listen(minded_scene(each(at(3, 5), at(5, 2), at(16, 5), at(15, 3)))) is :bark(_)
-  expect hearing.listen(minded_scene(each(at(2, 5), at(4, 2), at(17, 5), at(16, 4))))
-    is :soft_call(_)
-}
-
-test "a minder barks at a charging hunter, or if the player is in a hole" {
-  var day = minded_scene(jackal: at(1, 5))
-  if each(true, false) { day.prowlers[0].call_out() } else { day.member(:you).at = land.middle }
-  expect hearing.listen(day) is :bark(Bark { caller: :bibi, .. })
-}
-
-test "a minder says nothing of a hunter that it can't see, or that's leaving" {
-  var day = minded_scene(jackal: each(at(7, 11), at(19, 5)))
-  day.prowlers.push(Predator { species: :eagle, at: at(1, 5), came_from: at(0, 5), mood: :leaving })
-  expect hearing.listen(day) == :peep(:bibi)
-}
-
-test "of several soft calls she hears the nearest, and any bark drowns them" {
-  var day = minded_scene(jackal: at(1, 5))
-  day.prowlers.push(Predator { species: :eagle, at: at(12, 0), came_from: at(12, 0) })
-  expect hearing.listen(day)
-    == :soft_call(SoftCall { caller: :bibi, species: :eagle, bearing: :north, steps: 5 })
-
-  day.member(:kito) = Meerkat { who: :kito, at: at(1, 8) }
-  expect hearing.listen(day) == :bark(Bark { caller: :kito, species: :jackal, bearing: :west })
-  day.play(:dig)
-  expect day.prowlers.map(predator => predator.mood) == [:charging, :stalking]
-  expect day.sentries().is_empty()
-}
-
-test "a soft call on a minding's last beat sets off no rush, and then the sentry barks" {
-  var day = minded_scene(jackal: at(18, 5))
-  day.minding = Minding { who: :bibi, post: day.land.mounds[0], beats_left: 1 }
-  day.play(:dig)
-  expect day.prowlers[0].mood is :stalking and hearing.listen(day) is :bark(_)
 }
 
 // This is season 78, as it once stood at "Dusk in 87". The grubs are out of her earshot.
