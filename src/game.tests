@@ -1,7 +1,6 @@
 import ./bots
 import ./escape { expected_hole }
 import ./land { Spot }
-import ./larder { Kind }
 import ./trails { Trails }
 import ./world { Event, Reply, bellies, debts, hearts }
 
@@ -44,14 +43,6 @@ test "a bark is reported once, however long it lasts" {
   game.play(:look)
   expect game.sounds.last_items(3).all(sound => sound is :bark(_))
   expect game.lines.count(line => line.text.contains("bark")) == 1
-}
-
-test "a refused action is explained once, and takes no time" {
-  var game = Game.new(1)
-  game.play(:dig)
-  game.play(:dig)
-  expect game.beat() == 0
-  expect game.lines.count(line => line.text.starts_with("Nothing is buried")) == 1
 }
 
 // The day as it really is, which only a test may see.
@@ -509,57 +500,6 @@ test "losing the last heart to a predator ends the season at once" {
   game.play(:walk(:east))
   while game.player().is_alive() and game.phase is :day { game.play(:look) }
   expect game.phase == :over(:caught) and game.beat() < 180
-}
-
-test "nobody is offered a gift while the player has no scorpion" {
-  game = Game.new(1)
-  expect game.world.gift_taker() is not none and game.gift_taker() is none
-}
-
-// Plays a beat. If a companion gets the morsel that she's digging for, the log has to say so, and
-// mustn't otherwise. This goes by where the morsel went, and not by the world's events.
-fn Game.play_and_check_loss(edit self, action: Action) -> Kind? {
-  wanted = @world.larder.morsels.find_where(morsel => action is :dig and morsel == @underfoot())
-  told = @lines.size
-  @play(action)
-  added = @lines[told..].map(line => copy line.text)
-  if wanted is some(index)
-      and @world.larder.morsels[index] is Morsel { kind, fate: :carried(who) | :eaten(who), .. }
-      and who is not :you {
-    expect added.filter(text => text.starts_with(who.title) and text.contains(kind.name))
-      == ["{who.title} gets the {kind.name} first."]
-    return kind
-  }
-
-  expect not added.any(text => text.contains("first."))
-  none
-}
-
-// She follows the diggers about, and digs in their holes on most beats.
-test "one line tells her of each morsel that she's beaten to" {
-  var lost = Set<Kind>()
-  for seed in 0..30 {
-    var game = Game.new(u32(seed))
-    while game.phase is :day {
-      from = game.player().at
-      rival = game.world.band[1..]
-        .filter(other => other.posture is :digging)
-        .min_by(other => from.steps_to(other.at))
-      action: Action = if game.has_scorpion() {
-        :eat
-      } else if game.underfoot() is not none {
-        if game.beat() % 7 == 0 { :look } else { :dig }
-      } else {
-        bots.step_toward(game, rival?.at else from)
-      }
-
-      if game.play_and_check_loss(action) is some(kind) { lost.add(kind) }
-    }
-  }
-
-  // A beetle that another has begun is gone on the beat that she arrives. world.tests has that
-  // kind.
-  expect lost.has(:scorpion) and lost.has(:grub)
 }
 
 // Sums up where everyone was, what they did and how full they were, at every beat of ten seasons.

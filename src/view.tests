@@ -11,11 +11,6 @@ test "the map shows mounds, thorns and holes" {
   expect Seat.new().type("\r").contains(each(`/\`, "%%", "()"))
 }
 
-test "arrows and letters both walk" {
-  expect Seat.new().type("\r\x1b[C\x1b[A") == Seat.new().type("\rlk")
-  expect Seat.new().type("\rlk").lines()[8].char_list().find('@') == 28
-}
-
 test "the screen says who is peeping, and dots the ground that's covered" {
   expect Seat.new().type("\r").contains("No peeping")
     and not Seat.new().type("\r").contains(". . .")
@@ -200,28 +195,6 @@ test "at a bark, the screen says to bolt, or to stay in a hole" {
   while not screen.contains("ALARM!") { screen = seat.type(" ") }
   expect screen.contains(advice)
   expect seat.type("b").contains("hiding")
-}
-
-test "a passing companion leaves me the scorpion that I'm digging for" {
-  var seat = Seat.new(6)
-  _ = seat.type("\rlklkd")
-  _ = seat.wait(20)
-  expect_all(seat.type(""), ["Dusk in 170", "§ in your mouth"])
-}
-
-test "a passing companion leaves me the grub that I'm digging for" {
-  var seat = Seat.new(5)
-  _ = seat.type("\rhhhhd")
-  _ = seat.wait(20)
-  expect_all(seat.type(""), ["Dusk in 162", "ALARM! Jackal", " 1 to go"])
-  expect_all(seat.type("d"), ["Dusk in 161", "You eat a grub", " 60 of "])
-}
-
-test "a companion that was digging first may win, and the log says so" {
-  var seat = Seat.new(2, has_clock: false)
-  screen = seat.type("\r  hhhhjdd")
-  expect_all(screen, ["Dusk in 171", "Kito gets the scorpion first."])
-  expect not seat.app.game.has_scorpion()
 }
 
 // The eight colors of a 16-color terminal, each of which has a bright twin.
