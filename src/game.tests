@@ -72,53 +72,6 @@ pub fn wait_for_dusk(edit game: Game) {
   while game.phase is :day { game.play(:look) }
 }
 
-test "a belly that meets the need lasts the night, and the rest is kept" {
-  spare = each(0, 7)
-  var game = quiet_day(:first, 110 + spare)
-  expect game.need() == 110
-  wait_for_dusk(edit game)
-  expect game.beat() == 180 and game.phase == :dusk(shortfall: 0)
-  game.wake()
-  expect game.today is :second and game.beat() == 0 and game.belly() == spare
-  expect game.player().hearts == 3 and not game.world.meerkat(:kito).is_alive()
-}
-
-test "a hungry night costs a heart, and can be the last" {
-  var game = quiet_day(:first, 109, hearts: 2)
-  wait_for_dusk(edit game)
-  expect game.phase == :dusk(shortfall: 1) and game.player().hearts == 1
-  game.wake()
-  wait_for_dusk(edit game)
-  expect game.phase == :over(:starved)
-}
-
-test "each meerkat wakes with the hearts that it had, and the lost stay lost" {
-  at_dusk = hearts(you: 2, bibi: 1, kito: 0, moss: 2)
-  var game = staged_day(bellies(you: 200, bibi: 0, kito: 0, moss: 90, zuri: 0), at_dusk)
-  wait_for_dusk(edit game)
-  game.wake()
-  expect game.today is :second
-  expect game.world.band.map(meerkat => meerkat.hearts) == at_dusk
-  expect Who.all.filter(who => not game.world.meerkat(who).is_alive()) == [:kito]
-}
-
-test "a night costs a companion 35, and it wakes with the rest" {
-  var game = staged_day(bellies(you: 200, bibi: 200, kito: 150, moss: 190, zuri: 160))
-  wait_for_dusk(edit game)
-  game.wake()
-  expect Who.all.map(who => game.world.larder.belly(who))
-    == bellies(you: 90, bibi: 105, kito: 55, moss: 95, zuri: 65)
-  expect game.world.band.all(meerkat => meerkat.hearts == 3)
-}
-
-test "the rain comes after the fifth night, and then nothing moves" {
-  var game = quiet_day(:fifth, 200)
-  wait_for_dusk(edit game)
-  game.wake()
-  game.play(:walk(:east))
-  expect game.phase == :over(:rain(shortfall: 0)) and game.beat() == 180 and game.survivors() == 3
-}
-
 // The numbers in the tables are tuned so that this holds.
 test "helping with the watch wins far more seasons than any other way of playing" {
   set_time_limit(120s)
@@ -429,11 +382,6 @@ test "so does every beat of a season that's full of calls" {
   expect soft_calls > 30
 }
 
-test "a seed always gives the same season, and another seed a different one" {
-  expect bots.play_season(:neighborly, 7).lines == bots.play_season(:neighborly, 7).lines
-  expect Game.new(7).land() != Game.new(8).land()
-}
-
 test "with her head up, the player can place every companion in earshot" {
   var game = Game.new(1), beyond_sight = 0
   for _ in 0..60 {
@@ -460,46 +408,6 @@ test "a digger hears silence on the very beat that the sentry quits" {
   expect game.last_sound() == :ragged_peep(:bibi)
   game.play(:dig)
   expect game.player().posture is :digging and game.last_sound() is :silence
-}
-
-test "each day has fresh ground, a dearer night and a shorter wait for its first predator" {
-  // Nobody this full digs, so no predator is drawn early.
-  var game = staged_day([2000; band.size], lull: Day.first.lull)
-  var grounds = List<Land>(), suppers = List<Int>(), arrivals = List<Int>()
-  for _ in Day.all {
-    expect not grounds.has(game.land())
-    grounds.push(game.land())
-    at_dawn = game.belly()
-    while game.world.prowlers.is_empty() { game.play(:look) }
-    arrivals.push(game.beat())
-    wait_for_dusk(edit game)
-    suppers.push(at_dawn - 60 - game.belly())
-    game.wake()
-  }
-
-  expect suppers == [50, 60, 70, 80, 90] and arrivals == [50, 44, 38, 32, 26]
-}
-
-test "the need falls as the belly burns, so what she has to spare stays the same" {
-  var game = quiet_day(:third, 150)
-  while game.phase is :day {
-    expect game.belly() - game.need() == 20
-    game.play(:look)
-  }
-}
-
-test "the score is 20 for each heart in the band, and the belly that's left" {
-  var game = quiet_day(:fifth, 157, hearts: 2)
-  wait_for_dusk(edit game)
-  expect game.phase == :over(:rain(shortfall: 0)) and game.score() == 11 * 20 + 7
-}
-
-test "losing the last heart to a predator ends the season at once" {
-  alone = hearts(you: 1, bibi: 0, kito: 0, moss: 0, zuri: 0)
-  var game = staged_day([200; band.size], alone, lull: 10)
-  game.play(:walk(:east))
-  while game.player().is_alive() and game.phase is :day { game.play(:look) }
-  expect game.phase == :over(:caught) and game.beat() < 180
 }
 
 // Sums up where everyone was, what they did and how full they were, at every beat of ten seasons.

@@ -19,15 +19,6 @@ test "the screen says who is peeping, and dots the ground that's covered" {
     .contains(each("♪ peep, peep, peep: Bibi", "B^", ". . ."))
 }
 
-test "hiding all day ends in starvation, and Enter starts a new season" {
-  var seat = Seat.new()
-  expect seat.type("\r" + " ".repeat(185)).contains("Your supper was 50 short")
-  expect seat.type("\r").contains("Day 2 of 5")
-  _ = seat.type(" ".repeat(180))
-  expect seat.type("\r" + " ".repeat(180)).contains("Starved")
-  expect seat.type("\r").contains("Day 1 of 5") and seat.app.game.seed == 2
-}
-
 test "a screen of any size can be drawn" (columns: u8, rows: u8) {
   var seat = Seat.new()
   seat.session.resize((Int(columns), Int(rows)))

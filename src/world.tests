@@ -1,3 +1,4 @@
+// Scenes and helpers for the tests of the world's parts, which are each in a file for its subject.
 import arrays
 import random
 
@@ -79,20 +80,4 @@ fn scorpion_scene(bellies: [Size; band.size]) -> World {
   var day = scene([(:scorpion, at(10, 8))], bellies)
   day.repeat(:dig, 6)
   day
-}
-
-test "a scorpion that's carried at dusk counts toward supper" {
-  var day = scorpion_scene(bellies(you: 40))
-  expect day.sleep(:first) == 0
-  expect day.larder.belly(:you) == 8 and day.meerkat(:you).hearts == 3
-}
-
-test "a companion eats its scorpion at dusk too, unless it's gone" {
-  (hearts, belly) = each((1, 25), (0, 5))
-  var day = scene([(:scorpion, at(26, 0))], bellies(you: 90, bibi: 40, kito: 0, moss: 0, zuri: 0))
-  for _ in 0..6 { _ = day.larder.dig(:bibi, at(26, 0)) }
-  day.member(:bibi).hearts = hearts + 1
-  day.member(:bibi).lose_heart()
-  _ = day.sleep(:first)
-  expect day.larder.belly(:bibi) == belly
 }
