@@ -4,47 +4,6 @@ import ./land { Spot }
 import ./trails { Trails }
 import ./world { Event, Reply, bellies, debts, hearts }
 
-test "the chart starts with just the food that's in sight" (seed: u32) {
-  game = Game.new(seed)
-  expect game.chart.morsels
-    == game.world.larder.morsels.filter(morsel => { land.middle.is_within(4, morsel.at) })
-}
-
-test "food that has gone out of sight is remembered, even once it's eaten" {
-  var game = Game.new(1)
-  for _ in 0..10 { game.play(:walk(:west)) }
-  left_behind = game.chart.morsels.filter(morsel => not game.player().sees(morsel.at))
-  for _ in 0..60 { game.play(:look) }
-  expect left_behind.all(morsel => game.chart.morsels.has(morsel))
-  expect left_behind.any(morsel => game.world.larder.buried_at(morsel.at) is none)
-}
-
-test "a shift is heard as steady peeping, which turns ragged before it ends" {
-  var game = staged_day(season.first_bellies)
-  for _ in 0..92 { game.play(:look) }
-  game.sounds.dedup()
-  expect game.sounds.first_items(3) == [:silence, :peep(:bibi), :ragged_peep(:bibi)]
-  expect game.sounds[3] != :ragged_peep(:bibi)
-}
-
-test "the chart shows a predator only where the player can see it" (seed: u32) {
-  var game = Game.new(seed)
-  for _ in 0..150 {
-    game.play(:look)
-    expect game.chart.prowlers
-      == game.world.prowlers.filter(predator => land.middle.is_within(4, predator.at))
-  }
-}
-
-test "a bark is reported once, however long it lasts" {
-  var game = Game.new(3)
-  while game.last_sound() is not :bark(_) { game.play(:look) }
-  game.play(:look)
-  game.play(:look)
-  expect game.sounds.last_items(3).all(sound => sound is :bark(_))
-  expect game.lines.count(line => line.text.contains("bark")) == 1
-}
-
 // The day as it really is, which only a test may see.
 pub fn world_of(game: Game) -> read World { game.world }
 
@@ -380,34 +339,6 @@ test "so does every beat of a season that's full of calls" {
   }
 
   expect soft_calls > 30
-}
-
-test "with her head up, the player can place every companion in earshot" {
-  var game = Game.new(1), beyond_sight = 0
-  for _ in 0..60 {
-    game.play(:look)
-    for who in band.companions {
-      meerkat = game.world.meerkat(who)
-      is_current = game.chart.glimpse_of(who)?.beat == game.beat()
-      expect is_current == land.middle.is_within(14, meerkat.at)
-      if is_current { expect game.chart.glimpse_of(who)?.meerkat == meerkat }
-      if is_current and not game.player().sees(meerkat.at) { beyond_sight += 1 }
-    }
-  }
-
-  expect beyond_sight > 0
-}
-
-test "a digger hears silence on the very beat that the sentry quits" {
-  var game =
-    staged_day(bellies(bibi: 60, kito: 0, moss: 0, zuri: 0), hearts(kito: 0, moss: 0, zuri: 0))
-  grub = game.chart.morsels.first_where(morsel => morsel.kind is :grub) else panic("no grub")
-  while game.player().at != grub.at { game.play(bots.step_toward(game, grub.at)) }
-  while game.beat() < 40 { game.play(:look) }
-  for _ in 0..4 { game.play(:dig) }
-  expect game.last_sound() == :ragged_peep(:bibi)
-  game.play(:dig)
-  expect game.player().posture is :digging and game.last_sound() is :silence
 }
 
 // Sums up where everyone was, what they did and how full they were, at every beat of ten seasons.

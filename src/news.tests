@@ -1,3 +1,4 @@
+import ./game { Game }
 import ./hearing { Bark, SoftCall }
 
 const bark = Bark { caller: :kito, species: :eagle, bearing: :north_west }
@@ -25,4 +26,13 @@ test "a soft call is told once, when she begins to hear it, and so is a bark tha
   expect said(:soft_call(call), :soft_call(SoftCall { ..call, steps: 12 })) is none
   expect said(:soft_call(call), :peep(:kito)) is none
   expect said(:soft_call(call), :bark(bark)) == "Kito barks: eagle, north-west!"
+}
+
+test "a bark is reported once, however long it lasts" {
+  var game = Game.new(3)
+  while game.last_sound() is not :bark(_) { game.play(:look) }
+  game.play(:look)
+  game.play(:look)
+  expect game.sounds.last_items(3).all(sound => sound is :bark(_))
+  expect game.lines.count(line => line.text.contains("bark")) == 1
 }

@@ -1,55 +1,10 @@
+// The screen as a whole: it shows just what the player knows, and nothing breaks it.
 import extra/tui { Color, Frame }
 import ./bots
 import ./game { Game }
 import ./land { Side, Spot }
-import ./seat {
-  Cell, Seat, Snapshot, expect_all, key_for, map_cells, map_of, marked_holes, marked_posts,
-  minded_seat,
-}
-
-test "the map shows mounds, thorns and holes" {
-  expect Seat.new().type("\r").contains(each(`/\`, "%%", "()"))
-}
-
-test "the screen says who is peeping, and dots the ground that's covered" {
-  expect Seat.new().type("\r").contains("No peeping")
-    and not Seat.new().type("\r").contains(". . .")
-  expect Seat.new()
-    .type("\r" + " ".repeat(14))
-    .contains(each("♪ peep, peep, peep: Bibi", "B^", ". . ."))
-}
-
-test "a screen of any size can be drawn" (columns: u8, rows: u8) {
-  var seat = Seat.new()
-  seat.session.resize((Int(columns), Int(rows)))
-  _ = seat.type("")
-  _ = seat.type("\r ")
-}
-
-test "a larger terminal shows the same screen, in its middle" {
-  var small = Seat.new(1, has_clock: false), large = Seat.new(1, has_clock: false)
-  large.session.resize((100, 30))
-  for keys in ["", "\r", "lld"] {
-    var expected = Frame.new((100, 30))
-    expected.put_frame(10, 3, small.frame_after(keys))
-    expect large.frame_after(keys).runs() == expected.runs()
-  }
-}
-
-// Works out the cover from the mound and the compass, and not from what the sentry says it sees.
-fn expected_cover(game: Game, spot: Spot) -> Bool {
-  sentry = game.chart.sentry else return false
-  mound = game.land().mound_at(sentry.at) else panic("a sentry stands on a mound")
-  (east, north) = (spot.x - mound.at.x, mound.at.y - spot.y)
-  is_hidden = spot != mound.at and mound.blind_sides.any(side => match side {
-    :north => north >= east.abs()
-    :south => -north >= east.abs()
-    :east => east >= north.abs()
-    :west => -east >= north.abs()
-  })
-
-  east * east + north * north <= 121 and not is_hidden
-}
+import ./map_view { expected_cover }
+import ./seat { Cell, Seat, Snapshot, key_for, map_cells, marked_posts }
 
 // The backgrounds of covered ground: two greens, and the lighter gray of a dig.
 const cover_colors: List<Color> = [:numbered(150), :numbered(193), :numbered(248)]
@@ -147,14 +102,6 @@ test "through a day's play, the screen shows just what the player knows" {
   expect covered_beats > 60 and (minded_beats > 0) == (manner is :calling)
 }
 
-test "through a season's play, no text is cut off" {
-  var seat = Seat.new(u32(each(1..4)), has_clock: false)
-  while seat.app.game.phase is not :over(_) {
-    expect not Seat.of(seat.app).type("\r").contains("…")
-    expect seat.play_day(:reckless).all(beat => not beat.frame.text().contains("…"))
-  }
-}
-
 test "on each mound, the screen names all of its blind sides" {
   var seat = Seat.new(), screen = seat.type("\r")
   mounds = seat.app.game.land().mounds
@@ -168,6 +115,40 @@ test "on each mound, the screen names all of its blind sides" {
   expect_true_roster(seat.app.game, screen)
 }
 
+test "at a bark, the screen says to bolt, or to stay in a hole" {
+  (first_step, advice) = each((" ", "Stay in."), ("l", "Press b."))
+  var seat = Seat.new(), screen = seat.type("\r{first_step}")
+  while not screen.contains("ALARM!") { screen = seat.type(" ") }
+  expect screen.contains(advice)
+  expect seat.type("b").contains("hiding")
+}
+
+test "through a season's play, no text is cut off" {
+  var seat = Seat.new(u32(each(1..4)), has_clock: false)
+  while seat.app.game.phase is not :over(_) {
+    dawn = Seat.of(seat.app).type("\r")
+    expect not dawn.contains("…")
+    expect seat.play_day(:reckless).all(beat => not beat.frame.text().contains("…"))
+  }
+}
+
+test "a larger terminal shows the same screen, in its middle" {
+  var small = Seat.new(1, has_clock: false), large = Seat.new(1, has_clock: false)
+  large.session.resize((100, 30))
+  for keys in ["", "\r", "lld"] {
+    var expected = Frame.new((100, 30))
+    expected.put_frame(10, 3, small.frame_after(keys))
+    expect large.frame_after(keys).runs() == expected.runs()
+  }
+}
+
+test "a screen of any size can be drawn" (columns: u8, rows: u8) {
+  var seat = Seat.new()
+  seat.session.resize((Int(columns), Int(rows)))
+  _ = seat.type("")
+  _ = seat.type("\r ")
+}
+
 test "no keys can break the screen" (choices: List<u8>) {
   set_time_limit(120s)
   var seat = Seat.new()
@@ -178,75 +159,4 @@ test "no keys can break the screen" (choices: List<u8>) {
     _ = seat.wait(1)
     if seat.session.has_quit() { return }
   }
-}
-
-test "at a bark, the screen says to bolt, or to stay in a hole" {
-  (first_step, advice) = each((" ", "Stay in."), ("l", "Press b."))
-  var seat = Seat.new(), screen = seat.type("\r{first_step}")
-  while not screen.contains("ALARM!") { screen = seat.type(" ") }
-  expect screen.contains(advice)
-  expect seat.type("b").contains("hiding")
-}
-
-// The eight colors of a 16-color terminal, each of which has a bright twin.
-const hues: [Color; 8] = [:black, :red, :green, :yellow, :blue, :magenta, :cyan, :white]
-
-fn hue_of(color: Color) -> Color {
-  match color {
-    :numbered(number) if number < 16 => hues[number % 8]
-    :usual | :numbered(_) | :rgb(_, _, _) => panic("that isn't one of the 16 colors")
-    else => color
-  }
-}
-
-// Draws the frame on a 16-color terminal, and reads each cell of the map back from that.
-// Returns each character that it found, with its background.
-fn expect_legible_map(game: Game, frame: Frame) -> Set<(Char, Color)> {
-  var found = Set<(Char, Color)>()
-  var display = tui.Display.new(tui.Modes { palette: :ansi16 }), pane = tui.Pane.new(80, 24, 0)
-  _ = pane.push(display.draw(frame))
-  for y, runs in pane.frame(0).runs()[1..=land.height] {
-    cells = runs.flat_map(run => run.text.char_list().map(char => (char, run.style)))
-    for column, (char, style) in cells[..map_view.columns] {
-      ground = hue_of(style.background)
-      expect hue_of(style.color) != ground
-      found.add((char, ground))
-
-      // Animals and the post's mark bring their own background.
-      spot = Spot { x: column / 2, y }
-      if char is '>' or cells[spot.x * 2].0 is '@' | 'B' | 'K' | 'M' | 'Z' | 'J' | 'E' { continue }
-      if game.player().posture is :digging {
-        expect style.background is :white | :numbered(7 | 8)
-      } else {
-        expect ground == if expected_cover(game, spot) { :green } else { :yellow }
-      }
-    }
-  }
-
-  found
-}
-
-test "on a 16-color terminal, nothing vanishes from the sand, the cover or a dig" {
-  (seed, keys) = each<(u32, Text)>((90, " ".repeat(30)), (1, "lldddddd"))
-  var seat = Seat.new(seed, has_clock: false)
-  _ = seat.tap("\r{keys}")
-  frame = seat.frame_after("")
-  _ = expect_legible_map(seat.app.game, frame)
-}
-
-test "nor does anything else that's drawn on the map, on any ground" {
-  set_time_limit(120s)
-  var found = Set<(Char, Color)>()
-  for seed in bots.early_call_seeds {
-    for Snapshot { game, frame } in Seat.new(seed, has_clock: false).play_day(:calling) {
-      if game.phase is :day { found.add_all(expect_legible_map(game, frame)) }
-    }
-  }
-
-  // Those days have to show everything. A dig's two grays are the twins of black and white.
-  for ground in [Color.yellow, :green, :black, :white] {
-    for char in `%/([•§∞`.chars { expect found.has((char, ground)) }
-  }
-
-  for char in ".@BKMZJE>".chars { expect found.any(cell => cell.0 == char) }
 }
