@@ -11,34 +11,38 @@ fn is_near(a: Spot, b: Spot, range: Int) -> Bool {
   (a.x - b.x).pow(2) + (a.y - b.y).pow(2) <= range * range
 }
 
-fn expect_fair_beat(before: Game, after: Game) {
+// Bellies gain only meals, hearts go only to strikes, and nobody digs or watches where it can't.
+fn expect_fair_beat(before: World, after: World) {
   for who in Who.all {
-    was = world_of(before).meerkat(who)
-    now = world_of(after).meerkat(who)
-    belly = world_of(after).larder.belly(who)
+    was = before.meerkat(who)
+    now = after.meerkat(who)
+    belly = after.larder.belly(who)
     var gained = 0
-    for index, morsel in world_of(after).larder.morsels {
-      earlier = world_of(before).larder.morsels[index]
+    for index, morsel in after.larder.morsels {
+      earlier = before.larder.morsels[index]
       if earlier.fate is :eaten(_) { expect morsel == earlier }
       if morsel.fate == :eaten(who) and morsel != earlier { gained += morsel.kind.food }
     }
 
-    burned = if after.beat() % 3 == 0 { 1 } else { 0 }
-    expect belly == max(world_of(before).larder.belly(who) - burned, 0) + gained
+    burned = if after.beat % 3 == 0 { 1 } else { 0 }
+    expect belly == max(before.larder.belly(who) - burned, 0) + gained
     if not was.is_alive() { expect not now.is_alive() and gained == 0 }
-    if now.posture is :digging { expect world_of(after).larder.buried_at(now.at) is not none }
+    if now.posture is :digging { expect after.larder.buried_at(now.at) is not none }
     if now.posture is :watching(blind_sides) {
-      expect after.land().mound_at(now.at)?.blind_sides == blind_sides
+      expect after.land.mound_at(now.at)?.blind_sides == blind_sides
       expect who is :you or belly > 45
     }
 
     // A heart is lost to a strike, and to nothing else.
-    strikes = world_of(after).events
-      .count(event => event is :wounded(victim, _) | :taken(victim, _) and victim == who)
+    strikes = after.events.count(
+      event => event is :wounded(victim, _) | :taken(victim, _) and victim == who
+    )
     expect now.hearts == was.hearts - strikes
     if was.job is :forage and now.job is :guard { expect belly >= 60 }
   }
+}
 
+fn expect_new_food_was_seen(before: Game, after: Game) {
   for morsel in after.chart.morsels {
     expect before.chart.morsels.has(morsel) or after.player().sees(morsel.at)
   }
@@ -106,7 +110,8 @@ fn opening_for(event: Event, day: World) -> Text? {
 
 // The log gains the events that she could tell of, and then any change in what she hears.
 fn expect_true_log(before: Game, after: Game) {
-  var openings = world_of(after).events.filter_map(event => opening_for(event, world_of(after)))
+  day = world_of(after)
+  var openings = day.events.filter_map(event => opening_for(event, day))
   match (before.last_sound(), after.last_sound()) {
     (:bark(_), :bark(_)) | (:soft_call(_), :soft_call(_)) => {}
     (_, :soft_call(call)) => openings.push("{call.caller.title} calls softly")
@@ -122,8 +127,9 @@ fn expect_true_log(before: Game, after: Game) {
 }
 
 fn expect_true_peeping(game: Game) {
-  sentries = world_of(game).band[1..]
-    .filter(other => other.posture is :watching(_) and is_near(game.player().at, other.at, 14))
+  sentries = world_of(game).band
+    .filter(other => other.who is not :you and other.posture is :watching(_))
+    .filter(other => is_near(game.player().at, other.at, 14))
   match game.last_sound() {
     :silence => expect sentries.is_empty()
     :peep(who) | :ragged_peep(who) => expect sentries.any(sentry => sentry.who == who)
@@ -135,14 +141,16 @@ fn expect_true_peeping(game: Game) {
 // left a place in earshot.
 fn expect_true_glimpses(game: Game) {
   if game.player().posture is :digging { return }
-  expect game.minding() == world_of(game).minding
+
+  day = world_of(game)
+  expect game.minding() == day.minding
   for who in band.companions {
-    is_debtor = world_of(game).owes[Int(who)] and world_of(game).meerkat(who).is_alive()
+    is_debtor = day.owes[Int(who)] and day.meerkat(who).is_alive()
     expect game.chart.debtors.has(who) == is_debtor
   }
 
   for glimpse in game.chart.companions {
-    expect glimpse.meerkat.is_alive() == world_of(game).meerkat(glimpse.meerkat.who).is_alive()
+    expect glimpse.meerkat.is_alive() == day.meerkat(glimpse.meerkat.who).is_alive()
     if glimpse.beat < game.beat() and is_near(game.player().at, glimpse.meerkat.at, 14) {
       expect glimpse.has_left
     }
@@ -267,15 +275,17 @@ fn play_checked_season(seed: u32, manner: bots.Manner, whims: [Action]) -> Int {
       trails.expect_no_pacing()
       (kept, trails) = (none, Trails.new())
     } else if game.beat() > before.beat() {
-      expect_fair_beat(before, game)
+      (was, now) = (world_of(before), world_of(game))
+      expect_fair_beat(was, now)
+      expect_new_food_was_seen(before, game)
       expect_true_peeping(game)
       expect_true_glimpses(game)
       expect_true_log(before, game)
-      expect_own_choices(world_of(before), world_of(game))
-      expect_alarms_heeded(world_of(before), world_of(game))
-      expect_fair_favors(world_of(before), action, world_of(game))
-      expect_rush_only_at_bark(world_of(before), world_of(game))
-      trails.record(world_of(game))
+      expect_own_choices(was, now)
+      expect_alarms_heeded(was, now)
+      expect_fair_favors(was, action, now)
+      expect_rush_only_at_bark(was, now)
+      trails.record(now)
       if game.last_sound() is :soft_call(_) { soft_calls += 1 }
     }
 

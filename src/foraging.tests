@@ -63,8 +63,8 @@ test "a well-fed companion at the edge of the player's earshot finds a dig, and 
   expect trails.digs_of(:moss).any(time => 130 <= time <= 146)
 }
 
-// The player keeps watch. Zuri is at the edge of her earshot, Moss is inside it, and the grubs are
-// beyond it.
+// The player keeps watch. Zuri is at the edge of the player's earshot, Moss is inside it, and the
+// grubs are beyond it.
 test "a companion that's well inside earshot doesn't pace in step with one at its edge" {
   food: List<(Kind, Spot)> = [(:beetle, at(16, 12)), (:grub, at(21, 11)), (:grub, at(23, 11))]
   var day = scene(food, bellies(you: 111, bibi: 44, kito: 95, moss: 21, zuri: 63))
@@ -80,7 +80,7 @@ test "a companion that's well inside earshot doesn't pace in step with one at it
   expect not trails.digs_of(:moss).is_empty()
 }
 
-// Moss is well fed, and at the edge of Kito's earshot. The food is beyond it.
+// Moss is well fed, and near the edge of Kito's earshot. The food is beyond it.
 test "a well-fed companion doesn't set out for a mound and for food by turns" {
   var day = scene([(:beetle, at(23, 10)), (:grub, at(22, 13))], bellies(you: 0, kito: 76, moss: 78))
   day.land.mounds = [at(8, 11), at(19, 11)].map(spot => Mound { at: spot, blind_sides: [] })

@@ -55,7 +55,6 @@ fn World.sentries(self) -> List<Who> {
 fn World.post(edit self, who: Who) -> Spot {
   mound = @land.mounds[0]
   @member(who) = Meerkat { who, at: mound.at, posture: :watching(mound.blind_sides), job: :guard }
-
   mound.at
 }
 
@@ -70,7 +69,6 @@ fn watched_scene(grub: Spot, species: Species, from: Spot) -> World {
 
   _ = day.post(:bibi)
   for who in [Who.kito, :moss, :zuri] { day.kill(who) }
-
   day.prowlers.push(Predator { species, at: from, came_from: from })
   day
 }
