@@ -51,13 +51,16 @@ These are the ones that neither SPEC.md nor README.md gives.
   in earshot of a sentry that it hears now, and it stays in earshot on the way. So a well-fed one
   doesn't leave the peeping, for food or to follow you, and waits at the edge.
 - A companion doesn't make for a morsel where you stand, or where another stands that would dig it.
-- Companions hide for 5 beats after the last alarm that they hear. A sentry then returns to its post.
+- Companions hide for 5 beats after the last alarm that they hear. A sentry then returns to its
+  post.
 
 ### Predators, sight and sound
 - Predators come more often each day, and much sooner while anyone digs for a grub with no peeping
-  in earshot. They prefer diggers. A rush lasts 4 beats, and each strikes once at most.
+  in earshot. They prefer diggers. One that's barked at makes a 4-beat rush, and each strikes once
+  at most before it leaves.
 - A sentry sees 11 spots. A meerkat on the ground with its head up sees 4, and barks too.
-- A blind side is a quarter of the compass, with both its diagonals. Each mound has a hole beside it.
+- A blind side is a quarter of the compass, with both its diagonals. Each mound has a hole beside
+  it.
 - Calls carry 14 spots. With your head up, you know where each companion in earshot is, and how
   full. Food and predators have to be seen.
 - A scream carries everywhere, and names the species even to a digger. It puts nothing on her map.
@@ -72,9 +75,10 @@ These are the ones that neither SPEC.md nor README.md gives.
 
 ### Calls and minders
 - For c, bellies count after that beat's burn, and a tie goes to the first in the roster.
-- If nobody answers c, the log gives the first reason that applies: you have a minder already, no
-  mound can see your spot, nobody in earshot owes you, the fullest that does is too hungry, or it's
-  too near dusk for the one that would answer. No other answers in its place.
+- You have one minder at a time. If nobody answers c, the log gives the first reason that applies:
+  you have a minder already, no mound can see your spot, nobody in earshot owes you, the fullest
+  that does is too hungry, or it's too near dusk for the one that would answer. No other answers in
+  its place, even one that's nearer to a mound.
 - Of the mounds that would do, a minder's post has the fewest steps from the minder. Ties go to the
   northernmost, then the westernmost. It passes or leaves any other mound, and the post doesn't
   follow you. A minder that's hiding goes there afterward.
@@ -107,6 +111,6 @@ These are the ones that neither SPEC.md nor README.md gives.
 - Until an ignored key is let go, or another is pressed, a line under the log says to let go of it.
 - With your head up, the roster's favors, its minder and the map's post are up to date, even for a
   companion that's out of earshot.
-- A post's `>` can cover the right half of the mark `[]`.
+- Any animal that's drawn on b's hole hides the mark `[]`, and a post's `>` can hide its right half.
 - On a 16-color terminal, nothing on the map has its background's color, or that color's bright or
   dark twin. Sand is yellow there, cover green and a dig gray.

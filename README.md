@@ -1,9 +1,9 @@
 # Whose Turn to Watch
-A terminal game about a meerkat who can't see the sky while she digs.
+This is a terminal game about a meerkat who can't see the sky while she digs. It's about trust: the
+best food takes a long dig, and you're safe only while someone else is willing to keep watch.
 
 The rain is five days off, and you win if you live to see it. Fill your belly by each dusk, and
-don't get caught: a hungry night or a predator's strike costs one of your three hearts. The number
-beside your belly is what it needs now to last the rest of the day and the night.
+don't get caught: a hungry night or a predator's strike costs one of your three hearts.
 
 The best grubs lie deep, and your map freezes while you dig, so listen for the peeping that means
 someone is on watch. Companions stand guard only when they're well fed, and thorns blind each mound
@@ -12,13 +12,16 @@ full, or take a shift so that the others dare to dig deep and fill up. Either ca
 The others count on a sentry only as far as its peeping carries, so beyond that only a starving one
 digs deep.
 
-## Running it
-It needs a terminal of at least 80 by 24. Sixteen colors will do, or none.
+## Building and playing
+You need the Stet toolchain, and a terminal of at least 80 by 24. Sixteen colors will do, or none.
 
     stet build
     tmp/main              # a new season
     tmp/main --seed 1     # the season that has that number
     tmp/main --turns      # no clock: every beat waits for a key
+
+The game opens at its help, which Enter closes. Time passes in beats, and waits for a key. The clock
+runs by itself only while you dig, keep watch or bolt.
 
 | Key | What it does |
 |-|-|
@@ -31,21 +34,71 @@ It needs a terminal of at least 80 by 24. Sixteen colors will do, or none.
 | c | Call a companion that owes you a favor, to mind your dig |
 | ?, q | Help, quit. Tab turns the help's page |
 
-Time waits for a key. The clock runs only in a dig, a shift or a bolt.
+### A first dig
+Run `tmp/main --seed 191 --turns`, and press Enter to close the help.
 
-Green, dotted ground is what the sentry can see. The strip under the map is what you've heard: `♪`
-for peeping, `~` when the sentry is about to quit, `_` for silence, `?` for a soft call and `!` for
-an alarm. An alarm stops the clock. Silence doesn't.
+1. Press k to walk north, and then d six times. The log says "You have a scorpion!"
+2. Press g to give it away. The log says "Kito owes you a favor."
+3. Press h to step onto a grub, and c to call in the favor. The log says "Kito will mind you."
+4. Press d fifteen times. The map freezes while your head is down, but you still hear the peeping.
+
+The grub comes up, and you see this:
+
+```text
+Whose Turn to Watch      Day 1 of 5         Dusk in 155 ████████████████████░░░░
+. . . . . . . . . . . . . . . .                        ♥♥♥ You
+. . . . . . . . . . . . . . ().                        █████░░░░░ 58 of 102
+. . . . . . . . . . . . . . . . .                 ()   Bolt: 2 steps south-east
+. . . (). . . . . . . . . . . . .   %%
+. . . . . . . . . . . . . . . . . ()/\
+. . . . . . . . . . . . . . . . .
+. . . . . .>K^(). . . Bv. . . . . .                    ♥♥♥ Bibi digging
+. . . . .   %%  . . . . @ . . . .                      ████████░░ 67 well fed
+. . . .           . . . . []. . .                      ♥♥♥ Kito on watch
+. . .               . . . . . Zv.                      ███████░░░ 62 well fed
+. .         %%        . . . . . .     %%               ♥♥♥ Moss digging
+.         %%/\          . . Mv.       /\               ████░░░░░░ 36 hungry
+            ()            • . .       ()               ♥♥♥ Zuri digging
+  ()                      ().                          ███░░░░░░░ 26 hungry
+                                                       Kito minds you: 25 beats
+                                                ()
+
+You hear      _________♪♪♪♪♪♪♪♪♪♪♪♪♪♪♪♪ peep, peep, peep: Kito is on watch.
+Kito owes you a favor.
+Kito will mind you.
+Bibi is peeping.
+You eat a grub: +36.
+arrows walk|d dig|space look|b bolt|w watch|e eat|g give|c call|? help|q quit
+```
+
+You're the `@`, and the letters are your companions. Kito is on watch (`K^`) on the mound that's
+marked `>`, and the others are digging (`v`). The dotted ground, which is green on your screen, is
+the cover: it's what the sentry can see. The thorns `%%` south of Kito's mound blind it on that
+side.
+
+The roster is on the right. Its "58 of 102" says that you have 58 in your belly, and would need 102
+now to last the rest of the day and the night. The strip under the map is what you've heard, with a
+mark for each beat: `♪` for peeping, `~` when the sentry is about to quit, `_` for silence, `?` for
+a soft call and `!` for a bark. Under that is the log.
+
+## Alarms
+A meerkat that sees a hunter raises an alarm. That's usually a bark, which the screen announces with
+"ALARM!", but it can be a soft call, as "Favors" explains. An alarm of either kind stops the clock.
+Silence doesn't.
 
 An alarm also stops the key that you're holding, until you've let go of it for 0.7 s. Other keys
 work at once, and b always does, as does Space in a hole. A terminal can't tell quick taps from a
 held key, so taps that are less than 0.7 s apart are ignored too.
 
 ## Bolting
-b runs for the nearest hole, unless you hear a bark or a soft call, and that hole is more than 2
-steps away and lies toward it. Then b runs for the nearest hole that doesn't, if that's at most 2
-steps farther. Ties go to the northernmost, then the westernmost. A hole lies toward an alarm if the
-walk there has more steps in the direction that's named beside the strip than against it.
+b runs for the nearest hole, unless you hear an alarm, and that hole is more than 2 steps away and
+lies toward it. Then b turns away to the nearest hole that doesn't, if that's at most 2 steps
+farther. A hole lies toward an alarm if the walk there has more steps in the direction that's named
+beside the strip than against it.
+
+When b turns away, a tie goes to the northernmost hole, then the westernmost. Otherwise a tie for
+the nearest goes to the burrow in the middle, then to a hole beside a mound, and then to one of the
+rest, so it isn't always the northern one.
 
 Once you've bolted, b keeps to that hole whatever you hear, until you end a beat in any hole, or
 spend one on something else.
@@ -71,87 +124,103 @@ come too late, and that favor stays spent.
 
 Your minder goes to the nearest mound that sees the spot where you called, which the map marks
 `>/\`. It gives way to no sentry, not even you. It minds you for 40 beats, which the roster counts
-down, and is then an ordinary guard. Hunger, death or dusk ends that sooner. Like the rest, that mark
-and the count freeze while you dig.
+down, and is then an ordinary guard. Hunger, death or dusk ends that sooner. Like the rest, that
+mark and the count freeze while you dig.
 
 A bark sets off a hunter's rush. So on watch at its post, a minder calls softly about one that's
 still stalking, and stays up while the others hide. You hear "Hush! Eagle, west, 14 steps", measured
 from you afresh at each beat, even in a dig, and can choose between running and finishing. A
 stalking jackal takes 1 step a beat, and an eagle 2. A soft call puts nothing on your map. It stops
-the clock and a held key as an alarm does, and a bark that follows it stops them again.
+the clock and a held key as a bark does, and a bark that follows it stops them again.
 
 The minder barks after all if the hunter is within 4 spots of it or of you, or if you're in a bolt
 hole. Everyone else still barks at what they see, and a bark drowns a soft call.
 
-## What's proved
-The proofs are about what happens in the game, and what it lets you know. How that reaches you is
-only tested: all that's drawn, the words in the log, the keys and the clock. So are how animals
-move, the score and the endings. Each rule below is proved, apart from what follows "Only tested".
+## What is proved
+`stet prove` shows that everything in this section holds in every season, whatever you do. The
+proofs are about what happens in the game and what it lets you know, and not about how that's drawn.
+They don't show that the program can never crash.
 
-- **Digging.** While you dig, your map learns nothing new about food, companions or predators, and
-  a beat's news has nothing about a companion's food. *Only tested:* that the mark `[]` stays still
-  too, and that nothing else gets into the log.
-- **The map.** Whenever it's updated with your head up, it gets just the food and predators that you
-  can see, and drops any food that you can see has gone. It learns where a companion is only if that
-  one is in earshot or dead. *Only tested:* that it's updated at every such beat, places every such
-  companion, and remembers food that's out of sight.
-- **Food.** A morsel has one eater at most, and what's eaten stays eaten. A belly gains just the
-  morsels that it ate, burns 1 in every 3 beats, pays for the night, and starts the next day with
-  what was left.
-- **Your dig.** No companion digs on the spot where you stand, or gets what's buried there, unless
-  it was already digging there. *Only tested:* that the last scoop wins a shared dig, that you're
-  told when you lose one, and that a companion finds something else to do.
-- **Gifts.** A scorpion that you give feeds the nearest companion within two steps, and of those
-  the fullest, as they were when you pressed g. *Only tested:* that a gift isn't wrongly refused.
-- **Sentries.** Whoever is on watch stands on a mound, and has that mound's blind sides. A meerkat
-  warns of every hunting predator that it can see, softly or aloud, and of no other. It sees nothing
-  while it digs, out of its range or on a blind side. *Only tested:* that the thorns grow on those
-  sides.
-- **Cover.** Ground counts as covered just where the sentry on your map would see a predator. By
-  day, with your head up, your map has a sentry just when someone else is on watch in earshot, and
-  it's one of those.
-- **Sounds.** Digging or not, you hear peeping only if someone else is on watch in earshot, and
-  silence only if nobody is. By day, the peeping is ragged just when that sentry's belly is down to
-  48, and you hear a bark just when someone in earshot barks. It gives the species of a hunter that
-  the caller sees, and its direction from you. *Only tested:* which of several barks you hear.
-- **Soft calls.** A warning is soft just when your minder is on watch at its post, the hunter is
-  stalking more than 4 spots from you both, and you're not in a hole. By day, you hear it just when
-  it's in earshot and no bark is. It gives the true species, direction and steps of the nearest
-  hunter that's being called. It sets off no rush, and doesn't frighten the minder. *Only tested:*
-  that a bark sets off a rush, and nothing else does.
-- **Favors.** A minding begins only when you call, and uses up that minder's favor. A living
-  companion's favor is spent in no other way, so it outlasts an unanswered call and the night. A
-  minding keeps its minder and its post, lasts 40 beats at most, and ends at dusk or when the minder
-  is hungry. *Only tested:* how favors are earned, and that a minding doesn't end too soon.
-- **The call.** A minder is found just when you have none, a mound sees you, and a companion in
-  earshot owes you and is fed enough, as under "Favors" above. It's the fullest of those, and its
-  post is the mound nearest to it that sees you. It answers just if it has fewer steps to go than
-  the day has beats left, so no minding begins too near dusk for that walk. A guard that isn't
-  hungry is never called too hungry to watch. *Only tested:* that c makes the call, after that
-  beat's burn; who or which mound wins a tie; the other reasons for no answer; and that the minder
-  gets to its post.
-- **Jobs.** At each of its turns, a companion becomes a guard just when it's well fed and hears no
-  peeping, and gives up just when it's hungry or hears another sentry. A minder pays no heed to
-  peeping. Even after a call, no new guard is less than well fed, and no hungry companion stays on
-  watch. While it forages, a well-fed companion takes no step out of earshot of the peeping.
-  *Only tested:* that a guard reaches a mound and hides at an alarm, what a companion dares to dig,
-  and that it never paces, walks a loop or idles beside food that it would dig.
-- **Holes.** Nobody who ends a beat in a bolt hole is hurt during that beat. A hungry night still
-  costs you a heart there.
-- **Bolting.** By day and in the open, b always has a hole, at most 2 steps farther than the
-  nearest, even in the middle of a bolt. Each beat of a bolt takes you 2 steps nearer to that hole,
-  or into it, and doesn't change the hole. The hole that's chosen for the mark is b's, and one is
-  always chosen unless you're digging. For any direction of alarm, b turns away just when "Bolting"
-  above says, and to the hole that it says. *Only tested:* that b goes by the alarm that you hear,
-  that a beat spent on something else ends a bolt and a refused key doesn't, which digs have a mark,
-  and which of two nearest holes b takes when it doesn't turn away (not always the northern one).
-- **Hearts.** Hearts never come back within a season, and a meerkat is gone just when it has none.
-  A night takes one only from you, and only if you go short. *Only tested:* that each strike takes
-  exactly one.
+**What you know**
+- While you dig, your map learns nothing new about food, companions or predators, and a beat's news
+  says nothing of what a companion digs up or eats.
+- When your map is updated with your head up, it gains just the food and predators that you can see,
+  and loses any food that you can see has gone. It learns where a companion is only if that one is
+  in earshot or dead.
+- Ground counts as cover just where the sentry on your map would see a predator. By day, with your
+  head up, your map has a sentry just when someone else is on watch in earshot, and it's a real one.
+- Digging or not, you hear peeping only if someone else is on watch in earshot, and silence only if
+  nobody is. By day, the peeping is ragged just when that sentry's belly is down to 48.
+- By day, you hear a bark just when someone in earshot barks. It gives the species of a hunter that
+  the caller sees, and its direction from you.
+- By day, you hear a soft call just when one is in earshot and no bark is. It gives the true
+  species, direction and steps of the nearest hunter that's being called.
 
-In the tests, bots play whole seasons to check the rules and the log at every beat, and to check
-that helping with the watch wins more often than reckless, timid or selfish play. They also play
-whole days on the screen, where the map, the cover, the sounds and the roster are compared with what
-the player knows. Three of those days are also read back from a 16-color terminal. Recorded seasons
-check that a change leaves the rest alone: forty with no call and each bolt steered to the nearest
-hole, and fifty without b. Indexes and sums are checked as the game runs.
+**Food**
+- A morsel has one eater at most, and what's eaten stays eaten.
+- A belly gains just the morsels that it ate, burns 1 in every 3 beats, pays for the night, and
+  starts the next day with what was left.
+- No companion digs where you stand, or gets what's buried there, unless it was already digging
+  there.
+- A scorpion that you give feeds the nearest companion within two steps, and of those the fullest.
+
+**Keeping watch**
+- Whoever is on watch stands on a mound, and has that mound's blind sides.
+- A meerkat raises an alarm about every hunter that it can see, and about no other. It sees nothing
+  while it digs, out of its range or on a blind side.
+- At each of its turns, a companion becomes a guard just when it's well fed and hears no peeping. It
+  gives up just when it's hungry or hears another sentry. A minder pays no heed to peeping.
+- Even after a call, no new guard is less than well fed, and no hungry companion stays on watch.
+- While it forages, a well-fed companion takes no step out of earshot of the peeping.
+
+**Favors**
+- A minding begins only when you call, and uses up that minder's favor. A living companion's favor
+  is spent in no other way, so it outlasts an unanswered call and the night.
+- A minder is found just when you have none, a mound sees you, and a companion in earshot owes you
+  and is fed enough. It's the fullest of those, and its post is the nearest mound to it that sees
+  you.
+- That companion answers just if it has fewer steps to go than the day has beats left.
+- A guard that isn't hungry is never called too hungry to watch.
+- A minding keeps its minder and its post, and lasts 40 beats at most. The night ends it, and so
+  does the minder's hunger.
+- An alarm is soft just when your minder raises it on watch at its post, the hunter is stalking more
+  than 4 spots from you both, and you're not in a hole. It sets off no rush, and doesn't frighten
+  the minder.
+
+**Staying alive**
+- Nobody who ends a beat in a bolt hole is hurt during that beat, except by a hungry night.
+- By day and in the open, b always has a hole, at most 2 steps farther than the nearest. Each beat
+  of a bolt takes you 2 steps nearer to that hole, or into it, and doesn't change the hole.
+- For any direction of alarm, b turns away just when "Bolting" says, and to the hole that it says.
+- The hole that's chosen for the mark is b's, and one is always chosen unless you're digging.
+- Hearts never come back within a season, and a meerkat is gone just when it has none. A night takes
+  one only from you, and only if you go short.
+
+## What is only tested
+These rules aren't proved. `stet test --scripts` checks them on examples and on random play.
+
+- **The screen and the keys.** The tests cover all that's drawn, the words in the log, the keys,
+  held keys and the clock. They check that the mark `[]` stays still in a dig, which digs have one,
+  and that nothing else gets into a digger's log.
+- **Your map.** It's updated at every beat with your head up, places every companion in earshot, and
+  remembers food that's out of sight.
+- **Food.** The last scoop wins a shared dig, you're told when you lose one, and a companion that
+  finds you on its morsel goes elsewhere. A gift isn't wrongly refused.
+- **Companions.** A guard reaches a mound, and hides at an alarm. A forager digs only what it dares
+  to, and never paces, walks a loop or idles beside food that it would dig.
+- **Predators.** The tests cover how they come and move, and which of several barks you hear. A bark
+  sets off a rush, and nothing else does. Each strike takes exactly one heart. Thorns grow on just
+  a mound's blind sides.
+- **Favors.** The tests cover how they're earned, who or which mound wins a tie, and the reason
+  that's given when no minder is found. Pressing c makes the call, after that beat's burn. A minder
+  gets to its post, and a minding doesn't end too soon.
+- **Bolting.** b goes by the alarm that you hear. A beat spent on something else ends a bolt, and a
+  refused key doesn't. The tests also cover which of two nearest holes b takes when it doesn't turn
+  away.
+- **The season.** The tests cover the score and the three endings. They also check that helping with
+  the watch wins more often than reckless, timid or selfish play.
+
+Bots play whole seasons to check the rules and the log at every beat. They also play whole days on
+the screen, which is compared with what the player knows, and three of those are read back from a
+16-color terminal. Ninety recorded seasons check that a change leaves the play alone. Indexes and
+sums are checked as the game runs.
