@@ -1,5 +1,4 @@
 // Scenes and helpers for the tests of the world's parts, which are each in a file for its subject.
-import arrays
 import random
 
 fn at(x: Int, y: Int) -> Spot { Spot { x, y } }
@@ -25,7 +24,11 @@ pub fn hearts(
   [you, bibi, kito, moss, zuri]
 }
 
-pub fn debts(debtors: [Who]) -> [Bool; band.size] { arrays.map(Who.all, who => debtors.has(who)) }
+pub fn debts(debtors: [Who]) -> [Bool; band.size] {
+  var owes = [false; band.size]
+  for who in debtors { owes[Int(who)] = true }
+  owes
+}
 
 // A meerkat that a test can change.
 fn World.member(self, who: Who) -> edit Meerkat { @band[Int(who)] }
